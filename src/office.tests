@@ -1,0 +1,29 @@
+// The staff, and the steps that scenes share. A scene runs the real server on a simulated network,
+// disk and clock, starting on 2027-03-01.
+import json
+import server/scenarios { TestClient, as_user }
+import ./main
+
+const staff_file = """
+  ann@northby 1 token-of-the-first-clerk
+  bo@southby 1 token-of-the-second-clerk
+  rita 2 token-of-the-registrar
+  aud 0 token-of-the-auditor
+  """
+
+pub fn with_server(scene: fn()) {
+  scenarios.run(main.main, files: [("staff.txt", staff_file)], scene)
+}
+
+fn signed_in(who: Str) -> TestClient {
+  as_user(who).with_header("authorization", "Bearer token-of-the-{who}")
+}
+
+pub fn clerk() -> TestClient { signed_in("first-clerk") }
+pub fn other_clerk() -> TestClient { signed_in("second-clerk") }
+pub fn registrar() -> TestClient { signed_in("registrar") }
+pub fn auditor() -> TestClient { signed_in("auditor") }
+
+pub fn new_resident(name: Str) -> Text {
+  clerk().post("/residents", json.object().put("name", name).finish()).text_at("id")
+}

@@ -1,0 +1,43 @@
+// Registering residents and finding them.
+import error
+import json { Json }
+import server/http { Created, Reply, Request, Response, SignedIn }
+import server/verbs { Verbs }
+import ./access { Clerk }
+import ./names { Name }
+import ./pages { Page, PageSize }
+import ./state { database, Resident, ResidentId }
+
+pub fn add_routes(edit router: http.Router<Text>) {
+  router.write("POST /residents", register)
+  router.read("GET /residents", list)
+  router.read("GET /residents/:id", show)
+}
+
+data NewResident is Json { name: Name }
+data ResidentView is Json { id: ResidentId, name: Text }
+
+fn register(clerk: Clerk, request: Request, new: NewResident) -> Response {
+  database.write(request, clerk.caller, (state, tx) => {
+    id = tx.new_id()
+    state.residents.insert(id, Resident { name: new.name })
+    Created(ResidentView { id, name: new.name }).respond()
+  })
+}
+
+data Search is http.Query { name: Name?, cursor: Text = "", limit: PageSize = pages.usual_size }
+
+fn list(_: SignedIn<Text>, request: Request, search: Search) -> Page<ResidentView> {
+  database.read(request, state => {
+    var rows = state.residents.all_by(it => it.name)
+    if search.name is some(name) { rows = rows.from(names.key(name)).through(names.key(name)) }
+    pages.of(rows.page(search.cursor, search.limit, (id, row) => ResidentView {
+      id,
+      name: row.name,
+    }))
+  })
+}
+
+fn show(_: SignedIn<Text>, id: Str) -> ResidentView {
+  ResidentView { id, name: error.found(database.state().residents.get(id)).name }
+}

@@ -1,0 +1,30 @@
+// The stored data, and the rules that every change to it has to pass.
+import server/saved_state { Tx }
+import server/store { InMemory, Table }
+import ./names { Name }
+
+pub type ResidentId = Text
+
+pub data Resident { name: Name }
+pub data ResidentIndexes { name: store.Index<Text> }
+
+ResidentIndexes is store.Indexes<ResidentId, Resident> {
+  fn add_keys(edit self, _id: ResidentId, resident: Resident) {
+    @name.add(names.key(resident.name))
+  }
+}
+
+pub data State { residents: Table<ResidentId, Resident, InMemory, ResidentIndexes> = Table() }
+pub State is store.Tables
+
+pub const database = saved_state.Database<State>.new()
+
+pub State is saved_state.Stored {
+  fn rules(before: State, after: State, edit tx: Tx) {
+    // A new table won't compile until it's listed here.
+    State { residents } = after
+
+    names_stay = residents.all_old_rows(before.residents, _ => false)
+    tx.guard_rule("what's registered stays as it is", names_stay)
+  }
+}
