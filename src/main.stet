@@ -7,11 +7,13 @@ import server/auth
 import server/config
 import server/http
 import server/saved_state
+import ./addresses
 import ./residents
 import ./state { database }
 
 fn add_routes(edit router: http.Router<Text>) {
   residents.add_routes(edit router)
+  addresses.add_routes(edit router)
   router.health("/healthz", () => true)
 }
 

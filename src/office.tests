@@ -27,3 +27,8 @@ pub fn auditor() -> TestClient { signed_in("auditor") }
 pub fn new_resident(name: Str) -> Text {
   clerk().post("/residents", json.object().put("name", name).finish()).text_at("id")
 }
+
+pub fn new_address(line: Str) -> Text {
+  body = json.object().put("municipality", "Northby").put("line", line).finish()
+  clerk().post("/addresses", body).text_at("id")
+}

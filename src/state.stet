@@ -4,6 +4,7 @@ import server/store { InMemory, Table }
 import ./names { Name }
 
 pub type ResidentId = Text
+pub type AddressId = Text
 
 pub data Resident { name: Name }
 pub data ResidentIndexes { name: store.Index<Text> }
@@ -14,7 +15,20 @@ ResidentIndexes is store.Indexes<ResidentId, Resident> {
   }
 }
 
-pub data State { residents: Table<ResidentId, Resident, InMemory, ResidentIndexes> = Table() }
+pub data Address { municipality: Name, line: Name }
+pub data AddressIndexes { place: store.Index<(Text, Text)> }
+
+AddressIndexes is store.Indexes<AddressId, Address> {
+  fn add_keys(edit self, _id: AddressId, address: Address) {
+    @place.add_unique((names.key(address.municipality), names.key(address.line)))
+  }
+}
+
+pub data State {
+  residents: Table<ResidentId, Resident, InMemory, ResidentIndexes> = Table(),
+  addresses: Table<AddressId, Address, InMemory, AddressIndexes> = Table(),
+}
+
 pub State is store.Tables
 
 pub const database = saved_state.Database<State>.new()
@@ -22,9 +36,10 @@ pub const database = saved_state.Database<State>.new()
 pub State is saved_state.Stored {
   fn rules(before: State, after: State, edit tx: Tx) {
     // A new table won't compile until it's listed here.
-    State { residents } = after
+    State { residents, addresses } = after
 
     names_stay = residents.all_old_rows(before.residents, _ => false)
+      and addresses.all_old_rows(before.addresses, _ => false)
     tx.guard_rule("what's registered stays as it is", names_stay)
   }
 }

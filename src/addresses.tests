@@ -1,0 +1,32 @@
+import server/scenarios
+import ./office { auditor, clerk, new_address, with_server }
+
+with scenarios
+
+test "a municipality has an address only once, however it's typed" {
+  with_server(() => {
+    id = new_address("1 Elm Road")
+    expect auditor().get("/addresses/{id}").text_at("line") == "1 Elm Road"
+
+    again = clerk().post("/addresses", `{"municipality":"NORTHBY","line":"1  elm road "}`)
+    expect again.status() == 409 and again.text_at("error") == "address_exists"
+
+    elsewhere = `{"municipality":"Southby","line":"1 Elm Road"}`
+    expect auditor().post("/addresses", elsewhere).status() == 403
+    expect clerk().post("/addresses", elsewhere).status() == 201
+  })
+}
+
+test "addresses are found by municipality and line" {
+  with_server(() => {
+    elm = new_address("1 Elm Road")
+    _ = new_address("1 Elm Road, flat 2")
+    _ = clerk().post("/addresses", `{"municipality":"Northby Heath","line":"1 Elm Road"}`)
+    expect auditor().get("/addresses").int_at("items.size") == 3
+    expect auditor().get("/addresses?municipality=northby").int_at("items.size") == 2
+    expect auditor().get("/addresses?line=1+Elm+Road").status() == 400
+
+    found = auditor().get("/addresses?municipality=northby&line=1+elm+road")
+    expect found.int_at("items.size") == 1 and found.text_at("items.0.id") == elm
+  })
+}
