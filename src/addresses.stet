@@ -7,7 +7,8 @@ import server/verbs { Verbs }
 import ./access { Clerk }
 import ./names { Name }
 import ./pages { Page, PageSize }
-import ./state { Address, AddressId, database }
+import ./state { Address, database }
+import ./timeline { AddressId }
 
 pub fn add_routes(edit router: http.Router<Text>) {
   router.write("POST /addresses", register)

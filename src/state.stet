@@ -2,9 +2,9 @@
 import server/saved_state { Tx }
 import server/store { InMemory, Table }
 import ./names { Name }
+import ./timeline { AddressId }
 
 pub type ResidentId = Text
-pub type AddressId = Text
 
 pub data Resident { name: Name }
 pub data ResidentIndexes { name: store.Index<Text> }
