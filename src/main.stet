@@ -8,12 +8,16 @@ import server/config
 import server/http
 import server/saved_state
 import ./addresses
+import ./edits
+import ./history
 import ./residents
 import ./state { database }
 
 fn add_routes(edit router: http.Router<Text>) {
   residents.add_routes(edit router)
   addresses.add_routes(edit router)
+  edits.add_routes(edit router)
+  history.add_routes(edit router)
   router.health("/healthz", () => true)
 }
 

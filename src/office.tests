@@ -32,3 +32,22 @@ pub fn new_address(line: Str) -> Text {
   body = json.object().put("municipality", "Northby").put("line", line).finish()
   clerk().post("/addresses", body).text_at("id")
 }
+
+pub fn correction(from: Str, until: Str?, address: Str?, read_revision: Int) -> Text {
+  json.object()
+    .put("from", from)
+    .put("until", until)
+    .put("address", address)
+    .put("read_revision", read_revision)
+    .finish()
+}
+
+// Returns a line such as "Elm 2010-01-01..2015-01-01" for each of the resident's periods.
+pub fn history_of(resident: Str, query: Str = "") -> List<Text> {
+  reply = auditor().get("/residents/{resident}/history?{query}")
+  List.filled_by(reply.int_at("periods.size"), i => {
+    address = auditor().get("/addresses/{reply.text_at("periods.{i}.address")}").text_at("line")
+    until = json.decode<Text?>(reply.json_at("periods.{i}.until")) else ""
+    "{address} {reply.text_at("periods.{i}.from")}..{until}"
+  })
+}

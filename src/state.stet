@@ -2,7 +2,7 @@
 import server/saved_state { Tx }
 import server/store { InMemory, Table }
 import ./names { Name }
-import ./timeline { AddressId }
+import ./timeline { AddressId, Statement }
 
 pub type ResidentId = Text
 
@@ -24,9 +24,16 @@ AddressIndexes is store.Indexes<AddressId, Address> {
   }
 }
 
+// When an edit was recorded, and by whom. Revisions are numbered from 1 across the whole register,
+// so one number says what a clerk had read about any number of residents.
+pub data Revision { at: Moment, by: Text }
+
 pub data State {
   residents: Table<ResidentId, Resident, InMemory, ResidentIndexes> = Table(),
   addresses: Table<AddressId, Address, InMemory, AddressIndexes> = Table(),
+  revision: Int = 0,  // the latest
+  revisions: Table<Int, Revision> = Table(),
+  statements: Table<(ResidentId, Int), Statement> = Table(),  // by resident and revision
 }
 
 pub State is store.Tables
@@ -36,10 +43,20 @@ pub const database = saved_state.Database<State>.new()
 pub State is saved_state.Stored {
   fn rules(before: State, after: State, edit tx: Tx) {
     // A new table won't compile until it's listed here.
-    State { residents, addresses } = after
+    State { residents, addresses, revision, revisions, statements } = after
 
     names_stay = residents.all_old_rows(before.residents, _ => false)
       and addresses.all_old_rows(before.addresses, _ => false)
     tx.guard_rule("what's registered stays as it is", names_stay)
+
+    past_stays = before.revision <= revision
+      and revisions.all_changes(before.revisions, (number, was, _) => {
+        was is none and before.revision < number <= revision
+      })
+      and statements.all_changes(before.statements, ((_, number), was, _) => {
+        was is none and before.revision < number <= revision
+      })
+
+    tx.guard_rule("a past revision never changes", past_stays)
   }
 }

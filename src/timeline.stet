@@ -21,7 +21,12 @@ pub type Timeline { pub readonly moves: List<Move> = [] }
     every i in 0..j { @moves[i].on < @moves[j].on }
   }
 
-pub fn Timeline.new() -> Timeline { Timeline {} }
+// The timeline that these statements add up to, oldest first.
+pub fn replay(statements: [Statement]) -> Timeline {
+  var timeline = Timeline {}
+  for statement in statements { timeline.apply(statement) }
+  timeline
+}
 
 fn Timeline.count_before(self, day: Date) -> Int { @moves.partition_point(move => move.on < day) }
 fn Timeline.count_through(self, day: Date) -> Int { @moves.partition_point(move => move.on <= day) }
@@ -37,7 +42,7 @@ fn Timeline.home_after(self, count: Int) -> AddressId? {
 
 pub fn Timeline.home_on(self, day: Date) -> AddressId? { @home_after(@count_through(day)) }
 
-pub fn Timeline.apply(edit self, statement: Statement) {
+fn Timeline.apply(edit self, statement: Statement) {
   period = statement.period
   if period.until is some(end) { @split_at(end) }
   first = @count_before(period.from)

@@ -18,7 +18,7 @@ fn Timeline.summary(self) -> Text {
 }
 
 test "a correction splits a stay, and undoing it joins the parts again" {
-  var timeline = Timeline()
+  var timeline = Timeline {}
   timeline.say(:move, 1, none, "elm")
   timeline.say(:correction, 10, 20, "oak")
   expect timeline.summary() == "elm 1..10, oak 10..20, elm 20.."
@@ -29,7 +29,7 @@ test "a correction splits a stay, and undoing it joins the parts again" {
 }
 
 test "a correction replaces the stays inside it and trims those at its ends" {
-  var timeline = Timeline()
+  var timeline = Timeline {}
   timeline.say(:move, 1, none, "elm")
   timeline.say(:move, 10, none, "oak")
   timeline.say(:move, 20, none, "ash")
@@ -38,7 +38,7 @@ test "a correction replaces the stays inside it and trims those at its ends" {
 }
 
 test "days with no address are a gap between stays" {
-  var timeline = Timeline()
+  var timeline = Timeline {}
   timeline.say(:correction, 5, 25, "elm")
   timeline.say(:correction, 10, 11, none)
   expect timeline.summary() == "elm 5..10, elm 11..25"
@@ -49,7 +49,7 @@ test "days with no address are a gap between stays" {
 }
 
 test "two moves to one address are one stay, but both are remembered" {
-  var timeline = Timeline()
+  var timeline = Timeline {}
   timeline.say(:move, 20, none, "elm")
   timeline.say(:move, 1, 20, "elm")
   expect timeline.summary() == "elm 1.." and timeline.moves.size == 2

@@ -1,0 +1,31 @@
+// The register is a list of statements that only grows. What it believed at a revision is worked
+// out from the statements up to that one, so nothing that arrives later can change it.
+import error
+import server/saved_state { Tx }
+import ./state { ResidentId, Revision, State }
+import ./timeline { Statement, Timeline }
+
+// What one edit says about each resident that it concerns.
+pub type Plan = Map<ResidentId, Statement>
+
+pub fn timeline_at(state: State, resident: Str, revision: Int) -> Timeline {
+  timeline.replay(state.statements.all().under(resident).through((resident, revision)).values())
+}
+
+// Fails with 400 if the revision, which came from this field of a request, doesn't exist yet.
+pub fn check_revision(state: State, field: Str, revision: Int) {
+  if not (0 <= revision <= state.revision) {
+    fail error.with_field(error.bad_request("must be 0 to {state.revision}"), field)
+  }
+}
+
+// Saves the whole plan as the next revision, and returns its number.
+pub fn record(edit state: State, tx: Tx, plan: Plan) -> Int {
+  state.revision += 1
+  state.revisions.insert(state.revision, Revision { at: tx.now, by: tx.user_id })
+  for resident, statement in plan {
+    state.statements.insert((resident, state.revision), statement)
+  }
+
+  state.revision
+}

@@ -1,0 +1,45 @@
+// These tests break each rule in `State.rules` on purpose. The routes never do, so nothing else
+// would notice if a rule were weakened or removed.
+import time { Date }
+import ./period { Period }
+import ./register
+
+const ever_since = Period { from: Date { year: 2020, month: 1, day: 1 }, until: none }
+const at_elm = Statement { kind: :move, period: ever_since, home: "elm" }
+const now = Moment.from_seconds(1_800_000_000)
+
+fn record_move(edit state: State) {
+  _ = register.record(edit state, saved_state.fake_tx("ann", now), Map.of_pairs([("mia", at_elm)]))
+}
+
+// Returns whether the rules allow this change to a register that has one revision.
+fn is_allowed(change: fn(edit State)) -> Bool {
+  var before = State {}
+  before.residents.insert("mia", Resident { name: "Mia" })
+  before.addresses.insert("elm", Address { municipality: "Northby", line: "Elm" })
+  record_move(edit before)
+
+  var after = copy before, tx = saved_state.fake_tx("ann", now)
+  change(edit after)
+  saved_state.run_rules(before, after, edit tx)
+  tx.broken_rule is none
+}
+
+test "what's registered stays as it is" {
+  expect not is_allowed(state => state.residents.put("mia", Resident { name: "Pia" }))
+  expect not is_allowed(state => state.addresses.remove("elm"))
+}
+
+test "a past revision never changes" {
+  expect is_allowed(state => record_move(edit state))
+  expect not is_allowed(state => state.statements.remove(("mia", 1)))
+  expect not is_allowed(state => state.statements.put(("mia", 1), Statement {
+    ..at_elm,
+    home: none,
+  }))
+
+  expect not is_allowed(state => state.statements.insert(("leo", 1), at_elm))
+  expect not is_allowed(state => state.statements.insert(("leo", 2), at_elm))
+  expect not is_allowed(state => state.revisions.remove(1))
+  expect not is_allowed(state => state.revision = 0)
+}
