@@ -2,13 +2,14 @@
 import error
 import json { Json }
 import time { Date }
-import server/http { Created, Reply, Request, Response }
+import server/http { Accepted, Created, Reply, Request, Response }
 import server/verbs { Verbs }
 import ./access { Clerk }
-import ./period { Period }
+import ./planning
+import ./proposal { Correction, Proposal }
 import ./register
-import ./state { database }
-import ./timeline { AddressId, Statement }
+import ./state { Case, database }
+import ./timeline { AddressId }
 
 pub fn add_routes(edit router: http.Router<Text>) {
   router.write("POST /residents/:id/corrections", correct)
@@ -20,7 +21,6 @@ fn sent<T>(field: Str, take value: T??) -> T? {
 }
 
 data NewCorrection is Json { from: Date, until: Date??, address: AddressId??, read_revision: Int }
-data Recorded is Json { revision: Int }
 
 fn correct(clerk: Clerk, request: Request, id: Str, new: NewCorrection) -> Response {
   until = sent("until", new.until)
@@ -28,17 +28,31 @@ fn correct(clerk: Clerk, request: Request, id: Str, new: NewCorrection) -> Respo
     fail error.with_field(error.bad_request("must be later than from"), "until")
   }
 
-  period = Period { from: new.from, until }
-  statement = Statement { kind: :correction, period, home: sent("address", new.address) }
-  database.write(request, clerk.caller, (state, tx) => {
-    register.check_revision(state, "read_revision", new.read_revision)
-    if not state.residents.has(id) { fail error.not_found() }
-    if statement.home is some(address) and not state.addresses.has(address) {
-      fail error.with_field(error.bad_request("isn't registered"), "address")
-    }
+  correction = Correction {
+    resident: id,
+    from: new.from,
+    until,
+    address: sent("address", new.address),
+  }
 
-    if new.read_revision != state.revision { fail error.conflict(code: "stale_revision") }
-    Created(Recorded { revision: register.record(edit state, tx, Map.of_pairs([(id, statement)])) })
-      .respond()
+  submit(clerk, request, :correction(correction), new.read_revision)
+}
+
+data Recorded is Json { revision: Int }
+data Referred is Json { case: Text }
+
+// Records the edit, or else opens a case about it.
+fn submit(clerk: Clerk, request: Request, proposal: Proposal, read_revision: Int) -> Response {
+  database.write(request, clerk.caller, (state, tx) => {
+    plan = planning.plan(state, proposal, read_revision)
+    match register.record(edit state, tx, plan, read_revision) {
+      :recorded(revision) => Created(Recorded { revision }).respond()
+      :disputed(disputes) => {
+        id = tx.new_id()
+        case = Case { opened_at: tx.now, clerk: tx.user_id, read_revision, proposal, disputes }
+        state.cases.insert(id, case)
+        Accepted(Referred { case: id }).respond()
+      }
+    }
   })
 }

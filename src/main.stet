@@ -8,6 +8,7 @@ import server/config
 import server/http
 import server/saved_state
 import ./addresses
+import ./cases
 import ./edits
 import ./history
 import ./residents
@@ -17,6 +18,7 @@ fn add_routes(edit router: http.Router<Text>) {
   residents.add_routes(edit router)
   addresses.add_routes(edit router)
   edits.add_routes(edit router)
+  cases.add_routes(edit router)
   history.add_routes(edit router)
   router.health("/healthz", () => true)
 }

@@ -2,7 +2,7 @@
 // out from the statements up to that one, so nothing that arrives later can change it.
 import error
 import server/saved_state { Tx }
-import ./state { ResidentId, Revision, State }
+import ./state { Dispute, ResidentId, Revision, State }
 import ./timeline { Statement, Timeline }
 
 // What one edit says about each resident that it concerns.
@@ -19,13 +19,38 @@ pub fn check_revision(state: State, field: Str, revision: Int) {
   }
 }
 
-// Saves the whole plan as the next revision, and returns its number.
-pub fn record(edit state: State, tx: Tx, plan: Plan) -> Int {
+pub type Outcome = recorded(revision: Int) | disputed(List<Dispute>)
+
+// Saves the whole plan as the next revision. It saves none of it if that would overwrite something
+// that was recorded after `read_revision`.
+pub fn record(edit state: State, tx: Tx, plan: Plan, read_revision: Int) -> Outcome {
+  var disputes = List<Dispute>()
+  for resident, statement in plan {
+    disputes.append(disputes_over(state, resident, statement, read_revision))
+  }
+
+  if not disputes.is_empty() { return :disputed(disputes) }
+
   state.revision += 1
   state.revisions.insert(state.revision, Revision { at: tx.now, by: tx.user_id })
   for resident, statement in plan {
     state.statements.insert((resident, state.revision), statement)
   }
 
-  state.revision
+  :recorded(state.revision)
+}
+
+fn disputes_over(
+  state: State,
+  resident: Str,
+  statement: Statement,
+  read_revision: Int,
+) -> List<Dispute> {
+  believed = timeline_at(state, resident, state.revision)
+  unread = state.statements.all().under(resident).after((resident, read_revision)).to_list()
+  unread.filter_map((((_, revision), other)) => {
+    period = try statement.period.overlap(other.period)
+    if believed.is_home_throughout(statement.home, period) { return none }
+    Dispute { resident, revision, period }
+  })
 }

@@ -2,6 +2,8 @@
 import server/saved_state { Tx }
 import server/store { InMemory, Table }
 import ./names { Name }
+import ./period { Period }
+import ./proposal { Proposal }
 import ./timeline { AddressId, Statement }
 
 pub type ResidentId = Text
@@ -28,12 +30,24 @@ AddressIndexes is store.Indexes<AddressId, Address> {
 // so one number says what a clerk had read about any number of residents.
 pub data Revision { at: Moment, by: Text }
 
+// An edit that contradicts this revision, which its sender hadn't read. Both cover `period`.
+pub data Dispute { resident: ResidentId, revision: Int, period: Period }
+
+pub data Case {
+  opened_at: Moment,
+  clerk: Text,
+  read_revision: Int,
+  proposal: Proposal,
+  disputes: List<Dispute>,
+}
+
 pub data State {
   residents: Table<ResidentId, Resident, InMemory, ResidentIndexes> = Table(),
   addresses: Table<AddressId, Address, InMemory, AddressIndexes> = Table(),
   revision: Int = 0,  // the latest
   revisions: Table<Int, Revision> = Table(),
   statements: Table<(ResidentId, Int), Statement> = Table(),  // by resident and revision
+  cases: Table<Text, Case> = Table(),
 }
 
 pub State is store.Tables
@@ -43,7 +57,7 @@ pub const database = saved_state.Database<State>.new()
 pub State is saved_state.Stored {
   fn rules(before: State, after: State, edit tx: Tx) {
     // A new table won't compile until it's listed here.
-    State { residents, addresses, revision, revisions, statements } = after
+    State { residents, addresses, revision, revisions, statements, cases: _ } = after
 
     names_stay = residents.all_old_rows(before.residents, _ => false)
       and addresses.all_old_rows(before.addresses, _ => false)

@@ -9,7 +9,8 @@ const at_elm = Statement { kind: :move, period: ever_since, home: "elm" }
 const now = Moment.from_seconds(1_800_000_000)
 
 fn record_move(edit state: State) {
-  _ = register.record(edit state, saved_state.fake_tx("ann", now), Map.of_pairs([("mia", at_elm)]))
+  tx = saved_state.fake_tx("ann", now)
+  _ = register.record(edit state, tx, Map.of_pairs([("mia", at_elm)]), state.revision)
 }
 
 // Returns whether the rules allow this change to a register that has one revision.

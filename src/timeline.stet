@@ -42,6 +42,11 @@ fn Timeline.home_after(self, count: Int) -> AddressId? {
 
 pub fn Timeline.home_on(self, day: Date) -> AddressId? { @home_after(@count_through(day)) }
 
+pub fn Timeline.is_home_throughout(self, home: AddressId?, period: Period) -> Bool {
+  inside = @moves[@count_before(period.from)..@count_before_end(period)]
+  @home_on(period.from) == home and inside.all(move => move.home == home)
+}
+
 fn Timeline.apply(edit self, statement: Statement) {
   period = statement.period
   if period.until is some(end) { @split_at(end) }

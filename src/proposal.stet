@@ -1,0 +1,13 @@
+// An edit in the clerk's own terms. A case keeps one until a registrar has decided it.
+import json { Json }
+import time { Date }
+import ./state { ResidentId }
+import ./timeline { AddressId }
+
+pub type Proposal = correction(Correction)
+pub Proposal is Json { tag = :member("kind") }
+
+pub data Correction { resident: ResidentId, from: Date, until: Date?, address: AddressId? }
+  where until is none or (until is some(end) and from < end)
+
+pub Correction is Json { writes_null = true }
