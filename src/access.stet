@@ -4,8 +4,9 @@ import error
 import server/http { SignedIn }
 import server/verbs { NoDatabase }
 
-// The number that stands for the role in the staff file.
+// The numbers that stand for the roles in the staff file. A registrar isn't also a clerk.
 pub const clerk_role = 1
+pub const registrar_role = 2
 
 pub check Clerk { pub readonly caller: SignedIn<Text> }
 
@@ -14,5 +15,15 @@ pub Clerk is verbs.Caller<Text> {
   fn admit(take by: SignedIn<Text>, _given: (), edit _tx: NoDatabase) -> Clerk {
     if by.role != clerk_role { fail error.forbidden("Only a clerk may do this.") }
     Clerk { caller: by }
+  }
+}
+
+pub check Registrar { pub readonly caller: SignedIn<Text> }
+
+pub Registrar is verbs.Caller<Text> {
+  checks = ["registrar"]
+  fn admit(take by: SignedIn<Text>, _given: (), edit _tx: NoDatabase) -> Registrar {
+    if by.role != registrar_role { fail error.forbidden("Only a registrar may do this.") }
+    Registrar { caller: by }
   }
 }

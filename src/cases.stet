@@ -2,26 +2,38 @@
 import error
 import json { Json }
 import time { Date }
-import server/http { Request, SignedIn }
+import server/http { Request, Response, SignedIn }
+import server/saved_state { Tx }
 import server/verbs { Verbs }
+import ./access { Registrar }
+import ./pages { Page, PageSize }
+import ./planning
 import ./proposal { Proposal }
-import ./state { Case, database, ResidentId }
+import ./register
+import ./state { Case, database, ResidentId, Ruling, State, Status }
 
-pub fn add_routes(edit router: http.Router<Text>) { router.read("GET /cases/:id", show) }
+pub fn add_routes(edit router: http.Router<Text>) {
+  router.read("GET /cases", list)
+  router.read("GET /cases/:id", show)
+  router.write("POST /cases/:id/ruling", decide)
+}
 
 data DisputeView { resident: ResidentId, revision: Int, from: Date, until: Date? }
 DisputeView is Json { writes_null = true }
 
 data CaseView is Json {
   id: Text,
+  status: Status,
   opened_at: Moment,
   clerk: Text,
   read_revision: Int,
   proposal: Proposal,
   disputes: List<DisputeView>,
+  ruling: Ruling?,
+  revision: Int,  // the register's latest, for the registrar to send back
 }
 
-fn view(id: Str, case: Case) -> CaseView {
+fn view(state: State, id: Str, case: Case) -> CaseView {
   disputes = case.disputes.map(dispute => DisputeView {
     resident: dispute.resident,
     revision: dispute.revision,
@@ -31,14 +43,69 @@ fn view(id: Str, case: Case) -> CaseView {
 
   CaseView {
     id,
+    status: case.status(),
     opened_at: case.opened_at,
     clerk: case.clerk,
     read_revision: case.read_revision,
     proposal: case.proposal,
     disputes,
+    ruling: case.ruling,
+    revision: state.revision,
   }
 }
 
 fn show(_: SignedIn<Text>, request: Request, id: Str) -> CaseView {
-  database.read(request, state => view(id, error.found(state.cases.get(id))))
+  database.read(request, state => view(state, id, error.found(state.cases.get(id))))
+}
+
+data Wanted is http.Query {
+  status: Status = :open,
+  cursor: Text = "",
+  limit: PageSize = pages.usual_size,
+}
+
+data Summary is Json { id: Text, opened_at: Moment, clerk: Text, proposal: Proposal }
+
+fn list(_: SignedIn<Text>, request: Request, wanted: Wanted) -> Page<Summary> {
+  database.read(request, state => {
+    rows = state.cases.all_with_key(it => it.status, wanted.status.name)
+    pages.of(rows.page(wanted.cursor, wanted.limit, (id, case) => {
+      Summary { id, opened_at: case.opened_at, clerk: case.clerk, proposal: case.proposal }
+    }))
+  })
+}
+
+type Decision = accept | reject
+type Reason = Text where not it.is_blank(), "can't be blank"
+data NewRuling is Json { decision: Decision, reason: Reason, read_revision: Int }
+
+fn decide(registrar: Registrar, request: Request, id: Str, new: NewRuling) -> Response {
+  database.write(request, registrar.caller, (state, tx) => {
+    var case = error.found(state.cases.get(id))
+    register.check_revision(state, "read_revision", new.read_revision)
+    if case.ruling is not none {
+      fail error.conflict("This case has been decided.", code: "already_decided")
+    }
+
+    revision = match new.decision {
+      :accept => some(accept(edit state, tx, id, case, new.read_revision))
+      :reject => none
+    }
+
+    case.ruling = Ruling { at: tx.now, registrar: tx.user_id, reason: new.reason, revision }
+    state.cases.put(id, case)
+    http.json_of(200, view(state, id, case))
+  })
+}
+
+// The edit means what it did to the clerk, but may overwrite whatever the registrar has read.
+fn accept(edit state: State, tx: Tx, id: Str, case: Case, read_by_registrar: Int) -> Int {
+  plan = planning.plan(state, case.proposal, case.read_revision)
+  :recorded(revision) = register.record(edit state, tx, plan, read_by_registrar, case: id)
+    else fail error.conflict(
+      "These dates have been edited since the revision that you read.",
+      code: "stale_revision",
+    )
+
+  revision
 }

@@ -1,7 +1,9 @@
+import json
 import tasks
-import server/scenarios
+import server/scenarios { Reply }
 import ./office {
-  auditor, clerk, correction, history_of, new_address, new_resident, other_clerk, with_server,
+  auditor, clerk, correction, history_of, new_address, new_resident, other_clerk, registrar,
+  with_server,
 }
 
 with scenarios
@@ -64,5 +66,72 @@ test "an unread edit counts even if it only confirmed what was believed" {
     expect case.int_at("disputes.size") == 1 and case.int_at("disputes.0.revision") == 2
     expect case.text_at("disputes.0.from") == "2014-01-01"
     expect case.text_at("disputes.0.until") == "2016-01-01"
+  })
+}
+
+// Returns a resident and an open case about her, at revision 1.
+fn open_case() -> (Text, Text) {
+  (mia, elm, oak) = (new_resident("Mia"), new_address("Elm"), new_address("Oak"))
+  path = "/residents/{mia}/corrections"
+  _ = clerk().post(path, correction("2010-01-01", none, elm, 0))
+  (mia, other_clerk().post(path, correction("2015-01-01", none, oak, 0)).text_at("case"))
+}
+
+fn rule_on(case: Str, decision: Str, read_revision: Int) -> Reply {
+  body = json.object().put("decision", decision).put("reason", "Saw the lease.")
+  registrar().post("/cases/{case}/ruling", body.put("read_revision", read_revision).finish())
+}
+
+test "an accepted edit is recorded, and its case leaves the queue" {
+  with_server(() => {
+    (mia, case) = open_case()
+    expect registrar().get("/cases").text_at("items.0.id") == case
+
+    decided = rule_on(case, "accept", registrar().get("/cases/{case}").int_at("revision"))
+    expect decided.text_at("status") == "accepted" and decided.int_at("ruling.revision") == 2
+    expect history_of(mia) == ["Elm 2010-01-01..2015-01-01", "Oak 2015-01-01.."]
+    expect registrar().get("/cases").int_at("items.size") == 0
+    expect registrar().get("/cases?status=accepted").text_at("items.0.id") == case
+  })
+}
+
+test "a rejected edit changes nothing, and can't be accepted later" {
+  with_server(() => {
+    (mia, case) = open_case()
+    expect rule_on(case, "reject", 1).text_at("status") == "rejected"
+    expect rule_on(case, "accept", 1).text_at("error") == "already_decided"
+    expect history_of(mia) == ["Elm 2010-01-01.."]
+  })
+}
+
+test "of two rulings at once, only one counts" {
+  with_server(() => {
+    (mia, case) = open_case()
+    statuses = simulate(only: [], () => {
+      tasks.map_index(2, i => rule_on(case, ["accept", "reject"][i], 1).status())
+    })
+
+    expect statuses.sorted() == [200, 409]
+    expect history_of(mia).has("Oak 2015-01-01..") == (statuses[0] == 200)
+  })
+}
+
+test "a registrar can't overwrite an unread edit either" {
+  with_server(() => {
+    (mia, case) = open_case()
+    _ = clerk().post("/residents/{mia}/corrections", correction("2020-01-01", none, none, 1))
+    expect rule_on(case, "accept", 1).text_at("error") == "stale_revision"
+    expect rule_on(case, "accept", 3).status() == 400
+    expect rule_on(case, "accept", 2).status() == 200
+  })
+}
+
+test "only a registrar decides a case" {
+  with_server(() => {
+    (_, case) = open_case()
+    body = `{"decision":"accept","reason":"I was right.","read_revision":1}`
+    expect other_clerk().post("/cases/{case}/ruling", body).status() == 403
+    expect auditor().post("/cases/{case}/ruling", body).status() == 403
+    expect rule_on("nothing", "accept", 1).status() == 404
   })
 }

@@ -23,7 +23,13 @@ pub type Outcome = recorded(revision: Int) | disputed(List<Dispute>)
 
 // Saves the whole plan as the next revision. It saves none of it if that would overwrite something
 // that was recorded after `read_revision`.
-pub fn record(edit state: State, tx: Tx, plan: Plan, read_revision: Int) -> Outcome {
+pub fn record(
+  edit state: State,
+  tx: Tx,
+  plan: Plan,
+  read_revision: Int,
+  case: Text? = none,
+) -> Outcome {
   var disputes = List<Dispute>()
   for resident, statement in plan {
     disputes.append(disputes_over(state, resident, statement, read_revision))
@@ -32,7 +38,7 @@ pub fn record(edit state: State, tx: Tx, plan: Plan, read_revision: Int) -> Outc
   if not disputes.is_empty() { return :disputed(disputes) }
 
   state.revision += 1
-  state.revisions.insert(state.revision, Revision { at: tx.now, by: tx.user_id })
+  state.revisions.insert(state.revision, Revision { at: tx.now, by: tx.user_id, case })
   for resident, statement in plan {
     state.statements.insert((resident, state.revision), statement)
   }

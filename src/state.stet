@@ -1,6 +1,7 @@
 // The stored data, and the rules that every change to it has to pass.
 import server/saved_state { Tx }
 import server/store { InMemory, Table }
+import ./access
 import ./names { Name }
 import ./period { Period }
 import ./proposal { Proposal }
@@ -28,7 +29,7 @@ AddressIndexes is store.Indexes<AddressId, Address> {
 
 // When an edit was recorded, and by whom. Revisions are numbered from 1 across the whole register,
 // so one number says what a clerk had read about any number of residents.
-pub data Revision { at: Moment, by: Text }
+pub data Revision { at: Moment, by: Text, case: Text? }
 
 // An edit that contradicts this revision, which its sender hadn't read. Both cover `period`.
 pub data Dispute { resident: ResidentId, revision: Int, period: Period }
@@ -39,6 +40,23 @@ pub data Case {
   read_revision: Int,
   proposal: Proposal,
   disputes: List<Dispute>,
+  ruling: Ruling? = none,
+}
+
+// `revision` is the one that recorded the edit, or none if the edit was rejected.
+pub data Ruling { at: Moment, registrar: Text, reason: Text, revision: Int? }
+
+pub type Status = open | accepted | rejected
+
+pub fn Case.status(self) -> Status {
+  ruling = @ruling else return :open
+  if ruling.revision is none { :rejected } else { :accepted }
+}
+
+pub data CaseIndexes { status: store.Index<Text> }
+
+CaseIndexes is store.Indexes<Text, Case> {
+  fn add_keys(edit self, _id: Text, case: Case) { @status.add(case.status().name) }
 }
 
 pub data State {
@@ -47,7 +65,7 @@ pub data State {
   revision: Int = 0,  // the latest
   revisions: Table<Int, Revision> = Table(),
   statements: Table<(ResidentId, Int), Statement> = Table(),  // by resident and revision
-  cases: Table<Text, Case> = Table(),
+  cases: Table<Text, Case, InMemory, CaseIndexes> = Table(),
 }
 
 pub State is store.Tables
@@ -57,7 +75,7 @@ pub const database = saved_state.Database<State>.new()
 pub State is saved_state.Stored {
   fn rules(before: State, after: State, edit tx: Tx) {
     // A new table won't compile until it's listed here.
-    State { residents, addresses, revision, revisions, statements, cases: _ } = after
+    State { residents, addresses, revision, revisions, statements, cases } = after
 
     names_stay = residents.all_old_rows(before.residents, _ => false)
       and addresses.all_old_rows(before.addresses, _ => false)
@@ -72,5 +90,14 @@ pub State is saved_state.Stored {
       })
 
     tx.guard_rule("a past revision never changes", past_stays)
+
+    decided_once = cases.all_changes(before.cases, (_, was, now) => match (was, now) {
+      (none, some(opened)) => opened.ruling is none
+      (some(open), some(decided)) => tx.role == access.registrar_role
+        and open == Case { ..decided, ruling: none }
+      (_, none) => false
+    })
+
+    tx.guard_rule("a case is decided once, by a registrar", decided_once)
   }
 }
