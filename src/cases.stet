@@ -9,13 +9,19 @@ import ./access { Registrar }
 import ./pages { Page, PageSize }
 import ./planning
 import ./proposal { Proposal }
-import ./register
+import ./register { Plan }
 import ./state { Case, database, ResidentId, Ruling, State, Status }
+import ./views { Covered }
 
 pub fn add_routes(edit router: http.Router<Text>) {
   router.read("GET /cases", list)
   router.read("GET /cases/:id", show)
   router.write("POST /cases/:id/ruling", decide)
+}
+
+// The edit is planned afresh, so that it stops at a move that was recorded while the case waited.
+fn plan_of(state: State, case: Case) -> Plan {
+  planning.plan(state, case.proposal, case.read_revision)
 }
 
 data DisputeView { resident: ResidentId, revision: Int, from: Date, until: Date? }
@@ -29,6 +35,7 @@ data CaseView is Json {
   read_revision: Int,
   proposal: Proposal,
   disputes: List<DisputeView>,
+  would_cover: List<Covered>?,  // what accepting an open case would record
   ruling: Ruling?,
   revision: Int,  // the register's latest, for the registrar to send back
 }
@@ -49,6 +56,7 @@ fn view(state: State, id: Str, case: Case) -> CaseView {
     read_revision: case.read_revision,
     proposal: case.proposal,
     disputes,
+    would_cover: if case.ruling is none { views.covered_by(plan_of(state, case)) } else { none },
     ruling: case.ruling,
     revision: state.revision,
   }
@@ -98,9 +106,9 @@ fn decide(registrar: Registrar, request: Request, id: Str, new: NewRuling) -> Re
   })
 }
 
-// The edit means what it did to the clerk, but may overwrite whatever the registrar has read.
+// The edit may overwrite whatever the registrar has read.
 fn accept(edit state: State, tx: Tx, id: Str, case: Case, read_by_registrar: Int) -> Int {
-  plan = planning.plan(state, case.proposal, case.read_revision)
+  plan = plan_of(state, case)
   :recorded(revision) = register.record(edit state, tx, plan, read_by_registrar, case: id)
     else fail error.conflict(
       "These dates have been edited since the revision that you read.",

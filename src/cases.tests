@@ -2,7 +2,7 @@ import json
 import tasks
 import server/scenarios { Reply }
 import ./office {
-  auditor, clerk, correction, history_of, new_address, new_resident, other_clerk, registrar,
+  auditor, clerk, correction, history_of, move, new_address, new_resident, other_clerk, registrar,
   with_server,
 }
 
@@ -133,5 +133,18 @@ test "only a registrar decides a case" {
     expect other_clerk().post("/cases/{case}/ruling", body).status() == 403
     expect auditor().post("/cases/{case}/ruling", body).status() == 403
     expect rule_on("nothing", "accept", 1).status() == 404
+  })
+}
+
+test "an accepted move stops at one that was recorded while its case waited" {
+  with_server(() => {
+    (mia, elm, oak) = (new_resident("Mia"), new_address("Elm"), new_address("Oak"))
+    path = "/residents/{mia}/moves"
+    _ = clerk().post(path, move("2015-01-01", elm, 0))
+    case = other_clerk().post(path, move("2015-01-01", oak, 0)).text_at("case")
+    _ = clerk().post(path, move("2020-01-01", none, 1))
+    expect registrar().get("/cases/{case}").text_at("would_cover.0.until") == "2020-01-01"
+    expect rule_on(case, "accept", 2).status() == 200
+    expect history_of(mia) == ["Oak 2015-01-01..2020-01-01"]
   })
 }

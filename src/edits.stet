@@ -6,13 +6,15 @@ import server/http { Accepted, Created, Reply, Request, Response }
 import server/verbs { Verbs }
 import ./access { Clerk }
 import ./planning
-import ./proposal { Correction, Proposal }
+import ./proposal { Correction, Move, Proposal }
 import ./register
 import ./state { Case, database }
 import ./timeline { AddressId }
+import ./views { Covered }
 
 pub fn add_routes(edit router: http.Router<Text>) {
   router.write("POST /residents/:id/corrections", correct)
+  router.write("POST /residents/:id/moves", move_resident)
 }
 
 // A null says "for ever" or "no address", which a forgotten field mustn't be taken for.
@@ -38,7 +40,14 @@ fn correct(clerk: Clerk, request: Request, id: Str, new: NewCorrection) -> Respo
   submit(clerk, request, :correction(correction), new.read_revision)
 }
 
-data Recorded is Json { revision: Int }
+data NewMove is Json { on: Date, to: AddressId??, read_revision: Int }
+
+fn move_resident(clerk: Clerk, request: Request, id: Str, new: NewMove) -> Response {
+  move = Move { resident: id, on: new.on, to: sent("to", new.to) }
+  submit(clerk, request, :move(move), new.read_revision)
+}
+
+data Recorded is Json { revision: Int, covers: List<Covered> }
 data Referred is Json { case: Text }
 
 // Records the edit, or else opens a case about it.
@@ -46,7 +55,8 @@ fn submit(clerk: Clerk, request: Request, proposal: Proposal, read_revision: Int
   database.write(request, clerk.caller, (state, tx) => {
     plan = planning.plan(state, proposal, read_revision)
     match register.record(edit state, tx, plan, read_revision) {
-      :recorded(revision) => Created(Recorded { revision }).respond()
+      :recorded(revision) =>
+        Created(Recorded { revision, covers: views.covered_by(plan) }).respond()
       :disputed(disputes) => {
         id = tx.new_id()
         case = Case { opened_at: tx.now, clerk: tx.user_id, read_revision, proposal, disputes }

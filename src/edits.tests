@@ -1,6 +1,6 @@
 import server/scenarios
 import ./office {
-  auditor, clerk, correction, history_of, new_address, new_resident, registrar, with_server,
+  auditor, clerk, correction, history_of, move, new_address, new_resident, registrar, with_server,
 }
 
 with scenarios
@@ -50,5 +50,50 @@ test "a correction takes a clerk and a registered resident" {
     expect registrar().post("/residents/{mia}/corrections", body).status() == 403
     expect clerk().post("/residents/nobody/corrections", body).status() == 404
     expect clerk().get("/residents/nobody/history").status() == 404
+  })
+}
+
+test "a backdated move stops at the next recorded move, whether or not the clerk read that" {
+  with_server(() => {
+    (mia, elm, oak) = (new_resident("Mia"), new_address("Elm"), new_address("Oak"))
+    path = "/residents/{mia}/moves"
+    _ = clerk().post(path, move("2020-01-01", oak, 0))
+    reply = clerk().post(path, move("2015-01-01", elm, each(0, 1)))
+    expect reply.status() == 201 and reply.text_at("covers.0.until") == "2020-01-01"
+    expect history_of(mia) == ["Elm 2015-01-01..2020-01-01", "Oak 2020-01-01.."]
+  })
+}
+
+test "moves give the same history in whatever order they're reported" {
+  with_server(() => {
+    (mia, elm) = (new_resident("Mia"), new_address("Elm"))
+    moves: List<(Text, Text?)> = [("2010-01-01", elm), ("2015-01-01", none), ("2020-01-01", elm)]
+    order = each([0, 1, 2], [0, 2, 1], [1, 0, 2], [1, 2, 0], [2, 0, 1], [2, 1, 0])
+    for revision, i in order {
+      _ = clerk().post("/residents/{mia}/moves", move(moves[i].0, moves[i].1, revision))
+    }
+
+    expect history_of(mia) == ["Elm 2010-01-01..2015-01-01", "Elm 2020-01-01.."]
+  })
+}
+
+test "a move covers no more than its clerk expected, if the next one is corrected away" {
+  with_server(() => {
+    (mia, elm, oak) = (new_resident("Mia"), new_address("Elm"), new_address("Oak"))
+    _ = clerk().post("/residents/{mia}/moves", move("2020-01-01", oak, 0))
+    _ = clerk()
+      .post("/residents/{mia}/corrections", correction("2020-01-01", "2021-01-01", none, 1))
+    expect clerk().post("/residents/{mia}/moves", move("2015-01-01", elm, 1)).status() == 201
+    expect history_of(mia) == ["Elm 2015-01-01..2020-01-01", "Oak 2021-01-01.."]
+  })
+}
+
+test "a move takes a clerk, a registered resident and a destination" {
+  with_server(() => {
+    path = "/residents/{new_resident("Mia")}/moves"
+    expect auditor().post(path, move("2020-01-01", none, 0)).status() == 403
+    expect clerk().post("/residents/nobody/moves", move("2020-01-01", none, 0)).status() == 404
+    expect clerk().post(path, move("2020-01-01", "nowhere", 0)).text_at("field") == "to"
+    expect clerk().post(path, `{"on":"2020-01-01","read_revision":0}`).text_at("field") == "to"
   })
 }

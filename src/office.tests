@@ -42,6 +42,10 @@ pub fn correction(from: Str, until: Str?, address: Str?, read_revision: Int) -> 
     .finish()
 }
 
+pub fn move(on: Str, to: Str?, read_revision: Int) -> Text {
+  json.object().put("on", on).put("to", to).put("read_revision", read_revision).finish()
+}
+
 // Returns a line such as "Elm 2010-01-01..2015-01-01" for each of the resident's periods.
 pub fn history_of(resident: Str, query: Str = "") -> List<Text> {
   reply = auditor().get("/residents/{resident}/history?{query}")

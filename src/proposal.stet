@@ -4,10 +4,13 @@ import time { Date }
 import ./state { ResidentId }
 import ./timeline { AddressId }
 
-pub type Proposal = correction(Correction)
+pub type Proposal = correction(Correction) | move(Move)
 pub Proposal is Json { tag = :member("kind") }
 
 pub data Correction { resident: ResidentId, from: Date, until: Date?, address: AddressId? }
   where until is none or (until is some(end) and from < end)
 
 pub Correction is Json { writes_null = true }
+
+pub data Move { resident: ResidentId, on: Date, to: AddressId? }
+pub Move is Json { writes_null = true }

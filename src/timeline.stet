@@ -42,6 +42,11 @@ fn Timeline.home_after(self, count: Int) -> AddressId? {
 
 pub fn Timeline.home_on(self, day: Date) -> AddressId? { @home_after(@count_through(day)) }
 
+// The days from this one up to the next recorded move.
+pub fn Timeline.until_next_move(self, from: Date) -> Period {
+  Period { from, until: @moves.get(@count_through(from))?.on }
+}
+
 pub fn Timeline.is_home_throughout(self, home: AddressId?, period: Period) -> Bool {
   inside = @moves[@count_before(period.from)..@count_before_end(period)]
   @home_on(period.from) == home and inside.all(move => move.home == home)
