@@ -1,30 +1,117 @@
-// The routes that say who lived where.
+// The routes that say who lived where, as the register believes now or as it once did.
 import error
 import json { Json }
 import time { Date }
 import server/http { Request, SignedIn }
 import server/verbs { Verbs }
+import ./pages { Page, PageSize }
 import ./register
-import ./state { database }
-import ./timeline { AddressId }
+import ./state { database, State }
+import ./timeline { AddressId, Kind }
+import ./views { ResidentView }
 
 pub fn add_routes(edit router: http.Router<Text>) {
   router.read("GET /residents/:id/history", show_history)
+  router.read("GET /residents/:id/edits", list_edits)
+  router.read("GET /addresses/:id/residents", show_occupants)
+}
+
+// Which of the register's beliefs a question is about. With neither field, it's the latest. An
+// empty one is refused, so that a date that was left blank doesn't get today's answer.
+data AsOf { known_on: Date?, revision: Int? }
+AsOf is http.Query { null_is_none = false }
+
+// `is_final` says that the same question will always get the same answer.
+data Viewpoint { revision: Int, is_final: Bool }
+
+fn AsOf.viewpoint(self, state: State) -> Viewpoint {
+  match (@known_on, @revision) {
+    (none, none) => Viewpoint { revision: state.revision, is_final: false }
+    (some(day), none) => Viewpoint {
+      revision: register.revision_on(state, day),
+      is_final: day < state.today,
+    }
+    (none, some(revision)) => {
+      register.check_revision(state, "revision", revision)
+      Viewpoint { revision, is_final: true }
+    }
+    (some(_), some(_)) => fail error.bad_request("Give known_on or revision, and not both.")
+  }
 }
 
 data StayView { from: Date, until: Date?, address: AddressId }
 StayView is Json { writes_null = true }
 
-data History is Json { revision: Int, periods: List<StayView> }
+data History is Json { revision: Int, is_final: Bool, periods: List<StayView>, moves: List<Date> }
 
-fn show_history(_: SignedIn<Text>, request: Request, id: Str) -> History {
+fn show_history(_: SignedIn<Text>, request: Request, id: Str, as_of: AsOf) -> History {
   database.read(request, state => {
     if not state.residents.has(id) { fail error.not_found() }
-    believed = register.timeline_at(state, id, state.revision)
+    Viewpoint { revision, is_final } = as_of.viewpoint(state)
+    believed = register.timeline_at(state, id, revision)
     periods = believed.stays().map(stay => {
       StayView { from: stay.period.from, until: stay.period.until, address: stay.address }
     })
 
-    History { revision: state.revision, periods }
+    History { revision, is_final, periods, moves: believed.moves.map(move => move.on) }
+  })
+}
+
+data OnDay is http.Query { on: Date }
+data Occupants is Json { revision: Int, is_final: Bool, residents: List<ResidentView> }
+
+fn show_occupants(
+  _: SignedIn<Text>,
+  request: Request,
+  id: Str,
+  day: OnDay,
+  as_of: AsOf,
+) -> Occupants {
+  database.read(request, state => {
+    if not state.addresses.has(id) { fail error.not_found() }
+    Viewpoint { revision, is_final } = as_of.viewpoint(state)
+    residents = register.occupants(state, id, day.on, revision).map(resident => {
+      row = state.residents.get(resident) else panic("only a registered resident has statements")
+      ResidentView { id: resident, name: row.name }
+    })
+
+    Occupants { revision, is_final, residents }
+  })
+}
+
+data Wanted is http.Query { cursor: Text = "", limit: PageSize = pages.usual_size }
+
+data EditView {
+  revision: Int,
+  known_on: Date,
+  recorded_at: Moment,
+  recorded_by: Text,
+  case: Text?,
+  kind: Kind,
+  from: Date,
+  until: Date?,
+  address: AddressId?,
+}
+
+EditView is Json { writes_null = true }
+
+fn list_edits(_: SignedIn<Text>, request: Request, id: Str, wanted: Wanted) -> Page<EditView> {
+  database.read(request, state => {
+    if not state.residents.has(id) { fail error.not_found() }
+    rows = state.statements.all().under(id)
+    pages.of(rows.page(wanted.cursor, wanted.limit, ((_, number), statement) => {
+      revision = state.revisions.get(number) else panic("every statement is part of a revision")
+      EditView {
+        revision: number,
+        known_on: revision.day,
+        recorded_at: revision.at,
+        recorded_by: revision.by,
+        case: revision.case,
+        kind: statement.kind,
+        from: statement.period.from,
+        until: statement.period.until,
+        address: statement.home,
+      }
+    }))
   })
 }

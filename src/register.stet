@@ -1,6 +1,7 @@
 // The register is a list of statements that only grows. What it believed at a revision is worked
 // out from the statements up to that one, so nothing that arrives later can change it.
 import error
+import time { Date }
 import server/saved_state { Tx }
 import ./state { Dispute, ResidentId, Revision, State }
 import ./timeline { Statement, Timeline }
@@ -10,6 +11,23 @@ pub type Plan = Map<ResidentId, Statement>
 
 pub fn timeline_at(state: State, resident: Str, revision: Int) -> Timeline {
   timeline.replay(state.statements.all().under(resident).through((resident, revision)).values())
+}
+
+// Who lived at the address on this day, as the register believed at this revision.
+pub fn occupants(state: State, address: Str, day: Date, revision: Int) -> List<ResidentId> {
+  var ever_there = state.statements.all_with_key(it => it.home, address).keys().map(key => key.0)
+  ever_there.dedup()
+  ever_there.filter(resident => timeline_at(state, resident, revision).home_on(day) == address)
+}
+
+// The latest revision at the end of this day, or 0 if there was none yet.
+pub fn revision_on(state: State, day: Date) -> Int {
+  latest = state.revisions.all_by(it => it.day).through(day).reversed().limit(1).keys()
+  latest.first() else 0
+}
+
+pub fn close_past_days(edit state: State, now: Moment) {
+  if state.today < time.date(now) { state.today = time.date(now) }
 }
 
 // Fails with 400 if the revision, which came from this field of a request, doesn't exist yet.
@@ -37,8 +55,15 @@ pub fn record(
 
   if not disputes.is_empty() { return :disputed(disputes) }
 
+  close_past_days(edit state, tx.now)
   state.revision += 1
-  state.revisions.insert(state.revision, Revision { at: tx.now, by: tx.user_id, case })
+  state.revisions.insert(state.revision, Revision {
+    day: state.today,
+    at: tx.now,
+    by: tx.user_id,
+    case,
+  })
+
   for resident, statement in plan {
     state.statements.insert((resident, state.revision), statement)
   }

@@ -6,7 +6,8 @@ import server/verbs { Verbs }
 import ./access { Clerk }
 import ./names { Name }
 import ./pages { Page, PageSize }
-import ./state { database, Resident, ResidentId }
+import ./state { database, Resident }
+import ./views { ResidentView }
 
 pub fn add_routes(edit router: http.Router<Text>) {
   router.write("POST /residents", register)
@@ -15,7 +16,6 @@ pub fn add_routes(edit router: http.Router<Text>) {
 }
 
 data NewResident is Json { name: Name }
-data ResidentView is Json { id: ResidentId, name: Text }
 
 fn register(clerk: Clerk, request: Request, new: NewResident) -> Response {
   database.write(request, clerk.caller, (state, tx) => {

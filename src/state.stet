@@ -1,4 +1,5 @@
 // The stored data, and the rules that every change to it has to pass.
+import time { Date }
 import server/saved_state { Tx }
 import server/store { InMemory, Table }
 import ./access
@@ -29,7 +30,20 @@ AddressIndexes is store.Indexes<AddressId, Address> {
 
 // When an edit was recorded, and by whom. Revisions are numbered from 1 across the whole register,
 // so one number says what a clerk had read about any number of residents.
-pub data Revision { at: Moment, by: Text, case: Text? }
+pub data Revision { day: Date, at: Moment, by: Text, case: Text? }
+pub data RevisionIndexes { day: store.Index<(Date, Int)> }
+
+RevisionIndexes is store.Indexes<Int, Revision> {
+  fn add_keys(edit self, number: Int, revision: Revision) { @day.add((revision.day, number)) }
+}
+
+pub data StatementIndexes { home: store.Index<AddressId> }
+
+StatementIndexes is store.Indexes<(ResidentId, Int), Statement> {
+  fn add_keys(edit self, _key: (ResidentId, Int), statement: Statement) {
+    if statement.home is some(address) { @home.add(address) }
+  }
+}
 
 // An edit that contradicts this revision, which its sender hadn't read. Both cover `period`.
 pub data Dispute { resident: ResidentId, revision: Int, period: Period }
@@ -63,9 +77,14 @@ pub data State {
   residents: Table<ResidentId, Resident, InMemory, ResidentIndexes> = Table(),
   addresses: Table<AddressId, Address, InMemory, AddressIndexes> = Table(),
   revision: Int = 0,  // the latest
-  revisions: Table<Int, Revision> = Table(),
-  statements: Table<(ResidentId, Int), Statement> = Table(),  // by resident and revision
+  revisions: Table<Int, Revision, InMemory, RevisionIndexes> = Table(),
+  // By resident and revision.
+  statements: Table<(ResidentId, Int), Statement, InMemory, StatementIndexes> = Table(),
   cases: Table<Text, Case, InMemory, CaseIndexes> = Table(),
+
+  // The day that new revisions belong to. It follows the machine's clock, but never goes back, so
+  // all earlier days are closed.
+  today: Date = Date { year: 1970, month: 1, day: 1 },
 }
 
 pub State is store.Tables
@@ -75,7 +94,7 @@ pub const database = saved_state.Database<State>.new()
 pub State is saved_state.Stored {
   fn rules(before: State, after: State, edit tx: Tx) {
     // A new table won't compile until it's listed here.
-    State { residents, addresses, revision, revisions, statements, cases } = after
+    State { residents, addresses, revision, revisions, statements, cases, today } = after
 
     names_stay = residents.all_old_rows(before.residents, _ => false)
       and addresses.all_old_rows(before.addresses, _ => false)
@@ -90,6 +109,10 @@ pub State is saved_state.Stored {
       })
 
     tx.guard_rule("a past revision never changes", past_stays)
+
+    days_stay_closed = before.today <= today
+      and revisions.all_new_values(before.revisions, row => row.day, day => day == today)
+    tx.guard_rule("a closed day gets no new revision", days_stay_closed)
 
     decided_once = cases.all_changes(before.cases, (_, was, now) => match (was, now) {
       (none, some(opened)) => opened.ruling is none

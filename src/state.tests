@@ -74,3 +74,12 @@ test "a case is decided once, by a registrar" {
   expect not is_allowed(state => state.cases.insert("new", decided_case))
   expect not is_allowed(state => state.cases.remove("open"))
 }
+
+test "a closed day gets no new revision" {
+  yesterday = time.date(now - 24h)
+  expect not is_allowed(state => state.today = yesterday)
+  expect not is_allowed(state => {
+    state.revision = 2
+    state.revisions.insert(2, Revision { day: yesterday, at: now, by: "ann", case: none })
+  })
+}

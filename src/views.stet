@@ -5,6 +5,8 @@ import ./register { Plan }
 import ./state { ResidentId }
 import ./timeline { AddressId }
 
+pub data ResidentView is Json { id: ResidentId, name: Text }
+
 // The days that an edit covers for one resident.
 pub data Covered { resident: ResidentId, from: Date, until: Date?, address: AddressId? }
 pub Covered is Json { writes_null = true }
