@@ -1,4 +1,4 @@
-import server/scenarios { Reply, day, move_clock }
+import server/scenarios { Reply, day, kill, move_clock, start, wait }
 import ./office {
   auditor, clerk, correction, history_of, move, new_address, new_resident, other_clerk, with_server,
 }
@@ -79,5 +79,22 @@ test "a resident's edits say who recorded what, and when" {
     expect edits.text_at("items.1.recorded_by") == "bo@southby"
     expect edits.text_at("items.1.known_on") == "2027-03-03"
     expect edits.text_at("items.1.address") == oak
+  })
+}
+
+test "a quiet day is closed too, and stays closed if the clock is set back" {
+  with_server(() => {
+    (mia, _, oak) = two_beliefs()
+    move_clock(day)
+    wait(2m)
+    answer = who_lived_at(oak, "on=2015-06-01&known_on=2027-03-03")
+    expect answer.json_at("is_final") == "true" and answer.contains("Mia")
+
+    kill()
+    move_clock(-48h)
+    start([])
+    expect clerk().post("/residents/{mia}/moves", move("2015-02-01", none, 2)).status() == 201
+    expect who_lived_at(oak, "on=2015-06-01&known_on=2027-03-03").body == answer.body
+    expect names_at(oak, "on=2015-06-01&known_on=2027-03-04").is_empty()
   })
 }

@@ -11,6 +11,7 @@ import ./addresses
 import ./cases
 import ./edits
 import ./history
+import ./midnight
 import ./residents
 import ./state { database }
 
@@ -20,6 +21,7 @@ fn add_routes(edit router: http.Router<Text>) {
   edits.add_routes(edit router)
   cases.add_routes(edit router)
   history.add_routes(edit router)
+  router.background(midnight.keep_closing_days)
   router.health("/healthz", () => true)
 }
 
