@@ -1,9 +1,8 @@
-import json
 import tasks
-import server/scenarios { Reply }
+import server/scenarios
 import ./office {
   auditor, clerk, correction, history_of, move, new_address, new_resident, other_clerk, registrar,
-  with_server,
+  rule_on, with_server,
 }
 
 with scenarios
@@ -75,11 +74,6 @@ fn open_case() -> (Text, Text) {
   path = "/residents/{mia}/corrections"
   _ = clerk().post(path, correction("2010-01-01", none, elm, 0))
   (mia, other_clerk().post(path, correction("2015-01-01", none, oak, 0)).text_at("case"))
-}
-
-fn rule_on(case: Str, decision: Str, read_revision: Int) -> Reply {
-  body = json.object().put("decision", decision).put("reason", "Saw the lease.")
-  registrar().post("/cases/{case}/ruling", body.put("read_revision", read_revision).finish())
 }
 
 test "an accepted edit is recorded, and its case leaves the queue" {

@@ -6,15 +6,16 @@ import server/http { Accepted, Created, Reply, Request, Response }
 import server/verbs { Verbs }
 import ./access { Clerk }
 import ./planning
-import ./proposal { Correction, Move, Proposal }
+import ./proposal { Correction, HouseholdMove, Move, Proposal }
 import ./register
-import ./state { Case, database }
+import ./state { Case, database, ResidentId }
 import ./timeline { AddressId }
 import ./views { Covered }
 
 pub fn add_routes(edit router: http.Router<Text>) {
   router.write("POST /residents/:id/corrections", correct)
   router.write("POST /residents/:id/moves", move_resident)
+  router.write("POST /addresses/:id/household-moves", move_household)
 }
 
 // A null says "for ever" or "no address", which a forgotten field mustn't be taken for.
@@ -45,6 +46,23 @@ data NewMove is Json { on: Date, to: AddressId??, read_revision: Int }
 fn move_resident(clerk: Clerk, request: Request, id: Str, new: NewMove) -> Response {
   move = Move { resident: id, on: new.on, to: sent("to", new.to) }
   submit(clerk, request, :move(move), new.read_revision)
+}
+
+data NewHouseholdMove is Json {
+  on: Date,
+  to: AddressId??,
+  staying: List<ResidentId> = [],
+  read_revision: Int,
+}
+
+fn move_household(clerk: Clerk, request: Request, id: Str, new: NewHouseholdMove) -> Response {
+  to = sent("to", new.to)
+  if to == id {
+    fail error.with_field(error.bad_request("must be another address"), "to")
+  }
+
+  move = HouseholdMove { leaving: id, on: new.on, to, staying: new.staying }
+  submit(clerk, request, :household_move(move), new.read_revision)
 }
 
 data Recorded is Json { revision: Int, covers: List<Covered> }

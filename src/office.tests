@@ -1,7 +1,7 @@
 // The staff, and the steps that scenes share. A scene runs the real server on a simulated network,
 // disk and clock, starting on 2027-03-01.
 import json
-import server/scenarios { TestClient, as_user }
+import server/scenarios { Reply, TestClient, as_user }
 import ./main
 
 const staff_file = """
@@ -44,6 +44,16 @@ pub fn correction(from: Str, until: Str?, address: Str?, read_revision: Int) -> 
 
 pub fn move(on: Str, to: Str?, read_revision: Int) -> Text {
   json.object().put("on", on).put("to", to).put("read_revision", read_revision).finish()
+}
+
+pub fn household_move(on: Str, to: Str?, staying: List<Text>, read_revision: Int) -> Text {
+  body = json.object().put("on", on).put("to", to).put("staying", staying)
+  body.put("read_revision", read_revision).finish()
+}
+
+pub fn rule_on(case: Str, decision: Str, read_revision: Int) -> Reply {
+  body = json.object().put("decision", decision).put("reason", "Saw the lease.")
+  registrar().post("/cases/{case}/ruling", body.put("read_revision", read_revision).finish())
 }
 
 // Returns a line such as "Elm 2010-01-01..2015-01-01" for each of the resident's periods.

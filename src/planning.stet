@@ -2,7 +2,7 @@
 import error
 import time { Date }
 import ./period { Period }
-import ./proposal { Correction, Move, Proposal }
+import ./proposal { Correction, HouseholdMove, Move, Proposal }
 import ./register { Plan }
 import ./state { State }
 import ./timeline { AddressId, Statement, Timeline }
@@ -13,6 +13,7 @@ pub fn plan(state: State, proposal: Proposal, read_revision: Int) -> Plan {
   match proposal {
     :correction(correction) => plan_correction(state, correction)
     :move(move) => plan_move(state, move, read_revision)
+    :household_move(move) => plan_household_move(state, move, read_revision)
   }
 }
 
@@ -31,6 +32,35 @@ fn plan_move(state: State, move: Move, read_revision: Int) -> Plan {
   Map.of_pairs([(move.resident, beliefs.move(move.on, move.to))])
 }
 
+fn plan_household_move(state: State, move: HouseholdMove, read_revision: Int) -> Plan {
+  if not state.addresses.has(move.leaving) { fail error.not_found() }
+  check_address(state, "to", move.to)
+  if not move.staying.all(resident => state.residents.has(resident)) {
+    fail error.with_field(error.bad_request("has someone who isn't registered"), "staying")
+  }
+
+  moves = members_moves(state, move, read_revision, members_at: state.revision)
+  if not moves.is_empty() { return moves }
+
+  // Unread edits may have taken the whole household somewhere else. The move is then about the
+  // people that the clerk saw there, so that the contradiction reaches a registrar.
+  members_moves(state, move, read_revision, members_at: read_revision)
+}
+
+// The members are those who lived there the day before, which leaves out the next tenants.
+fn members_moves(state: State, move: HouseholdMove, read_revision: Int, members_at: Int) -> Plan {
+  var moves: Plan = Map()
+  eve = move.on.plus_days(-1) else return moves
+  staying = Set.of(move.staying)
+  for member in register.occupants(state, move.leaving, eve, members_at) {
+    beliefs = beliefs_about(state, member, read_revision)
+    if staying.has(member) or beliefs.agree_on_absence(move.leaving, move.on) { continue }
+    moves[member] = beliefs.move(move.on, move.to)
+  }
+
+  moves
+}
+
 // One resident's timeline as the clerk read it, and as it is now.
 data Beliefs { as_read: Timeline, now: Timeline }
 
@@ -39,6 +69,12 @@ fn beliefs_about(state: State, resident: Str, read_revision: Int) -> Beliefs {
     as_read: register.timeline_at(state, resident, read_revision),
     now: register.timeline_at(state, resident, state.revision),
   }
+}
+
+// A member who goes elsewhere on the day of a household's move is left out, but only if the clerk
+// knew. Otherwise the two moves may contradict each other.
+fn Beliefs.agree_on_absence(self, address: Str, day: Date) -> Bool {
+  @as_read.home_on(day) != address and @now.home_on(day) != address
 }
 
 // A move stops at the next one. That includes one that the clerk read and that has since been

@@ -4,7 +4,7 @@ import time { Date }
 import ./state { ResidentId }
 import ./timeline { AddressId }
 
-pub type Proposal = correction(Correction) | move(Move)
+pub type Proposal = correction(Correction) | move(Move) | household_move(HouseholdMove)
 pub Proposal is Json { tag = :member("kind") }
 
 pub data Correction { resident: ResidentId, from: Date, until: Date?, address: AddressId? }
@@ -14,3 +14,6 @@ pub Correction is Json { writes_null = true }
 
 pub data Move { resident: ResidentId, on: Date, to: AddressId? }
 pub Move is Json { writes_null = true }
+
+pub data HouseholdMove { leaving: AddressId, on: Date, to: AddressId?, staying: List<ResidentId> }
+pub HouseholdMove is Json { writes_null = true }

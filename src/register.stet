@@ -48,6 +48,10 @@ pub fn record(
   read_revision: Int,
   case: Text? = none,
 ) -> Outcome {
+  if plan.is_empty() {
+    fail error.conflict("Nobody who lived there then is left to move.", code: "nobody_to_move")
+  }
+
   var disputes = List<Dispute>()
   for resident, statement in plan {
     disputes.append(disputes_over(state, resident, statement, read_revision))

@@ -1,0 +1,108 @@
+import server/scenarios { Reply }
+import ./office {
+  auditor, clerk, history_of, household_move, move, new_address, new_resident, other_clerk, rule_on,
+  with_server,
+}
+
+with scenarios
+
+data Street { elm: Text, oak: Text, ash: Text, mia: Text, leo: Text }
+
+// Mia and Leo have lived at Elm since 2010, and the register is at revision 2.
+fn Street.new() -> Street {
+  (elm, mia, leo) = (new_address("Elm"), new_resident("Mia"), new_resident("Leo"))
+  record_move(mia, "2010-01-01", elm)
+  record_move(leo, "2010-01-01", elm)
+  Street { elm, oak: new_address("Oak"), ash: new_address("Ash"), mia, leo }
+}
+
+fn record_move(resident: Str, on: Str, to: Str) {
+  revision = clerk().get("/residents/{resident}/history").int_at("revision")
+  expect clerk().post("/residents/{resident}/moves", move(on, to, revision)).status() == 201
+}
+
+fn Street.leave_elm(self, on: Str, to: Str, read_revision: Int, staying: List<Text> = []) -> Reply {
+  other_clerk()
+    .post("/addresses/{@elm}/household-moves", household_move(on, to, staying, read_revision))
+}
+
+test "a household move takes those who lived there then, each as far as their own next move" {
+  with_server(() => {
+    street = Street()
+    (left, leaves, arrives, lodger) =
+      (new_resident("A"), new_resident("B"), new_resident("C"), new_resident("D"))
+    for resident in [left, leaves, lodger] { record_move(resident, "2010-01-01", street.elm) }
+    record_move(left, "2012-01-01", street.ash)
+    record_move(leaves, "2015-01-01", street.ash)
+    record_move(arrives, "2015-01-01", street.elm)
+    record_move(street.leo, "2020-01-01", street.ash)
+
+    expect street.leave_elm("2015-01-01", street.oak, 9, [lodger]).int_at("covers.size") == 2
+    expect history_of(street.mia) == ["Elm 2010-01-01..2015-01-01", "Oak 2015-01-01.."]
+    expect history_of(street.leo)
+      == ["Elm 2010-01-01..2015-01-01", "Oak 2015-01-01..2020-01-01", "Ash 2020-01-01.."]
+    for resident in [left, leaves, arrives, lodger] {
+      expect history_of(resident) == history_of(resident, "revision=9")
+    }
+  })
+}
+
+test "someone who had left isn't taken along, though the clerk hadn't read that" {
+  with_server(() => {
+    street = Street()
+    record_move(street.leo, "2012-01-01", street.ash)
+    expect street.leave_elm("2015-01-01", street.oak, 2).status() == 201
+    expect history_of(street.mia).last() == "Oak 2015-01-01.."
+    expect history_of(street.leo).last() == "Ash 2012-01-01.."
+  })
+}
+
+test "a dispute about one member holds back the whole household" {
+  with_server(() => {
+    street = Street()
+
+    // The clerk hasn't read that Leo left on the same day, or else that Pia had moved in.
+    (disputed, on, to) =
+      each((street.leo, "2015-01-01", street.ash), (new_resident("Pia"), "2014-01-01", street.elm))
+    record_move(disputed, on, to)
+
+    case = street.leave_elm("2015-01-01", street.oak, 2).text_at("case")
+    expect auditor().get("/cases/{case}").text_at("disputes.0.resident") == disputed
+    expect history_of(street.mia) == ["Elm 2010-01-01.."]
+
+    expect rule_on(case, "accept", 3).status() == 200
+    for resident in [street.mia, street.leo, disputed] {
+      expect history_of(resident).last() == "Oak 2015-01-01.."
+    }
+  })
+}
+
+test "a household's move that's reported twice goes to a registrar only if the reports differ" {
+  with_server(() => {
+    street = Street()
+    expect street.leave_elm("2015-01-01", street.oak, 2).status() == 201
+    expect street.leave_elm("2015-01-01", street.oak, 2).status() == 201
+    expect street.leave_elm("2015-01-01", street.ash, 2).status() == 202
+    expect street.leave_elm("2015-01-05", street.ash, 2).status() == 202
+    expect history_of(street.mia) == ["Elm 2010-01-01..2015-01-01", "Oak 2015-01-01.."]
+  })
+}
+
+test "a household move that makes no sense is refused" {
+  with_server(() => {
+    street = Street()
+    for on in ["0000-01-01", "2010-01-01"] {
+      expect street.leave_elm(on, street.oak, 2).text_at("error") == "nobody_to_move"
+    }
+
+    for to in [street.elm, "nowhere"] {
+      expect street.leave_elm("2015-01-01", to, 2).text_at("field") == "to"
+    }
+
+    expect street.leave_elm("2015-01-01", street.oak, 2, ["nobody"]).text_at("field") == "staying"
+
+    body = household_move("2015-01-01", street.oak, [], 2)
+    expect clerk().post("/addresses/nowhere/household-moves", body).status() == 404
+    expect auditor().post("/addresses/{street.elm}/household-moves", body).status() == 403
+  })
+}
