@@ -1,0 +1,61 @@
+// Tests of the server as a whole.
+import tasks
+import server/access_test { Customer }
+import server/request_search
+import server/scenarios { anonymous }
+import ./office {
+  auditor, clerk, correction, history_of, household_move, move, new_address, new_resident,
+  registrar, rule_on, with_server,
+}
+
+with scenarios
+
+test "whatever fails, a household moves together, and a retry doesn't record it twice" {
+  with_server(() => {
+    (elm, oak) = (new_address("Elm"), new_address("Oak"))
+    (mia, leo) = (new_resident("Mia"), new_resident("Leo"))
+    for id in [mia, leo] {
+      _ = clerk().post("/residents/{id}/moves", move("2010-01-01", elm, 0))
+    }
+
+    sender = clerk().with_header("idempotency-key", "the-move")
+    (path, body) = ("/addresses/{elm}/household-moves", household_move("2015-01-01", oak, [], 2))
+    reply = simulate(() => sender.post(path, body))
+    expect history_of(mia) == history_of(leo)
+    if reply.end is :status(201) { expect history_of(mia).size == 2 }
+
+    expect sender.post(path, body).int_at("revision") == 3
+    expect auditor().get("/residents/{leo}/edits").int_at("items.size") == 2
+  })
+}
+
+// Sends each kind of edit and leaves a case open, so that generated requests have some to copy.
+fn set_up(name: Str) -> Customer {
+  (resident, elm, oak) = (new_resident(name), new_address("{name} Elm"), new_address("{name} Oak"))
+  path = "/residents/{resident}"
+  revision = clerk().post("{path}/moves", move("2010-01-01", elm, 0)).int_at("revision")
+  lodgers: List<Text> = [new_resident("{name} A"), new_resident("{name} B")]
+  to_oak = household_move("2015-01-01", oak, lodgers, revision)
+  _ = clerk().post("/addresses/{elm}/household-moves", to_oak)
+  disputed = correction("2011-01-01", "2012-01-01", oak, 0)
+  _ = rule_on(clerk().post("{path}/corrections", disputed).text_at("case"), "accept", revision)
+  _ = clerk().post("{path}/moves", move("2020-01-01", none, 0))
+  _ = auditor().get("/addresses/{elm}/residents?on=2010-01-01")
+  Customer {
+    people: [clerk(), registrar(), auditor()],
+    refused: [
+      (auditor(), "POST /*"),
+      (registrar(), "POST /* except /cases/*"),
+      (clerk(), "POST /cases/*"),
+    ],
+  }
+}
+
+test "no route is open to a stranger, or to the wrong role" {
+  set_time_limit(5m)
+  access_test.run(with_server, set_up, [:shared("/*")])
+}
+
+test "no sequence of requests breaks a rule" (seed: request_search.Seed) {
+  request_search.run(with_server, seed, set_up)
+}
