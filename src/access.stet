@@ -23,7 +23,11 @@ pub check Registrar { pub readonly caller: SignedIn<Text> }
 pub Registrar is verbs.Caller<Text> {
   checks = ["registrar"]
   fn admit(take by: SignedIn<Text>, _given: (), edit _tx: NoDatabase) -> Registrar {
-    if by.role != registrar_role { fail error.forbidden("Only a registrar may do this.") }
+    check_registrar(by.role)
     Registrar { caller: by }
   }
+}
+
+pub fn check_registrar(role: Int) {
+  if role != registrar_role { fail error.forbidden("Only a registrar may do this.") }
 }

@@ -89,6 +89,7 @@ data NewRuling is Json { decision: Decision, reason: Reason, read_revision: Int 
 
 fn decide(registrar: Registrar, request: Request, id: Str, new: NewRuling) -> Response {
   database.write(request, registrar.caller, (state, tx) => {
+    access.check_registrar(tx.role)  // The proof of `State.rules` sees only this change.
     var case = error.found(state.cases.get(id))
     register.check_revision(state, "read_revision", new.read_revision)
     if case.ruling is not none {

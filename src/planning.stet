@@ -80,6 +80,18 @@ fn Beliefs.agree_on_absence(self, address: Str, day: Date) -> Bool {
 // A move stops at the next one. That includes one that the clerk read and that has since been
 // corrected away, because the clerk meant to say nothing about the days beyond it.
 fn Beliefs.move(self, on: Date, to: AddressId?) -> Statement {
+  claim result.period.from == on and result.home == to
+
+  // It never covers the day of a later move, or any day after that.
+  claim every later in @now.moves {
+    if on < later.on { not result.period.ends_after(later.on) }
+  }
+
+  // Nothing else cuts it short.
+  claim if result.period.until is some(end) {
+    @now.moves.any(next => next.on == end) or @as_read.moves.any(next => next.on == end)
+  }
+
   period = @now.until_next_move(on).overlap(@as_read.until_next_move(on))
     else panic("both periods begin on the same day")
   Statement { kind: :move, period, home: to }

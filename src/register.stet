@@ -9,8 +9,45 @@ import ./timeline { Statement, Timeline }
 // What one edit says about each resident that it concerns.
 pub type Plan = Map<ResidentId, Statement>
 
+// A statement with its resident and revision.
+type Entry = ((ResidentId, Int), Statement)
+
 pub fn timeline_at(state: State, resident: Str, revision: Int) -> Timeline {
-  timeline.replay(state.statements.all().under(resident).through((resident, revision)).values())
+  timeline.replay(entries_through(state, resident, revision).map(entry => entry.1))
+}
+
+fn entries_through(state: State, resident: Str, revision: Int) -> List<Entry> {
+  claim result.strictly_sorted((a, b) => a.0 < b.0)
+  claim every (key, statement) in result {
+    key.0 == resident
+      and key.1 <= revision
+      and identical(state.statements.row(key), some(statement))
+  }
+
+  claim every key: (ResidentId, Int) {
+    if key.0 == resident and key.1 <= revision and state.statements.row(key) is some(statement) {
+      result.has((key, statement))
+    }
+  }
+
+  state.statements.all().under(resident).through((resident, revision)).to_list()
+}
+
+// `State.rules` only lets a change add statements to a new revision. This is why that's enough.
+pub proof fn past_beliefs_stay(before: State, after: State, resident: Text, revision: Int) {
+  require every key: (ResidentId, Int) {
+    if key.1 <= revision {
+      identical(after.statements.row(key), before.statements.row(key))
+    }
+  }
+
+  claim timeline_at(after, resident, revision) == timeline_at(before, resident, revision)
+
+  was = entries_through(before, resident, revision)
+  now = entries_through(after, resident, revision)
+  prove every entry in was { now.has(entry) }
+  prove every entry in now { was.has(entry) }
+  same_members_sorted(was, now, (a, b) => a.0 < b.0)
 }
 
 // Who lived at the address on this day, as the register believed at this revision.
@@ -48,13 +85,20 @@ pub fn record(
   read_revision: Int,
   case: Text? = none,
 ) -> Outcome {
+  claim if fails or result is :disputed(_) { identical(state, old state) }
+  claim if succeeds and result is :recorded(revision) {
+    every resident, statement in plan { state.statements.row((resident, revision)) == statement }
+  }
+
   if plan.is_empty() {
     fail error.conflict("Nobody who lived there then is left to move.", code: "nobody_to_move")
   }
 
   var disputes = List<Dispute>()
   for resident, statement in plan {
-    disputes.append(disputes_over(state, resident, statement, read_revision))
+    believed = timeline_at(state, resident, state.revision)
+    unread = entries_after(state, resident, read_revision)
+    disputes.append(disputes_over(statement, believed, unread))
   }
 
   if not disputes.is_empty() { return :disputed(disputes) }
@@ -75,15 +119,35 @@ pub fn record(
   :recorded(state.revision)
 }
 
-fn disputes_over(
-  state: State,
-  resident: Str,
-  statement: Statement,
-  read_revision: Int,
-) -> List<Dispute> {
-  believed = timeline_at(state, resident, state.revision)
-  unread = state.statements.all().under(resident).after((resident, read_revision)).to_list()
-  unread.filter_map((((_, revision), other)) => {
+fn entries_after(state: State, resident: Str, revision: Int) -> List<Entry> {
+  claim every entry in result { entry.0.0 == resident and entry.0.1 > revision }
+  claim every later: Int {
+    if later > revision and state.statements.row((resident, later)) is some(statement) {
+      result.any(entry => entry.1 == statement)
+    }
+  }
+
+  state.statements.all().under(resident).after((resident, revision)).to_list()
+}
+
+fn disputes_over(statement: Statement, believed: Timeline, unread: [Entry]) -> List<Dispute> {
+  // Edits to separate periods are never in dispute.
+  claim if unread.all(entry => statement.period.overlap(entry.1.period) is none) {
+    result.is_empty()
+  }
+
+  // With no dispute, the statement changes no day that an unread one covers.
+  claim if result.is_empty() {
+    every entry in unread {
+      every day: Date {
+        if entry.1.period.covers(day) and statement.period.covers(day) {
+          believed.home_on(day) == statement.home
+        }
+      }
+    }
+  }
+
+  unread.filter_map((((resident, revision), other)) => {
     period = try statement.period.overlap(other.period)
     if believed.is_home_throughout(statement.home, period) { return none }
     Dispute { resident, revision, period }

@@ -98,7 +98,8 @@ pub State is saved_state.Stored {
 
     names_stay = residents.all_old_rows(before.residents, _ => false)
       and addresses.all_old_rows(before.addresses, _ => false)
-    tx.guard_rule("what's registered stays as it is", names_stay)
+    kept_names_stay = tx.keeps_rule("what's registered stays as it is", names_stay)
+    proved require kept_names_stay
 
     past_stays = before.revision <= revision
       and revisions.all_changes(before.revisions, (number, was, _) => {
@@ -108,11 +109,13 @@ pub State is saved_state.Stored {
         was is none and before.revision < number <= revision
       })
 
-    tx.guard_rule("a past revision never changes", past_stays)
+    kept_past_stays = tx.keeps_rule("a past revision never changes", past_stays)
+    proved require kept_past_stays
 
     days_stay_closed = before.today <= today
       and revisions.all_new_values(before.revisions, row => row.day, day => day == today)
-    tx.guard_rule("a closed day gets no new revision", days_stay_closed)
+    kept_days_stay_closed = tx.keeps_rule("a closed day gets no new revision", days_stay_closed)
+    proved require kept_days_stay_closed
 
     decided_once = cases.all_changes(before.cases, (_, was, now) => match (was, now) {
       (none, some(opened)) => opened.ruling is none
@@ -121,6 +124,7 @@ pub State is saved_state.Stored {
       (_, none) => false
     })
 
-    tx.guard_rule("a case is decided once, by a registrar", decided_once)
+    kept_decided_once = tx.keeps_rule("a case is decided once, by a registrar", decided_once)
+    proved require kept_decided_once
   }
 }
