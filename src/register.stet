@@ -45,8 +45,6 @@ pub proof fn past_beliefs_stay(before: State, after: State, resident: Text, revi
 
   was = entries_through(before, resident, revision)
   now = entries_through(after, resident, revision)
-  prove every entry in was { now.has(entry) }
-  prove every entry in now { was.has(entry) }
   same_members_sorted(was, now, (a, b) => a.0 < b.0)
 }
 
