@@ -98,3 +98,15 @@ test "a quiet day is closed too, and stays closed if the clock is set back" {
     expect names_at(oak, "on=2015-06-01&known_on=2027-03-04").is_empty()
   })
 }
+
+test "a day's beliefs have all of its revisions, up to midnight and no further" {
+  with_server(() => {
+    (mia, elm, _) = two_beliefs()
+    move_clock(15h - 1m)
+    _ = clerk().post("/residents/{mia}/moves", move("2020-01-01", none, 2))
+    move_clock(1m)
+    _ = clerk().post("/residents/{mia}/moves", move("2021-01-01", elm, 3))
+    expect who_lived_at(elm, "on=2022-01-01&known_on=2027-03-03").int_at("revision") == 3
+    expect who_lived_at(elm, "on=2022-01-01&known_on=2027-03-04").int_at("revision") == 4
+  })
+}
