@@ -8,6 +8,7 @@ SPEC.md leaves these open. Each has the answer that the program gives today.
 - **Do two moves on different dates contradict each other?** A move covers every day up to the next one. So a clerk who hasn't read a move in March goes to the registrar with one in June, but not with one in January.
 - **May a clerk edit outside their own municipality?** Yes, any resident and any address. Each edit records who made it.
 - **When does a day of the register's knowledge end?** At midnight UTC.
+- **Should a day ever be reopened?** It never is. So if the machine's clock runs ahead and is put right, new edits count as known on the later day until the calendar catches up. Their `recorded_at` still has the clock's time.
 
 ## Rules that must always hold
 1. Nobody has two home addresses on the same day.
@@ -17,3 +18,18 @@ SPEC.md leaves these open. Each has the answer that the program gives today.
 5. Nobody overwrites an edit that they haven't read. A contradiction waits for a registrar, who decides it once.
 6. A household move takes the people who lived there at that time, all of them or none.
 7. An edit that was acknowledged is never lost, and a retry with the same key isn't recorded twice.
+
+## Other rules
+- Wherever the address changes, that's a recorded move, even at the end of a correction.
+- A move to where the resident already lives shows as one period, but still stops a backdated move. A correction removes the moves inside it, and one at either end that no longer changes the address.
+- A move replaces one on the same day. To change a move's date, send a correction for the days in between.
+- A move also stops at a later one that its clerk read, even if that has since been corrected away.
+- An unread edit counts in a contradiction even if it only confirmed what was believed.
+- A household's members are those who lived at the address on the day before the move, as the register believes when it records the move. One who the clerk knew went elsewhere on the day itself is left out. A later correction doesn't add anyone to the move.
+- If unread edits have left no member to move, a household move is about the people that its clerk saw there. With nobody at all, it gets 409 `nobody_to_move`.
+- An open case changes nothing, and blocks no other edit. If it's accepted, its members and dates are worked out again, and it counts as known from then.
+- Accepting a case gets 409 `stale_revision` if it would overwrite an edit that the registrar hasn't read.
+- Dates may be in the future. `known_on` for a day that isn't over gives the latest belief, which isn't final.
+- Residents and addresses can't be renamed or removed. Searches match a whole name, ignoring case and spacing. Two residents may share a name, but a municipality has each address once.
+- The staff file is read at the start, and a role other than 1 or 2 can only read.
+- A name has at most 500 bytes, and a request's body at most 64 KiB.
