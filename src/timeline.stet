@@ -30,13 +30,49 @@ spec fn last_word(statements: [Statement], day: Date) -> AddressId? {
   }
 }
 
+spec fn changes_home_on(statements: [Statement], day: Date) -> Bool {
+  home_before = if day.plus_days(-1) is some(eve) { last_word(statements, eve) } else { none }
+  last_word(statements, day) != home_before
+}
+
+// Whether these statements leave a recorded move on this day. A statement removes the moves inside
+// it and keeps those outside. A move puts one at each of its ends, and a correction does so only
+// where the address changes.
+spec fn leave_move_on(statements: [Statement], day: Date) -> Bool {
+  last = statements.last() else return false
+  if last.period.from == day or last.period.until == day {
+    last.kind is :move or changes_home_on(statements, day)
+  } else {
+    not last.period.covers(day) and leave_move_on(statements[..statements.size - 1], day)
+  }
+}
+
 // The timeline that these statements add up to, oldest first.
 pub fn replay(statements: [Statement]) -> Timeline {
   // On each day, the latest statement about that day holds.
   claim every day: Date { result.home_on(day) == last_word(statements, day) }
+  claim every day: Date { result.has_move_on(day) == leave_move_on(statements, day) }
 
   var timeline = Timeline {}
-  for statement in statements { timeline.apply(statement) }
+  for done, statement in statements {
+    invariant every day: Date { timeline.home_on(day) == last_word(statements[..done], day) }
+    invariant every day: Date {
+      timeline.has_move_on(day) == leave_move_on(statements[..done], day)
+    }
+
+    timeline.apply(statement)
+    prove every day: Date {
+      timeline.home_on(day) == last_word(statements[..done + 1], day)
+    }
+
+    prove every day: Date {
+      (timeline.home_on(day) != timeline.home_before(day))
+        == changes_home_on(statements[..done + 1], day)
+    } by {
+      home_on_the_eve(timeline, day)
+    }
+  }
+
   timeline
 }
 
@@ -54,11 +90,24 @@ fn Timeline.home_after(self, count: Int) -> AddressId? {
 
 pub fn Timeline.home_on(self, day: Date) -> AddressId? { @home_after(@count_through(day)) }
 
+spec fn Timeline.home_before(self, day: Date) -> AddressId? { @home_after(@count_before(day)) }
+
+proof fn home_on_the_eve(timeline: Timeline, day: Date) {
+  claim timeline.home_before(day)
+    == if day.plus_days(-1) is some(eve) { timeline.home_on(eve) } else { none }
+
+  prove every other: Date {
+    (other < day) == (day.plus_days(-1) is some(eve) and other <= eve)
+  }
+}
+
+pub spec fn Timeline.has_move_on(self, day: Date) -> Bool { @moves.any(move => move.on == day) }
+
 // The days from this one up to the next recorded move.
 pub fn Timeline.until_next_move(self, from: Date) -> Period {
   claim result.from == from
   claim every move in @moves { move.on == from or not result.covers(move.on) }
-  claim if result.until is some(end) { @moves.any(move => move.on == end) }
+  claim if result.until is some(end) { @has_move_on(end) }
 
   Period { from, until: @moves.get(@count_through(from))?.on }
 }
@@ -80,6 +129,15 @@ fn Timeline.apply(edit self, statement: Statement) {
       == if statement.period.covers(day) { statement.home } else { (old self).home_on(day) }
   }
 
+  claim every day: Date {
+    @has_move_on(day)
+      == if statement.period.from == day or statement.period.until == day {
+        statement.kind is :move or @home_on(day) != @home_before(day)
+      } else {
+        not statement.period.covers(day) and (old self).has_move_on(day)
+      }
+  }
+
   period = statement.period
   if period.until is some(end) { @split_at(end) }
   @overwrite(period, statement.home)
@@ -93,7 +151,7 @@ fn Timeline.apply(edit self, statement: Statement) {
 
 // Replaces the period's moves by one on its first day.
 fn Timeline.overwrite(edit self, period: Period, home: AddressId?) {
-  proved require if period.until is some(end) { @moves.any(move => move.on == end) }
+  proved require if period.until is some(end) { @has_move_on(end) }
   claim every day: Date {
     if day < period.from { @home_on(day) == (old self).home_on(day) }
   }
@@ -106,6 +164,11 @@ fn Timeline.overwrite(edit self, period: Period, home: AddressId?) {
     if not period.ends_after(day) { @home_on(day) == (old self).home_on(day) }
   }
 
+  claim every day: Date {
+    @has_move_on(day)
+      == if period.covers(day) { day == period.from } else { (old self).has_move_on(day) }
+  }
+
   first = @count_before(period.from)
   @moves.remove_range(first, @count_before_end(period))
   @moves.insert(first, Move { on: period.from, home })
@@ -114,7 +177,9 @@ fn Timeline.overwrite(edit self, period: Period, home: AddressId?) {
 // Makes sure that there's a move on this day, so that earlier days can change without it.
 fn Timeline.split_at(edit self, day: Date) {
   claim every other: Date { @home_on(other) == (old self).home_on(other) }
-  claim @moves.any(move => move.on == day)
+  claim every other: Date {
+    @has_move_on(other) == (other == day or (old self).has_move_on(other))
+  }
 
   at = @count_before(day)
   if @moves.get(at)?.on != day { @moves.insert(at, Move { on: day, home: @home_after(at) }) }
@@ -123,6 +188,12 @@ fn Timeline.split_at(edit self, day: Date) {
 // Drops this day's move, if it leads to where the resident already lives.
 fn Timeline.join_at(edit self, day: Date) {
   claim every other: Date { @home_on(other) == (old self).home_on(other) }
+  claim every other: Date { @home_before(other) == (old self).home_before(other) }
+  claim every other: Date {
+    other == day or @has_move_on(other) == (old self).has_move_on(other)
+  }
+
+  claim @has_move_on(day) == (@home_on(day) != @home_before(day))
 
   at = @count_before(day)
   if @moves.get(at) == Move { on: day, home: @home_after(at) } { _ = @moves.remove(at) }
@@ -142,6 +213,16 @@ pub fn Timeline.stays(self) -> List<Stay> {
     }
   }
 
+  // No day on which the resident had an address is left out.
+  claim every day: Date {
+    if @home_on(day) is not none { result.any(stay => stay.period.covers(day)) }
+  }
+
+  // A stay only ends where the address changes, so neighbors at the same one are joined.
+  claim every stay in result {
+    if stay.period.until is some(end) { @home_on(end) != stay.address }
+  }
+
   var stays = List<Stay>(), current: Stay? = none
   for done, move in @moves {
     // The finished stays are over, and the current one is right up to the next move.
@@ -156,6 +237,14 @@ pub fn Timeline.stays(self) -> List<Stay> {
             @home_on(day) == open.address
           }
         })
+    }
+
+    invariant current?.address == @home_after(done) and current?.period.until is none
+    invariant every day: Date {
+      if @home_on(day) is not none and (done == @moves.size or day < @moves[done].on) {
+        stays.any(stay => stay.period.covers(day))
+          or (current is some(open) and open.period.from <= day)
+      }
     }
 
     if current?.address == move.home { continue }
