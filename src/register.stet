@@ -12,7 +12,35 @@ pub type Plan = Map<ResidentId, Statement>
 // A statement with its resident and revision.
 type Entry = ((ResidentId, Int), Statement)
 
+// What this revision said about the resident, if it covers this day.
+spec fn statement_about(state: State, resident: Str, revision: Int, day: Date) -> Statement? {
+  statement = try state.statements.row((resident, revision))
+  if statement.period.covers(day) { statement } else { none }
+}
+
 pub fn timeline_at(state: State, resident: Str, revision: Int) -> Timeline {
+  // Of the statements about a day, up to this revision, the latest one holds.
+  claim every day: Date {
+    every number: Int {
+      if number <= revision
+          and statement_about(state, resident, number, day) is some(statement)
+          and (every later: Int {
+            if number < later <= revision { statement_about(state, resident, later, day) is none }
+          }) {
+        result.home_on(day) == statement.home
+      }
+    }
+  }
+
+  // Nobody is believed to live where no statement has put them.
+  claim every day: Date {
+    if result.home_on(day) is some(address) {
+      any number: Int {
+        number <= revision and statement_about(state, resident, number, day)?.home == address
+      }
+    }
+  }
+
   timeline.replay(entries_through(state, resident, revision).map(entry => entry.1))
 }
 
@@ -50,15 +78,81 @@ pub proof fn past_beliefs_stay(before: State, after: State, resident: Text, revi
 
 // Who lived at the address on this day, as the register believed at this revision.
 pub fn occupants(state: State, address: Str, day: Date, revision: Int) -> List<ResidentId> {
-  var ever_there = state.statements.all_with_key(it => it.home, address).keys().map(key => key.0)
-  ever_there.dedup()
-  ever_there.filter(resident => timeline_at(state, resident, revision).home_on(day) == address)
+  claim result.strictly_sorted((a, b) => a < b)
+  claim every resident in result {
+    timeline_at(state, resident, revision).home_on(day) == address
+  }
+
+  claim every resident: ResidentId {
+    if timeline_at(state, resident, revision) returns believed {
+      if believed.home_on(day) == address { result.has(resident) }
+    }
+  }
+
+  candidates = ever_at(state, address)
+  prove every resident: ResidentId {
+    if timeline_at(state, resident, revision) returns believed {
+      if believed.home_on(day) == address { candidates.has(resident) }
+    }
+  }
+
+  found =
+    candidates.filter(resident => timeline_at(state, resident, revision).home_on(day) == address)
+  prove every resident in candidates {
+    if timeline_at(state, resident, revision).home_on(day) == address { found.has(resident) }
+  }
+
+  found
+}
+
+// Everyone that some statement has put at the address.
+fn ever_at(state: State, address: Str) -> List<ResidentId> {
+  claim result.strictly_sorted((a, b) => a < b)
+  claim every key: (ResidentId, Int) {
+    if state.statements.row(key)?.home == address { result.has(key.0) }
+  }
+
+  var residents = state.statements.all_with_key(it => it.home, address).keys().map(key => key.0)
+  residents.dedup()
+  residents
+}
+
+spec fn was_known_on(state: State, revision: Int, day: Date) -> Bool {
+  state.revisions.row(revision) is some(row) and row.day <= day
 }
 
 // The latest revision at the end of this day, or 0 if there was none yet.
 pub fn revision_on(state: State, day: Date) -> Int {
-  latest = state.revisions.all_by(it => it.day).through(day).reversed().limit(1).keys()
-  latest.first() else 0
+  claim result == 0 or was_known_on(state, result, day)
+  claim every number: Int {
+    if state.revisions.row(number) is some(other) and other.day <= day {
+      state.revisions.row(result) is some(found)
+        and other.day <= found.day <= day
+        and (other.day < found.day or number <= result)
+    }
+  }
+
+  prove every a: Date {
+    every b: Date { (a.day_number() <= b.day_number()) == (a <= b) }
+  }
+
+  last_indexed_through(state, day.day_number()) else 0
+}
+
+fn last_indexed_through(state: State, day_number: Int) -> Int? {
+  claim if result is some(last) {
+    state.revisions.row(last) is some(found) and found.day.day_number() <= day_number
+  }
+
+  claim every number: Int {
+    if state.revisions.row(number) is some(other) and other.day.day_number() <= day_number {
+      result is some(last)
+        and state.revisions.row(last) is some(found)
+        and (other.day.day_number(), number) <= (found.day.day_number(), last)
+    }
+  }
+
+  state.revisions.all_by(it => it.day).through(day_number).reversed().limit(1).keys().first()
 }
 
 pub fn close_past_days(edit state: State, now: Moment) {

@@ -31,10 +31,14 @@ AddressIndexes is store.Indexes<AddressId, Address> {
 // When an edit was recorded, and by whom. Revisions are numbered from 1 across the whole register,
 // so one number says what a clerk had read about any number of residents.
 pub data Revision { day: Date, at: Moment, by: Text, case: Text? }
-pub data RevisionIndexes { day: store.Index<(Date, Int)> }
+
+// The key has the day's number, since a proof doesn't know how the store orders Dates.
+pub data RevisionIndexes { day: store.Index<(Int, Int)> }
 
 RevisionIndexes is store.Indexes<Int, Revision> {
-  fn add_keys(edit self, number: Int, revision: Revision) { @day.add((revision.day, number)) }
+  fn add_keys(edit self, number: Int, revision: Revision) {
+    @day.add((revision.day.day_number(), number))
+  }
 }
 
 pub data StatementIndexes { home: store.Index<AddressId> }

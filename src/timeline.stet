@@ -22,6 +22,15 @@ pub type Timeline { pub readonly moves: List<Move> = [] }
   }
 
 spec fn last_word(statements: [Statement], day: Date) -> AddressId? {
+  claim result is none
+    or statements.any(statement => statement.period.covers(day) and statement.home == result)
+  claim every i, statement in statements {
+    if statement.period.covers(day)
+        and (every j in i + 1..statements.size { not statements[j].period.covers(day) }) {
+      result == statement.home
+    }
+  }
+
   last = try statements.last()
   if last.period.covers(day) {
     last.home
