@@ -6,7 +6,7 @@ import server/http { Request, SignedIn }
 import server/verbs { Verbs }
 import ./pages { Page, PageSize }
 import ./register
-import ./state { database, State }
+import ./state { database, ResidentId, State }
 import ./timeline { AddressId, Kind }
 import ./views { ResidentView }
 
@@ -25,6 +25,19 @@ AsOf is http.Query { null_is_none = false }
 data Viewpoint { revision: Int, is_final: Bool }
 
 fn AsOf.viewpoint(self, state: State) -> Viewpoint {
+  claim match (@known_on, @revision) {
+    (none, none) => succeeds and result.revision == state.revision
+    (some(day), none) => succeeds
+      and result.revision == register.revision_on(state, day)
+      and result.is_final == (day < state.today)
+    (none, some(revision)) => if 0 <= revision <= state.revision {
+      succeeds and result.revision == revision and result.is_final
+    } else {
+      fails
+    }
+    (some(_), some(_)) => fails
+  }
+
   match (@known_on, @revision) {
     (none, none) => Viewpoint { revision: state.revision, is_final: false }
     (some(day), none) => Viewpoint {
@@ -39,22 +52,50 @@ fn AsOf.viewpoint(self, state: State) -> Viewpoint {
   }
 }
 
+proof fn final_viewpoint_stays(before: State, after: State, as_of: AsOf) {
+  require before.is_valid(), after.continues(before)
+  claim if as_of.viewpoint(before) returns seen {
+    if seen.is_final {
+      as_of.viewpoint(after) == seen and seen.revision <= before.revision
+    }
+  }
+
+  if as_of.known_on is some(day) and day < before.today {
+    register.closed_days_stay(before, after, day)
+  }
+}
+
 data StayView { from: Date, until: Date?, address: AddressId }
 StayView is Json { writes_null = true }
 
 data History is Json { revision: Int, is_final: Bool, periods: List<StayView>, moves: List<Date> }
 
 fn show_history(_: SignedIn<Text>, request: Request, id: Str, as_of: AsOf) -> History {
-  database.read(request, state => {
-    if not state.residents.has(id) { fail error.not_found() }
-    Viewpoint { revision, is_final } = as_of.viewpoint(state)
-    believed = register.timeline_at(state, id, revision)
-    periods = believed.stays().map(stay => {
-      StayView { from: stay.period.from, until: stay.period.until, address: stay.address }
-    })
+  database.read(request, state => history_as_of(state, id, as_of))
+}
 
-    History { revision, is_final, periods, moves: believed.moves.map(move => move.on) }
+fn history_as_of(state: State, id: Str, as_of: AsOf) -> History {
+  if not state.residents.has(id) { fail error.not_found() }
+  Viewpoint { revision, is_final } = as_of.viewpoint(state)
+  believed = register.timeline_at(state, id, revision)
+  periods = believed.stays().map(stay => {
+    StayView { from: stay.period.from, until: stay.period.until, address: stay.address }
   })
+
+  History { revision, is_final, periods, moves: believed.moves.map(move => move.on) }
+}
+
+// A history that was called final is the same after any later changes.
+pub proof fn final_history_stays(before: State, after: State, id: Text, as_of: AsOf) {
+  require before.is_valid(), after.continues(before)
+  claim if history_as_of(before, id, as_of) returns answer {
+    if answer.is_final { history_as_of(after, id, as_of) == answer }
+  }
+
+  if as_of.viewpoint(before) returns Viewpoint { revision, is_final: true } {
+    final_viewpoint_stays(before, after, as_of)
+    register.past_beliefs_stay(before, after, id, revision)
+  }
 }
 
 data OnDay is http.Query { on: Date }
@@ -67,16 +108,59 @@ fn show_occupants(
   day: OnDay,
   as_of: AsOf,
 ) -> Occupants {
-  database.read(request, state => {
-    if not state.addresses.has(id) { fail error.not_found() }
-    Viewpoint { revision, is_final } = as_of.viewpoint(state)
-    residents = register.occupants(state, id, day.on, revision).map(resident => {
-      row = state.residents.get(resident) else panic("only a registered resident has statements")
-      ResidentView { id: resident, name: row.name }
-    })
+  database.read(request, state => occupants_as_of(state, id, day.on, as_of))
+}
 
-    Occupants { revision, is_final, residents }
+fn occupants_as_of(state: State, address: Str, day: Date, as_of: AsOf) -> Occupants {
+  claim if state.addresses.has(address) and as_of.viewpoint(state) succeeds { succeeds }
+  claim if succeeds {
+    as_of.viewpoint(state) == Viewpoint { revision: result.revision, is_final: result.is_final }
+      and result.residents.map(resident => resident.id)
+        == register.occupants(state, address, day, result.revision)
+  }
+
+  if not state.addresses.has(address) { fail error.not_found() }
+  Viewpoint { revision, is_final } = as_of.viewpoint(state)
+  residents = with_names(state, register.occupants(state, address, day, revision))
+  Occupants { revision, is_final, residents }
+}
+
+fn with_names(state: State, ids: [ResidentId]) -> List<ResidentView> {
+  claim result.size == ids.size
+  claim every i, view in result {
+    ids.get(i) == view.id and state.residents.row(view.id) is some(row) and row.name == view.name
+  }
+
+  ids.map(id => {
+    row = state.residents.get(id) else panic("only a registered resident has statements")
+    ResidentView { id, name: row.name }
   })
+}
+
+// An answer about who lived somewhere that was called final is the same after any later changes.
+pub proof fn final_occupants_stay(
+  before: State,
+  after: State,
+  address: Text,
+  day: Date,
+  as_of: AsOf,
+) {
+  require before.is_valid(), after.continues(before)
+  claim if occupants_as_of(before, address, day, as_of) returns was
+      and occupants_as_of(after, address, day, as_of) returns now {
+    if was.is_final { now == was }
+  }
+
+  if occupants_as_of(before, address, day, as_of) returns was
+      and occupants_as_of(after, address, day, as_of) returns now
+      and was.is_final {
+    final_viewpoint_stays(before, after, as_of)
+    prove now.revision == was.revision and now.is_final
+    register.past_occupants_stay(before, after, address, day, was.revision)
+    prove now.residents.map(resident => resident.id) == was.residents.map(resident => resident.id)
+    prove now.residents.size == was.residents.size
+    prove every i, resident in was.residents { now.residents[i] == resident }
+  }
 }
 
 data Wanted is http.Query { cursor: Text = "", limit: PageSize = pages.usual_size }

@@ -4,7 +4,7 @@ import error
 import time { Date }
 import server/saved_state { Tx }
 import ./state { Dispute, ResidentId, Revision, State }
-import ./timeline { Statement, Timeline }
+import ./timeline { AddressId, Statement, Timeline }
 
 // What one edit says about each resident that it concerns.
 pub type Plan = Map<ResidentId, Statement>
@@ -18,30 +18,51 @@ spec fn statement_about(state: State, resident: Str, revision: Int, day: Date) -
   if statement.period.covers(day) { statement } else { none }
 }
 
+// Whether this statement is the latest about the day, up to `revision`.
+spec fn is_last_word(state: State, resident: Str, number: Int, day: Date, revision: Int) -> Bool {
+  number <= revision
+    and statement_about(state, resident, number, day) is not none
+    and every later: Int {
+      if number < later <= revision { statement_about(state, resident, later, day) is none }
+    }
+}
+
+// Whether the register believed, at this revision, that the resident lived there on this day.
+pub spec fn lived_at(state: State, resident: Str, address: Str, day: Date, revision: Int) -> Bool {
+  any number: Int {
+    is_last_word(state, resident, number, day, revision)
+      and state.statements.row((resident, number))?.home == address
+  }
+}
+
 pub fn timeline_at(state: State, resident: Str, revision: Int) -> Timeline {
-  // Of the statements about a day, up to this revision, the latest one holds.
   claim every day: Date {
+    every address: AddressId {
+      (result.home_on(day) == address) == lived_at(state, resident, address, day, revision)
+    }
+  }
+
+  entries = entries_through(state, resident, revision)
+  believed = timeline.replay(entries.map(entry => entry.1))
+  prove every day: Date {
     every number: Int {
-      if number <= revision
-          and statement_about(state, resident, number, day) is some(statement)
-          and (every later: Int {
-            if number < later <= revision { statement_about(state, resident, later, day) is none }
-          }) {
-        result.home_on(day) == statement.home
+      if is_last_word(state, resident, number, day, revision) {
+        believed.home_on(day) == state.statements.row((resident, number))?.home
       }
     }
   }
 
-  // Nobody is believed to live where no statement has put them.
-  claim every day: Date {
-    if result.home_on(day) is some(address) {
-      any number: Int {
-        number <= revision and statement_about(state, resident, number, day)?.home == address
-      }
+  prove every day: Date {
+    if believed.home_on(day) is not none {
+      entries.any(entry => is_last_word(state, resident, entry.0.1, day, revision))
+    }
+  } by {
+    if entries.find_last_where(entry => entry.1.period.covers(day)) is some(last) {
+      prove is_last_word(state, resident, entries[last].0.1, day, revision)
     }
   }
 
-  timeline.replay(entries_through(state, resident, revision).map(entry => entry.1))
+  believed
 }
 
 fn entries_through(state: State, resident: Str, revision: Int) -> List<Entry> {
@@ -63,12 +84,7 @@ fn entries_through(state: State, resident: Str, revision: Int) -> List<Entry> {
 
 // `State.rules` only lets a change add statements to a new revision. This is why that's enough.
 pub proof fn past_beliefs_stay(before: State, after: State, resident: Text, revision: Int) {
-  require every key: (ResidentId, Int) {
-    if key.1 <= revision {
-      identical(after.statements.row(key), before.statements.row(key))
-    }
-  }
-
+  require after.continues(before), revision <= before.revision
   claim timeline_at(after, resident, revision) == timeline_at(before, resident, revision)
 
   was = entries_through(before, resident, revision)
@@ -79,30 +95,54 @@ pub proof fn past_beliefs_stay(before: State, after: State, resident: Text, revi
 // Who lived at the address on this day, as the register believed at this revision.
 pub fn occupants(state: State, address: Str, day: Date, revision: Int) -> List<ResidentId> {
   claim result.strictly_sorted((a, b) => a < b)
-  claim every resident in result {
-    timeline_at(state, resident, revision).home_on(day) == address
-  }
-
+  claim every resident in result { lived_at(state, resident, address, day, revision) }
   claim every resident: ResidentId {
-    if timeline_at(state, resident, revision) returns believed {
-      if believed.home_on(day) == address { result.has(resident) }
-    }
+    if lived_at(state, resident, address, day, revision) { result.has(resident) }
   }
 
   candidates = ever_at(state, address)
-  prove every resident: ResidentId {
-    if timeline_at(state, resident, revision) returns believed {
-      if believed.home_on(day) == address { candidates.has(resident) }
-    }
-  }
-
   found =
     candidates.filter(resident => timeline_at(state, resident, revision).home_on(day) == address)
   prove every resident in candidates {
     if timeline_at(state, resident, revision).home_on(day) == address { found.has(resident) }
   }
 
+  prove every resident in candidates {
+    if lived_at(state, resident, address, day, revision) { found.has(resident) }
+  }
+
+  prove every resident: ResidentId {
+    if lived_at(state, resident, address, day, revision) { candidates.has(resident) }
+  }
+
   found
+}
+
+pub proof fn past_occupants_stay(
+  before: State,
+  after: State,
+  address: Text,
+  day: Date,
+  revision: Int,
+) {
+  require after.continues(before), revision <= before.revision
+  claim occupants(after, address, day, revision) == occupants(before, address, day, revision)
+
+  was = occupants(before, address, day, revision)
+  now = occupants(after, address, day, revision)
+  prove every resident: ResidentId {
+    every number: Int {
+      is_last_word(after, resident, number, day, revision)
+        == is_last_word(before, resident, number, day, revision)
+    }
+  }
+
+  prove every resident: ResidentId {
+    lived_at(after, resident, address, day, revision)
+      == lived_at(before, resident, address, day, revision)
+  }
+
+  same_members_sorted(was, now, (a, b) => a < b)
 }
 
 // Everyone that some statement has put at the address.
@@ -132,6 +172,12 @@ pub fn revision_on(state: State, day: Date) -> Int {
     }
   }
 
+  // So the revisions up to it are just those that were known by then.
+  claim if state.is_valid() {
+    0 <= result <= state.revision
+      and every number: Int { was_known_on(state, number, day) == (1 <= number <= result) }
+  }
+
   prove every a: Date {
     every b: Date { (a.day_number() <= b.day_number()) == (a <= b) }
   }
@@ -153,6 +199,11 @@ fn last_indexed_through(state: State, day_number: Int) -> Int? {
   }
 
   state.revisions.all_by(it => it.day).through(day_number).reversed().limit(1).keys().first()
+}
+
+pub proof fn closed_days_stay(before: State, after: State, day: Date) {
+  require after.continues(before), day < before.today
+  claim revision_on(after, day) == revision_on(before, day)
 }
 
 pub fn close_past_days(edit state: State, now: Moment) {

@@ -93,6 +93,60 @@ pub data State {
 
 pub State is store.Tables
 
+// The revisions are numbered from 1 with no gaps, in the order of their days, and each statement is
+// part of one.
+pub spec fn State.is_valid(self) -> Bool {
+  @revision >= 0
+    and (every number: Int {
+      (@revisions.row(number) is not none) == (1 <= number <= @revision)
+    })
+    and (every number: Int {
+      if @revisions.row(number) is some(row) { row.day <= @today }
+    })
+    and (every earlier: Int {
+      every later: Int {
+        if earlier < later
+            and @revisions.row(earlier) is some(a)
+            and @revisions.row(later) is some(b) {
+          a.day <= b.day
+        }
+      }
+    })
+    and (every key: (ResidentId, Int) {
+      if @statements.row(key) is not none { 1 <= key.1 <= @revision }
+    })
+}
+
+pub proof fn new_state_is_valid() { claim State {}.is_valid() }
+
+// This state has all of the earlier one's past, and has added nothing to its revisions or its
+// closed days.
+pub spec fn State.continues(self, earlier: State) -> Bool {
+  earlier.revision <= @revision
+    and earlier.today <= @today
+    and (every id: ResidentId {
+      earlier.residents.row(id) is none or identical(@residents.row(id), earlier.residents.row(id))
+    })
+    and (every id: AddressId {
+      earlier.addresses.row(id) is none or identical(@addresses.row(id), earlier.addresses.row(id))
+    })
+    and (every key: (ResidentId, Int) {
+      if key.1 <= earlier.revision { identical(@statements.row(key), earlier.statements.row(key)) }
+    })
+    and (every number: Int {
+      identical(@revisions.row(number), earlier.revisions.row(number))
+        or (earlier.revisions.row(number) is none
+          and @revisions.row(number) is some(added)
+          and earlier.today <= added.day)
+    })
+}
+
+// `State.rules` proves that each change continues the state before it. So do any number in a row.
+pub proof fn changes_add_up(first: State, second: State, third: State) {
+  require second.continues(first), third.continues(second)
+  claim third.continues(first)
+}
+
 pub const database = saved_state.Database<State>.new()
 
 pub State is saved_state.Stored {
@@ -130,5 +184,10 @@ pub State is saved_state.Stored {
 
     kept_decided_once = tx.keeps_rule("a case is decided once, by a registrar", decided_once)
     proved require kept_decided_once
+
+    if not tx.skips_proof {
+      proved require after.continues(before)
+      proved require if before.is_valid() { after.is_valid() }
+    }
   }
 }
