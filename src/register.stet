@@ -217,6 +217,41 @@ pub fn check_revision(state: State, field: Str, revision: Int) {
   }
 }
 
+// What the register believes now.
+spec fn lives_at(state: State, resident: Str, address: Str, day: Date) -> Bool {
+  lived_at(state, resident, address, day, state.revision)
+}
+
+spec fn is_believed(state: State, resident: Str, home: AddressId?, day: Date) -> Bool {
+  every address: AddressId { lives_at(state, resident, address, day) == (home == address) }
+}
+
+// Whether an edit after `read_revision` covered this day.
+spec fn is_unread(state: State, resident: Str, day: Date, read_revision: Int) -> Bool {
+  any later: Int {
+    later > read_revision and statement_about(state, resident, later, day) is not none
+  }
+}
+
+spec fn contradicts(state: State, resident: Str, statement: Statement, read_revision: Int) -> Bool {
+  any day: Date {
+    statement.period.covers(day)
+      and is_unread(state, resident, day, read_revision)
+      and not is_believed(state, resident, statement.home, day)
+  }
+}
+
+spec fn adds_plan(before: State, after: State, plan: Plan) -> Bool {
+  after.revision == before.revision + 1 and every key: (ResidentId, Int) {
+    after.statements.row(key)
+      == if key.1 == after.revision and plan.has(key.0) {
+        plan.get(key.0)
+      } else {
+        before.statements.row(key)
+      }
+  }
+}
+
 pub type Outcome = recorded(revision: Int) | disputed(List<Dispute>)
 
 // Saves the whole plan as the next revision. It saves none of it if that would overwrite something
@@ -229,21 +264,48 @@ pub fn record(
   case: Text? = none,
 ) -> Outcome {
   claim if fails or result is :disputed(_) { identical(state, old state) }
+  claim fails == plan.is_empty()
+
+  // It's disputed if it contradicts an unread edit, and for no other reason.
+  claim if succeeds {
+    (result is :disputed(_)) == any resident, statement in plan {
+      contradicts(old state, resident, statement, read_revision)
+    }
+  }
+
+  // The next revision has the plan's statements, and no other statement is added or changed.
   claim if succeeds and result is :recorded(revision) {
-    every resident, statement in plan { state.statements.row((resident, revision)) == statement }
+    revision == state.revision and adds_plan(old state, state, plan)
+  }
+
+  // Edits to separate periods both succeed.
+  claim if succeeds
+      and (every resident, statement in plan {
+        every day: Date {
+          not (statement.period.covers(day) and is_unread(old state, resident, day, read_revision))
+        }
+      }) {
+    result is :recorded(_)
+  }
+
+  // Nobody overwrites an unread edit: all of its days have the address that they had.
+  claim if (old state).is_valid() {
+    every resident: ResidentId {
+      every day: Date {
+        if is_unread(old state, resident, day, read_revision) {
+          every address: AddressId {
+            lives_at(state, resident, address, day) == lives_at(old state, resident, address, day)
+          }
+        }
+      }
+    }
   }
 
   if plan.is_empty() {
     fail error.conflict("Nobody who lived there then is left to move.", code: "nobody_to_move")
   }
 
-  var disputes = List<Dispute>()
-  for resident, statement in plan {
-    believed = timeline_at(state, resident, state.revision)
-    unread = entries_after(state, resident, read_revision)
-    disputes.append(disputes_over(statement, believed, unread))
-  }
-
+  disputes = disputes_with(state, plan, read_revision)
   if not disputes.is_empty() { return :disputed(disputes) }
 
   close_past_days(edit state, tx.now)
@@ -256,14 +318,111 @@ pub fn record(
   })
 
   for resident, statement in plan {
+    invariant every key: (ResidentId, Int) {
+      state.statements.row(key)
+        == if key.1 == state.revision and plan.has(key.0) and not _rest.has(key.0) {
+          plan.get(key.0)
+        } else {
+          (old state).statements.row(key)
+        }
+    }
+
     state.statements.insert((resident, state.revision), statement)
   }
 
+  prove adds_plan(old state, state, plan)
+  proof only_planned_days_change(old state, state, plan)
   :recorded(state.revision)
 }
 
+// A recorded edit is believed on the days that it covers, and changes no other day or resident.
+pub proof fn only_planned_days_change(before: State, after: State, plan: Plan) {
+  require adds_plan(before, after, plan)
+  claim if before.is_valid() {
+    every resident: ResidentId {
+      every day: Date {
+        every address: AddressId {
+          lives_at(after, resident, address, day)
+            == if plan.get(resident) is some(statement) and statement.period.covers(day) {
+              statement.home == address
+            } else {
+              lives_at(before, resident, address, day)
+            }
+        }
+      }
+    }
+  }
+
+  if before.is_valid() {
+    prove every resident, statement in plan {
+      every day: Date {
+        if statement.period.covers(day) {
+          statement_about(after, resident, after.revision, day) is not none
+            and is_last_word(after, resident, after.revision, day, after.revision)
+        }
+      }
+    }
+
+    prove every resident: ResidentId {
+      every day: Date {
+        every number: Int {
+          is_last_word(after, resident, number, day, after.revision)
+            == if plan.get(resident) is some(statement) and statement.period.covers(day) {
+              number == after.revision
+            } else {
+              is_last_word(before, resident, number, day, before.revision)
+            }
+        }
+      }
+    }
+  }
+}
+
+fn disputes_with(state: State, plan: Plan, read_revision: Int) -> List<Dispute> {
+  claim result.is_empty() == every resident, statement in plan {
+    not contradicts(state, resident, statement, read_revision)
+  }
+
+  var disputes = List<Dispute>()
+  for resident, statement in plan {
+    disputes.append(disputes_about(state, resident, statement, read_revision))
+  }
+
+  disputes
+}
+
+fn disputes_about(
+  state: State,
+  resident: Str,
+  statement: Statement,
+  read_revision: Int,
+) -> List<Dispute> {
+  claim result.is_empty() == not contradicts(state, resident, statement, read_revision)
+
+  believed = timeline_at(state, resident, state.revision)
+  unread = entries_after(state, resident, read_revision)
+  prove every day: Date {
+    is_unread(state, resident, day, read_revision)
+      == unread.any(entry => entry.1.period.covers(day))
+  }
+
+  prove every day: Date {
+    is_believed(state, resident, statement.home, day) == (believed.home_on(day) == statement.home)
+  } by {
+    if believed.home_on(day) is some(address) { prove lives_at(state, resident, address, day) }
+    if statement.home is some(address) {
+      prove lives_at(state, resident, address, day) == (believed.home_on(day) == address)
+    }
+  }
+
+  disputes_over(statement, believed, unread)
+}
+
 fn entries_after(state: State, resident: Str, revision: Int) -> List<Entry> {
-  claim every entry in result { entry.0.0 == resident and entry.0.1 > revision }
+  claim every entry in result {
+    entry.0.0 == resident and entry.0.1 > revision and state.statements.row(entry.0) == entry.1
+  }
+
   claim every later: Int {
     if later > revision and state.statements.row((resident, later)) is some(statement) {
       result.any(entry => entry.1 == statement)
@@ -286,6 +445,17 @@ fn disputes_over(statement: Statement, believed: Timeline, unread: [Entry]) -> L
         if entry.1.period.covers(day) and statement.period.covers(day) {
           believed.home_on(day) == statement.home
         }
+      }
+    }
+  }
+
+  // With one, it does change such a day.
+  claim if not result.is_empty() {
+    any entry in unread {
+      any day: Date {
+        entry.1.period.covers(day)
+          and statement.period.covers(day)
+          and believed.home_on(day) != statement.home
       }
     }
   }

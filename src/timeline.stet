@@ -122,13 +122,13 @@ pub fn Timeline.until_next_move(self, from: Date) -> Period {
 }
 
 pub fn Timeline.is_home_throughout(self, home: AddressId?, period: Period) -> Bool {
-  claim if result {
-    every day: Date {
-      if period.covers(day) { @home_on(day) == home }
-    }
+  claim result == every day: Date {
+    if period.covers(day) { @home_on(day) == home }
   }
 
   inside = @moves[@count_before(period.from)..@count_before_end(period)]
+  prove every move in inside { period.covers(move.on) and @home_on(move.on) == move.home }
+  prove period.covers(period.from)
   @home_on(period.from) == home and inside.all(move => move.home == home)
 }
 
