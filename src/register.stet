@@ -1,8 +1,14 @@
 // The register is a list of statements that only grows. What it believed at a revision is worked
 // out from the statements up to that one, so nothing that arrives later can change it.
+part proofs/register
+
 import error
 import time { Date }
 import server/saved_state { Tx }
+import ./meaning {
+  contradicts, is_believed, is_last_word, is_unread, lived_at, lives_at, statement_about,
+  was_known_on,
+}
 import ./state { Dispute, ResidentId, Revision, State }
 import ./timeline { AddressId, Statement, Timeline }
 
@@ -11,29 +17,6 @@ pub type Plan = Map<ResidentId, Statement>
 
 // A statement with its resident and revision.
 type Entry = ((ResidentId, Int), Statement)
-
-// What this revision said about the resident, if it covers this day.
-spec fn statement_about(state: State, resident: Str, revision: Int, day: Date) -> Statement? {
-  statement = try state.statements.row((resident, revision))
-  if statement.period.covers(day) { statement } else { none }
-}
-
-// Whether this statement is the latest about the day, up to `revision`.
-spec fn is_last_word(state: State, resident: Str, number: Int, day: Date, revision: Int) -> Bool {
-  number <= revision
-    and statement_about(state, resident, number, day) is not none
-    and every later: Int {
-      if number < later <= revision { statement_about(state, resident, later, day) is none }
-    }
-}
-
-// Whether the register believed, at this revision, that the resident lived there on this day.
-pub spec fn lived_at(state: State, resident: Str, address: Str, day: Date, revision: Int) -> Bool {
-  any number: Int {
-    is_last_word(state, resident, number, day, revision)
-      and state.statements.row((resident, number))?.home == address
-  }
-}
 
 pub fn timeline_at(state: State, resident: Str, revision: Int) -> Timeline {
   claim every day: Date {
@@ -82,16 +65,6 @@ fn entries_through(state: State, resident: Str, revision: Int) -> List<Entry> {
   state.statements.all().under(resident).through((resident, revision)).to_list()
 }
 
-// `State.rules` only lets a change add statements to a new revision. This is why that's enough.
-pub proof fn past_beliefs_stay(before: State, after: State, resident: Text, revision: Int) {
-  require after.continues(before), revision <= before.revision
-  claim timeline_at(after, resident, revision) == timeline_at(before, resident, revision)
-
-  was = entries_through(before, resident, revision)
-  now = entries_through(after, resident, revision)
-  same_members_sorted(was, now, (a, b) => a.0 < b.0)
-}
-
 // Who lived at the address on this day, as the register believed at this revision.
 pub fn occupants(state: State, address: Str, day: Date, revision: Int) -> List<ResidentId> {
   claim result.strictly_sorted((a, b) => a < b)
@@ -118,33 +91,6 @@ pub fn occupants(state: State, address: Str, day: Date, revision: Int) -> List<R
   found
 }
 
-pub proof fn past_occupants_stay(
-  before: State,
-  after: State,
-  address: Text,
-  day: Date,
-  revision: Int,
-) {
-  require after.continues(before), revision <= before.revision
-  claim occupants(after, address, day, revision) == occupants(before, address, day, revision)
-
-  was = occupants(before, address, day, revision)
-  now = occupants(after, address, day, revision)
-  prove every resident: ResidentId {
-    every number: Int {
-      is_last_word(after, resident, number, day, revision)
-        == is_last_word(before, resident, number, day, revision)
-    }
-  }
-
-  prove every resident: ResidentId {
-    lived_at(after, resident, address, day, revision)
-      == lived_at(before, resident, address, day, revision)
-  }
-
-  same_members_sorted(was, now, (a, b) => a < b)
-}
-
 // Everyone that some statement has put at the address.
 fn ever_at(state: State, address: Str) -> List<ResidentId> {
   claim result.strictly_sorted((a, b) => a < b)
@@ -155,10 +101,6 @@ fn ever_at(state: State, address: Str) -> List<ResidentId> {
   var residents = state.statements.all_with_key(it => it.home, address).keys().map(key => key.0)
   residents.dedup()
   residents
-}
-
-spec fn was_known_on(state: State, revision: Int, day: Date) -> Bool {
-  state.revisions.row(revision) is some(row) and row.day <= day
 }
 
 // The latest revision at the end of this day, or 0 if there was none yet.
@@ -201,11 +143,6 @@ fn last_indexed_through(state: State, day_number: Int) -> Int? {
   state.revisions.all_by(it => it.day).through(day_number).reversed().limit(1).keys().first()
 }
 
-pub proof fn closed_days_stay(before: State, after: State, day: Date) {
-  require after.continues(before), day < before.today
-  claim revision_on(after, day) == revision_on(before, day)
-}
-
 pub fn close_past_days(edit state: State, now: Moment) {
   if state.today < time.date(now) { state.today = time.date(now) }
 }
@@ -214,30 +151,6 @@ pub fn close_past_days(edit state: State, now: Moment) {
 pub fn check_revision(state: State, field: Str, revision: Int) {
   if not (0 <= revision <= state.revision) {
     fail error.with_field(error.bad_request("must be 0 to {state.revision}"), field)
-  }
-}
-
-// What the register believes now.
-spec fn lives_at(state: State, resident: Str, address: Str, day: Date) -> Bool {
-  lived_at(state, resident, address, day, state.revision)
-}
-
-spec fn is_believed(state: State, resident: Str, home: AddressId?, day: Date) -> Bool {
-  every address: AddressId { lives_at(state, resident, address, day) == (home == address) }
-}
-
-// Whether an edit after `read_revision` covered this day.
-spec fn is_unread(state: State, resident: Str, day: Date, read_revision: Int) -> Bool {
-  any later: Int {
-    later > read_revision and statement_about(state, resident, later, day) is not none
-  }
-}
-
-spec fn contradicts(state: State, resident: Str, statement: Statement, read_revision: Int) -> Bool {
-  any day: Date {
-    statement.period.covers(day)
-      and is_unread(state, resident, day, read_revision)
-      and not is_believed(state, resident, statement.home, day)
   }
 }
 
@@ -333,49 +246,6 @@ pub fn record(
   prove adds_plan(old state, state, plan)
   proof only_planned_days_change(old state, state, plan)
   :recorded(state.revision)
-}
-
-// A recorded edit is believed on the days that it covers, and changes no other day or resident.
-pub proof fn only_planned_days_change(before: State, after: State, plan: Plan) {
-  require adds_plan(before, after, plan)
-  claim if before.is_valid() {
-    every resident: ResidentId {
-      every day: Date {
-        every address: AddressId {
-          lives_at(after, resident, address, day)
-            == if plan.get(resident) is some(statement) and statement.period.covers(day) {
-              statement.home == address
-            } else {
-              lives_at(before, resident, address, day)
-            }
-        }
-      }
-    }
-  }
-
-  if before.is_valid() {
-    prove every resident, statement in plan {
-      every day: Date {
-        if statement.period.covers(day) {
-          statement_about(after, resident, after.revision, day) is not none
-            and is_last_word(after, resident, after.revision, day, after.revision)
-        }
-      }
-    }
-
-    prove every resident: ResidentId {
-      every day: Date {
-        every number: Int {
-          is_last_word(after, resident, number, day, after.revision)
-            == if plan.get(resident) is some(statement) and statement.period.covers(day) {
-              number == after.revision
-            } else {
-              is_last_word(before, resident, number, day, before.revision)
-            }
-        }
-      }
-    }
-  }
 }
 
 fn disputes_with(state: State, plan: Plan, read_revision: Int) -> List<Dispute> {

@@ -1,0 +1,87 @@
+// How what the register believes in one state compares with a later one.
+part of register
+
+// `State.rules` only lets a change add statements to a new revision. This is why that's enough.
+pub proof fn past_beliefs_stay(before: State, after: State, resident: Text, revision: Int) {
+  require after.continues(before), revision <= before.revision
+  claim timeline_at(after, resident, revision) == timeline_at(before, resident, revision)
+
+  was = entries_through(before, resident, revision)
+  now = entries_through(after, resident, revision)
+  same_members_sorted(was, now, (a, b) => a.0 < b.0)
+}
+
+pub proof fn past_occupants_stay(
+  before: State,
+  after: State,
+  address: Text,
+  day: Date,
+  revision: Int,
+) {
+  require after.continues(before), revision <= before.revision
+  claim occupants(after, address, day, revision) == occupants(before, address, day, revision)
+
+  was = occupants(before, address, day, revision)
+  now = occupants(after, address, day, revision)
+  prove every resident: ResidentId {
+    every number: Int {
+      is_last_word(after, resident, number, day, revision)
+        == is_last_word(before, resident, number, day, revision)
+    }
+  }
+
+  prove every resident: ResidentId {
+    lived_at(after, resident, address, day, revision)
+      == lived_at(before, resident, address, day, revision)
+  }
+
+  same_members_sorted(was, now, (a, b) => a < b)
+}
+
+pub proof fn closed_days_stay(before: State, after: State, day: Date) {
+  require after.continues(before), day < before.today
+  claim revision_on(after, day) == revision_on(before, day)
+}
+
+// A recorded edit is believed on the days that it covers, and changes no other day or resident.
+pub proof fn only_planned_days_change(before: State, after: State, plan: Plan) {
+  require adds_plan(before, after, plan)
+  claim if before.is_valid() {
+    every resident: ResidentId {
+      every day: Date {
+        every address: AddressId {
+          lives_at(after, resident, address, day)
+            == if plan.get(resident) is some(statement) and statement.period.covers(day) {
+              statement.home == address
+            } else {
+              lives_at(before, resident, address, day)
+            }
+        }
+      }
+    }
+  }
+
+  if before.is_valid() {
+    prove every resident, statement in plan {
+      every day: Date {
+        if statement.period.covers(day) {
+          statement_about(after, resident, after.revision, day) is not none
+            and is_last_word(after, resident, after.revision, day, after.revision)
+        }
+      }
+    }
+
+    prove every resident: ResidentId {
+      every day: Date {
+        every number: Int {
+          is_last_word(after, resident, number, day, after.revision)
+            == if plan.get(resident) is some(statement) and statement.period.covers(day) {
+              number == after.revision
+            } else {
+              is_last_word(before, resident, number, day, before.revision)
+            }
+        }
+      }
+    }
+  }
+}
