@@ -1,7 +1,7 @@
 // What the stored rows mean, day by day. The claims are written in these terms, and none of this
 // runs. Keep it apart from the code that it judges, so that one slip can't change both.
 import time { Date }
-import ./state { State }
+import ./state { ResidentId, State }
 import ./timeline { AddressId, Statement }
 
 // What this revision said about the resident, if it covers this day.
@@ -41,6 +41,21 @@ pub spec fn lives_at(state: State, resident: Str, address: Str, day: Date) -> Bo
 // The same, for a home that may be none.
 pub spec fn is_believed(state: State, resident: Str, home: AddressId?, day: Date) -> Bool {
   every address: AddressId { lives_at(state, resident, address, day) == (home == address) }
+}
+
+// The resident's rows up to this revision, oldest first.
+pub spec fn rows_through(
+  state: State,
+  resident: Str,
+  revision: Int,
+) -> [((ResidentId, Int), Statement)] {
+  state.statements.entries().filter(row => row.0.0 == resident and row.0.1 <= revision)
+}
+
+// Whether the register had, at this revision, a move of the resident's on this day.
+pub spec fn moved_on(state: State, resident: Str, day: Date, revision: Int) -> Bool {
+  opaque
+  timeline.leave_move_on(rows_through(state, resident, revision).map(row => row.1), day)
 }
 
 pub spec fn was_known_on(state: State, revision: Int, day: Date) -> Bool {

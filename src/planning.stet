@@ -1,14 +1,111 @@
 // Works out whom an edit concerns, and which days it covers for each of them.
 import error
 import time { Date }
+import ./meaning { lived_at, lives_at, moved_on }
 import ./period { Period }
 import ./proposal { Correction, HouseholdMove, Move, Proposal }
 import ./register { Plan }
-import ./state { State }
+import ./state { ResidentId, State }
 import ./timeline { AddressId, Statement, Timeline }
+
+// Whether everything that the edit names is in the register.
+spec fn is_registered(state: State, proposal: Proposal) -> Bool {
+  (is_subject_known, home) = match proposal {
+    :correction(correction) =>
+      (state.residents.row(correction.resident) is not none, correction.address)
+    :move(move) => (state.residents.row(move.resident) is not none, move.to)
+    :household_move(move) => (
+      state.addresses.row(move.leaving) is not none
+        and move.staying.all(resident => state.residents.row(resident) is not none),
+      move.to,
+    )
+  }
+
+  is_subject_known
+    and if home is some(address) { state.addresses.row(address) is not none } else { true }
+}
+
+// Whether the resident has a recorded move on this day, or had one when the clerk read.
+spec fn stops_a_move(state: State, resident: Str, day: Date, read_revision: Int) -> Bool {
+  moved_on(state, resident, day, state.revision) or moved_on(state, resident, day, read_revision)
+}
+
+// Whether this is the resident's move on that day, right up to their next one and no further.
+spec fn is_move(
+  statement: Statement,
+  state: State,
+  resident: Str,
+  on: Date,
+  to: AddressId?,
+  read_revision: Int,
+) -> Bool {
+  period = statement.period
+  statement.kind is :move
+    and statement.home == to
+    and period.from == on
+    and (every day: Date {
+      if on < day and period.covers(day) { not stops_a_move(state, resident, day, read_revision) }
+    })
+    and (period.until is none
+      or (period.until is some(end) and stops_a_move(state, resident, end, read_revision)))
+}
+
+spec fn is_member(
+  state: State,
+  resident: ResidentId,
+  move: HouseholdMove,
+  read_revision: Int,
+  members_at: Int,
+) -> Bool {
+  move.on.plus_days(-1) is some(eve)
+    and lived_at(state, resident, move.leaving, eve, members_at)
+    and not move.staying.has(resident)
+    and (lived_at(state, resident, move.leaving, move.on, read_revision)
+      or lives_at(state, resident, move.leaving, move.on))
+}
+
+spec fn moves_members(
+  plan: Plan,
+  state: State,
+  move: HouseholdMove,
+  read_revision: Int,
+  members_at: Int,
+) -> Bool {
+  (every resident: ResidentId {
+    plan.has(resident) == is_member(state, resident, move, read_revision, members_at)
+  })
+    and every resident, statement in plan {
+      is_move(statement, state, resident, move.on, move.to, read_revision)
+    }
+}
+
+// Whether the plan has just the residents that the edit concerns, and the right days for each.
+pub spec fn is_plan_for(plan: Plan, state: State, proposal: Proposal, read_revision: Int) -> Bool {
+  match proposal {
+    :correction(correction) => plan.size == 1
+      and plan.get(correction.resident) is some(statement)
+      and statement.kind is :correction
+      and statement.home == correction.address
+      and statement.period.from == correction.from
+      and statement.period.until == correction.until
+    :move(move) => plan.size == 1
+      and plan.get(move.resident) is some(statement)
+      and is_move(statement, state, move.resident, move.on, move.to, read_revision)
+    :household_move(move) => if any resident: ResidentId {
+      is_member(state, resident, move, read_revision, state.revision)
+    } {
+      moves_members(plan, state, move, read_revision, members_at: state.revision)
+    } else {
+      moves_members(plan, state, move, read_revision, members_at: read_revision)
+    }
+  }
+}
 
 // Fails with a 4xx if the edit names something that isn't in the register.
 pub fn plan(state: State, proposal: Proposal, read_revision: Int) -> Plan {
+  claim succeeds == (0 <= read_revision <= state.revision and is_registered(state, proposal))
+  claim if succeeds { is_plan_for(result, state, proposal, read_revision) }
+
   register.check_revision(state, "read_revision", read_revision)
   match proposal {
     :correction(correction) => plan_correction(state, correction)
@@ -49,10 +146,23 @@ fn plan_household_move(state: State, move: HouseholdMove, read_revision: Int) ->
 
 // The members are those who lived there the day before, which leaves out the next tenants.
 fn members_moves(state: State, move: HouseholdMove, read_revision: Int, members_at: Int) -> Plan {
+  claim moves_members(result, state, move, read_revision, members_at)
+
   var moves: Plan = Map()
   eve = move.on.plus_days(-1) else return moves
   staying = Set.of(move.staying)
-  for member in register.occupants(state, move.leaving, eve, members_at) {
+  household = register.occupants(state, move.leaving, eve, members_at)
+  for done, member in household {
+    invariant every resident: ResidentId {
+      moves.has(resident)
+        == (household[..done].has(resident)
+          and is_member(state, resident, move, read_revision, members_at))
+    }
+
+    invariant every resident, statement in moves {
+      is_move(statement, state, resident, move.on, move.to, read_revision)
+    }
+
     beliefs = beliefs_about(state, member, read_revision)
     if staying.has(member) or beliefs.agree_on_absence(move.leaving, move.on) { continue }
     moves[member] = beliefs.move(move.on, move.to)

@@ -25,7 +25,16 @@ pub fn timeline_at(state: State, resident: Str, revision: Int) -> Timeline {
     }
   }
 
+  claim every day: Date {
+    result.has_move_on(day) == meaning.moved_on(state, resident, day, revision)
+  }
+
   entries = entries_through(state, resident, revision)
+  proof same_members_sorted(
+    entries,
+    meaning.rows_through(state, resident, revision),
+    (a, b) => a.0 < b.0,
+  )
   believed = timeline.replay(entries.map(entry => entry.1))
   prove every day: Date {
     every number: Int {

@@ -47,7 +47,7 @@ spec fn changes_home_on(statements: [Statement], day: Date) -> Bool {
 // Whether these statements leave a recorded move on this day. A statement removes the moves inside
 // it and keeps those outside. A move puts one at each of its ends, and a correction does so only
 // where the address changes.
-spec fn leave_move_on(statements: [Statement], day: Date) -> Bool {
+pub spec fn leave_move_on(statements: [Statement], day: Date) -> Bool {
   last = statements.last() else return false
   if last.period.from == day or last.period.until == day {
     last.kind is :move or changes_home_on(statements, day)
