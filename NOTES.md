@@ -6,6 +6,7 @@ SPEC.md leaves these open. Each has the answer that the program gives today.
 - **What is a household?** Everyone at one address. Nobody keeps a list of members, and a clerk names any lodger who stays behind.
 - **When is an overlap contradictory?** When an edit would change a day that another edit covered after the revision that the clerk read. A clerk who has read the other edit may correct it, even if it's another municipality's or a registrar's.
 - **Do two moves on different dates contradict each other?** A move covers every day up to the next one. So a clerk who hasn't read a move in March goes to the registrar with one in June, but not with one in January.
+- **Should a household move that unread edits have left with no member always go to a registrar?** It goes only if it contradicts them. So someone whom an unread edit put elsewhere on just the day before is still moved, though they'd be left behind if any other member remained.
 - **May a clerk edit outside their own municipality?** Yes, any resident and any address. Each edit records who made it.
 - **When does a day of the register's knowledge end?** At midnight UTC.
 - **Should a day ever be reopened?** It never is. So if the machine's clock runs ahead and is put right, new edits count as known on the later day until the calendar catches up. Their `recorded_at` still has the clock's time.

@@ -1,4 +1,6 @@
 // Works out whom an edit concerns, and which days it covers for each of them.
+part proofs/planning
+
 import error
 import time { Date }
 import ./meaning { lived_at, lives_at, moved_on }

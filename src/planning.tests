@@ -1,7 +1,7 @@
 import server/scenarios { Reply }
 import ./office {
-  auditor, clerk, history_of, household_move, move, new_address, new_resident, other_clerk, rule_on,
-  with_server,
+  auditor, clerk, correction, history_of, household_move, move, new_address, new_resident,
+  other_clerk, rule_on, with_server,
 }
 
 with scenarios
@@ -85,6 +85,21 @@ test "a household's move that's reported twice goes to a registrar only if the r
     expect street.leave_elm("2015-01-01", street.ash, 2).status() == 202
     expect street.leave_elm("2015-01-05", street.ash, 2).status() == 202
     expect history_of(street.mia) == ["Elm 2010-01-01..2015-01-01", "Oak 2015-01-01.."]
+  })
+}
+
+test "if an unread edit leaves no member, the move takes those that its clerk saw there" {
+  with_server(() => {
+    street = Street()
+
+    // This covers only the day before the move, so the two don't contradict each other.
+    night_away = correction("2014-12-31", "2015-01-01", street.ash, 2)
+    expect clerk().post("/residents/{street.mia}/corrections", night_away).status() == 201
+    expect street.leave_elm("2015-01-01", street.oak, 3, [street.leo]).text_at("error")
+      == "nobody_to_move"
+    expect street.leave_elm("2015-01-01", street.oak, 2, [street.leo]).status() == 201
+    expect history_of(street.mia)
+      == ["Elm 2010-01-01..2014-12-31", "Ash 2014-12-31..2015-01-01", "Oak 2015-01-01.."]
   })
 }
 

@@ -163,7 +163,8 @@ pub fn check_revision(state: State, field: Str, revision: Int) {
   }
 }
 
-spec fn adds_plan(before: State, after: State, plan: Plan) -> Bool {
+// Whether `after` has one more revision, made of just the plan's statements.
+pub spec fn adds_plan(before: State, after: State, plan: Plan) -> Bool {
   after.revision == before.revision + 1 and every key: (ResidentId, Int) {
     after.statements.row(key)
       == if key.1 == after.revision and plan.has(key.0) {
