@@ -13,9 +13,13 @@ pub check Clerk { pub readonly caller: SignedIn<Text> }
 pub Clerk is verbs.Caller<Text> {
   checks = ["clerk"]
   fn admit(take by: SignedIn<Text>, _given: (), edit _tx: NoDatabase) -> Clerk {
-    if by.role != clerk_role { fail error.forbidden("Only a clerk may do this.") }
+    check_clerk(by.role)
     Clerk { caller: by }
   }
+}
+
+pub fn check_clerk(role: Int) {
+  if role != clerk_role { fail error.forbidden("Only a clerk may do this.") }
 }
 
 pub check Registrar { pub readonly caller: SignedIn<Text> }

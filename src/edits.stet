@@ -71,6 +71,7 @@ data Referred is Json { case: Text }
 // Records the edit, or else opens a case about it.
 fn submit(clerk: Clerk, request: Request, proposal: Proposal, read_revision: Int) -> Response {
   database.write(request, clerk.caller, (state, tx) => {
+    access.check_clerk(tx.role)  // The proof of `State.rules` sees only this change.
     plan = planning.plan(state, proposal, read_revision)
     match register.record(edit state, tx, plan, read_revision) {
       :recorded(revision) =>

@@ -185,6 +185,31 @@ pub State is saved_state.Stored {
     kept_decided_once = tx.keeps_rule("a case is decided once, by a registrar", decided_once)
     proved require kept_decided_once
 
+    // The count stops a change from adding statements under a number that has no row.
+    has_author = revision - before.revision == revisions.size() - before.revisions.size()
+      and revisions.all_changes(before.revisions, (number, _, now) => {
+        added = now else return true
+        added.by == tx.user_id and match added.case {
+          none => tx.role == access.clerk_role
+          some(id) =>
+            before.cases.get(id)?.ruling is none and cases.get(id)?.ruling?.revision == number
+        }
+      })
+
+    kept_has_author =
+      tx.keeps_rule("only a clerk's edit or an accepted case adds a revision", has_author)
+    proved require kept_has_author
+
+    names_revision = cases.all_changes(before.cases, (id, _, now) => {
+      number = now?.ruling?.revision else return true
+      before.revision < number and revisions.get(number)?.case == id
+    })
+
+    kept_names_revision =
+      tx.keeps_rule("an accepted case has a revision of its own", names_revision)
+    proved require kept_names_revision
+
+    // These two never run. The claims about past answers and unread edits start from them.
     if not tx.skips_proof {
       proved require after.continues(before)
       proved require if before.is_valid() { after.is_valid() }

@@ -1,6 +1,7 @@
 // These tests break each rule in `State.rules` on purpose. The routes never do, so nothing else
 // would notice if a rule were weakened or removed.
 import time { Date }
+import ./access { clerk_role, registrar_role }
 import ./period { Period }
 import ./proposal { Correction }
 import ./register
@@ -27,13 +28,18 @@ const decided_case = Case {
   ruling: Ruling { at: now, registrar: "rita", reason: "No.", revision: none },
 }
 
-fn record_move(edit state: State) {
-  tx = saved_state.fake_tx("ann", now)
-  _ = register.record(edit state, tx, Map.of_pairs([("mia", at_elm)]), state.revision)
+fn accepted_at(revision: Int) -> Case {
+  Case { ..open_case, ruling: Ruling { at: now, registrar: "ann", reason: "Yes.", revision } }
 }
 
-// Returns whether the rules allow this change to a register that has one revision and two cases.
-fn is_allowed(change: fn(edit State), role: Int = access.registrar_role) -> Bool {
+fn record_move(edit state: State, case: Text? = none, by: Str = "ann") {
+  tx = saved_state.fake_tx(by, now)
+  _ = register.record(edit state, tx, Map.of_pairs([("mia", at_elm)]), state.revision, case)
+}
+
+// Returns the first rule that Ann breaks by this change to a register that has one revision and two
+// cases. The tests name it, so that one rule can't hide the loss of another.
+fn broken_by(change: fn(edit State), role: Int = registrar_role) -> Text? {
   var before = State {}
   before.residents.insert("mia", Resident { name: "Mia" })
   before.addresses.insert("elm", Address { municipality: "Northby", line: "Elm" })
@@ -44,42 +50,77 @@ fn is_allowed(change: fn(edit State), role: Int = access.registrar_role) -> Bool
   var after = copy before, tx = saved_state.fake_tx("ann", now, role)
   change(edit after)
   saved_state.run_rules(before, after, edit tx)
-  tx.broken_rule is none
+  tx.broken_rule.map(rule => "{rule.text()}")
 }
 
 test "what's registered stays as it is" {
-  expect not is_allowed(state => state.residents.put("mia", Resident { name: "Pia" }))
-  expect not is_allowed(state => state.addresses.remove("elm"))
+  rule = "what's registered stays as it is"
+  expect broken_by(state => state.residents.put("mia", Resident { name: "Pia" })) == rule
+  expect broken_by(state => state.addresses.remove("elm")) == rule
 }
 
 test "a past revision never changes" {
-  expect is_allowed(state => record_move(edit state))
-  expect not is_allowed(state => state.statements.remove(("mia", 1)))
-  expect not is_allowed(state => state.statements.put(("mia", 1), Statement {
-    ..at_elm,
-    home: none,
-  }))
-
-  expect not is_allowed(state => state.statements.insert(("leo", 1), at_elm))
-  expect not is_allowed(state => state.statements.insert(("leo", 2), at_elm))
-  expect not is_allowed(state => state.revisions.remove(1))
-  expect not is_allowed(state => state.revision = 0)
+  rule = "a past revision never changes"
+  abroad = Statement { ..at_elm, home: none }
+  expect broken_by(state => record_move(edit state), clerk_role) is none
+  expect broken_by(state => state.statements.remove(("mia", 1))) == rule
+  expect broken_by(state => state.statements.put(("mia", 1), abroad)) == rule
+  expect broken_by(state => state.statements.insert(("leo", 1), at_elm)) == rule
+  expect broken_by(state => state.statements.insert(("leo", 2), at_elm)) == rule
+  expect broken_by(state => state.revisions.remove(1)) == rule
+  expect broken_by(state => state.revision = 0) == rule
 }
 
 test "a case is decided once, by a registrar" {
-  expect is_allowed(state => state.cases.put("open", decided_case))
-  expect not is_allowed(state => state.cases.put("open", decided_case), role: access.clerk_role)
-  expect not is_allowed(state => state.cases.put("open", Case { ..decided_case, clerk: "ann" }))
-  expect not is_allowed(state => state.cases.put("decided", open_case))
-  expect not is_allowed(state => state.cases.insert("new", decided_case))
-  expect not is_allowed(state => state.cases.remove("open"))
+  rule = "a case is decided once, by a registrar"
+  expect broken_by(state => state.cases.put("open", decided_case)) is none
+  expect broken_by(state => state.cases.put("open", decided_case), clerk_role) == rule
+  expect broken_by(state => state.cases.put("open", Case { ..decided_case, clerk: "ann" })) == rule
+  expect broken_by(state => state.cases.put("decided", open_case)) == rule
+  expect broken_by(state => state.cases.insert("new", decided_case)) == rule
+  expect broken_by(state => state.cases.remove("open")) == rule
 }
 
 test "a closed day gets no new revision" {
+  rule = "a closed day gets no new revision"
   yesterday = time.date(now - 24h)
-  expect not is_allowed(state => state.today = yesterday)
-  expect not is_allowed(state => {
+  expect broken_by(state => state.today = yesterday) == rule
+  expect rule == broken_by(state => {
     state.revision = 2
     state.revisions.insert(2, Revision { day: yesterday, at: now, by: "ann", case: none })
   })
+}
+
+// Records the open case's edit as revision 2.
+fn accept(edit state: State) {
+  record_move(edit state, case: "open")
+  state.cases.put("open", accepted_at(2))
+}
+
+test "only a clerk's edit or an accepted case adds a revision" {
+  rule = "only a clerk's edit or an accepted case adds a revision"
+  expect broken_by(state => accept(edit state)) is none
+  for role in [0, registrar_role, 3] {
+    expect broken_by(state => record_move(edit state), role) == rule
+  }
+
+  for case in ["open", "decided", "unknown"] {
+    expect broken_by(state => record_move(edit state, case)) == rule
+  }
+
+  expect broken_by(state => record_move(edit state, by: "bo"), clerk_role) == rule
+  expect rule == broken_by(state => {
+    accept(edit state)
+    record_move(edit state, case: "open")
+  })
+
+  expect rule == broken_by(state => {
+    state.revision = 2
+    state.statements.insert(("mia", 2), at_elm)
+  })
+}
+
+test "an accepted case has a revision of its own" {
+  rule = "an accepted case has a revision of its own"
+  expect broken_by(state => state.cases.put("open", accepted_at(each(1, 2)))) == rule
 }
