@@ -109,6 +109,11 @@ fn decide(registrar: Registrar, request: Request, id: Str, new: NewRuling) -> Re
 
 // The edit may overwrite whatever the registrar has read.
 fn accept(edit state: State, tx: Tx, id: Str, case: Case, read_by_registrar: Int) -> Int {
+  claim before register.record(current, _, planned, checked_from, _) {
+    checked_from == read_by_registrar
+      and planning.is_plan_for(planned, current, case.proposal, case.read_revision)
+  }
+
   plan = plan_of(state, case)
   :recorded(revision) = register.record(edit state, tx, plan, read_by_registrar, case: id)
     else fail error.conflict(

@@ -3,12 +3,13 @@ import error
 import json { Json }
 import time { Date }
 import server/http { Accepted, Created, Reply, Request, Response }
+import server/saved_state { Tx }
 import server/verbs { Verbs }
 import ./access { Clerk }
 import ./planning
 import ./proposal { Correction, HouseholdMove, Move, Proposal }
 import ./register
-import ./state { Case, database, ResidentId }
+import ./state { Case, database, ResidentId, State }
 import ./timeline { AddressId }
 import ./views { Covered }
 
@@ -68,20 +69,43 @@ fn move_household(clerk: Clerk, request: Request, id: Str, new: NewHouseholdMove
 data Recorded is Json { revision: Int, covers: List<Covered> }
 data Referred is Json { case: Text }
 
-// Records the edit, or else opens a case about it.
 fn submit(clerk: Clerk, request: Request, proposal: Proposal, read_revision: Int) -> Response {
   database.write(request, clerk.caller, (state, tx) => {
     access.check_clerk(tx.role)  // The proof of `State.rules` sees only this change.
-    plan = planning.plan(state, proposal, read_revision)
-    match register.record(edit state, tx, plan, read_revision) {
-      :recorded(revision) =>
-        Created(Recorded { revision, covers: views.covered_by(plan) }).respond()
-      :disputed(disputes) => {
-        id = tx.new_id()
-        case = Case { opened_at: tx.now, clerk: tx.user_id, read_revision, proposal, disputes }
-        state.cases.insert(id, case)
-        Accepted(Referred { case: id }).respond()
-      }
-    }
+    record_or_refer(edit state, edit tx, proposal, read_revision)
   })
+}
+
+// Records the edit, or else opens a case about it.
+fn record_or_refer(
+  edit state: State,
+  edit tx: Tx,
+  proposal: Proposal,
+  read_revision: Int,
+) -> Response {
+  claim before register.record(current, _, planned, checked_from, _) {
+    checked_from == read_revision
+      and planning.is_plan_for(planned, current, proposal, read_revision)
+  }
+
+  // No edit is acknowledged and then dropped.
+  claim if succeeds and not register.record returned :recorded(_) {
+    any key: Text {
+      (old state).cases.row(key) is none
+        and state.cases.row(key) is some(opened)
+        and opened.proposal == proposal
+        and opened.read_revision == read_revision
+    }
+  }
+
+  plan = planning.plan(state, proposal, read_revision)
+  match register.record(edit state, tx, plan, read_revision) {
+    :recorded(revision) => Created(Recorded { revision, covers: views.covered_by(plan) }).respond()
+    :disputed(disputes) => {
+      id = tx.new_id()
+      case = Case { opened_at: tx.now, clerk: tx.user_id, read_revision, proposal, disputes }
+      state.cases.insert(id, case)
+      Accepted(Referred { case: id }).respond()
+    }
+  }
 }

@@ -9,7 +9,7 @@ import server/verbs { Verbs }
 import ./pages { Page, PageSize }
 import ./register
 import ./state { database, ResidentId, State }
-import ./timeline { AddressId, Kind }
+import ./timeline { AddressId, Kind, Stay }
 import ./views { ResidentView }
 
 pub fn add_routes(edit router: http.Router<Text>) {
@@ -63,7 +63,21 @@ fn show_history(_: SignedIn<Text>, request: Request, id: Str, as_of: AsOf) -> Hi
   database.read(request, state => history_as_of(state, id, as_of))
 }
 
+spec fn shows(views: [StayView], stays: [Stay]) -> Bool {
+  views.size == stays.size and every i, stay in stays {
+    views[i].from == stay.period.from
+      and views[i].until == stay.period.until
+      and views[i].address == stay.address
+  }
+}
+
 fn history_as_of(state: State, id: Str, as_of: AsOf) -> History {
+  claim if state.residents.has(id) and as_of.viewpoint(state) succeeds { succeeds }
+  claim if succeeds {
+    as_of.viewpoint(state) == Viewpoint { revision: result.revision, is_final: result.is_final }
+      and shows(result.periods, register.timeline_at(state, id, result.revision).stays())
+  }
+
   if not state.residents.has(id) { fail error.not_found() }
   Viewpoint { revision, is_final } = as_of.viewpoint(state)
   believed = register.timeline_at(state, id, revision)
