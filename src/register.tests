@@ -1,77 +1,11 @@
-// Compares the register with a model that has no periods. The model keeps a cell for each person
-// and day, and a whole copy of those for each revision. Its last day stands for all later ones.
+// Compares the register with the model, on many more edits than audit.tests can send to a server.
+import ./model {
+  Cell, Day, Person, Place, Step, Unread, World, date_of, day_count, next_world, spans_of,
+}
 import ./planning
 import ./proposal { Correction, HouseholdMove, Move, Proposal }
 import ./state { Address, Resident }
 
-const day_count = 6
-type Day = Int where 0 <= it < day_count
-type Person = mia | leo
-type Place = elm | oak | ash
-type Unread = Int where 0 <= it <= 3  // how many revisions the clerk is behind
-
-type Step =
-  | correct(Person, first: Day, last: Day, Place?)
-  | move(Person, Day, Place?)
-  | move_household(Place, Day, Place?, staying: Person?)
-
-data Cell { home: Place? = none, has_move: Bool = false, covered_at: Int = 0 }
-type World = List<List<Cell>>
-
-// The days from `first` up to but not including `end`.
-data Span { person: Person, first: Int, end: Int, home: Place? }
-
-fn move_span(seen: World, now: World, person: Person, first: Day, home: Place?) -> Span {
-  var end: Int = first + 1
-  while end < day_count
-      and not seen[Int(person)][end].has_move
-      and not now[Int(person)][end].has_move {
-    end += 1
-  }
-
-  Span { person, first, end, home }
-}
-
-fn spans_of(step: Step, seen: World, now: World) -> List<Span> {
-  match step {
-    :correct(person, a, b, home) => [Span { person, first: min(a, b), end: max(a, b) + 1, home }]
-    :move(person, day, home) => [move_span(seen, now, person, day, home)]
-    :move_household(place, day, home, staying) => {
-      there = Person.all.filter(
-        person => day > 0
-          and staying != person
-          and (seen[Int(person)][day].home == place or now[Int(person)][day].home == place)
-      )
-      var members = there.filter(person => now[Int(person)][day - 1].home == place)
-      if members.is_empty() {
-        members = there.filter(person => seen[Int(person)][day - 1].home == place)
-      }
-
-      members.map(person => move_span(seen, now, person, day, home))
-    }
-  }
-}
-
-// Returns the next world, or none if the step would overwrite an unread cell.
-fn next_world(worlds: [World], step: Step, spans: [Span], read_revision: Int) -> World? {
-  var world = copy worlds[worlds.size - 1]
-  for span in spans {
-    edit cells = world[Int(span.person)]
-    for day in span.first..span.end {
-      if cells[day].covered_at > read_revision and cells[day].home != span.home { return none }
-      cells[day] = Cell { home: span.home, covered_at: worlds.size }
-    }
-
-    for day in [span.first, span.end].filter(day => day < day_count) {
-      home_before = if day == 0 { none } else { cells[day - 1].home }
-      cells[day].has_move = step is not :correct(_, _, _, _) or cells[day].home != home_before
-    }
-  }
-
-  world
-}
-
-fn date_of(day: Int) -> Date { Date.from_day_number(18_259 + day) }  // from 29 December 2019
 fn id_of(place: Place?) -> Text? { place.map(it => "{it.name}") }
 
 fn proposal_for(step: Step) -> Proposal {

@@ -1,0 +1,181 @@
+// Sends generated edits and rulings to the server over several days, and then audits what it says
+// that it believed on each of them against the model.
+import json { Json }
+import time { Date }
+import server/scenarios { Reply, kill, move_clock, power_loss, start, wait }
+import ./model {
+  Cell, Day, Person, Place, Step, Unread, World, date_of, day_count, next_world, spans_of,
+}
+import ./office {
+  auditor, clerk, correction, household_move, move, new_address, new_resident, rule_on, with_server,
+}
+
+// A clerk sends an edit, the registrar may decide a case, and then some time may pass.
+data Round { step: Step, unread: Unread, ruling: Ruling?, pause: Pause }
+data Ruling { case: Newest, is_accepted: Bool, unread: Unread }
+type Newest = Int where 0 <= it <= 2  // counts back from the latest case
+type Pause = no_time | overnight | clock_set_back | power_cut
+
+data Case { id: Text, step: Step, read_revision: Int, is_open: Bool = true }
+
+// The server's ids, and what the model expects of it. Days count from the scene's first.
+data Audit {
+  people: List<Text>,
+  places: List<Text>,
+  worlds: List<World>,
+  known_on: List<Int> = [],  // the day of each revision
+  cases: List<Case> = [],
+  clock: Int = 0,
+  today: Int = 0,  // the latest day that the clock has shown
+}
+
+fn Audit.new() -> Audit {
+  Audit {
+    people: Person.all.map(person => new_resident(person.name)),
+    places: Place.all.map(place => new_address(place.name)),
+    worlds: [Person.all.map(_ => List.filled(day_count, Cell {}))],
+  }
+}
+
+fn Audit.revision(self) -> Int { @worlds.size - 1 }
+fn Audit.id_of(self, place: Place?) -> Text? { place.map(it => @places[Int(it)]) }
+
+type Outcome = recorded | contradicts | nobody_to_move
+
+// Takes the step in the model. It may overwrite what was recorded up to `checked_from`.
+fn Audit.apply(edit self, step: Step, read_revision: Int, checked_from: Int) -> Outcome {
+  spans = spans_of(step, @worlds[read_revision], @worlds[@revision()])
+  if spans.is_empty() { return :nobody_to_move }
+  world = next_world(@worlds, step, spans, checked_from) else return :contradicts
+  @worlds.push(world)
+  @known_on.push(@today)
+  :recorded
+}
+
+fn Audit.post(self, step: Step, read_revision: Int) -> Reply {
+  match step {
+    :correct(person, a, b, home) => {
+      until = Day.of(max(a, b) + 1).map(end => "{date_of(end)}")
+      body = correction("{date_of(min(a, b))}", until, @id_of(home), read_revision)
+      clerk().post("/residents/{@people[Int(person)]}/corrections", body)
+    }
+    :move(person, day, home) => {
+      body = move("{date_of(day)}", @id_of(home), read_revision)
+      clerk().post("/residents/{@people[Int(person)]}/moves", body)
+    }
+    :move_household(place, day, home, lodger) => {
+      staying: List<Text> = if lodger is some(person) { [@people[Int(person)]] } else { [] }
+      body = household_move("{date_of(day)}", @id_of(home), staying, read_revision)
+      clerk().post("/addresses/{@places[Int(place)]}/household-moves", body)
+    }
+  }
+}
+
+fn Audit.send_edit(edit self, step: Step, unread: Unread) {
+  read_revision = max(@revision() - unread, 0)
+  reply = @post(step, read_revision)
+  if step is :move_household(place, _, home, _) and home == place {
+    expect reply.status() == 400
+    return
+  }
+
+  match @apply(step, read_revision, checked_from: read_revision) {
+    :recorded => expect reply.status() == 201 and reply.int_at("revision") == @revision()
+    :nobody_to_move => expect reply.text_at("error") == "nobody_to_move"
+    :contradicts => {
+      expect reply.status() == 202
+      @cases.push(Case { id: reply.text_at("case"), step, read_revision })
+    }
+  }
+}
+
+fn Audit.send_ruling(edit self, ruling: Ruling) {
+  at = max(@cases.size - 1 - ruling.case, 0)
+  case = @cases.get(at) else return
+  read_revision = max(@revision() - ruling.unread, 0)
+  reply = rule_on(case.id, if ruling.is_accepted { "accept" } else { "reject" }, read_revision)
+  if not case.is_open {
+    expect reply.text_at("error") == "already_decided"
+  } else if not ruling.is_accepted {
+    expect reply.text_at("status") == "rejected"
+  } else {
+    match @apply(case.step, case.read_revision, checked_from: read_revision) {
+      :recorded => expect reply.int_at("ruling.revision") == @revision()
+      refusal => expect reply.text_at("error")
+        == if refusal is :contradicts { "stale_revision" } else { "nobody_to_move" }
+    }
+  }
+
+  if reply.status() == 200 { @cases[at].is_open = false }
+}
+
+fn Audit.let_time_pass(edit self, pause: Pause) {
+  match pause {
+    :no_time => {}
+    :overnight => {
+      move_clock(24h)
+      wait(2m)
+      @clock += 1
+      @today = max(@today, @clock)
+    }
+    :clock_set_back => {
+      kill()
+      move_clock(-24h)
+      start([])
+      @clock -= 1
+    }
+    :power_cut => {
+      power_loss()
+      start([])
+    }
+  }
+}
+
+data Named { name: Text }
+data Occupants is Json { revision: Int, is_final: Bool, residents: List<Named> }
+data Stay { from: Date, until: Date?, address: Text }
+data History is Json { periods: List<Stay>, moves: List<Date> }
+
+fn Audit.expect_beliefs_on(self, known_on: Int) {
+  as_of =
+    "known_on={Date.from_day_number(Date { year: 2027, month: 3, day: 1 }.day_number() + known_on)}"
+  revision = @known_on.count(day => day <= known_on)
+  world = @worlds[revision]
+  for place in Place.all {
+    for day in 0..day_count {
+      reply = auditor().get("/addresses/{@places[Int(place)]}/residents?on={date_of(day)}&{as_of}")
+      answer = json.decode<Occupants>(reply.body)
+      there = Person.all.filter(person => world[Int(person)][day].home == place)
+      expect answer.residents.map(it => it.name).sorted() == there.map(it => "{it.name}").sorted()
+      expect answer.revision == revision and answer.is_final == (known_on < @today)
+    }
+  }
+
+  for person, id in @people {
+    history = json.decode<History>(auditor().get("/residents/{id}/history?{as_of}").body)
+    for day, cell in world[person] {
+      date = date_of(day)
+      stays =
+        history.periods.filter(stay => stay.from <= date < (stay.until else date_of(day_count)))
+      expect stays.size <= 1 and stays.first()?.address == @id_of(cell.home)
+      expect history.moves.has(date) == cell.has_move
+    }
+  }
+}
+
+test "the server agrees with the model, about what it believed on every day" (rounds: [Round; 12])
+    with scenarios {
+  set_time_limit(5m)
+  with_server(() => {
+    // With everyone at one address from the start, even the first edits may be disputed.
+    var audit = Audit()
+    for person in Person.all { audit.send_edit(:move(person, 0, :elm), unread: 0) }
+    for round in rounds {
+      audit.send_edit(round.step, round.unread)
+      if round.ruling is some(ruling) { audit.send_ruling(ruling) }
+      audit.let_time_pass(round.pause)
+    }
+
+    for known_on in -1..=audit.today { audit.expect_beliefs_on(known_on) }
+  })
+}
