@@ -89,14 +89,6 @@ pub fn occupants(state: State, address: Str, day: Date, revision: Int) -> List<R
     if timeline_at(state, resident, revision).home_on(day) == address { found.has(resident) }
   }
 
-  prove every resident in candidates {
-    if lived_at(state, resident, address, day, revision) { found.has(resident) }
-  }
-
-  prove every resident: ResidentId {
-    if lived_at(state, resident, address, day, revision) { candidates.has(resident) }
-  }
-
   found
 }
 
@@ -127,10 +119,6 @@ pub fn revision_on(state: State, day: Date) -> Int {
   claim if state.is_valid() {
     0 <= result <= state.revision
       and every number: Int { was_known_on(state, number, day) == (1 <= number <= result) }
-  }
-
-  prove every a: Date {
-    every b: Date { (a.day_number() <= b.day_number()) == (a <= b) }
   }
 
   last_indexed_through(state, day.day_number()) else 0
@@ -281,10 +269,6 @@ fn disputes_about(
 
   believed = timeline_at(state, resident, state.revision)
   unread = entries_after(state, resident, read_revision)
-  prove every day: Date {
-    is_unread(state, resident, day, read_revision)
-      == unread.any(entry => entry.1.period.covers(day))
-  }
 
   prove every day: Date {
     is_believed(state, resident, statement.home, day) == (believed.home_on(day) == statement.home)

@@ -64,7 +64,6 @@ pub fn replay(statements: [Statement]) -> Timeline {
 
   var timeline = Timeline {}
   for done, statement in statements {
-    invariant every day: Date { timeline.home_on(day) == last_word(statements[..done], day) }
     invariant every day: Date {
       timeline.has_move_on(day) == leave_move_on(statements[..done], day)
     }
@@ -128,7 +127,6 @@ pub fn Timeline.is_home_throughout(self, home: AddressId?, period: Period) -> Bo
 
   inside = @moves[@count_before(period.from)..@count_before_end(period)]
   prove every move in inside { period.covers(move.on) and @home_on(move.on) == move.home }
-  prove period.covers(period.from)
   @home_on(period.from) == home and inside.all(move => move.home == home)
 }
 

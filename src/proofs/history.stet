@@ -49,6 +49,7 @@ proof fn final_viewpoint_stays(before: State, after: State, as_of: AsOf) {
     }
   }
 
+  // A revision stands for itself, and a closed day always stands for the same one.
   if as_of.known_on is some(day) and day < before.today {
     register.closed_days_stay(before, after, day)
   }

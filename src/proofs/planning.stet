@@ -46,14 +46,4 @@ pub proof fn no_outsider_is_moved(
       or lives_at(state, resident, move.leaving, move.on)
       or meaning.is_believed(state, resident, move.to, move.on)
   }
-
-  if not meaning.is_unread(state, resident, move.on, read_revision) {
-    prove every number: Int {
-      meaning.is_last_word(state, resident, number, move.on, read_revision)
-        == meaning.is_last_word(state, resident, number, move.on, state.revision)
-    }
-
-    prove lived_at(state, resident, move.leaving, move.on, read_revision)
-      == lives_at(state, resident, move.leaving, move.on)
-  }
 }

@@ -30,11 +30,6 @@ pub proof fn past_occupants_stay(
     }
   }
 
-  prove every resident: ResidentId {
-    lived_at(after, resident, address, day, revision)
-      == lived_at(before, resident, address, day, revision)
-  }
-
   same_members_sorted(was, now, (a, b) => a < b)
 }
 
@@ -67,19 +62,6 @@ pub proof fn only_planned_days_change(before: State, after: State, plan: Plan) {
         if statement.period.covers(day) {
           statement_about(after, resident, after.revision, day) is not none
             and is_last_word(after, resident, after.revision, day, after.revision)
-        }
-      }
-    }
-
-    prove every resident: ResidentId {
-      every day: Date {
-        every number: Int {
-          is_last_word(after, resident, number, day, after.revision)
-            == if plan.get(resident) is some(statement) and statement.period.covers(day) {
-              number == after.revision
-            } else {
-              is_last_word(before, resident, number, day, before.revision)
-            }
         }
       }
     }
