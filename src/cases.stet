@@ -114,6 +114,12 @@ fn accept(edit state: State, tx: Tx, id: Str, case: Case, read_by_registrar: Int
       and planning.is_plan_for(planned, current, case.proposal, case.read_revision)
   }
 
+  claim if succeeds {
+    register.record returned :recorded(_)
+  } else {
+    planning.plan failed _ or register.record failed _ or register.record returned :disputed(_)
+  }
+
   plan = plan_of(state, case)
   :recorded(revision) = register.record(edit state, tx, plan, read_by_registrar, case: id)
     else fail error.conflict(

@@ -88,6 +88,13 @@ fn record_or_refer(
       and planning.is_plan_for(planned, current, proposal, read_revision)
   }
 
+  // It neither refuses nor refers an edit for a reason of its own.
+  claim if fails {
+    planning.plan failed _ or register.record failed _
+  } else {
+    register.record returned _
+  }
+
   // No edit is acknowledged and then dropped.
   claim if succeeds and not register.record returned :recorded(_) {
     any key: Text {

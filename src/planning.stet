@@ -52,6 +52,7 @@ spec fn is_move(
       or (period.until is some(end) and stops_a_move(state, resident, end, read_revision)))
 }
 
+// Whether the household move takes this resident, going by who lived there at `members_at`.
 spec fn is_member(
   state: State,
   resident: ResidentId,
