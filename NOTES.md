@@ -19,6 +19,7 @@ SPEC.md leaves these open. Each has the answer that the program gives today.
 5. Nobody overwrites an edit that they haven't read. A contradiction waits for a registrar, who decides it once.
 6. A household move takes the people who lived there at that time, all of them or none.
 7. An edit that was acknowledged is never lost, and a retry with the same key isn't recorded twice.
+8. Only a clerk's edit or an accepted case adds a revision, and an accepted case has exactly one.
 
 ## Other rules
 - Wherever the address changes, that's a recorded move, even at the end of a correction.
