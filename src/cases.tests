@@ -142,3 +142,15 @@ test "an accepted move stops at one that was recorded while its case waited" {
     expect history_of(mia) == ["Oak 2015-01-01..2020-01-01"]
   })
 }
+
+test "an open case shows a contradictory edit that was recorded while it waited" {
+  with_server(() => {
+    (mia, case) = open_case()
+    _ = clerk().post("/residents/{mia}/corrections", correction("2020-01-01", none, none, 1))
+
+    shown = registrar().get("/cases/{case}")
+    expect shown.int_at("revision") == 2 and shown.int_at("disputes.size") == 2
+    expect shown.int_at("disputes.1.revision") == 2
+    expect shown.text_at("disputes.1.from") == "2020-01-01"
+  })
+}
