@@ -109,6 +109,31 @@ fn Audit.send_ruling(edit self, ruling: Ruling) {
   if reply.status() == 200 { @cases[at].is_open = false }
 }
 
+data Dispute { resident: Text, revision: Int, from: Date, until: Date? }
+data ShownCase is Json { revision: Int, disputes: List<Dispute> }
+
+// A registrar sends back the case's revision, and may then overwrite everything up to it. So the
+// case has to show each edit that would be overwritten, unless its clerk had read that.
+fn Audit.expect_disputes_shown(self, case: Case) {
+  shown = json.decode<ShownCase>(auditor().get("/cases/{case.id}").body)
+  world = @worlds[shown.revision]
+  var is_contradictory = false
+  for span in spans_of(case.step, @worlds[case.read_revision], world) {
+    for day in span.first..span.end {
+      cell = world[Int(span.person)][day]
+      if cell.covered_at <= case.read_revision or cell.home == span.home { continue }
+      is_contradictory = true
+      expect shown.disputes.any(
+        dispute => dispute.resident == @people[Int(span.person)]
+          and dispute.revision == cell.covered_at
+          and dispute.from <= date_of(day) < (dispute.until else date_of(day_count))
+      )
+    }
+  }
+
+  expect shown.disputes.is_empty() == not is_contradictory
+}
+
 fn Audit.let_time_pass(edit self, pause: Pause) {
   match pause {
     :no_time => {}
@@ -173,6 +198,7 @@ test "the server agrees with the model, about what it believed on every day" (ro
     for round in rounds {
       audit.send_edit(round.step, round.unread)
       if round.ruling is some(ruling) { audit.send_ruling(ruling) }
+      for case in audit.cases.filter(case => case.is_open) { audit.expect_disputes_shown(case) }
       audit.let_time_pass(round.pause)
     }
 
