@@ -41,12 +41,11 @@ data CaseView is Json {
 }
 
 fn view(state: State, id: Str, case: Case) -> CaseView {
-  disputes = case.disputes.map(dispute => DisputeView {
-    resident: dispute.resident,
-    revision: dispute.revision,
-    from: dispute.period.from,
-    until: dispute.period.until,
-  })
+  // A registrar who has read an open case may overwrite everything up to its `revision`, so it has
+  // to show the disputes that have come up while it waited too.
+  plan = if case.ruling is none { some(plan_of(state, case)) } else { none }
+  disputes =
+    plan.map(it => register.disputes_with(state, it, case.read_revision)) else case.disputes
 
   CaseView {
     id,
@@ -55,8 +54,13 @@ fn view(state: State, id: Str, case: Case) -> CaseView {
     clerk: case.clerk,
     read_revision: case.read_revision,
     proposal: case.proposal,
-    disputes,
-    would_cover: if case.ruling is none { views.covered_by(plan_of(state, case)) } else { none },
+    disputes: disputes.map(dispute => DisputeView {
+      resident: dispute.resident,
+      revision: dispute.revision,
+      from: dispute.period.from,
+      until: dispute.period.until,
+    }),
+    would_cover: plan.map(it => views.covered_by(it)),
     ruling: case.ruling,
     revision: state.revision,
   }

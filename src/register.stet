@@ -246,7 +246,8 @@ pub fn record(
   :recorded(state.revision)
 }
 
-fn disputes_with(state: State, plan: Plan, read_revision: Int) -> List<Dispute> {
+// Where the plan contradicts an edit that was recorded after `read_revision`.
+pub fn disputes_with(state: State, plan: Plan, read_revision: Int) -> List<Dispute> {
   claim result.is_empty() == every resident, statement in plan {
     not contradicts(state, resident, statement, read_revision)
   }

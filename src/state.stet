@@ -57,7 +57,7 @@ pub data Case {
   clerk: Text,
   read_revision: Int,
   proposal: Proposal,
-  disputes: List<Dispute>,
+  disputes: List<Dispute>,  // as they were when it was opened
   ruling: Ruling? = none,
 }
 
