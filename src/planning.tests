@@ -103,6 +103,27 @@ test "if an unread edit leaves no member, the move takes those that its clerk sa
   })
 }
 
+test "a ruling doesn't move someone whom the case didn't show its registrar" {
+  with_server(() => {
+    street = Street()
+    record_move(street.leo, "2012-01-01", street.ash)
+    record_move(street.mia, "2015-01-01", street.ash)
+    case = street.leave_elm("2015-01-01", street.oak, 2).text_at("case")
+    shown = auditor().get("/cases/{case}")
+    expect shown.int_at("would_cover.size") == 1 and not shown.contains(street.leo)
+
+    // With Mia gone too, the move is about all whom its clerk saw at Elm, which includes Leo.
+    record_move(street.mia, "2014-12-20", street.ash)
+    reply = rule_on(case, "accept", shown.int_at("revision"))
+    expect history_of(street.leo).last() == "Ash 2012-01-01.."
+    expect reply.text_at("error") == "stale_revision"
+
+    shown_again = auditor().get("/cases/{case}")
+    expect shown_again.contains(street.leo)
+    expect rule_on(case, "accept", shown_again.int_at("revision")).status() == 200
+  })
+}
+
 test "a household move that makes no sense is refused" {
   with_server(() => {
     street = Street()
