@@ -118,6 +118,13 @@ fn accept(edit state: State, tx: Tx, id: Str, case: Case, read_by_registrar: Int
       and planning.is_plan_for(planned, current, case.proposal, case.read_revision)
   }
 
+  // It's never about someone whom the case didn't concern when the registrar read it.
+  claim before register.record(current, _, planned, _, _) {
+    every resident, _ in planned {
+      planning.concerns(current, case.proposal, resident, case.read_revision, read_by_registrar)
+    }
+  }
+
   claim if succeeds {
     register.record returned :recorded(_)
   } else {

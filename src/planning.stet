@@ -52,19 +52,42 @@ spec fn is_move(
       or (period.until is some(end) and stops_a_move(state, resident, end, read_revision)))
 }
 
-// Whether the household move takes this resident, going by who lived there at `members_at`.
+// Whether the household move would take this resident at `revision`, going by who lived there at
+// `members_at`.
 spec fn is_member(
   state: State,
   resident: ResidentId,
   move: HouseholdMove,
   read_revision: Int,
+  revision: Int,
   members_at: Int,
 ) -> Bool {
   move.on.plus_days(-1) is some(eve)
     and lived_at(state, resident, move.leaving, eve, members_at)
     and not move.staying.has(resident)
     and (lived_at(state, resident, move.leaving, move.on, read_revision)
-      or lives_at(state, resident, move.leaving, move.on))
+      or lived_at(state, resident, move.leaving, move.on, revision))
+}
+
+// Whether the edit would be about this resident, if it were recorded right after `revision`.
+pub spec fn concerns(
+  state: State,
+  proposal: Proposal,
+  resident: ResidentId,
+  read_revision: Int,
+  revision: Int,
+) -> Bool {
+  match proposal {
+    :correction(correction) => resident == correction.resident
+    :move(move) => resident == move.resident
+    :household_move(move) => if any member: ResidentId {
+      is_member(state, member, move, read_revision, revision, members_at: revision)
+    } {
+      is_member(state, resident, move, read_revision, revision, members_at: revision)
+    } else {
+      is_member(state, resident, move, read_revision, revision, members_at: read_revision)
+    }
+  }
 }
 
 spec fn moves_members(
@@ -75,7 +98,8 @@ spec fn moves_members(
   members_at: Int,
 ) -> Bool {
   (every resident: ResidentId {
-    plan.has(resident) == is_member(state, resident, move, read_revision, members_at)
+    plan.has(resident)
+      == is_member(state, resident, move, read_revision, state.revision, members_at)
   })
     and every resident, statement in plan {
       is_move(statement, state, resident, move.on, move.to, read_revision)
@@ -95,7 +119,7 @@ pub spec fn is_plan_for(plan: Plan, state: State, proposal: Proposal, read_revis
       and plan.get(move.resident) is some(statement)
       and is_move(statement, state, move.resident, move.on, move.to, read_revision)
     :household_move(move) => if any resident: ResidentId {
-      is_member(state, resident, move, read_revision, state.revision)
+      is_member(state, resident, move, read_revision, state.revision, state.revision)
     } {
       moves_members(plan, state, move, read_revision, members_at: state.revision)
     } else {
@@ -159,7 +183,7 @@ fn members_moves(state: State, move: HouseholdMove, read_revision: Int, members_
     invariant every resident: ResidentId {
       moves.has(resident)
         == (household[..done].has(resident)
-          and is_member(state, resident, move, read_revision, members_at))
+          and is_member(state, resident, move, read_revision, state.revision, members_at))
     }
 
     invariant every resident, statement in moves {
