@@ -31,7 +31,7 @@ SPEC.md leaves these open. Each has the answer that the program gives today.
 - If unread edits have left no member to move, a household move is about the people that its clerk saw there. With nobody at all, it gets 409 `nobody_to_move`.
 - An open case changes nothing, and blocks no other edit. If it's accepted, its members and dates are worked out again, and it counts as known from then.
 - An open case's `disputes` are as of now, and may be none. They list each edit that its clerk hadn't read and that covers a day which accepting would change, even one that has since been replaced. A decided case shows those that it was opened with.
-- Accepting a case gets 409 `stale_revision` if it would overwrite an edit that the registrar hasn't read.
+- Accepting a case gets 409 `stale_revision` if it would overwrite an edit that the registrar hasn't read, or move someone who wasn't in its `would_cover` at the revision that they read.
 - Dates may be in the future. `known_on` for a day that isn't over gives the latest belief, which isn't final.
 - Residents and addresses can't be renamed or removed. Searches match a whole name, ignoring case and spacing. Two residents may share a name, but a municipality has each address once.
 - The staff file is read at the start, and a role other than 1 or 2 can only read.

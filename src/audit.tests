@@ -89,6 +89,10 @@ fn Audit.send_edit(edit self, step: Step, unread: Unread) {
   }
 }
 
+fn Audit.people_in(self, case: Case, revision: Int) -> Set<Person> {
+  Set.of(spans_of(case.step, @worlds[case.read_revision], @worlds[revision]).map(it => it.person))
+}
+
 fn Audit.send_ruling(edit self, ruling: Ruling) {
   at = max(@cases.size - 1 - ruling.case, 0)
   case = @cases.get(at) else return
@@ -98,6 +102,8 @@ fn Audit.send_ruling(edit self, ruling: Ruling) {
     expect reply.text_at("error") == "already_decided"
   } else if not ruling.is_accepted {
     expect reply.text_at("status") == "rejected"
+  } else if not @people_in(case, read_revision).has_all(@people_in(case, @revision())) {
+    expect reply.text_at("error") == "stale_revision"
   } else {
     match @apply(case.step, case.read_revision, checked_from: read_revision) {
       :recorded => expect reply.int_at("ruling.revision") == @revision()

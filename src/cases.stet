@@ -20,8 +20,8 @@ pub fn add_routes(edit router: http.Router<Text>) {
 }
 
 // The edit is planned afresh, so that it stops at a move that was recorded while the case waited.
-fn plan_of(state: State, case: Case) -> Plan {
-  planning.plan(state, case.proposal, case.read_revision)
+fn plan_of(state: State, case: Case, revision: Int) -> Plan {
+  planning.plan(state, case.proposal, case.read_revision, revision)
 }
 
 data DisputeView { resident: ResidentId, revision: Int, from: Date, until: Date? }
@@ -43,7 +43,7 @@ data CaseView is Json {
 fn view(state: State, id: Str, case: Case) -> CaseView {
   // A registrar who has read an open case may overwrite everything up to its `revision`, so it has
   // to show the disputes that have come up while it waited too.
-  plan = if case.ruling is none { some(plan_of(state, case)) } else { none }
+  plan = if case.ruling is none { some(plan_of(state, case, state.revision)) } else { none }
   disputes =
     plan.map(it => register.disputes_with(state, it, case.read_revision)) else case.disputes
 
@@ -115,7 +115,9 @@ fn decide(registrar: Registrar, request: Request, id: Str, new: NewRuling) -> Re
 fn accept(edit state: State, tx: Tx, id: Str, case: Case, read_by_registrar: Int) -> Int {
   claim before register.record(current, _, planned, checked_from, _) {
     checked_from == read_by_registrar
-      and planning.is_plan_for(planned, current, case.proposal, case.read_revision)
+      and planning.is_plan_for(
+        planned, current, case.proposal, case.read_revision, current.revision,
+      )
   }
 
   // It's never about someone whom the case didn't concern when the registrar read it.
@@ -128,10 +130,36 @@ fn accept(edit state: State, tx: Tx, id: Str, case: Case, read_by_registrar: Int
   claim if succeeds {
     register.record returned :recorded(_)
   } else {
-    planning.plan failed _ or register.record failed _ or register.record returned :disputed(_)
+    planning.plan failed _
+      or register.record failed _
+      or register.record returned :disputed(_)
+      or any resident: ResidentId {
+        planning.concerns(
+          old state,
+          case.proposal,
+          resident,
+          case.read_revision,
+          (old state).revision,
+        )
+          and not planning.concerns(
+            old state,
+            case.proposal,
+            resident,
+            case.read_revision,
+            read_by_registrar,
+          )
+      }
   }
 
-  plan = plan_of(state, case)
+  plan = plan_of(state, case, state.revision)
+  shown = plan_of(state, case, read_by_registrar)
+  if not plan.all((resident, _) => shown.has(resident)) {
+    fail error.conflict(
+      "The household has changed since the revision that you read.",
+      code: "stale_revision",
+    )
+  }
+
   :recorded(revision) = register.record(edit state, tx, plan, read_by_registrar, case: id)
     else fail error.conflict(
       "These dates have been edited since the revision that you read.",

@@ -85,7 +85,7 @@ fn record_or_refer(
 ) -> Response {
   claim before register.record(current, _, planned, checked_from, _) {
     checked_from == read_revision
-      and planning.is_plan_for(planned, current, proposal, read_revision)
+      and planning.is_plan_for(planned, current, proposal, read_revision, current.revision)
   }
 
   // It neither refuses nor refers an edit for a reason of its own.
@@ -105,7 +105,7 @@ fn record_or_refer(
     }
   }
 
-  plan = planning.plan(state, proposal, read_revision)
+  plan = planning.plan(state, proposal, read_revision, state.revision)
   match register.record(edit state, tx, plan, read_revision) {
     :recorded(revision) => Created(Recorded { revision, covers: views.covered_by(plan) }).respond()
     :disputed(disputes) => {

@@ -27,9 +27,16 @@ spec fn is_registered(state: State, proposal: Proposal) -> Bool {
     and if home is some(address) { state.addresses.row(address) is not none } else { true }
 }
 
-// Whether the resident has a recorded move on this day, or had one when the clerk read.
-spec fn stops_a_move(state: State, resident: Str, day: Date, read_revision: Int) -> Bool {
-  moved_on(state, resident, day, state.revision) or moved_on(state, resident, day, read_revision)
+// Whether the resident has a recorded move on this day at `revision`, or had one when the clerk
+// read.
+spec fn stops_a_move(
+  state: State,
+  resident: Str,
+  day: Date,
+  read_revision: Int,
+  revision: Int,
+) -> Bool {
+  moved_on(state, resident, day, revision) or moved_on(state, resident, day, read_revision)
 }
 
 // Whether this is the resident's move on that day, right up to their next one and no further.
@@ -40,16 +47,20 @@ spec fn is_move(
   on: Date,
   to: AddressId?,
   read_revision: Int,
+  revision: Int,
 ) -> Bool {
   period = statement.period
   statement.kind is :move
     and statement.home == to
     and period.from == on
     and (every day: Date {
-      if on < day and period.covers(day) { not stops_a_move(state, resident, day, read_revision) }
+      if on < day and period.covers(day) {
+        not stops_a_move(state, resident, day, read_revision, revision)
+      }
     })
     and (period.until is none
-      or (period.until is some(end) and stops_a_move(state, resident, end, read_revision)))
+      or (period.until is some(end)
+        and stops_a_move(state, resident, end, read_revision, revision)))
 }
 
 // Whether the household move would take this resident at `revision`, going by who lived there at
@@ -95,19 +106,26 @@ spec fn moves_members(
   state: State,
   move: HouseholdMove,
   read_revision: Int,
+  revision: Int,
   members_at: Int,
 ) -> Bool {
   (every resident: ResidentId {
-    plan.has(resident)
-      == is_member(state, resident, move, read_revision, state.revision, members_at)
+    plan.has(resident) == is_member(state, resident, move, read_revision, revision, members_at)
   })
     and every resident, statement in plan {
-      is_move(statement, state, resident, move.on, move.to, read_revision)
+      is_move(statement, state, resident, move.on, move.to, read_revision, revision)
     }
 }
 
-// Whether the plan has just the residents that the edit concerns, and the right days for each.
-pub spec fn is_plan_for(plan: Plan, state: State, proposal: Proposal, read_revision: Int) -> Bool {
+// Whether the plan has just the residents that the edit concerns at `revision`, and the right days
+// for each.
+pub spec fn is_plan_for(
+  plan: Plan,
+  state: State,
+  proposal: Proposal,
+  read_revision: Int,
+  revision: Int,
+) -> Bool {
   match proposal {
     :correction(correction) => plan.size == 1
       and plan.get(correction.resident) is some(statement)
@@ -117,27 +135,29 @@ pub spec fn is_plan_for(plan: Plan, state: State, proposal: Proposal, read_revis
       and statement.period.until == correction.until
     :move(move) => plan.size == 1
       and plan.get(move.resident) is some(statement)
-      and is_move(statement, state, move.resident, move.on, move.to, read_revision)
-    :household_move(move) => if any resident: ResidentId {
-      is_member(state, resident, move, read_revision, state.revision, state.revision)
-    } {
-      moves_members(plan, state, move, read_revision, members_at: state.revision)
-    } else {
-      moves_members(plan, state, move, read_revision, members_at: read_revision)
-    }
+      and is_move(statement, state, move.resident, move.on, move.to, read_revision, revision)
+    :household_move(move) => (every resident: ResidentId {
+      plan.has(resident) == concerns(state, proposal, resident, read_revision, revision)
+    })
+      and every resident, statement in plan {
+        is_move(statement, state, resident, move.on, move.to, read_revision, revision)
+      }
   }
 }
 
-// Fails with a 4xx if the edit names something that isn't in the register.
-pub fn plan(state: State, proposal: Proposal, read_revision: Int) -> Plan {
+// What the edit would say if it were recorded right after `revision`. Fails with a 4xx if it names
+// something that isn't in the register.
+pub fn plan(state: State, proposal: Proposal, read_revision: Int, revision: Int) -> Plan {
   claim succeeds == (0 <= read_revision <= state.revision and is_registered(state, proposal))
-  claim if succeeds { is_plan_for(result, state, proposal, read_revision) }
+  claim if succeeds {
+    is_plan_for(result, state, proposal, read_revision, revision)
+  }
 
   register.check_revision(state, "read_revision", read_revision)
   match proposal {
     :correction(correction) => plan_correction(state, correction)
-    :move(move) => plan_move(state, move, read_revision)
-    :household_move(move) => plan_household_move(state, move, read_revision)
+    :move(move) => plan_move(state, move, read_revision, revision)
+    :household_move(move) => plan_household_move(state, move, read_revision, revision)
   }
 }
 
@@ -149,31 +169,42 @@ fn plan_correction(state: State, correction: Correction) -> Plan {
   Map.of_pairs([(correction.resident, statement)])
 }
 
-fn plan_move(state: State, move: Move, read_revision: Int) -> Plan {
+fn plan_move(state: State, move: Move, read_revision: Int, revision: Int) -> Plan {
   if not state.residents.has(move.resident) { fail error.not_found() }
   check_address(state, "to", move.to)
-  beliefs = beliefs_about(state, move.resident, read_revision)
+  beliefs = beliefs_about(state, move.resident, read_revision, revision)
   Map.of_pairs([(move.resident, beliefs.move(move.on, move.to))])
 }
 
-fn plan_household_move(state: State, move: HouseholdMove, read_revision: Int) -> Plan {
+fn plan_household_move(
+  state: State,
+  move: HouseholdMove,
+  read_revision: Int,
+  revision: Int,
+) -> Plan {
   if not state.addresses.has(move.leaving) { fail error.not_found() }
   check_address(state, "to", move.to)
   if not move.staying.all(resident => state.residents.has(resident)) {
     fail error.with_field(error.bad_request("has someone who isn't registered"), "staying")
   }
 
-  moves = members_moves(state, move, read_revision, members_at: state.revision)
+  moves = members_moves(state, move, read_revision, revision, members_at: revision)
   if not moves.is_empty() { return moves }
 
   // Unread edits may have taken the whole household somewhere else. The move is then about the
   // people that the clerk saw there, so that the contradiction reaches a registrar.
-  members_moves(state, move, read_revision, members_at: read_revision)
+  members_moves(state, move, read_revision, revision, members_at: read_revision)
 }
 
 // The members are those who lived there the day before, which leaves out the next tenants.
-fn members_moves(state: State, move: HouseholdMove, read_revision: Int, members_at: Int) -> Plan {
-  claim moves_members(result, state, move, read_revision, members_at)
+fn members_moves(
+  state: State,
+  move: HouseholdMove,
+  read_revision: Int,
+  revision: Int,
+  members_at: Int,
+) -> Plan {
+  claim moves_members(result, state, move, read_revision, revision, members_at)
 
   var moves: Plan = Map()
   eve = move.on.plus_days(-1) else return moves
@@ -183,14 +214,14 @@ fn members_moves(state: State, move: HouseholdMove, read_revision: Int, members_
     invariant every resident: ResidentId {
       moves.has(resident)
         == (household[..done].has(resident)
-          and is_member(state, resident, move, read_revision, state.revision, members_at))
+          and is_member(state, resident, move, read_revision, revision, members_at))
     }
 
     invariant every resident, statement in moves {
-      is_move(statement, state, resident, move.on, move.to, read_revision)
+      is_move(statement, state, resident, move.on, move.to, read_revision, revision)
     }
 
-    beliefs = beliefs_about(state, member, read_revision)
+    beliefs = beliefs_about(state, member, read_revision, revision)
     if staying.has(member) or beliefs.agree_on_absence(move.leaving, move.on) { continue }
     moves[member] = beliefs.move(move.on, move.to)
   }
@@ -198,13 +229,13 @@ fn members_moves(state: State, move: HouseholdMove, read_revision: Int, members_
   moves
 }
 
-// One resident's timeline as the clerk read it, and as it is now.
+// One resident's timeline as the clerk read it, and at the revision that the edit is planned for.
 data Beliefs { as_read: Timeline, now: Timeline }
 
-fn beliefs_about(state: State, resident: Str, read_revision: Int) -> Beliefs {
+fn beliefs_about(state: State, resident: Str, read_revision: Int, revision: Int) -> Beliefs {
   Beliefs {
     as_read: register.timeline_at(state, resident, read_revision),
-    now: register.timeline_at(state, resident, state.revision),
+    now: register.timeline_at(state, resident, revision),
   }
 }
 

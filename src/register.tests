@@ -62,7 +62,7 @@ test "the register agrees with the model, about every revision" (steps: List<(St
   for (step, unread) in steps {
     read_revision = max(worlds.size - 1 - unread, 0)
     spans = spans_of(step, worlds[read_revision], worlds[worlds.size - 1])
-    plan = planning.plan(state, proposal_for(step), read_revision)
+    plan = planning.plan(state, proposal_for(step), read_revision, state.revision)
     if spans.is_empty() {
       expect plan.is_empty()
     } else if next_world(worlds, step, spans, read_revision) is some(world) {

@@ -12,7 +12,7 @@ pub proof fn later_moves_stand(
   later: Date,
 ) {
   require before.is_valid(),
-    is_plan_for(plan, before, proposal, read_revision),
+    is_plan_for(plan, before, proposal, read_revision, before.revision),
     register.adds_plan(before, after, plan)
   require moved_on(before, resident, later, before.revision)
   require (proposal is :move(move) and move.on < later)
@@ -38,7 +38,7 @@ pub proof fn no_outsider_is_moved(
   resident: ResidentId,
 ) {
   require read_revision <= state.revision,
-    is_plan_for(plan, state, :household_move(move), read_revision)
+    is_plan_for(plan, state, :household_move(move), read_revision, state.revision)
   claim if move.staying.has(resident) { not plan.has(resident) }
   claim if plan.get(resident) is some(statement)
       and not meaning.contradicts(state, resident, statement, read_revision) {
