@@ -88,6 +88,36 @@ test "a move covers no more than its clerk expected, if the next one is correcte
   })
 }
 
+test "a correction leaves standing a move that its clerk hadn't read" {
+  with_server(() => {
+    (mia, elm, oak) = (new_resident("Mia"), new_address("Elm"), new_address("Oak"))
+    path = "/residents/{mia}"
+    _ = clerk().post("{path}/moves", move("2020-01-01", elm, 0))
+
+    // The move is just past the correction's end, or inside it.
+    until: Text? = each(some("2020-01-01"), none)
+    expect clerk().post("{path}/corrections", correction("2010-01-01", until, elm, 0)).status()
+      == 201
+
+    _ = clerk().post("{path}/moves", move("2015-01-01", oak, 2))
+    expect history_of(mia)
+      == ["Elm 2010-01-01..2015-01-01", "Oak 2015-01-01..2020-01-01", "Elm 2020-01-01.."]
+  })
+}
+
+test "a move doesn't bring back one that an unread correction removed" {
+  with_server(() => {
+    (mia, elm, oak) = (new_resident("Mia"), new_address("Elm"), new_address("Oak"))
+    path = "/residents/{mia}"
+    _ = clerk().post("{path}/moves", move("2020-01-01", elm, 0))
+    _ = clerk().post("{path}/corrections", correction("2010-01-01", none, elm, 1))
+    expect clerk().post("{path}/moves", move("2010-01-01", elm, 1)).status() == 201
+
+    _ = clerk().post("{path}/moves", move("2015-01-01", oak, 3))
+    expect history_of(mia) == ["Elm 2010-01-01..2015-01-01", "Oak 2015-01-01.."]
+  })
+}
+
 test "a move takes a clerk, a registered resident and a destination" {
   with_server(() => {
     path = "/residents/{new_resident("Mia")}/moves"
