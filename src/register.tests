@@ -47,7 +47,7 @@ fn expect_same_beliefs(state: State, revision: Int, world: World) {
   }
 }
 
-test "the register agrees with the model, about every revision" (steps: List<(Step, Unread)>) {
+fn with_people_and_places() -> State {
   var state = State {}
   for person in Person.all {
     state.residents.insert(person.name, Resident { name: person.name })
@@ -57,6 +57,11 @@ test "the register agrees with the model, about every revision" (steps: List<(St
     state.addresses.insert(place.name, Address { municipality: "Northby", line: place.name })
   }
 
+  state
+}
+
+test "the register agrees with the model, about every revision" (steps: List<(Step, Unread)>) {
+  var state = with_people_and_places()
   tx = saved_state.fake_tx("ann", Moment.epoch())
   var worlds: List<World> = [Person.all.map(_ => List.filled(day_count, Cell {}))]
   for (step, unread) in steps {
@@ -75,4 +80,33 @@ test "the register agrees with the model, about every revision" (steps: List<(St
 
   expect state.revision == worlds.size - 1
   for revision, world in worlds { expect_same_beliefs(state, revision, world) }
+}
+
+// The recorded moves decide how far a later backdated move reaches, so they matter even where every
+// day's address is right. This doesn't use the model, which has the same rules as the code.
+test "an edit neither loses an unread move nor makes one up" (steps: [(Step, Unread); 20]) {
+  var state = with_people_and_places()
+  tx = saved_state.fake_tx("ann", Moment.epoch())
+  var last_reported = Map<(ResidentId, Date), Int>()  // the revision of each day's latest move
+  for (step, unread) in steps {
+    read_revision = max(state.revision - unread, 0)
+    plan = planning.plan(state, proposal_for(step), read_revision, state.revision)
+    if plan.is_empty() { continue }
+    :recorded(revision) = record(edit state, tx, plan, read_revision) else continue
+    for resident, statement in plan {
+      if statement.kind is :move { last_reported[(resident, statement.period.from)] = revision }
+      before = timeline_at(state, resident, revision - 1)
+      after = timeline_at(state, resident, revision)
+      for day in 0..day_count {
+        date = date_of(day)
+        had_move = before.moves.any(move => move.on == date)
+        has_move = after.moves.any(move => move.on == date)
+        reported_at = last_reported.get((resident, date)) else 0
+        if had_move and reported_at > read_revision { expect has_move }
+        if has_move and not had_move {
+          expect reported_at == revision or after.home_on(date) != after.home_on(date_of(day - 1))
+        }
+      }
+    }
+  }
 }
