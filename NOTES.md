@@ -23,9 +23,9 @@ SPEC.md leaves these open. Each has the answer that the program gives today.
 
 ## Other rules
 - Wherever the address changes, that's a recorded move, even at the end of a correction.
-- A move to where the resident already lives shows as one period, but still stops a backdated move. A correction removes the moves inside it, and one at either end that no longer changes the address.
+- A move to where the resident already lives shows as one period, but still stops a backdated move. A correction removes the moves inside it, and one at either end that no longer changes the address. But it leaves standing a move to its own address that its clerk hadn't read.
 - A move replaces one on the same day. To change a move's date, send a correction for the days in between.
-- A move also stops at a later one that its clerk read, even if that has since been corrected away.
+- A move also stops at a later one that its clerk read, even if that has since been corrected away. It doesn't bring that one back.
 - An unread edit counts in a contradiction even if it only confirmed what was believed.
 - A household's members are those who lived at the address on the day before the move, as the register believes when it records the move. One who the clerk knew went elsewhere on the day itself is left out. A later correction doesn't add anyone to the move.
 - If unread edits have left no member to move, a household move is about the people that its clerk saw there. With nobody at all, it gets 409 `nobody_to_move`.

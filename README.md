@@ -69,7 +69,7 @@ These are proved, with the numbers of the rules in NOTES.md:
 - **The auditor's question (2).** An address's residents are just those whose latest edit about that date, up to the revision, put them there, each listed once. `known_on` takes in all the revisions of that day and earlier ones, and no others.
 - **The past stays (2).** No route changes a past revision or adds one to a closed day. An answer about a revision or a closed day is final, and a final history or list of residents is the same after any later changes.
 - **Edits (3, 5).** An edit is disputed if it would change a day that an unread edit covers, and only then. So edits to separate periods both succeed, as do overlaps that agree, and nobody overwrites an unread edit. A recorded edit gives its residents its address on its days, and changes no other day or resident. A clerk's disputed edit records nothing, and is kept as a case.
-- **Moves (4).** A move runs up to the next recorded move, counting any that its clerk read, and changes no address from there on. An edit keeps the recorded moves outside it and removes those inside. A move leaves one at each end, and a correction does so just where the address changes.
+- **Moves (4).** A move runs up to the next recorded move, counting any that its clerk read, and changes no address from there on. A move is recorded on its own day, and keeps the one that it stops at, if that still stands. A correction keeps any move to its address that its clerk hadn't read. Otherwise an edit keeps the recorded moves outside it, removes those inside, and leaves one at either end just where the address changes.
 - **Households (6).** A household move takes just the members that NOTES.md describes, all or none, each as far as their own next move. It never takes someone who's `staying`. Without a registrar, it never changes the moving day's address for someone who was elsewhere on both that day and the day before.
 - **Cases (5, 8).** A case is decided at most once, and only by a registrar. Accepting one plans and checks its edit as above. Only a clerk's edit or an accepted case adds a revision, which names its sender, and an accepted case and its revision name each other.
 

@@ -46,7 +46,7 @@ type Outcome = recorded | contradicts | nobody_to_move
 fn Audit.apply(edit self, step: Step, read_revision: Int, checked_from: Int) -> Outcome {
   spans = spans_of(step, @worlds[read_revision], @worlds[@revision()])
   if spans.is_empty() { return :nobody_to_move }
-  world = next_world(@worlds, step, spans, checked_from) else return :contradicts
+  world = next_world(@worlds, step, spans, read_revision, checked_from) else return :contradicts
   @worlds.push(world)
   @known_on.push(@today)
   :recorded

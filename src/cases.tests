@@ -143,6 +143,17 @@ test "an accepted move stops at one that was recorded while its case waited" {
   })
 }
 
+test "an accepted correction removes the unread move that it overrules" {
+  with_server(() => {
+    (mia, elm, oak) = (new_resident("Mia"), new_address("Elm"), new_address("Oak"))
+    _ = clerk().post("/residents/{mia}/moves", move("2020-01-01", oak, 0))
+    disputed = correction("2010-01-01", none, elm, 0)
+    case = other_clerk().post("/residents/{mia}/corrections", disputed).text_at("case")
+    expect rule_on(case, "accept", 1).status() == 200
+    expect auditor().get("/residents/{mia}/history").json_at("moves") == `["2010-01-01"]`
+  })
+}
+
 test "an open case shows a contradictory edit that was recorded while it waited" {
   with_server(() => {
     (mia, case) = open_case()

@@ -58,6 +58,22 @@ pub spec fn moved_on(state: State, resident: Str, day: Date, revision: Int) -> B
   timeline.leave_move_on(rows_through(state, resident, revision).map(row => row.1), day)
 }
 
+// Whether a move on this day was reported after `read_revision`, and by `revision`.
+pub spec fn is_unread_move(
+  state: State,
+  resident: Str,
+  day: Date,
+  read_revision: Int,
+  revision: Int,
+) -> Bool {
+  any later: Int {
+    read_revision < later <= revision
+      and state.statements.row((resident, later)) is some(statement)
+      and statement.kind is :move
+      and statement.period.from == day
+  }
+}
+
 pub spec fn was_known_on(state: State, revision: Int, day: Date) -> Bool {
   state.revisions.row(revision) is some(row) and row.day <= day
 }

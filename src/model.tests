@@ -13,7 +13,13 @@ pub type Step =
   | move(Person, Day, Place?)
   | move_household(Place, Day, Place?, staying: Person?)
 
-pub data Cell { home: Place? = none, has_move: Bool = false, covered_at: Int = 0 }
+pub data Cell {
+  home: Place? = none,
+  has_move: Bool = false,
+  covered_at: Int = 0,
+  move_reported_at: Int = 0,
+}
+
 pub type World = List<List<Cell>>
 
 // The days from `first` up to but not including `end`.
@@ -50,19 +56,35 @@ pub fn spans_of(step: Step, seen: World, now: World) -> List<Span> {
   }
 }
 
-// Returns the next world, or none if the step would overwrite an unread cell.
-pub fn next_world(worlds: [World], step: Step, spans: [Span], read_revision: Int) -> World? {
+// Returns the next world, or none if the step would overwrite a cell that was covered after
+// `checked_from`, which is what its clerk or its registrar has read.
+pub fn next_world(
+  worlds: [World],
+  step: Step,
+  spans: [Span],
+  read_revision: Int,
+  checked_from: Int,
+) -> World? {
   var world = copy worlds[worlds.size - 1]
   for span in spans {
+    before = worlds[worlds.size - 1][Int(span.person)]
     edit cells = world[Int(span.person)]
     for day in span.first..span.end {
-      if cells[day].covered_at > read_revision and cells[day].home != span.home { return none }
-      cells[day] = Cell { home: span.home, covered_at: worlds.size }
+      if cells[day].covered_at > checked_from and cells[day].home != span.home { return none }
+      cells[day] = Cell { ..cells[day], home: span.home, has_move: false, covered_at: worlds.size }
     }
 
-    for day in [span.first, span.end].filter(day => day < day_count) {
+    is_move = step is not :correct(_, _, _, _)
+    if is_move { cells[span.first].move_reported_at = worlds.size }
+    for day in span.first..min(span.end + 1, day_count) {
       home_before = if day == 0 { none } else { cells[day - 1].home }
-      cells[day].has_move = step is not :correct(_, _, _, _) or cells[day].home != home_before
+      was = before[day]
+      cells[day].has_move = cells[day].home != home_before
+        or if is_move {
+          day == span.first or was.has_move
+        } else {
+          was.has_move and was.move_reported_at > read_revision and was.home == span.home
+        }
     }
   }
 

@@ -52,6 +52,9 @@ spec fn is_move(
   period = statement.period
   statement.kind is :move
     and statement.home == to
+    and statement.spared_moves.is_empty()
+    and statement.is_cut_short
+      == (period.until is some(end) and not moved_on(state, resident, end, revision))
     and period.from == on
     and (every day: Date {
       if on < day and period.covers(day) {
@@ -61,6 +64,24 @@ spec fn is_move(
     and (period.until is none
       or (period.until is some(end)
         and stops_a_move(state, resident, end, read_revision, revision)))
+}
+
+// Whether the correction would otherwise remove a move on this day that its clerk hadn't read, and
+// that agrees with it. One that disagrees is for a registrar to overrule.
+spec fn spares_move_on(
+  correction: Correction,
+  state: State,
+  day: Date,
+  read_revision: Int,
+  revision: Int,
+) -> Bool {
+  resident = correction.resident
+  correction.from <= day <= (correction.until else day)
+    and moved_on(state, resident, day, revision)
+    and meaning.is_unread_move(state, resident, day, read_revision, revision)
+    and every address: AddressId {
+      lived_at(state, resident, address, day, revision) == (correction.address == address)
+    }
 }
 
 // Whether the household move would take this resident at `revision`, going by who lived there at
@@ -133,6 +154,10 @@ pub spec fn is_plan_for(
       and statement.home == correction.address
       and statement.period.from == correction.from
       and statement.period.until == correction.until
+      and every day: Date {
+        statement.spared_moves.has(day)
+          == spares_move_on(correction, state, day, read_revision, revision)
+      }
     :move(move) => plan.size == 1
       and plan.get(move.resident) is some(statement)
       and is_move(statement, state, move.resident, move.on, move.to, read_revision, revision)
@@ -155,18 +180,60 @@ pub fn plan(state: State, proposal: Proposal, read_revision: Int, revision: Int)
 
   register.check_revision(state, "read_revision", read_revision)
   match proposal {
-    :correction(correction) => plan_correction(state, correction)
+    :correction(correction) => plan_correction(state, correction, read_revision, revision)
     :move(move) => plan_move(state, move, read_revision, revision)
     :household_move(move) => plan_household_move(state, move, read_revision, revision)
   }
 }
 
-fn plan_correction(state: State, correction: Correction) -> Plan {
+fn plan_correction(
+  state: State,
+  correction: Correction,
+  read_revision: Int,
+  revision: Int,
+) -> Plan {
   if not state.residents.has(correction.resident) { fail error.not_found() }
   check_address(state, "address", correction.address)
   period = Period { from: correction.from, until: correction.until }
-  statement = Statement { kind: :correction, period, home: correction.address }
+  spared_moves = moves_spared_by(correction, state, read_revision, revision)
+  statement = Statement { kind: :correction, period, home: correction.address, spared_moves }
   Map.of_pairs([(correction.resident, statement)])
+}
+
+fn moves_spared_by(
+  correction: Correction,
+  state: State,
+  read_revision: Int,
+  revision: Int,
+) -> List<Date> {
+  claim every day: Date {
+    result.has(day) == spares_move_on(correction, state, day, read_revision, revision)
+  }
+
+  unread = register.unread_moves(state, correction.resident, read_revision, revision)
+  believed = register.timeline_at(state, correction.resident, revision)
+  days = believed.moves.map(move => move.on)
+  prove every day: Date { days.has(day) == believed.has_move_on(day) }
+  prove every day: Date {
+    if spares_move_on(correction, state, day, read_revision, revision) {
+      believed.home_on(day) == correction.address
+    }
+  } by {
+    if believed.home_on(day) is some(address) {
+      prove lived_at(state, correction.resident, address, day, revision)
+    }
+
+    if correction.address is some(address) {
+      prove lived_at(state, correction.resident, address, day, revision)
+        == (believed.home_on(day) == address)
+    }
+  }
+
+  days.filter(day => {
+    correction.from <= day <= (correction.until else day)
+      and unread.has(day)
+      and believed.home_on(day) == correction.address
+  })
 }
 
 fn plan_move(state: State, move: Move, read_revision: Int, revision: Int) -> Plan {
@@ -260,9 +327,10 @@ fn Beliefs.move(self, on: Date, to: AddressId?) -> Statement {
     @now.moves.any(next => next.on == end) or @as_read.moves.any(next => next.on == end)
   }
 
-  period = @now.until_next_move(on).overlap(@as_read.until_next_move(on))
+  until_next = @now.until_next_move(on)
+  period = until_next.overlap(@as_read.until_next_move(on))
     else panic("both periods begin on the same day")
-  Statement { kind: :move, period, home: to }
+  Statement { kind: :move, period, home: to, is_cut_short: period != until_next }
 }
 
 fn check_address(state: State, field: Str, home: AddressId?) {

@@ -74,6 +74,17 @@ fn entries_through(state: State, resident: Str, revision: Int) -> List<Entry> {
   state.statements.all().under(resident).through((resident, revision)).to_list()
 }
 
+// The days of the moves that were reported after `read_revision`, and by `revision`.
+pub fn unread_moves(state: State, resident: Str, read_revision: Int, revision: Int) -> Set<Date> {
+  claim every day: Date {
+    result.has(day) == meaning.is_unread_move(state, resident, day, read_revision, revision)
+  }
+
+  unread = entries_through(state, resident, revision)
+    .filter(entry => entry.0.1 > read_revision and entry.1.kind is :move)
+  Set.of(unread.map(entry => entry.1.period.from))
+}
+
 // Who lived at the address on this day, as the register believed at this revision.
 pub fn occupants(state: State, address: Str, day: Date, revision: Int) -> List<ResidentId> {
   claim result.strictly_sorted((a, b) => a < b)

@@ -70,7 +70,8 @@ test "the register agrees with the model, about every revision" (steps: List<(St
     plan = planning.plan(state, proposal_for(step), read_revision, state.revision)
     if spans.is_empty() {
       expect plan.is_empty()
-    } else if next_world(worlds, step, spans, read_revision) is some(world) {
+    } else if next_world(worlds, step, spans, read_revision, checked_from: read_revision)
+        is some(world) {
       expect record(edit state, tx, plan, read_revision) == :recorded(worlds.size)
       worlds.push(world)
     } else {

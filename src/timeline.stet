@@ -8,7 +8,18 @@ pub type AddressId = Text
 pub data Move { on: Date, home: AddressId? }
 
 // What an edit says about one resident: this was their home on every day of this period.
-pub data Statement { kind: Kind, period: Period, home: AddressId? }
+pub data Statement {
+  kind: Kind,
+  period: Period,
+  home: AddressId?,
+
+  // The days of the moves that a correction leaves standing, because its clerk hadn't read them.
+  spared_moves: List<Date> = [],
+
+  // Whether a move stops at one that its clerk read, and that has since been corrected away.
+  is_cut_short: Bool = false,
+}
+
 pub type Kind = move | correction
 
 // An unbroken time at one address.
@@ -44,13 +55,22 @@ spec fn changes_home_on(statements: [Statement], day: Date) -> Bool {
   last_word(statements, day) != home_before
 }
 
-// Whether these statements leave a recorded move on this day. A statement removes the moves inside
-// it and keeps those outside. A move puts one at each of its ends, and a correction does so only
+// Whether the statement leaves a recorded move on this day even if the address doesn't change. A
+// move does so on its own day, and at the move that it stops at.
+spec fn Statement.vouches_for_move_on(self, day: Date) -> Bool {
+  @spared_moves.has(day)
+    or (@kind is :move and (@period.from == day or (@period.until == day and not @is_cut_short)))
+}
+
+// Whether these statements leave a recorded move on this day. Apart from the moves that it vouches
+// for, a statement removes those inside it, keeps those outside, and leaves one at either end just
 // where the address changes.
 pub spec fn leave_move_on(statements: [Statement], day: Date) -> Bool {
   last = statements.last() else return false
-  if last.period.from == day or last.period.until == day {
-    last.kind is :move or changes_home_on(statements, day)
+  if last.vouches_for_move_on(day) {
+    true
+  } else if last.period.from == day or last.period.until == day {
+    changes_home_on(statements, day)
   } else {
     not last.period.covers(day) and leave_move_on(statements[..statements.size - 1], day)
   }
@@ -138,8 +158,10 @@ fn Timeline.apply(edit self, statement: Statement) {
 
   claim every day: Date {
     @has_move_on(day)
-      == if statement.period.from == day or statement.period.until == day {
-        statement.kind is :move or @home_on(day) != @home_before(day)
+      == if statement.vouches_for_move_on(day) {
+        true
+      } else if statement.period.from == day or statement.period.until == day {
+        @home_on(day) != @home_before(day)
       } else {
         not statement.period.covers(day) and (old self).has_move_on(day)
       }
@@ -149,11 +171,14 @@ fn Timeline.apply(edit self, statement: Statement) {
   if period.until is some(end) { @split_at(end) }
   @overwrite(period, statement.home)
 
-  // A correction doesn't say that anyone moved at its ends, unless the address changes there.
-  if statement.kind is :correction {
-    @join_at(period.from)
-    if period.until is some(end) { @join_at(end) }
+  // A correction doesn't say that anyone moved at its ends, unless the address changes there. Nor
+  // does a move bring back the one that cut it short.
+  if statement.kind is :correction { @join_at(period.from) }
+  if period.until is some(end) and (statement.kind is :correction or statement.is_cut_short) {
+    @join_at(end)
   }
+
+  @split_at_each(statement.spared_moves)
 }
 
 // Replaces the period's moves by one on its first day.
@@ -184,12 +209,23 @@ fn Timeline.overwrite(edit self, period: Period, home: AddressId?) {
 // Makes sure that there's a move on this day, so that earlier days can change without it.
 fn Timeline.split_at(edit self, day: Date) {
   claim every other: Date { @home_on(other) == (old self).home_on(other) }
+  claim every other: Date { @home_before(other) == (old self).home_before(other) }
   claim every other: Date {
     @has_move_on(other) == (other == day or (old self).has_move_on(other))
   }
 
   at = @count_before(day)
   if @moves.get(at)?.on != day { @moves.insert(at, Move { on: day, home: @home_after(at) }) }
+}
+
+fn Timeline.split_at_each(edit self, days: [Date]) {
+  claim every other: Date { @home_on(other) == (old self).home_on(other) }
+  claim every other: Date { @home_before(other) == (old self).home_before(other) }
+  claim every other: Date {
+    @has_move_on(other) == (days.has(other) or (old self).has_move_on(other))
+  }
+
+  for day in days { @split_at(day) }
 }
 
 // Drops this day's move, if it leads to where the resident already lives.
