@@ -4,7 +4,7 @@ import json { Json }
 import time { Date }
 import server/scenarios { Reply, kill, move_clock, power_loss, start, wait }
 import ./model {
-  Cell, Day, Person, Place, Step, Unread, World, date_of, day_count, next_world, spans_of,
+  Cell, Day, Person, Place, Span, Step, Unread, World, date_of, day_count, next_world, spans_of,
 }
 import ./office {
   auditor, clerk, correction, household_move, move, new_address, new_resident, rule_on, with_server,
@@ -71,6 +71,20 @@ fn Audit.post(self, step: Step, read_revision: Int) -> Reply {
   }
 }
 
+data Covered is Json { resident: Text, from: Date, until: Date?, address: Text? }
+
+fn Audit.expect_covers(self, covers_json: Str, spans: [Span]) {
+  expected = spans.map(span => Covered {
+    resident: @people[Int(span.person)],
+    from: date_of(span.first),
+    until: Day.of(span.end).map(end => date_of(end)),
+    address: @id_of(span.home),
+  })
+
+  covers = json.decode<List<Covered>>(covers_json)
+  expect covers.size == expected.size and expected.all(it => covers.has(it))
+}
+
 fn Audit.send_edit(edit self, step: Step, unread: Unread) {
   read_revision = max(@revision() - unread, 0)
   reply = @post(step, read_revision)
@@ -79,8 +93,12 @@ fn Audit.send_edit(edit self, step: Step, unread: Unread) {
     return
   }
 
+  spans = spans_of(step, @worlds[read_revision], @worlds[@revision()])
   match @apply(step, read_revision, checked_from: read_revision) {
-    :recorded => expect reply.status() == 201 and reply.int_at("revision") == @revision()
+    :recorded => {
+      expect reply.status() == 201 and reply.int_at("revision") == @revision()
+      @expect_covers(reply.json_at("covers"), spans)
+    }
     :nobody_to_move => expect reply.text_at("error") == "nobody_to_move"
     :contradicts => {
       expect reply.status() == 202
@@ -120,11 +138,15 @@ data ShownCase is Json { revision: Int, disputes: List<Dispute> }
 
 // A registrar sends back the case's revision, and may then overwrite everything up to it. So the
 // case has to show each edit that would be overwritten, unless its clerk had read that.
-fn Audit.expect_disputes_shown(self, case: Case) {
-  shown = json.decode<ShownCase>(auditor().get("/cases/{case.id}").body)
+fn Audit.expect_case_shown(self, case: Case) {
+  reply = auditor().get("/cases/{case.id}")
+  shown = json.decode<ShownCase>(reply.body)
   world = @worlds[shown.revision]
+  spans = spans_of(case.step, @worlds[case.read_revision], world)
+  @expect_covers(reply.json_at("would_cover"), spans)
+
   var is_contradictory = false
-  for span in spans_of(case.step, @worlds[case.read_revision], world) {
+  for span in spans {
     for day in span.first..span.end {
       cell = world[Int(span.person)][day]
       if cell.covered_at <= case.read_revision or cell.home == span.home { continue }
@@ -204,7 +226,7 @@ test "the server agrees with the model, about what it believed on every day" (ro
     for round in rounds {
       audit.send_edit(round.step, round.unread)
       if round.ruling is some(ruling) { audit.send_ruling(ruling) }
-      for case in audit.cases.filter(case => case.is_open) { audit.expect_disputes_shown(case) }
+      for case in audit.cases.filter(case => case.is_open) { audit.expect_case_shown(case) }
       audit.let_time_pass(round.pause)
     }
 

@@ -89,6 +89,20 @@ test "an accepted edit is recorded, and its case leaves the queue" {
   })
 }
 
+test "an auditor can follow an accepted edit to its clerk, its registrar and the reason" {
+  with_server(() => {
+    (mia, case) = open_case()
+    _ = rule_on(case, "accept", 1)
+    edits = auditor().get("/residents/{mia}/edits")
+    expect edits.text_at("items.1.case") == case and edits.text_at("items.1.recorded_by") == "rita"
+
+    decided = auditor().get("/cases/{case}")
+    expect decided.text_at("clerk") == "bo@southby" and decided.int_at("disputes.0.revision") == 1
+    expect decided.text_at("ruling.registrar") == "rita"
+    expect decided.text_at("ruling.reason") == "Saw the lease."
+  })
+}
+
 test "a rejected edit changes nothing, and can't be accepted later" {
   with_server(() => {
     (mia, case) = open_case()
