@@ -84,6 +84,7 @@ pub fn replay(statements: [Statement]) -> Timeline {
 
   var timeline = Timeline {}
   for done, statement in statements {
+    // `apply` takes the same step as `leave_move_on`, one statement at a time.
     invariant every day: Date {
       timeline.has_move_on(day) == leave_move_on(statements[..done], day)
     }

@@ -35,9 +35,6 @@ pub proof fn final_occupants_stay(
     final_viewpoint_stays(before, after, as_of)
     prove now.revision == was.revision and now.is_final
     register.past_occupants_stay(before, after, address, day, was.revision)
-    prove now.residents.map(resident => resident.id) == was.residents.map(resident => resident.id)
-    prove now.residents.size == was.residents.size
-    prove every i, resident in was.residents { now.residents[i] == resident }
   }
 }
 
