@@ -111,6 +111,10 @@ fn decide(registrar: Registrar, request: Request, id: Str, new: NewRuling) -> Re
   })
 }
 
+spec fn concerns(state: State, case: Case, resident: ResidentId, revision: Int) -> Bool {
+  planning.concerns(state, case.proposal, resident, case.read_revision, revision)
+}
+
 // The edit may overwrite whatever the registrar has read.
 fn accept(edit state: State, tx: Tx, id: Str, case: Case, read_by_registrar: Int) -> Int {
   claim before register.record(current, _, planned, checked_from, _) {
@@ -122,9 +126,7 @@ fn accept(edit state: State, tx: Tx, id: Str, case: Case, read_by_registrar: Int
 
   // It's never about someone whom the case didn't concern when the registrar read it.
   claim before register.record(current, _, planned, _, _) {
-    every resident, _ in planned {
-      planning.concerns(current, case.proposal, resident, case.read_revision, read_by_registrar)
-    }
+    every resident, _ in planned { concerns(current, case, resident, read_by_registrar) }
   }
 
   claim if succeeds {
@@ -134,20 +136,8 @@ fn accept(edit state: State, tx: Tx, id: Str, case: Case, read_by_registrar: Int
       or register.record failed _
       or register.record returned :disputed(_)
       or any resident: ResidentId {
-        planning.concerns(
-          old state,
-          case.proposal,
-          resident,
-          case.read_revision,
-          (old state).revision,
-        )
-          and not planning.concerns(
-            old state,
-            case.proposal,
-            resident,
-            case.read_revision,
-            read_by_registrar,
-          )
+        concerns(old state, case, resident, (old state).revision)
+          and not concerns(old state, case, resident, read_by_registrar)
       }
   }
 
