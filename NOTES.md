@@ -6,17 +6,20 @@ SPEC.md leaves these open. Each has the answer that the program gives today.
 - **What is a household?** Everyone at one address. Nobody keeps a list of members, and a clerk names any lodger who stays behind.
 - **When is an overlap contradictory?** When an edit would change a day that another edit covered after the revision that the clerk read. A clerk who has read the other edit may correct it, even if it's another municipality's or a registrar's.
 - **Do two moves on different dates contradict each other?** A move covers every day up to the next one. So a clerk who hasn't read a move in March goes to the registrar with one in June, but not with one in January.
-- **Should a household move that unread edits have left with no member always go to a registrar?** It goes only if it contradicts them. So someone whom an unread edit put elsewhere on just the day before is still moved, though they'd be left behind if any other member remained.
+- **Should a household move that unread edits have left with no member always go to a registrar?** It goes only if it contradicts them. So someone whom an unread correction put elsewhere right up to the moving day, for a night or for years, is still moved. If any other member remained, they'd be left at the old address. Sending both kinds to a registrar would be safer, but then two edits to separate periods wouldn't both succeed.
+- **Should a household move go to a registrar if it leaves out someone whom its clerk saw there?** It doesn't, while anyone remains to move. So if two clerks report one household's move with different dates and addresses, and only the first names the lodger as staying, a second with the later date moves the lodger alone. Only its `covers` shows that.
+- **Should a correction remove a move that its clerk has read, on the day after its last?** It does if the address no longer changes there, since that's how a move's date is put back. A later backdated move then doesn't stop on that day. The alternative is a separate edit that withdraws a move.
 - **May a clerk edit outside their own municipality?** Yes, any resident and any address. Each edit records who made it.
 - **When does a day of the register's knowledge end?** At midnight UTC.
-- **Should a day ever be reopened?** It never is. So if the machine's clock runs ahead and is put right, new edits count as known on the later day until the calendar catches up. Their `recorded_at` still has the clock's time.
+- **Should a day ever be reopened?** It never is. So if the machine's clock runs ahead and is put right, new edits count as known on the later day until the calendar catches up. Their `recorded_at` still has the clock's time. One start with the clock ten years ahead is enough, even with no edit, and for ten years `known_on` then leaves out every new edit. The alternative is to refuse a large jump until an operator confirms it.
+- **Should there be a limit on what a clerk stores?** There's none. An edit that repeats what's believed is saved again, and a case saves a dispute for each unread edit. Once the people who were ever at an address have about a million edits between them, a household move from it gets 422 `over_cpu`, and they have to be moved one by one.
 
 ## Rules that must always hold
 1. Nobody has two home addresses on the same day.
 2. A correction never changes the answer about what was believed before it arrived.
 3. An edit changes only the dates that it covers, and edits to separate periods both succeed.
 4. A backdated move stops at the next recorded move.
-5. Nobody overwrites an edit that they haven't read. A contradiction waits for a registrar, who decides it once.
+5. Nobody overwrites an edit that they haven't read, or undoes what it did to the recorded moves. A contradiction waits for a registrar, who is shown whom and what it would change, and decides it once.
 6. A household move takes the people who lived there at that time, all of them or none.
 7. An edit that was acknowledged is never lost, and a retry with the same key isn't recorded twice.
 8. Only a clerk's edit or an accepted case adds a revision, and an accepted case has exactly one.
@@ -33,6 +36,7 @@ SPEC.md leaves these open. Each has the answer that the program gives today.
 - An open case's `disputes` are as of now, and may be none. They list each edit that its clerk hadn't read and that covers a day which accepting would change, even one that has since been replaced. A decided case shows those that it was opened with.
 - Accepting a case gets 409 `stale_revision` if it would overwrite an edit that the registrar hasn't read, or move someone who wasn't in its `would_cover` at the revision that they read.
 - Dates may be in the future. `known_on` for a day that isn't over gives the latest belief, which isn't final.
+- A query's unknown fields are ignored, so a misspelled `known_on` gets the latest belief, which isn't final. A `cursor` that can't be read gets the first page.
 - Residents and addresses can't be renamed or removed. Searches match a whole name, ignoring case and spacing. Two residents may share a name, but a municipality has each address once.
 - The staff file is read at the start, and a role other than 1 or 2 can only read.
 - A name has at most 500 bytes, and a request's body at most 64 KiB.
