@@ -8,7 +8,7 @@ SPEC.md leaves these open. Each has the answer that the program gives today.
 - **Do two moves on different dates contradict each other?** A move covers every day up to the next one. So a clerk who hasn't read a move in March goes to the registrar with one in June, but not with one in January.
 - **Should a household move that unread edits have left with no member always go to a registrar?** It goes only if it contradicts them. So someone whom an unread correction put elsewhere right up to the moving day, for a night or for years, is still moved. If any other member remained, they'd be left at the old address. Sending both kinds to a registrar would be safer, but then two edits to separate periods wouldn't both succeed.
 - **Should a household move go to a registrar if it leaves out someone whom its clerk saw there?** It doesn't, while anyone remains to move. So if two clerks report one household's move with different dates and addresses, and only the first names the lodger as staying, a second with the later date moves the lodger alone. Only its `covers` shows that.
-- **Should a correction remove a move that its clerk has read, on the day after its last?** It does if the address no longer changes there, since that's how a move's date is put back. A later backdated move then doesn't stop on that day. The alternative is a separate edit that withdraws a move.
+- **Should a correction remove a move on its `until` date, if its clerk has read that move?** It does if the address no longer changes there, since that's how a move is given an earlier date. A later backdated move then doesn't stop on that day. The alternative is a separate edit that withdraws a move.
 - **May a clerk edit outside their own municipality?** Yes, any resident and any address. Each edit records who made it.
 - **When does a day of the register's knowledge end?** At midnight UTC.
 - **Should a day ever be reopened?** It never is. So if the machine's clock runs ahead and is put right, new edits count as known on the later day until the calendar catches up. Their `recorded_at` still has the clock's time. One start with the clock ten years ahead is enough, even with no edit, and for ten years `known_on` then leaves out every new edit. The alternative is to refuse a large jump until an operator confirms it.
