@@ -1,8 +1,10 @@
+import json
 import server/scenarios { Reply }
 import ./office {
   auditor, clerk, correction, history_of, household_move, move, new_address, new_resident,
   other_clerk, rule_on, with_server,
 }
+import ./views { Covered }
 
 with scenarios
 
@@ -24,6 +26,13 @@ fn record_move(resident: Str, on: Str, to: Str) {
 fn Street.leave_elm(self, on: Str, to: Str, read_revision: Int, staying: List<Text> = []) -> Reply {
   other_clerk()
     .post("/addresses/{@elm}/household-moves", household_move(on, to, staying, read_revision))
+}
+
+// Expects this field of the reply to cover just these residents, from that day with no end.
+fn expect_open_ended(reply: Reply, field: Str, residents: [Text], from: Str, address: Str) {
+  covers = json.decode<List<Covered>>(reply.json_at(field))
+  expect covers.map(it => it.resident).sorted() == residents.sorted()
+  expect covers.all(it => "{it.from}" == from and it.until is none and it.address == address)
 }
 
 test "a household move takes those who lived there then, each as far as their own next move" {
@@ -54,6 +63,78 @@ test "someone who had left isn't taken along, though the clerk hadn't read that"
     expect street.leave_elm("2015-01-01", street.oak, 2).status() == 201
     expect history_of(street.mia).last() == "Oak 2015-01-01.."
     expect history_of(street.leo).last() == "Ash 2012-01-01.."
+  })
+}
+
+test "a second report of a household's move doesn't move the lodger alone" {
+  with_server(() => {
+    street = Street()
+    expect street.leave_elm("2020-01-01", street.oak, 2, [street.leo]).int_at("revision") == 3
+    reply = street.leave_elm("2020-02-01", street.ash, 2)
+    expect reply.status() == 202 and history_of(street.leo) == ["Elm 2010-01-01.."]
+
+    case = reply.text_at("case")
+    shown = auditor().get("/cases/{case}")
+    expect_open_ended(shown, "would_cover", [street.mia, street.leo], "2020-02-01", street.ash)
+    expect shown.int_at("disputes.size") == 1 and shown.int_at("disputes.0.revision") == 3
+    expect shown.text_at("disputes.0.resident") == street.mia
+    expect shown.text_at("disputes.0.from") == "2020-02-01"
+    expect shown.json_at("disputes.0.until") == "null"
+
+    expect rule_on(case, "accept", 3).status() == 200
+    expect history_of(street.mia)
+      == ["Elm 2010-01-01..2020-01-01", "Oak 2020-01-01..2020-02-01", "Ash 2020-02-01.."]
+    expect history_of(street.leo) == ["Elm 2010-01-01..2020-02-01", "Ash 2020-02-01.."]
+  })
+}
+
+test "a clerk who has read that the others left can move the lodger alone" {
+  with_server(() => {
+    street = Street()
+    _ = street.leave_elm("2020-01-01", street.oak, 2, [street.leo])
+    reply = street.leave_elm("2020-02-01", street.ash, 3)
+    expect reply.status() == 201
+    expect_open_ended(reply, "covers", [street.leo], "2020-02-01", street.ash)
+  })
+}
+
+test "someone who was away up to the moving day is taken along, unless the clerk had read that" {
+  with_server(() => {
+    street = Street()
+    away = correction("2019-06-01", "2020-01-01", street.ash, 2)
+    expect clerk().post("/residents/{street.mia}/corrections", away).int_at("revision") == 3
+
+    read_revision = each(2, 3)
+    reply = street.leave_elm("2020-01-01", street.oak, read_revision)
+    expect reply.status() == 201
+    if read_revision == 2 {
+      expect_open_ended(reply, "covers", [street.mia, street.leo], "2020-01-01", street.oak)
+      expect history_of(street.mia)
+        == ["Elm 2010-01-01..2019-06-01", "Ash 2019-06-01..2020-01-01", "Oak 2020-01-01.."]
+    } else {
+      expect_open_ended(reply, "covers", [street.leo], "2020-01-01", street.oak)
+    }
+  })
+}
+
+test "a household move goes to a registrar if an unread edit took a member somewhere else" {
+  with_server(() => {
+    street = Street()
+    record_move(street.leo, "2019-09-01", street.ash)
+    expect street.leave_elm("2020-01-01", street.oak, 2).status() == 202
+    expect history_of(street.mia) == ["Elm 2010-01-01.."]
+    expect history_of(street.leo).last() == "Ash 2019-09-01.."
+  })
+}
+
+test "a household move covers a member whom an unread edit sent ahead to the new home" {
+  with_server(() => {
+    street = Street()
+    record_move(street.leo, "2019-09-01", street.oak)
+    reply = street.leave_elm("2020-01-01", street.oak, 2)
+    expect reply.status() == 201
+    expect_open_ended(reply, "covers", [street.mia, street.leo], "2020-01-01", street.oak)
+    expect history_of(street.leo) == ["Elm 2010-01-01..2019-09-01", "Oak 2019-09-01.."]
   })
 }
 
