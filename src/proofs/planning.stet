@@ -47,3 +47,43 @@ pub proof fn no_outsider_is_moved(
       or meaning.is_believed(state, resident, move.to, move.on)
   }
 }
+
+// A household move never leaves out a member whom its clerk saw, whatever has been recorded since.
+pub proof fn no_seen_member_is_left(
+  state: State,
+  move: HouseholdMove,
+  plan: Plan,
+  read_revision: Int,
+  resident: ResidentId,
+) {
+  require is_plan_for(plan, state, :household_move(move), read_revision, state.revision)
+  require move.on.plus_days(-1) is some(eve)
+    and lived_at(state, resident, move.leaving, eve, read_revision)
+  require lived_at(state, resident, move.leaving, move.on, read_revision)
+    or lives_at(state, resident, move.leaving, move.on)
+  claim plan.has(resident) or move.staying.has(resident)
+}
+
+// Whether someone is a member never depends on who else lives there. Two registers that agree about
+// this resident both move them or both don't, whatever they say about everyone else.
+pub proof fn others_decide_no_membership(
+  state: State,
+  plan: Plan,
+  other_state: State,
+  other_plan: Plan,
+  move: HouseholdMove,
+  read_revision: Int,
+  revision: Int,
+  resident: ResidentId,
+) {
+  require is_plan_for(plan, state, :household_move(move), read_revision, revision),
+    is_plan_for(other_plan, other_state, :household_move(move), read_revision, revision)
+  require every number: Int {
+    identical(
+      state.statements.row((resident, number)),
+      other_state.statements.row((resident, number)),
+    )
+  }
+
+  claim plan.has(resident) == other_plan.has(resident)
+}
