@@ -6,8 +6,6 @@ SPEC.md leaves these open. Each has the answer that the program gives today.
 - **What is a household?** Everyone at one address. Nobody keeps a list of members, and a clerk names any lodger who stays behind.
 - **When is an overlap contradictory?** When an edit would change a day that another edit covered after the revision that the clerk read. A clerk who has read the other edit may correct it, even if it's another municipality's or a registrar's.
 - **Do two moves on different dates contradict each other?** A move covers every day up to the next one. So a clerk who hasn't read a move in March goes to the registrar with one in June, but not with one in January.
-- **Should a household move that unread edits have left with no member always go to a registrar?** It goes only if it contradicts them. So someone whom an unread correction put elsewhere right up to the moving day, for a night or for years, is still moved. If any other member remained, they'd be left at the old address. Sending both kinds to a registrar would be safer, but then two edits to separate periods wouldn't both succeed.
-- **Should a household move go to a registrar if it leaves out someone whom its clerk saw there?** It doesn't, while anyone remains to move. So if two clerks report one household's move with different dates and addresses, and only the first names the lodger as staying, a second with the later date moves the lodger alone. Only its `covers` shows that.
 - **Should a correction remove a move on its `until` date, if its clerk has read that move?** It does if the address no longer changes there, since that's how a move is given an earlier date. A later backdated move then doesn't stop on that day. The alternative is a separate edit that withdraws a move.
 - **May a clerk edit outside their own municipality?** Yes, any resident and any address. Each edit records who made it.
 - **When does a day of the register's knowledge end?** At midnight UTC.
@@ -20,7 +18,7 @@ SPEC.md leaves these open. Each has the answer that the program gives today.
 3. An edit changes only the dates that it covers, and edits to separate periods both succeed.
 4. A backdated move stops at the next recorded move.
 5. Nobody overwrites an edit that they haven't read, or undoes what it did to the recorded moves. A contradiction waits for a registrar, who is shown whom and what it would change, and decides it once.
-6. A household move takes the people who lived there at that time, all of them or none.
+6. A household move takes the people who lived there at that time, all of them or none. It never leaves out a member whom its clerk saw, and whether someone is a member never depends on who else lives there.
 7. An edit that was acknowledged is never lost, and a retry with the same key isn't recorded twice.
 8. Only a clerk's edit or an accepted case adds a revision, and an accepted case has exactly one.
 
@@ -30,8 +28,8 @@ SPEC.md leaves these open. Each has the answer that the program gives today.
 - A move replaces one on the same day. To change a move's date, send a correction for the days in between.
 - A move also stops at a later one that its clerk read, even if that has since been corrected away. It doesn't bring that one back.
 - An unread edit counts in a contradiction even if it only confirmed what was believed.
-- A household's members are those who lived at the address on the day before the move, as the register believes when it records the move. One who the clerk knew went elsewhere on the day itself is left out. A later correction doesn't add anyone to the move.
-- If unread edits have left no member to move, a household move is about the people that its clerk saw there. With nobody at all, it gets 409 `nobody_to_move`.
+- A household's members are those who lived at the address on the day before the move, either as the clerk read it or as the register believes when it records the move. That leaves out anyone who's `staying`, and anyone who's elsewhere on the moving day in both views. Open cases and rulings go by the same members. A later correction doesn't add anyone to a recorded move.
+- A household move with no members gets 409 `nobody_to_move`.
 - An open case changes nothing, and blocks no other edit. If it's accepted, its members and dates are worked out again, and it counts as known from then.
 - An open case's `disputes` are as of now, and may be none. They list each edit that its clerk hadn't read and that covers a day which accepting would change, even one that has since been replaced. A decided case shows those that it was opened with.
 - Accepting a case gets 409 `stale_revision` if it would overwrite an edit that the registrar hasn't read, or move someone who wasn't in its `would_cover` at the revision that they read.

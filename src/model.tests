@@ -41,15 +41,12 @@ pub fn spans_of(step: Step, seen: World, now: World) -> List<Span> {
     :correct(person, a, b, home) => [Span { person, first: min(a, b), end: max(a, b) + 1, home }]
     :move(person, day, home) => [move_span(seen, now, person, day, home)]
     :move_household(place, day, home, staying) => {
-      there = Person.all.filter(
+      members = Person.all.filter(
         person => day > 0
           and staying != person
-          and (seen[Int(person)][day].home == place or now[Int(person)][day].home == place)
+          and [seen, now].any(world => world[Int(person)][day - 1].home == place)
+          and [seen, now].any(world => world[Int(person)][day].home == place)
       )
-      var members = there.filter(person => now[Int(person)][day - 1].home == place)
-      if members.is_empty() {
-        members = there.filter(person => seen[Int(person)][day - 1].home == place)
-      }
 
       members.map(person => move_span(seen, now, person, day, home))
     }

@@ -84,18 +84,17 @@ spec fn spares_move_on(
     }
 }
 
-// Whether the household move would take this resident at `revision`, going by who lived there at
-// `members_at`.
+// Whether the household move would take this resident at `revision`.
 spec fn is_member(
   state: State,
   resident: ResidentId,
   move: HouseholdMove,
   read_revision: Int,
   revision: Int,
-  members_at: Int,
 ) -> Bool {
   move.on.plus_days(-1) is some(eve)
-    and lived_at(state, resident, move.leaving, eve, members_at)
+    and (lived_at(state, resident, move.leaving, eve, read_revision)
+      or lived_at(state, resident, move.leaving, eve, revision))
     and not move.staying.has(resident)
     and (lived_at(state, resident, move.leaving, move.on, read_revision)
       or lived_at(state, resident, move.leaving, move.on, revision))
@@ -112,30 +111,8 @@ pub spec fn concerns(
   match proposal {
     :correction(correction) => resident == correction.resident
     :move(move) => resident == move.resident
-    :household_move(move) => if any member: ResidentId {
-      is_member(state, member, move, read_revision, revision, members_at: revision)
-    } {
-      is_member(state, resident, move, read_revision, revision, members_at: revision)
-    } else {
-      is_member(state, resident, move, read_revision, revision, members_at: read_revision)
-    }
+    :household_move(move) => is_member(state, resident, move, read_revision, revision)
   }
-}
-
-spec fn moves_members(
-  plan: Plan,
-  state: State,
-  move: HouseholdMove,
-  read_revision: Int,
-  revision: Int,
-  members_at: Int,
-) -> Bool {
-  (every resident: ResidentId {
-    plan.has(resident) == is_member(state, resident, move, read_revision, revision, members_at)
-  })
-    and every resident, statement in plan {
-      is_move(statement, state, resident, move.on, move.to, read_revision, revision)
-    }
 }
 
 // Whether the plan has just the residents that the edit concerns at `revision`, and the right days
@@ -255,42 +232,34 @@ fn plan_household_move(
     fail error.with_field(error.bad_request("has someone who isn't registered"), "staying")
   }
 
-  moves = members_moves(state, move, read_revision, revision, members_at: revision)
-  if not moves.is_empty() { return moves }
-
-  // Unread edits may have taken the whole household somewhere else. The move is then about the
-  // people that the clerk saw there, so that the contradiction reaches a registrar.
-  members_moves(state, move, read_revision, revision, members_at: read_revision)
+  members_moves(state, move, read_revision, revision)
 }
 
-// The members are those who lived there the day before, which leaves out the next tenants.
-fn members_moves(
-  state: State,
-  move: HouseholdMove,
-  read_revision: Int,
-  revision: Int,
-  members_at: Int,
-) -> Plan {
-  claim moves_members(result, state, move, read_revision, revision, members_at)
+// A member lived there the day before, which leaves out the next tenants, and on the day itself,
+// which leaves out anyone who's known to go elsewhere.
+fn members_moves(state: State, move: HouseholdMove, read_revision: Int, revision: Int) -> Plan {
+  claim is_plan_for(result, state, :household_move(move), read_revision, revision)
 
   var moves: Plan = Map()
   eve = move.on.plus_days(-1) else return moves
   staying = Set.of(move.staying)
-  household = register.occupants(state, move.leaving, eve, members_at)
-  for done, member in household {
+  candidates = register.ever_at(state, move.leaving)
+  for done, candidate in candidates {
     invariant every resident: ResidentId {
       moves.has(resident)
-        == (household[..done].has(resident)
-          and is_member(state, resident, move, read_revision, revision, members_at))
+        == (candidates[..done].has(resident)
+          and is_member(state, resident, move, read_revision, revision))
     }
 
     invariant every resident, statement in moves {
       is_move(statement, state, resident, move.on, move.to, read_revision, revision)
     }
 
-    beliefs = beliefs_about(state, member, read_revision, revision)
-    if staying.has(member) or beliefs.agree_on_absence(move.leaving, move.on) { continue }
-    moves[member] = beliefs.move(move.on, move.to)
+    if staying.has(candidate) { continue }
+    beliefs = beliefs_about(state, candidate, read_revision, revision)
+    if beliefs.either_at(move.leaving, eve) and beliefs.either_at(move.leaving, move.on) {
+      moves[candidate] = beliefs.move(move.on, move.to)
+    }
   }
 
   moves
@@ -306,10 +275,10 @@ fn beliefs_about(state: State, resident: Str, read_revision: Int, revision: Int)
   }
 }
 
-// A member who goes elsewhere on the day of a household's move is left out, but only if the clerk
-// knew. Otherwise the two moves may contradict each other.
-fn Beliefs.agree_on_absence(self, address: Str, day: Date) -> Bool {
-  @as_read.home_on(day) != address and @now.home_on(day) != address
+// Either view is enough to make someone a member. Where they differ, the household's move may
+// contradict an unread edit, and that's for a registrar to decide.
+fn Beliefs.either_at(self, address: Str, day: Date) -> Bool {
+  @as_read.home_on(day) == address or @now.home_on(day) == address
 }
 
 // A move stops at the next one. That includes one that the clerk read and that has since been

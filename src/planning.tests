@@ -56,16 +56,6 @@ test "a household move takes those who lived there then, each as far as their ow
   })
 }
 
-test "someone who had left isn't taken along, though the clerk hadn't read that" {
-  with_server(() => {
-    street = Street()
-    record_move(street.leo, "2012-01-01", street.ash)
-    expect street.leave_elm("2015-01-01", street.oak, 2).status() == 201
-    expect history_of(street.mia).last() == "Oak 2015-01-01.."
-    expect history_of(street.leo).last() == "Ash 2012-01-01.."
-  })
-}
-
 test "a second report of a household's move doesn't move the lodger alone" {
   with_server(() => {
     street = Street()
@@ -169,7 +159,7 @@ test "a household's move that's reported twice goes to a registrar only if the r
   })
 }
 
-test "if an unread edit leaves no member, the move takes those that its clerk saw there" {
+test "someone who was away the night before is taken alone too, unless the clerk had read that" {
   with_server(() => {
     street = Street()
 
@@ -187,20 +177,21 @@ test "if an unread edit leaves no member, the move takes those that its clerk sa
 test "a ruling doesn't move someone whom the case didn't show its registrar" {
   with_server(() => {
     street = Street()
-    record_move(street.leo, "2012-01-01", street.ash)
+    pia = new_resident("Pia")
+    record_move(pia, "2015-01-01", street.elm)
     record_move(street.mia, "2015-01-01", street.ash)
-    case = street.leave_elm("2015-01-01", street.oak, 2).text_at("case")
+    case = street.leave_elm("2015-01-01", street.oak, 3).text_at("case")
     shown = auditor().get("/cases/{case}")
-    expect shown.int_at("would_cover.size") == 1 and not shown.contains(street.leo)
+    expect shown.int_at("would_cover.size") == 2 and not shown.contains(pia)
 
-    // With Mia gone too, the move is about all whom its clerk saw at Elm, which includes Leo.
-    record_move(street.mia, "2014-12-20", street.ash)
+    // This makes Pia a member, though it covers none of the days that the move does.
+    record_move(pia, "2014-12-20", street.elm)
     reply = rule_on(case, "accept", shown.int_at("revision"))
-    expect history_of(street.leo).last() == "Ash 2012-01-01.."
+    expect history_of(pia) == ["Elm 2014-12-20.."]
     expect reply.text_at("error") == "stale_revision"
 
     shown_again = auditor().get("/cases/{case}")
-    expect shown_again.contains(street.leo)
+    expect shown_again.contains(pia)
     expect rule_on(case, "accept", shown_again.int_at("revision")).status() == 200
   })
 }

@@ -104,7 +104,7 @@ pub fn occupants(state: State, address: Str, day: Date, revision: Int) -> List<R
 }
 
 // Everyone that some statement has put at the address.
-fn ever_at(state: State, address: Str) -> List<ResidentId> {
+pub fn ever_at(state: State, address: Str) -> List<ResidentId> {
   claim result.strictly_sorted((a, b) => a < b)
   claim every key: (ResidentId, Int) {
     if state.statements.row(key)?.home == address { result.has(key.0) }
