@@ -268,11 +268,29 @@ fn members_moves(state: State, move: HouseholdMove, read_revision: Int, revision
 // One resident's timeline as the clerk read it, and at the revision that the edit is planned for.
 data Beliefs { as_read: Timeline, now: Timeline }
 
+spec fn was_believed(believed: Timeline, state: State, resident: Str, revision: Int) -> Bool {
+  (every day: Date {
+    every address: AddressId {
+      (believed.home_on(day) == address) == lived_at(state, resident, address, day, revision)
+    }
+  })
+    and every day: Date {
+      believed.has_move_on(day) == moved_on(state, resident, day, revision)
+    }
+}
+
 fn beliefs_about(state: State, resident: Str, read_revision: Int, revision: Int) -> Beliefs {
-  Beliefs {
-    as_read: register.timeline_at(state, resident, read_revision),
-    now: register.timeline_at(state, resident, revision),
+  claim was_believed(result.as_read, state, resident, read_revision)
+  claim was_believed(result.now, state, resident, revision)
+
+  // Most residents have no unread edit, and one replay is then enough.
+  now = register.timeline_at(state, resident, revision)
+  if read_revision <= revision and not register.is_edited_after(state, resident, read_revision) {
+    proof register.unedited_beliefs_stay(state, resident, read_revision, revision)
+    return Beliefs { as_read: now, now }
   }
+
+  Beliefs { as_read: register.timeline_at(state, resident, read_revision), now }
 }
 
 // Either view is enough to make someone a member. Where they differ, the household's move may

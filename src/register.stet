@@ -74,6 +74,14 @@ fn entries_through(state: State, resident: Str, revision: Int) -> List<Entry> {
   state.statements.all().under(resident).through((resident, revision)).to_list()
 }
 
+pub fn is_edited_after(state: State, resident: Str, revision: Int) -> Bool {
+  claim result or every later: Int {
+    if later > revision { state.statements.row((resident, later)) is none }
+  }
+
+  not entries_after(state, resident, revision).is_empty()
+}
+
 // The days of the moves that were reported after `read_revision`, and by `revision`.
 pub fn unread_moves(state: State, resident: Str, read_revision: Int, revision: Int) -> Set<Date> {
   claim every day: Date {

@@ -11,6 +11,28 @@ pub proof fn past_beliefs_stay(before: State, after: State, resident: Text, revi
   same_members_sorted(was, now, (a, b) => a.0 < b.0)
 }
 
+pub proof fn unedited_beliefs_stay(state: State, resident: Str, earlier: Int, later: Int) {
+  require earlier <= later,
+    every number: Int {
+      if number > earlier { state.statements.row((resident, number)) is none }
+    }
+
+  claim every day: Date {
+    every address: AddressId {
+      lived_at(state, resident, address, day, earlier)
+        == lived_at(state, resident, address, day, later)
+    }
+  }
+
+  claim every day: Date {
+    meaning.moved_on(state, resident, day, earlier) == meaning.moved_on(state, resident, day, later)
+  }
+
+  was = meaning.rows_through(state, resident, earlier)
+  now = meaning.rows_through(state, resident, later)
+  same_members_sorted(was, now, (a, b) => a.0 < b.0)
+}
+
 pub proof fn past_occupants_stay(
   before: State,
   after: State,
