@@ -88,8 +88,12 @@ pub data State {
 
   // The day that new revisions belong to. It follows the machine's clock, but never goes back, so
   // all earlier days are closed.
-  today: Date = Date { year: 1970, month: 1, day: 1 },
+  today: Date = no_day_yet,
+  confirmed_date: Date? = none,  // the latest that an operator has vouched for
 }
+
+// A new register's day. It isn't in 1970, since that's what a machine with no clock shows.
+pub const no_day_yet = Date { year: 0, month: 1, day: 1 }
 
 pub State is store.Tables
 
@@ -152,7 +156,8 @@ pub const database = saved_state.Database<State>.new()
 pub State is saved_state.Stored {
   fn rules(before: State, after: State, edit tx: Tx) {
     // A new table won't compile until it's listed here.
-    State { residents, addresses, revision, revisions, statements, cases, today } = after
+    State { residents, addresses, revision, revisions, statements, cases, today, confirmed_date } =
+      after
 
     names_stay = residents.all_old_rows(before.residents, _ => false)
       and addresses.all_old_rows(before.addresses, _ => false)
@@ -174,6 +179,21 @@ pub State is saved_state.Stored {
       and revisions.all_new_values(before.revisions, row => row.day, day => day == today)
     kept_days_stay_closed = tx.keeps_rule("a closed day gets no new revision", days_stay_closed)
     proved require kept_days_stay_closed
+
+    machine_date = time.date(tx.now)
+    is_clock_believed = before.today == no_day_yet
+      or time.days_between(before.today, machine_date) <= 31
+      or (confirmed_date == machine_date and before.confirmed_date != machine_date)
+
+    no_long_jump = today == before.today or (today == machine_date and is_clock_believed)
+    kept_no_long_jump = tx.keeps_rule("no day is closed by an unconfirmed jump", no_long_jump)
+    proved require kept_no_long_jump
+
+    edits_wait = is_clock_believed
+      or (revision == before.revision and cases.all_changes(before.cases, (_, _, _) => false))
+    kept_edits_wait =
+      tx.keeps_rule("no edit or ruling is saved while the clock is ahead", edits_wait)
+    proved require kept_edits_wait
 
     decided_once = cases.all_changes(before.cases, (_, was, now) => match (was, now) {
       (none, some(opened)) => opened.ruling is none

@@ -39,7 +39,7 @@ fn record_move(edit state: State, case: Text? = none, by: Str = "ann") {
 
 // Returns the first rule that Ann breaks by this change to a register that has one revision and two
 // cases. The tests name it, so that one rule can't hide the loss of another.
-fn broken_by(change: fn(edit State), role: Int = registrar_role) -> Text? {
+fn broken_by(change: fn(edit State), role: Int = registrar_role, at: Moment = now) -> Text? {
   var before = State {}
   before.residents.insert("mia", Resident { name: "Mia" })
   before.addresses.insert("elm", Address { municipality: "Northby", line: "Elm" })
@@ -47,7 +47,7 @@ fn broken_by(change: fn(edit State), role: Int = registrar_role) -> Text? {
   before.cases.insert("decided", decided_case)
   record_move(edit before)
 
-  var after = copy before, tx = saved_state.fake_tx("ann", now, role)
+  var after = copy before, tx = saved_state.fake_tx("ann", at, role)
   change(edit after)
   saved_state.run_rules(before, after, edit tx)
   tx.broken_rule.map(rule => "{rule.text()}")
@@ -89,6 +89,32 @@ test "a closed day gets no new revision" {
     state.revision = 2
     state.revisions.insert(2, Revision { day: yesterday, at: now, by: "ann", case: none })
   })
+}
+
+test "no day is closed by an unconfirmed jump" {
+  rule = "no day is closed by an unconfirmed jump"
+  (near, far) = (now + 24h * 31, now + 24h * 32)
+  expect broken_by(state => state.today = time.date(near), at: near) is none
+  expect broken_by(state => state.today = time.date(near)) == rule
+  expect broken_by(state => state.today = time.date(far), at: far) == rule
+  for confirmed in [near, far] {
+    broken = broken_by(at: far, change: state => {
+      state.today = time.date(far)
+      state.confirmed_date = time.date(confirmed)
+    })
+
+    expect broken == if confirmed == far { none } else { some(rule) }
+  }
+}
+
+test "no edit or ruling is saved while the clock is ahead" {
+  rule = "no edit or ruling is saved while the clock is ahead"
+  far = now + 24h * 32
+  expect broken_by(state => state.residents.insert("pia", Resident { name: "Pia" }), at: far)
+    is none
+  expect broken_by(state => record_move(edit state), clerk_role, far) == rule
+  expect broken_by(state => state.cases.insert("new", open_case), at: far) == rule
+  expect broken_by(state => state.cases.put("open", decided_case), at: far) == rule
 }
 
 // Records the open case's edit as revision 2.
