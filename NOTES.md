@@ -9,7 +9,6 @@ SPEC.md leaves these open. Each has the answer that the program gives today.
 - **Should a correction remove a move on its `until` date, if its clerk has read that move?** It does if the address no longer changes there, since that's how a move is given an earlier date. A later backdated move then doesn't stop on that day. The alternative is a separate edit that withdraws a move.
 - **May a clerk edit outside their own municipality?** Yes, any resident and any address. Each edit records who made it.
 - **When does a day of the register's knowledge end?** At midnight UTC.
-- **Should a day ever be reopened?** It never is. So if the machine's clock runs ahead and is put right, new edits count as known on the later day until the calendar catches up. Their `recorded_at` still has the clock's time. One start with the clock ten years ahead is enough, even with no edit, and for ten years `known_on` then leaves out every new edit. The alternative is to refuse a large jump until an operator confirms it.
 - **Should there be a limit on what a clerk stores?** There's none. An edit that repeats what's believed is saved again, and a case saves a dispute for each unread edit. Once the people who were ever at an address have about a million edits between them, a household move from it gets 422 `over_cpu`, and they have to be moved one by one.
 
 ## Rules that must always hold
@@ -21,6 +20,7 @@ SPEC.md leaves these open. Each has the answer that the program gives today.
 6. A household move takes the people who lived there at that time, all of them or none. It never leaves out a member whom its clerk saw, and whether someone is a member never depends on who else lives there.
 7. An edit that was acknowledged is never lost, and a retry with the same key isn't recorded twice.
 8. Only a clerk's edit or an accepted case adds a revision, and an accepted case has exactly one.
+9. A closed day is never reopened, and no day is closed by a jump of more than 31 days that nobody confirmed. While the clock is that far ahead, no edit or ruling is saved.
 
 ## Other rules
 - Wherever the address changes, that's a recorded move, even at the end of a correction.
@@ -34,6 +34,9 @@ SPEC.md leaves these open. Each has the answer that the program gives today.
 - An open case's `disputes` are as of now, and may be none. They list each edit that its clerk hadn't read and that covers a day which accepting would change, even one that has since been replaced. A decided case shows those that it was opened with.
 - Accepting a case gets 409 `stale_revision` if it would overwrite an edit that the registrar hasn't read, or move someone who wasn't in its `would_cover` at the revision that they read.
 - Dates may be in the future. `known_on` for a day that isn't over gives the latest belief, which isn't final.
+- If the clock is set back, new edits count as known on the register's day until the calendar catches up. Their `recorded_at` still has the clock's time.
+- Only a request that would have succeeded gets `clock_ahead`, which includes an edit that would open a case and a ruling that rejects one. Any other refusal comes first.
+- `CONFIRM_DATE` counts only at the start, so it doesn't confirm a date that the clock reaches later. An empty one is the same as none.
 - A query's unknown fields are ignored, so a misspelled `known_on` gets the latest belief, which isn't final. A `cursor` that can't be read gets the first page.
 - Residents and addresses can't be renamed or removed. Searches match a whole name, ignoring case and spacing. Two residents may share a name, but a municipality has each address once.
 - The staff file is read at the start, and a role other than 1 or 2 can only read.

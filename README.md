@@ -15,7 +15,7 @@ stet build
 tmp/main
 ```
 
-Its settings are `HOST` (127.0.0.1), `PORT` (8080), `STAFF_FILE` (staff.txt) and `DATA` (data), the folder that it saves in. Then, in another shell:
+Its settings are `HOST` (127.0.0.1), `PORT` (8080), `STAFF_FILE` (staff.txt), `CONFIRM_DATE` (see below) and `DATA` (data), the folder that it saves in. Then, in another shell:
 
 ```sh
 call() { who=$1 to=$2; shift 2; curl -s -w '\n' -H "Authorization: Bearer [REDACTED]" "127.0.0.1:8080$to" "$@"; }
@@ -35,6 +35,15 @@ call auditor /residents/$mia/history                               # Elm, Oak, E
 call auditor "/addresses/$elm/residents?on=2015-06-01"             # nobody
 call auditor "/addresses/$elm/residents?on=2015-06-01&revision=1"  # Mia, as was believed then
 ```
+
+## After a long shutdown, or with a wrong clock
+The register's day is the latest date, in UTC, that it has reached. All earlier days are closed for good. A new register takes the machine's date, so check the clock before the first start.
+
+**A jump of 31 days or fewer is believed,** even if it's wrong. While the machine's date is more than 31 days after the register's, no day is closed. Moves, corrections, household moves and rulings get 503 `clock_ahead`, with both dates, and store nothing. Everything else works as usual. Check the date with `date -u`:
+- If it's wrong, put the clock right. The service needs no restart.
+- If it's right, as after a long shutdown, start the service with that date, as in `CONFIRM_DATE=2027-04-02 tmp/main`. The register goes to that day, which can't be undone. So type the date from a calendar, and don't have a script fill it in from the clock. Any other date confirms nothing, and a value that isn't a date stops the start.
+
+A refused request can then be sent again with the same `Idempotency-Key`.
 
 ## Routes
 A period runs from `from` up to but not including `until`. A null `until` has no end, and a null `address` or `to` means no address in the register. Those fields have to be sent even if they're null.

@@ -107,6 +107,7 @@ fn decide(registrar: Registrar, request: Request, id: Str, new: NewRuling) -> Re
 
     case.ruling = Ruling { at: tx.now, registrar: tx.user_id, reason: new.reason, revision }
     state.cases.put(id, case)
+    register.check_clock(state, tx.now)
     http.json_of(200, view(state, id, case))
   })
 }

@@ -72,7 +72,9 @@ data Referred is Json { case: Text }
 fn submit(clerk: Clerk, request: Request, proposal: Proposal, read_revision: Int) -> Response {
   database.write(request, clerk.caller, (state, tx) => {
     access.check_clerk(tx.role)  // The proof of `State.rules` sees only this change.
-    record_or_refer(edit state, edit tx, proposal, read_revision)
+    response = record_or_refer(edit state, edit tx, proposal, read_revision)
+    register.check_clock(state, tx.now)
+    response
   })
 }
 

@@ -3,6 +3,7 @@
 import cores
 import settings
 import system
+import time { Date }
 import server/auth
 import server/config
 import server/http
@@ -30,11 +31,13 @@ pub fn main() {
   host = settings.host("HOST") else "127.0.0.1"
   port = settings.port("PORT") else 8080
   staff = config.tokens_from_file(settings.path("STAFF_FILE") else "staff.txt")
+  confirmed_date = settings.parsed("CONFIRM_DATE", Date.read, "a date such as 2027-03-01")
   http_config = http.Config { max_body: 65_536, logged_params: ["id"] }
 
   // Check the settings first, since opening the data may upgrade it, and that can't be undone.
   http_config.validate(host)
   with saved_state.Store = database.open() {
+    if confirmed_date is some(date) { midnight.confirm_date(date) }
     cores.each(config.core_count(port), _ => {
       http.serve(
         host,

@@ -9,7 +9,7 @@ import ./meaning {
   contradicts, is_believed, is_last_word, is_unread, lived_at, lives_at, statement_about,
   was_known_on,
 }
-import ./state { Dispute, ResidentId, Revision, State }
+import ./state { Dispute, no_day_yet, ResidentId, Revision, State }
 import ./timeline { AddressId, Statement, Timeline }
 
 // What one edit says about each resident that it concerns.
@@ -159,8 +159,38 @@ fn last_indexed_through(state: State, day_number: Int) -> Int? {
   state.revisions.all_by(it => it.day).through(day_number).reversed().limit(1).keys().first()
 }
 
+// A closed day can't be reopened, so a longer jump of the machine's date has to be confirmed.
+const max_days_believed = 31
+
+fn is_clock_ahead(state: State, now: Moment) -> Bool {
+  state.today != no_day_yet and time.days_between(state.today, time.date(now)) > max_days_believed
+}
+
+pub fn has_days_to_close(state: State, now: Moment) -> Bool {
+  state.today < time.date(now) and not is_clock_ahead(state, now)
+}
+
 pub fn close_past_days(edit state: State, now: Moment) {
-  if state.today < time.date(now) { state.today = time.date(now) }
+  if has_days_to_close(state, now) { state.today = time.date(now) }
+}
+
+// Takes an operator's word for the machine's date. Any other date confirms nothing.
+pub fn confirm_date(edit state: State, date: Date, now: Moment) {
+  if date == time.date(now) and is_clock_ahead(state, now) {
+    state.today = date
+    state.confirmed_date = date
+  }
+}
+
+// Fails with 503 while the clock is ahead. Call it last in a change, so that any other refusal
+// comes first. Failing discards the whole change.
+pub fn check_clock(state: State, now: Moment) {
+  if is_clock_ahead(state, now) {
+    // A Sentence can't hold a Date, and a 5xx's reason is otherwise only logged.
+    date = time.date(now)
+    reason = error.any_text("The machine's date is {date}, but the register's is {state.today}.")
+    fail error.with_public_reason(error.unavailable(reason, code: "clock_ahead"))
+  }
 }
 
 // Fails with 400 if the revision, which came from this field of a request, doesn't exist yet.

@@ -111,3 +111,11 @@ test "an edit neither loses an unread move nor makes one up" (steps: [(Step, Unr
     }
   }
 }
+
+test "a new register takes any date, but only once" {
+  var state = State {}
+  first = each(Moment.epoch(), Moment.from_seconds(4_000_000_000))
+  close_past_days(edit state, first)
+  close_past_days(edit state, first + 24h * 32)
+  expect state.today == time.date(first)
+}

@@ -183,7 +183,7 @@ pub State is saved_state.Stored {
     machine_date = time.date(tx.now)
     is_clock_believed = before.today == no_day_yet
       or time.days_between(before.today, machine_date) <= 31
-      or (confirmed_date == machine_date and before.confirmed_date != machine_date)
+      or confirmed_date == machine_date
 
     no_long_jump = today == before.today or (today == machine_date and is_clock_believed)
     kept_no_long_jump = tx.keeps_rule("no day is closed by an unconfirmed jump", no_long_jump)
