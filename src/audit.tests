@@ -14,7 +14,7 @@ import ./office {
 data Round { step: Step, unread: Unread, ruling: Ruling?, pause: Pause }
 data Ruling { case: Newest, is_accepted: Bool, unread: Unread }
 type Newest = Int where 0 <= it <= 2  // counts back from the latest case
-type Pause = no_time | overnight | clock_set_back | power_cut
+type Pause = no_time | overnight | clock_set_back | power_cut | jump(is_confirmed: Bool)
 
 data Case { id: Text, step: Step, read_revision: Int, is_open: Bool = true }
 
@@ -26,7 +26,11 @@ data Audit {
   known_on: List<Int> = [],  // the day of each revision
   cases: List<Case> = [],
   clock: Int = 0,
-  today: Int = 0,  // the latest day that the clock has shown
+  days: List<Int> = [0],  // each day that the register has been on, in order
+}
+
+fn calendar_date(day: Int) -> Date {
+  Date.from_day_number(Date { year: 2027, month: 3, day: 1 }.day_number() + day)
 }
 
 fn Audit.new() -> Audit {
@@ -38,17 +42,20 @@ fn Audit.new() -> Audit {
 }
 
 fn Audit.revision(self) -> Int { @worlds.size - 1 }
+fn Audit.today(self) -> Int { @days[@days.size - 1] }
+fn Audit.is_clock_ahead(self) -> Bool { @clock > @today() + 31 }
 fn Audit.id_of(self, place: Place?) -> Text? { place.map(it => @places[Int(it)]) }
 
-type Outcome = recorded | contradicts | nobody_to_move
+type Outcome = recorded | contradicts | nobody_to_move | clock_ahead
 
 // Takes the step in the model. It may overwrite what was recorded up to `checked_from`.
 fn Audit.apply(edit self, step: Step, read_revision: Int, checked_from: Int) -> Outcome {
   spans = spans_of(step, @worlds[read_revision], @worlds[@revision()])
   if spans.is_empty() { return :nobody_to_move }
   world = next_world(@worlds, step, spans, read_revision, checked_from) else return :contradicts
+  if @is_clock_ahead() { return :clock_ahead }
   @worlds.push(world)
-  @known_on.push(@today)
+  @known_on.push(@today())
   :recorded
 }
 
@@ -100,10 +107,11 @@ fn Audit.send_edit(edit self, step: Step, unread: Unread) {
       @expect_covers(reply.json_at("covers"), spans)
     }
     :nobody_to_move => expect reply.text_at("error") == "nobody_to_move"
-    :contradicts => {
+    :contradicts if not @is_clock_ahead() => {
       expect reply.status() == 202
       @cases.push(Case { id: reply.text_at("case"), step, read_revision })
     }
+    :contradicts | :clock_ahead => expect reply.text_at("error") == "clock_ahead"
   }
 }
 
@@ -118,6 +126,8 @@ fn Audit.send_ruling(edit self, ruling: Ruling) {
   reply = rule_on(case.id, if ruling.is_accepted { "accept" } else { "reject" }, read_revision)
   if not case.is_open {
     expect reply.text_at("error") == "already_decided"
+  } else if not ruling.is_accepted and @is_clock_ahead() {
+    expect reply.text_at("error") == "clock_ahead"
   } else if not ruling.is_accepted {
     expect reply.text_at("status") == "rejected"
   } else if not @people_in(case, read_revision).has_all(@people_in(case, @revision())) {
@@ -125,8 +135,8 @@ fn Audit.send_ruling(edit self, ruling: Ruling) {
   } else {
     match @apply(case.step, case.read_revision, checked_from: read_revision) {
       :recorded => expect reply.int_at("ruling.revision") == @revision()
-      refusal => expect reply.text_at("error")
-        == if refusal is :contradicts { "stale_revision" } else { "nobody_to_move" }
+      :contradicts => expect reply.text_at("error") == "stale_revision"
+      refusal => expect reply.text_at("error") == refusal.name
     }
   }
 
@@ -162,24 +172,38 @@ fn Audit.expect_case_shown(self, case: Case) {
   expect shown.disputes.is_empty() == not is_contradictory
 }
 
+fn Audit.move_clock_by(edit self, days: Int) {
+  move_clock(24h * days)
+  @clock += days
+  if @clock > @today() and not @is_clock_ahead() { @days.push(@clock) }
+}
+
 fn Audit.let_time_pass(edit self, pause: Pause) {
+  // A wrong clock is put right after one round, so that most edits are still recorded.
+  if @is_clock_ahead() { @move_clock_by(-32) }
   match pause {
     :no_time => {}
     :overnight => {
-      move_clock(24h)
+      @move_clock_by(1)
       wait(2m)
-      @clock += 1
-      @today = max(@today, @clock)
     }
     :clock_set_back => {
       kill()
-      move_clock(-24h)
+      @move_clock_by(-1)
       start([])
-      @clock -= 1
     }
     :power_cut => {
       power_loss()
       start([])
+    }
+    // If the clock had been set back, this leaves it near enough to be believed.
+    :jump(is_confirmed) => {
+      @move_clock_by(32)
+      wait(2m)
+      if is_confirmed {
+        start(["CONFIRM_DATE={calendar_date(@clock)}"])
+        @days.push_unique(@clock)
+      }
     }
   }
 }
@@ -190,8 +214,7 @@ data Stay { from: Date, until: Date?, address: Text }
 data History is Json { periods: List<Stay>, moves: List<Date> }
 
 fn Audit.expect_beliefs_on(self, known_on: Int) {
-  as_of =
-    "known_on={Date.from_day_number(Date { year: 2027, month: 3, day: 1 }.day_number() + known_on)}"
+  as_of = "known_on={calendar_date(known_on)}"
   revision = @known_on.count(day => day <= known_on)
   world = @worlds[revision]
   for place in Place.all {
@@ -200,7 +223,7 @@ fn Audit.expect_beliefs_on(self, known_on: Int) {
       answer = json.decode<Occupants>(reply.body)
       there = Person.all.filter(person => world[Int(person)][day].home == place)
       expect answer.residents.map(it => it.name).sorted() == there.map(it => "{it.name}").sorted()
-      expect answer.revision == revision and answer.is_final == (known_on < @today)
+      expect answer.revision == revision and answer.is_final == (known_on < @today())
     }
   }
 
@@ -230,6 +253,8 @@ test "the server agrees with the model, about what it believed on every day" (ro
       audit.let_time_pass(round.pause)
     }
 
-    for known_on in -1..=audit.today { audit.expect_beliefs_on(known_on) }
+    for known_on in Set.of(audit.days + audit.days.map(day => day - 1)) {
+      audit.expect_beliefs_on(known_on)
+    }
   })
 }
