@@ -105,6 +105,36 @@ test "a correction leaves standing a move that its clerk hadn't read" {
   })
 }
 
+test "confirming an address up to a recorded move keeps that move" {
+  with_server(() => {
+    (mia, elm, oak) = (new_resident("Mia"), new_address("Elm"), new_address("Oak"))
+    path = "/residents/{mia}"
+    _ = clerk().post("{path}/moves", move("2010-01-01", elm, 0))
+    _ = clerk().post("{path}/moves", move("2020-01-01", elm, 1))
+    confirmation = correction("2018-01-01", "2020-01-01", elm, 2)
+    expect clerk().post("{path}/corrections", confirmation).status() == 201
+    expect auditor().get("{path}/history").json_at("moves") == `["2010-01-01","2020-01-01"]`
+
+    backdated = clerk().post("{path}/moves", move("2015-01-01", oak, 3))
+    expect backdated.text_at("covers.0.until") == "2020-01-01"
+    expect history_of(mia).last() == "Elm 2020-01-01.."
+  })
+}
+
+test "a correction gives a move an earlier date, and sending it again changes nothing" {
+  with_server(() => {
+    (mia, elm, oak) = (new_resident("Mia"), new_address("Elm"), new_address("Oak"))
+    path = "/residents/{mia}"
+    _ = clerk().post("{path}/moves", move("2010-01-01", elm, 0))
+    _ = clerk().post("{path}/moves", move("2020-01-01", oak, 1))
+    for read_revision in [2, 3] {
+      earlier = correction("2019-12-01", "2020-01-01", oak, read_revision)
+      expect clerk().post("{path}/corrections", earlier).status() == 201
+      expect auditor().get("{path}/history").json_at("moves") == `["2010-01-01","2019-12-01"]`
+    }
+  })
+}
+
 test "a move doesn't bring back one that an unread correction removed" {
   with_server(() => {
     (mia, elm, oak) = (new_resident("Mia"), new_address("Elm"), new_address("Oak"))
