@@ -85,7 +85,9 @@ test "the register agrees with the model, about every revision" (steps: List<(St
 
 // The recorded moves decide how far a later backdated move reaches, so they matter even where every
 // day's address is right. This doesn't use the model, which has the same rules as the code.
-test "an edit neither loses an unread move nor makes one up" (steps: [(Step, Unread); 20]) {
+test "an edit neither loses a move that it shouldn't nor makes one up" (
+  steps: [(Step, Unread); 20],
+) {
   var state = with_people_and_places()
   tx = saved_state.fake_tx("ann", Moment.epoch())
   var last_reported = Map<(ResidentId, Date), Int>()  // the revision of each day's latest move
@@ -104,8 +106,15 @@ test "an edit neither loses an unread move nor makes one up" (steps: [(Step, Unr
         has_move = after.moves.any(move => move.on == date)
         reported_at = last_reported.get((resident, date)) else 0
         if had_move and reported_at > read_revision { expect has_move }
+
+        // A move on a day that the edit doesn't cover only goes if it's been given an earlier date.
+        eve = date_of(day - 1)
+        if had_move and not statement.period.covers(date) {
+          expect has_move or after.home_on(eve) != before.home_on(eve)
+        }
+
         if has_move and not had_move {
-          expect reported_at == revision or after.home_on(date) != after.home_on(date_of(day - 1))
+          expect reported_at == revision or after.home_on(date) != after.home_on(eve)
         }
       }
     }
