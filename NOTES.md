@@ -6,7 +6,6 @@ SPEC.md leaves these open. Each has the answer that the program gives today.
 - **What is a household?** Everyone at one address. Nobody keeps a list of members, and a clerk names any lodger who stays behind.
 - **When is an overlap contradictory?** When an edit would change a day that another edit covered after the revision that the clerk read. A clerk who has read the other edit may correct it, even if it's another municipality's or a registrar's.
 - **Do two moves on different dates contradict each other?** A move covers every day up to the next one. So a clerk who hasn't read a move in March goes to the registrar with one in June, but not with one in January.
-- **Should a correction remove a move on its `until` date, if its clerk has read that move?** It does if the address no longer changes there, since that's how a move is given an earlier date. A later backdated move then doesn't stop on that day. The alternative is a separate edit that withdraws a move.
 - **May a clerk edit outside their own municipality?** Yes, any resident and any address. Each edit records who made it.
 - **When does a day of the register's knowledge end?** At midnight UTC.
 - **Should there be a limit on what a clerk stores?** There's none. An edit that repeats what's believed is saved again, and a case saves a dispute for each unread edit. Once the people who were ever at an address have about a million edits between them, a household move from it gets 422 `over_cpu`, and they have to be moved one by one.
@@ -24,7 +23,7 @@ SPEC.md leaves these open. Each has the answer that the program gives today.
 
 ## Other rules
 - Wherever the address changes, that's a recorded move, even at the end of a correction.
-- A move to where the resident already lives shows as one period, but still stops a backdated move. A correction removes the moves inside it, and one at either end that no longer changes the address. But it leaves standing a move to its own address that its clerk hadn't read.
+- A move to where the resident already lives shows as one period, but still stops a backdated move. A correction removes the moves inside it, and one at either end that no longer changes the address. But it leaves standing a move to its own address that its clerk hadn't read. It also keeps a move on its `until` date if it leaves its last day's address as the register believed it.
 - A move replaces one on the same day. To change a move's date, send a correction for the days in between.
 - A move also stops at a later one that its clerk read, even if that has since been corrected away. It doesn't bring that one back.
 - An unread edit counts in a contradiction even if it only confirmed what was believed.

@@ -80,7 +80,9 @@ pub fn next_world(
         or if is_move {
           day == span.first or was.has_move
         } else {
-          was.has_move and was.move_reported_at > read_revision and was.home == span.home
+          is_unread = was.move_reported_at > read_revision and was.home == span.home
+          is_last_day_kept = day == span.end and before[day - 1].home == span.home
+          was.has_move and (is_unread or is_last_day_kept)
         }
     }
   }

@@ -66,8 +66,16 @@ spec fn is_move(
         and stops_a_move(state, resident, end, read_revision, revision)))
 }
 
-// Whether the correction would otherwise remove a move on this day that its clerk hadn't read, and
-// that agrees with it. One that disagrees is for a registrar to overrule.
+// Whether the correction leaves this day's address as it was at `revision`.
+spec fn agrees_on(correction: Correction, state: State, day: Date, revision: Int) -> Bool {
+  every address: AddressId {
+    lived_at(state, correction.resident, address, day, revision) == (correction.address == address)
+  }
+}
+
+// Whether the correction has to leave standing a move on this day. It keeps one that its clerk
+// hadn't read and that agrees with it, since one that disagrees is for a registrar to overrule. It
+// also keeps one on its `until` date, if it leaves its last day's address as it was.
 spec fn spares_move_on(
   correction: Correction,
   state: State,
@@ -75,13 +83,13 @@ spec fn spares_move_on(
   read_revision: Int,
   revision: Int,
 ) -> Bool {
-  resident = correction.resident
-  correction.from <= day <= (correction.until else day)
-    and moved_on(state, resident, day, revision)
-    and meaning.is_unread_move(state, resident, day, read_revision, revision)
-    and every address: AddressId {
-      lived_at(state, resident, address, day, revision) == (correction.address == address)
-    }
+  is_unread = correction.from <= day <= (correction.until else day)
+    and meaning.is_unread_move(state, correction.resident, day, read_revision, revision)
+    and agrees_on(correction, state, day, revision)
+  follows_confirmed_day = correction.until == day
+    and day.plus_days(-1) is some(last)
+    and agrees_on(correction, state, last, revision)
+  moved_on(state, correction.resident, day, revision) and (is_unread or follows_confirmed_day)
 }
 
 // Whether the household move would take this resident at `revision`.
@@ -192,9 +200,7 @@ fn moves_spared_by(
   days = believed.moves.map(move => move.on)
   prove every day: Date { days.has(day) == believed.has_move_on(day) }
   prove every day: Date {
-    if spares_move_on(correction, state, day, read_revision, revision) {
-      believed.home_on(day) == correction.address
-    }
+    agrees_on(correction, state, day, revision) == (believed.home_on(day) == correction.address)
   } by {
     if believed.home_on(day) is some(address) {
       prove lived_at(state, correction.resident, address, day, revision)
@@ -207,9 +213,13 @@ fn moves_spared_by(
   }
 
   days.filter(day => {
-    correction.from <= day <= (correction.until else day)
+    is_unread = correction.from <= day <= (correction.until else day)
       and unread.has(day)
       and believed.home_on(day) == correction.address
+    follows_confirmed_day = correction.until == day
+      and day.plus_days(-1) is some(last)
+      and believed.home_on(last) == correction.address
+    is_unread or follows_confirmed_day
   })
 }
 

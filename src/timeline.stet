@@ -13,7 +13,7 @@ pub data Statement {
   period: Period,
   home: AddressId?,
 
-  // The days of the moves that a correction leaves standing, because its clerk hadn't read them.
+  // The days of the moves that a correction leaves standing, even if the address doesn't change.
   spared_moves: List<Date> = [],
 
   // Whether a move stops at one that its clerk read, and that has since been corrected away.
