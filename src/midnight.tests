@@ -125,7 +125,7 @@ test "a clock that's ahead stops just the edits and rulings that would have succ
     path = "/residents/{street.mia}"
     disputed = move("2010-01-01", street.oak, 0)
     case = clerk().post("{path}/moves", disputed).text_at("case")
-    move_clock(ten_years)
+    move_clock(ten_years + day * 303)
 
     leave_elm = "/addresses/{street.elm}/household-moves"
     for reply in [
@@ -135,7 +135,7 @@ test "a clock that's ahead stops just the edits and rulings that would have succ
       rule_on(case, "accept", 2),
       rule_on(case, "reject", 2),
     ] {
-      expect_clock_ahead(reply, "2037-03-01")
+      expect_clock_ahead(reply, "2037-12-29")
     }
 
     expect auditor().get("{path}/history").int_at("revision") == 2

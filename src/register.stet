@@ -186,11 +186,19 @@ pub fn confirm_date(edit state: State, date: Date, now: Moment) {
 // comes first. Failing discards the whole change.
 pub fn check_clock(state: State, now: Moment) {
   if is_clock_ahead(state, now) {
-    // A Sentence can't hold a Date, and a 5xx's reason is otherwise only logged.
-    date = time.date(now)
-    reason = error.any_text("The machine's date is {date}, but the register's is {state.today}.")
-    fail error.with_public_reason(error.unavailable(reason, code: "clock_ahead"))
+    (date, today) = (spelled(time.date(now)), spelled(state.today))
+    fail error.with_public_reason(
+      error.unavailable(
+        "The machine's date is {date}, but the register's is {today}.",
+        code: "clock_ahead",
+      )
+    )
   }
+}
+
+// An error's message can hold numbers, but not a Date or padded text.
+fn spelled(date: Date) -> error.Sentence {
+  "{date.year}-{date.month / 10}{date.month % 10}-{date.day / 10}{date.day % 10}"
 }
 
 // Fails with 400 if the revision, which came from this field of a request, doesn't exist yet.
