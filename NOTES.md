@@ -1,14 +1,10 @@
 # Notes
 
 ## Open questions
-SPEC.md leaves these open. Each has the answer that the program gives today.
+Each has the answer that the program gives today.
 
-- **What is a household?** Everyone at one address. Nobody keeps a list of members, and a clerk names any lodger who stays behind.
-- **When is an overlap contradictory?** When an edit would change a day that another edit covered after the revision that the clerk read. A clerk who has read the other edit may correct it, even if it's another municipality's or a registrar's.
-- **Do two moves on different dates contradict each other?** A move covers every day up to the next one. So a clerk who hasn't read a move in March goes to the registrar with one in June, but not with one in January.
-- **May a clerk edit outside their own municipality?** Yes, any resident and any address. Each edit records who made it.
-- **When does a day of the register's knowledge end?** At midnight UTC.
-- **Should there be a limit on what a clerk stores?** There's none. An edit that repeats what's believed is saved again, and a case saves a dispute for each unread edit. Once the people who were ever at an address have about a million edits between them, a household move from it gets 422 `over_cpu`, and they have to be moved one by one.
+- **Should an `Idempotency-Key` outlast a wrong clock?** It doesn't. A key is kept for a day by the machine's clock, so a clock that runs further ahead expires the saved ones. If an edit was saved before that, and its retry comes after the clock is put right, it's recorded or referred a second time, which rule 7 is meant to stop. The alternative is to keep keys for ever, at a few hundred bytes of memory each.
+- **Should a correction that only confirms an address keep a move on its `from` date, or inside it?** It removes one that its clerk had read, if the address doesn't change there. A later backdated move then doesn't stop on that day. Keeping it would leave no way to withdraw such a move.
 
 ## Rules that must always hold
 1. Nobody has two home addresses on the same day.
@@ -22,6 +18,10 @@ SPEC.md leaves these open. Each has the answer that the program gives today.
 9. A closed day is never reopened, and no day is closed by a jump of more than 31 days that nobody confirmed. While the clock is that far ahead, no edit or ruling is saved.
 
 ## Other rules
+- A household is everyone at one address. Nobody keeps a list of members, and a clerk names any lodger who stays behind.
+- An overlap is contradictory if an edit would change a day that another edit covered after the revision that the clerk read. A clerk who has read the other edit may correct it, even if it's another municipality's or a registrar's.
+- A move covers every day up to the next one. So a clerk who hasn't read a move in March goes to the registrar with one in June, but not with one in January.
+- A clerk may edit any resident and any address, in any municipality.
 - Wherever the address changes, that's a recorded move, even at the end of a correction.
 - A move to where the resident already lives shows as one period, but still stops a backdated move. A correction removes the moves inside it, and one at either end that no longer changes the address. But it leaves standing a move to its own address that its clerk hadn't read. It also keeps a move on its `until` date if it leaves its last day's address as the register believed it.
 - A move replaces one on the same day. To change a move's date, send a correction for the days in between.
@@ -39,4 +39,5 @@ SPEC.md leaves these open. Each has the answer that the program gives today.
 - A query's unknown fields are ignored, so a misspelled `known_on` gets the latest belief, which isn't final. A `cursor` that can't be read gets the first page.
 - Residents and addresses can't be renamed or removed. Searches match a whole name, ignoring case and spacing. Two residents may share a name, but a municipality has each address once.
 - The staff file is read at the start, and a role other than 1 or 2 can only read.
+- A clerk has no quota. An edit that repeats what's believed is saved again, and a case saves a dispute for each unread edit. Once the people who were ever at an address have about a million edits between them, a household move from it gets 422 `over_cpu`, and they have to be moved one by one.
 - A name has at most 500 bytes, and a request's body at most 64 KiB.

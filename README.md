@@ -43,7 +43,7 @@ The register's day is the latest date, in UTC, that it has reached. All earlier 
 - If it's wrong, put the clock right. The service needs no restart.
 - If it's right, as after a long shutdown, start the service with that date, as in `CONFIRM_DATE=2027-04-02 tmp/main`. The register goes to that day, which can't be undone. So type the date from a calendar, and don't have a script fill it in from the clock. Any other date confirms nothing, and a value that isn't a date stops the start.
 
-A refused request can then be sent again with the same `Idempotency-Key`.
+A refused request can then be sent again with the same `Idempotency-Key`. But keys expire by the machine's clock, so those of earlier edits may be gone. Before you repeat an edit that was sent before the jump, look at the resident's edits.
 
 ## Routes
 A period runs from `from` up to but not including `until`. A null `until` has no end, and a null `address` or `to` means no address in the register. Those fields have to be sent even if they're null.
@@ -78,9 +78,10 @@ These are proved, with the numbers of the rules in NOTES.md:
 - **The auditor's question (2).** An address's residents are just those whose latest edit about that date, up to the revision, put them there, each listed once. `known_on` takes in all the revisions of that day and earlier ones, and no others.
 - **The past stays (2).** No route changes a past revision or adds one to a closed day. An answer about a revision or a closed day is final, and a final history or list of residents is the same after any later changes.
 - **Edits (3, 5).** An edit is disputed if it would change a day that an unread edit covers, and only then. So edits to separate periods both succeed, as do overlaps that agree, and nobody changes the address on a day that an unread edit covers. A recorded edit gives its residents its address on its days, and changes no other day or resident. A clerk's disputed edit records nothing, and is kept as a case.
-- **Moves (4).** A move runs up to the next recorded move, counting any that its clerk read, and changes no address from there on. A move is recorded on its own day, and keeps the one that it stops at, if that still stands. A correction keeps any move to its address that its clerk hadn't read. Otherwise an edit keeps the recorded moves outside it, removes those inside, and leaves one at either end just where the address changes.
-- **Households (6).** A household move takes just the members that NOTES.md describes, all or none, each as far as their own next move. It never takes someone who's `staying`. Without a registrar, it never changes the moving day's address for someone who was elsewhere on both that day and the day before.
+- **Moves (4).** A move runs up to the next recorded move, counting any that its clerk read, and changes no address from there on. A move is recorded on its own day, and keeps the one that it stops at, if that still stands. A correction keeps any move to its address that its clerk hadn't read, and one on its `until` date if it leaves its last day's address as it was. Otherwise an edit keeps the recorded moves outside it, removes those inside, and leaves one at either end just where the address changes.
+- **Households (6).** A household move takes just the members that NOTES.md describes, all or none, each as far as their own next move. It never leaves out a member whom its clerk saw, and nobody else's history affects whether someone is a member. It never takes someone who's `staying`. Without a registrar, it never changes the moving day's address for someone who was elsewhere on both that day and the day before.
 - **Cases (5, 8).** A case is decided at most once, and only by a registrar. Accepting one plans and checks its edit as above, and never moves someone whom the case didn't concern at the revision that the registrar read. Only a clerk's edit or an accepted case adds a revision, which names its sender, and an accepted case and its revision name each other.
+- **The clock (9).** The register's day never goes back, and only moves to the machine's date. It moves by more than 31 days only in a new register, or if that date is saved as confirmed. Otherwise, while the clock is that far ahead, no revision, case or ruling is saved.
 
 Where the proofs stop:
 - They take the store library's word for what it does, and are about calls that return, so they don't rule out a panic.
@@ -89,14 +90,15 @@ Where the proofs stop:
 - Those about edits are of `register.record` and its two callers. A new route that wrote statements by itself would have to pass `State.rules`, but those don't look for contradictions.
 - Some suppose that the stored revisions are numbered in order (`State.is_valid`). That's proved of a new register and through every change, but isn't checked when saved data is opened.
 
-The six named rules in `State.rules` are proved for every route, and also checked at run time before each change is saved. src/meaning.stet defines the main terms that the claims use.
+The eight named rules in `State.rules` are proved for every route, and also checked at run time before each change is saved. src/meaning.stet defines the main terms that the claims use.
 
 These are only tested:
 - Reading requests, passing the right values to those functions, and writing replies, including a history's list of `moves`, an edit's `covers` and a case's `disputes` and `would_cover`. So it's only tested that a case shows a registrar all that accepting it would overwrite.
 - That a revision gets the day on which it arrived, and that a day closes at midnight.
+- That only a start with the right `CONFIRM_DATE` confirms a date, that a shorter jump is believed, and which requests get `clock_ahead`.
 - Signing in, who may register residents and addresses, searches and pages.
 - Clerks who act at once, crashes and retries (7).
 
-Generated edits are also checked for a lost or made-up move, and compared with a day-by-day model. Some go through the server, along with rulings, nights, power cuts and a clock that's set back, and then what it believed on each day is audited.
+Generated edits are also checked for a lost or made-up move, and compared with a day-by-day model. Some go through the server, along with rulings, nights, power cuts and a clock that's set back or jumps ahead, and then what it believed on each day is audited.
 
-The data is kept in memory and synced to disk before each reply. The tests run the built server with a household of 5,000 and a resident with 2,000 moves. By hand, moving a household of 50,000 took 0.8 s, and accepting a case about it 1.1 s, which is near the most that one change may take. A resident's edits are replayed for each request, so one more move took 70 ms for someone with 6,700, in the slowest order.
+The data is kept in memory and synced to disk before each reply. The tests run the built server with a household of 5,000 and a resident with 2,000 moves. By hand, moving a household of 50,000 took 0.7 s, and so did accepting a case about it. With a dispute about every member, accepting took 1.1 s, which is near the most that one change may take. A resident's edits are replayed for each request, so one more move took 70 ms for someone with 6,700, in the slowest order.
