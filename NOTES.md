@@ -4,7 +4,7 @@
 Each has the answer that the program gives today.
 
 - **Should an `Idempotency-Key` outlast a wrong clock?** It doesn't. A key is kept for a day by the machine's clock, so a clock that runs further ahead expires the saved ones. If an edit was saved before that, and its retry comes after the clock is put right, it's recorded or referred a second time, which rule 7 is meant to stop. The alternative is to keep keys for ever, at a few hundred bytes of memory each.
-- **Should a correction that only confirms an address keep a move on its `from` date, or inside it?** It removes one that its clerk had read, if the address doesn't change there. A later backdated move then doesn't stop on that day. Keeping it would leave no way to withdraw such a move.
+- **Should a correction that only confirms an address keep a move on its `from` date, or inside it?** It removes one that its clerk had read, if the address doesn't change there. A later backdated move then doesn't stop on that day. Keeping it would call for another way to withdraw such a move.
 
 ## Rules that must always hold
 1. Nobody has two home addresses on the same day.
