@@ -3,36 +3,43 @@
 ## Open questions
 Each has the answer that the program gives today.
 
-- **Should an `Idempotency-Key` outlast a wrong clock?** It doesn't. A key is kept for a day by the machine's clock, so a clock that runs further ahead expires the saved ones. If an edit was saved before that, and its retry comes after the clock is put right, it's recorded or referred a second time, which rule 7 is meant to stop. The alternative is to keep keys for ever, at a few hundred bytes of memory each.
-- **Should a correction that only confirms an address keep a move on its `from` date, or inside it?** It removes one that its clerk had read, if the address doesn't change there. A later backdated move then doesn't stop on that day. Keeping it would call for another way to withdraw such a move.
+- **Should an amendment or a withdrawal remove a move that someone has reported again since its clerk read?** The ticket says that each member loses the move, but rule 5 forbids undoing an unread edit's. If that day's address would change, it goes to a registrar. If it wouldn't, as when the household moves to the same place sooner, it gets 201 and that member keeps the move.
+- **Who is `staying` in a withdrawn household move?** Just those whom the version before named. A withdrawal counts as taking nobody, so the former members aren't listed. They can be read at an earlier `revision`.
 
 ## Rules that must always hold
 1. Nobody has two home addresses on the same day.
-2. A correction never changes the answer about what was believed before it arrived.
+2. A correction never changes the answer about what was believed before it arrived. What was believed about a household move, or anything else, at an earlier revision never changes.
 3. An edit changes only the dates that it covers, and edits to separate periods both succeed.
 4. A backdated move stops at the next recorded move.
 5. Nobody overwrites an edit that they haven't read, or undoes what it did to the recorded moves. A contradiction waits for a registrar, who is shown whom and what it would change, and decides it once.
 6. A household move takes the people who lived there at that time, all of them or none. It never leaves out a member whom its clerk saw, and whether someone is a member never depends on who else lives there.
-7. An edit that was acknowledged is never lost, and a retry with the same key isn't recorded twice.
+7. An edit that was acknowledged is never lost, and a retry with the same key isn't recorded twice. The promise about retries holds for a day by the machine's clock.
 8. Only a clerk's edit or an accepted case adds a revision, and an accepted case has exactly one.
 9. A closed day is never reopened, and no day is closed by a jump of more than 31 days that nobody confirmed. While the clock is that far ahead, no edit or ruling is saved.
+10. An amendment or a withdrawal is one revision. It reaches all of the household move's old and new members or none, and nobody else.
+11. An amendment or a withdrawal never disturbs a member's other moves. Each keeps its date and destination, unless it's on the new moving day.
 
 ## Other rules
-- A household is everyone at one address. Nobody keeps a list of members, and a clerk names any lodger who stays behind.
+- A household is everyone at one address. Nobody keeps a list of who belongs to it, and a clerk names any lodger who stays behind.
 - An overlap is contradictory if an edit would change a day that another edit covered after the revision that the clerk read. A clerk who has read the other edit may correct it, even if it's another municipality's or a registrar's.
 - A move covers every day up to the next one. So a clerk who hasn't read a move in March goes to the registrar with one in June, but not with one in January.
 - A clerk may edit any resident and any address, in any municipality.
 - Wherever the address changes, that's a recorded move, even at the end of a correction.
-- A move to where the resident already lives shows as one period, but still stops a backdated move. A correction removes the moves inside it, and one at either end that no longer changes the address. But it leaves standing a move to its own address that its clerk hadn't read. It also keeps a move on its `until` date if it leaves its last day's address as the register believed it.
-- A move replaces one on the same day. To change a move's date, send a correction for the days in between.
+- A move to where the resident already lives shows as one period, but still stops a backdated move. A correction removes the moves inside it, and one at either end that no longer changes the address, even if it only confirms what was believed. But it leaves standing a move to its own address that its clerk hadn't read. It also keeps a move on its `until` date if it leaves its last day's address as the register believed it.
+- A move replaces one on the same day. To change the date of one person's move, send a correction for the days in between.
 - A move also stops at a later one that its clerk read, even if that has since been corrected away. It doesn't bring that one back.
 - An unread edit counts in a contradiction even if it only confirmed what was believed.
-- A household's members are those who lived at the address on the day before the move, either as the clerk read it or as the register believes when it records the move. That leaves out anyone who's `staying`, and anyone who's elsewhere on the moving day in both views. Open cases and rulings go by the same members. A later correction doesn't add anyone to a recorded move.
-- A household move with no members gets 409 `nobody_to_move`.
+- A household's members are those who lived at the address on the day before the move, either as the clerk read it or as the register believes when it records the move. That leaves out anyone who's `staying`, and anyone who's elsewhere on the moving day in both views. Open cases and rulings go by the same members. Other edits never amend a recorded household move.
+- A household move with no members gets 409 `nobody_to_move`, and so does an amendment whose new move would take nobody. A withdrawal with no members is recorded.
+- Undoing a household move goes by its members, and their addresses of the day before, as the register believes them when it records the edit. Someone who has stopped being a member since the clerk read is left alone, unless an amendment's new move takes them.
+- Someone whom a household move took is a member whenever they have a recorded move to its `to` on its day, whichever edit last recorded that.
+- In a resident's edits, days that were undone have the kind `correction`, and those of an amendment's new move have `move`.
+- An amendment or a withdrawal that makes no sense gets its 400 or 404 before `move_changed`, which comes before `nobody_to_move` and `stale_revision`.
 - An open case changes nothing, and blocks no other edit. If it's accepted, its members and dates are worked out again, and it counts as known from then.
 - An open case's `disputes` are as of now, and may be none. They list each edit that its clerk hadn't read and that covers a day which accepting would change, even one that has since been replaced. A decided case shows those that it was opened with.
 - Accepting a case gets 409 `stale_revision` if it would overwrite an edit that the registrar hasn't read, or move someone who wasn't in its `would_cover` at the revision that they read.
 - Dates may be in the future. `known_on` for a day that isn't over gives the latest belief, which isn't final.
+- A clock that runs more than a day ahead expires the saved idempotency keys, even if it's then put right.
 - If the clock is set back, new edits count as known on the register's day until the calendar catches up. Their `recorded_at` still has the clock's time.
 - Only a request that would have succeeded gets `clock_ahead`, which includes an edit that would open a case and a ruling that rejects one. Any other refusal comes first.
 - `CONFIRM_DATE` counts only at the start, so it doesn't confirm a date that the clock reaches later. An empty one is the same as none.
