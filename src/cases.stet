@@ -127,7 +127,7 @@ fn accept(edit state: State, tx: Tx, id: Str, case: Case, read_by_registrar: Int
 
   // It's never about someone whom the case didn't concern when the registrar read it.
   claim before register.record(current, _, planned, _, _) {
-    every resident, _ in planned { concerns(current, case, resident, read_by_registrar) }
+    every resident, _ in planned.statements { concerns(current, case, resident, read_by_registrar) }
   }
 
   claim if succeeds {
@@ -144,7 +144,7 @@ fn accept(edit state: State, tx: Tx, id: Str, case: Case, read_by_registrar: Int
 
   plan = plan_of(state, case, state.revision)
   shown = plan_of(state, case, read_by_registrar)
-  if not plan.all((resident, _) => shown.has(resident)) {
+  if not plan.statements.all((resident, _) => shown.statements.has(resident)) {
     fail error.conflict(
       "The household has changed since the revision that you read.",
       code: "stale_revision",

@@ -147,7 +147,7 @@ fn list_edits(_: SignedIn<Text>, request: Request, id: Str, wanted: Wanted) -> P
   database.read(request, state => {
     if not state.residents.has(id) { fail error.not_found() }
     rows = state.statements.all().under(id)
-    pages.of(rows.page(wanted.cursor, wanted.limit, ((_, number), statement) => {
+    pages.of(rows.page(wanted.cursor, wanted.limit, ((_, number, _), statement) => {
       revision = state.revisions.get(number) else panic("every statement is part of a revision")
       EditView {
         revision: number,

@@ -1,35 +1,27 @@
 // What the stored rows mean, day by day. The claims are written in these terms, and none of this
 // runs. Keep it apart from the code that it judges, so that one slip can't change both.
 import time { Date }
-import ./state { ResidentId, State }
+import ./state { State, StatementKey }
 import ./timeline { AddressId, Statement }
 
-// What this revision said about the resident, if it covers this day.
-pub spec fn statement_about(state: State, resident: Str, revision: Int, day: Date) -> Statement? {
-  statement = try state.statements.row((resident, revision))
-  if statement.period.covers(day) { statement } else { none }
+// Whether there's a statement with this key, and it covers this day.
+pub spec fn is_about(state: State, key: StatementKey, day: Date) -> Bool {
+  state.statements.row(key) is some(statement) and statement.period.covers(day)
 }
 
-// Whether this statement is the latest about the day, up to `revision`.
-pub spec fn is_last_word(
-  state: State,
-  resident: Str,
-  number: Int,
-  day: Date,
-  revision: Int,
-) -> Bool {
-  number <= revision
-    and statement_about(state, resident, number, day) is not none
-    and every later: Int {
-      if number < later <= revision { statement_about(state, resident, later, day) is none }
-    }
+// Whether this statement is its resident's latest about the day, up to `revision`.
+pub spec fn is_last_word(state: State, key: StatementKey, day: Date, revision: Int) -> Bool {
+  key.1 <= revision and is_about(state, key, day) and every later: StatementKey {
+    if later.0 == key.0 and key < later and later.1 <= revision { not is_about(state, later, day) }
+  }
 }
 
 // Whether the register believed, at this revision, that the resident lived there on this day.
 pub spec fn lived_at(state: State, resident: Str, address: Str, day: Date, revision: Int) -> Bool {
-  any number: Int {
-    is_last_word(state, resident, number, day, revision)
-      and state.statements.row((resident, number))?.home == address
+  any key: StatementKey {
+    key.0 == resident
+      and is_last_word(state, key, day, revision)
+      and state.statements.row(key)?.home == address
   }
 }
 
@@ -48,7 +40,7 @@ pub spec fn rows_through(
   state: State,
   resident: Str,
   revision: Int,
-) -> [((ResidentId, Int), Statement)] {
+) -> [(StatementKey, Statement)] {
   state.statements.entries().filter(row => row.0.0 == resident and row.0.1 <= revision)
 }
 
@@ -66,9 +58,10 @@ pub spec fn is_unread_move(
   read_revision: Int,
   revision: Int,
 ) -> Bool {
-  any later: Int {
-    read_revision < later <= revision
-      and state.statements.row((resident, later)) is some(statement)
+  any key: StatementKey {
+    key.0 == resident
+      and read_revision < key.1 <= revision
+      and state.statements.row(key) is some(statement)
       and statement.kind is :move
       and statement.period.from == day
   }
@@ -80,8 +73,8 @@ pub spec fn was_known_on(state: State, revision: Int, day: Date) -> Bool {
 
 // Whether an edit after `read_revision` covered this day.
 pub spec fn is_unread(state: State, resident: Str, day: Date, read_revision: Int) -> Bool {
-  any later: Int {
-    later > read_revision and statement_about(state, resident, later, day) is not none
+  any key: StatementKey {
+    key.0 == resident and key.1 > read_revision and is_about(state, key, day)
   }
 }
 

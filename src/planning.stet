@@ -7,7 +7,7 @@ import ./meaning { lived_at, lives_at, moved_on }
 import ./period { Period }
 import ./proposal { Correction, HouseholdMove, Move, Proposal }
 import ./register { Plan }
-import ./state { ResidentId, State }
+import ./state { ResidentId, State, StatementKey }
 import ./timeline { AddressId, Statement, Timeline }
 
 // Whether everything that the edit names is in the register.
@@ -133,8 +133,8 @@ pub spec fn is_plan_for(
   revision: Int,
 ) -> Bool {
   match proposal {
-    :correction(correction) => plan.size == 1
-      and plan.get(correction.resident) is some(statement)
+    :correction(correction) => plan.statements.size == 1
+      and plan.statements.get(correction.resident) is some([statement])
       and statement.kind is :correction
       and statement.home == correction.address
       and statement.period.from == correction.from
@@ -143,14 +143,15 @@ pub spec fn is_plan_for(
         statement.spared_moves.has(day)
           == spares_move_on(correction, state, day, read_revision, revision)
       }
-    :move(move) => plan.size == 1
-      and plan.get(move.resident) is some(statement)
+    :move(move) => plan.statements.size == 1
+      and plan.statements.get(move.resident) is some([statement])
       and is_move(statement, state, move.resident, move.on, move.to, read_revision, revision)
     :household_move(move) => (every resident: ResidentId {
-      plan.has(resident) == concerns(state, proposal, resident, read_revision, revision)
+      plan.statements.has(resident) == concerns(state, proposal, resident, read_revision, revision)
     })
-      and every resident, statement in plan {
-        is_move(statement, state, resident, move.on, move.to, read_revision, revision)
+      and every resident, statements in plan.statements {
+        statements is [statement]
+          and is_move(statement, state, resident, move.on, move.to, read_revision, revision)
       }
   }
 }
@@ -182,7 +183,7 @@ fn plan_correction(
   period = Period { from: correction.from, until: correction.until }
   spared_moves = moves_spared_by(correction, state, read_revision, revision)
   statement = Statement { kind: :correction, period, home: correction.address, spared_moves }
-  Map.of_pairs([(correction.resident, statement)])
+  Plan.of(correction.resident, statement)
 }
 
 fn moves_spared_by(
@@ -227,7 +228,7 @@ fn plan_move(state: State, move: Move, read_revision: Int, revision: Int) -> Pla
   if not state.residents.has(move.resident) { fail error.not_found() }
   check_address(state, "to", move.to)
   beliefs = beliefs_about(state, move.resident, read_revision, revision)
-  Map.of_pairs([(move.resident, beliefs.move(move.on, move.to))])
+  Plan.of(move.resident, beliefs.move(move.on, move.to))
 }
 
 fn plan_household_move(
@@ -242,15 +243,27 @@ fn plan_household_move(
     fail error.with_field(error.bad_request("has someone who isn't registered"), "staying")
   }
 
-  members_moves(state, move, read_revision, revision)
+  Plan { statements: members_moves(state, move, read_revision, revision) }
 }
 
 // A member lived there the day before, which leaves out the next tenants, and on the day itself,
 // which leaves out anyone who's known to go elsewhere.
-fn members_moves(state: State, move: HouseholdMove, read_revision: Int, revision: Int) -> Plan {
-  claim is_plan_for(result, state, :household_move(move), read_revision, revision)
+fn members_moves(
+  state: State,
+  move: HouseholdMove,
+  read_revision: Int,
+  revision: Int,
+) -> Map<ResidentId, List<Statement>> {
+  claim every resident: ResidentId {
+    result.has(resident) == is_member(state, resident, move, read_revision, revision)
+  }
 
-  var moves: Plan = Map()
+  claim every resident, statements in result {
+    statements is [statement]
+      and is_move(statement, state, resident, move.on, move.to, read_revision, revision)
+  }
+
+  var moves = Map<ResidentId, List<Statement>>()
   eve = move.on.plus_days(-1) else return moves
   staying = Set.of(move.staying)
   candidates = register.ever_at(state, move.leaving)
@@ -261,14 +274,15 @@ fn members_moves(state: State, move: HouseholdMove, read_revision: Int, revision
           and is_member(state, resident, move, read_revision, revision))
     }
 
-    invariant every resident, statement in moves {
-      is_move(statement, state, resident, move.on, move.to, read_revision, revision)
+    invariant every resident, statements in moves {
+      statements is [statement]
+        and is_move(statement, state, resident, move.on, move.to, read_revision, revision)
     }
 
     if staying.has(candidate) { continue }
     beliefs = beliefs_about(state, candidate, read_revision, revision)
     if beliefs.either_at(move.leaving, eve) and beliefs.either_at(move.leaving, move.on) {
-      moves[candidate] = beliefs.move(move.on, move.to)
+      moves[candidate] = [beliefs.move(move.on, move.to)]
     }
   }
 

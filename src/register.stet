@@ -6,17 +6,26 @@ import error
 import time { Date }
 import server/saved_state { Tx }
 import ./meaning {
-  contradicts, is_believed, is_last_word, is_unread, lived_at, lives_at, statement_about,
-  was_known_on,
+  contradicts, is_about, is_believed, is_last_word, is_unread, lived_at, lives_at, was_known_on,
 }
-import ./state { Dispute, no_day_yet, ResidentId, Revision, State }
+import ./state { Dispute, no_day_yet, ResidentId, Revision, State, StatementKey }
 import ./timeline { AddressId, Statement, Timeline }
 
-// What one edit says about each resident that it concerns.
-pub type Plan = Map<ResidentId, Statement>
+// What one edit says about each resident that it concerns, in date order.
+pub data Plan { statements: Map<ResidentId, List<Statement>> }
 
-// A statement with its resident and revision.
-type Entry = ((ResidentId, Int), Statement)
+pub fn Plan.of(resident: Str, take statement: Statement) -> Plan {
+  var statements = Map<ResidentId, List<Statement>>()
+  statements[resident] = [statement]
+  Plan { statements }
+}
+
+pub spec fn Plan.statement_about(self, resident: ResidentId, day: Date) -> Statement? {
+  statements = try @statements.get(resident)
+  statements[try statements.find_last_where(statement => statement.period.covers(day))]
+}
+
+type Entry = (StatementKey, Statement)
 
 pub fn timeline_at(state: State, resident: Str, revision: Int) -> Timeline {
   claim every day: Date {
@@ -37,20 +46,20 @@ pub fn timeline_at(state: State, resident: Str, revision: Int) -> Timeline {
   )
   believed = timeline.replay(entries.map(entry => entry.1))
   prove every day: Date {
-    every number: Int {
-      if is_last_word(state, resident, number, day, revision) {
-        believed.home_on(day) == state.statements.row((resident, number))?.home
+    every key: StatementKey {
+      if key.0 == resident and is_last_word(state, key, day, revision) {
+        believed.home_on(day) == state.statements.row(key)?.home
       }
     }
   }
 
   prove every day: Date {
     if believed.home_on(day) is not none {
-      entries.any(entry => is_last_word(state, resident, entry.0.1, day, revision))
+      entries.any(entry => is_last_word(state, entry.0, day, revision))
     }
   } by {
     if entries.find_last_where(entry => entry.1.period.covers(day)) is some(last) {
-      prove is_last_word(state, resident, entries[last].0.1, day, revision)
+      prove is_last_word(state, entries[last].0, day, revision)
     }
   }
 
@@ -65,7 +74,7 @@ fn entries_through(state: State, resident: Str, revision: Int) -> List<Entry> {
       and identical(state.statements.row(key), some(statement))
   }
 
-  claim every key: (ResidentId, Int) {
+  claim every key: StatementKey {
     if key.0 == resident and key.1 <= revision and state.statements.row(key) is some(statement) {
       result.has((key, statement))
     }
@@ -75,8 +84,8 @@ fn entries_through(state: State, resident: Str, revision: Int) -> List<Entry> {
 }
 
 pub fn is_edited_after(state: State, resident: Str, revision: Int) -> Bool {
-  claim result or every later: Int {
-    if later > revision { state.statements.row((resident, later)) is none }
+  claim result or every key: StatementKey {
+    if key.0 == resident and key.1 > revision { state.statements.row(key) is none }
   }
 
   not entries_after(state, resident, revision).is_empty()
@@ -114,7 +123,7 @@ pub fn occupants(state: State, address: Str, day: Date, revision: Int) -> List<R
 // Everyone that some statement has put at the address.
 pub fn ever_at(state: State, address: Str) -> List<ResidentId> {
   claim result.strictly_sorted((a, b) => a < b)
-  claim every key: (ResidentId, Int) {
+  claim every key: StatementKey {
     if state.statements.row(key)?.home == address { result.has(key.0) }
   }
 
@@ -210,10 +219,10 @@ pub fn check_revision(state: State, field: Str, revision: Int) {
 
 // Whether `after` has one more revision, made of just the plan's statements.
 pub spec fn adds_plan(before: State, after: State, plan: Plan) -> Bool {
-  after.revision == before.revision + 1 and every key: (ResidentId, Int) {
+  after.revision == before.revision + 1 and every key: StatementKey {
     after.statements.row(key)
-      == if key.1 == after.revision and plan.has(key.0) {
-        plan.get(key.0)
+      == if key.1 == after.revision and plan.statements.get(key.0)?.get(key.2) is some(statement) {
+        some(statement)
       } else {
         before.statements.row(key)
       }
@@ -232,12 +241,12 @@ pub fn record(
   case: Text? = none,
 ) -> Outcome {
   claim if fails or result is :disputed(_) { identical(state, old state) }
-  claim fails == plan.is_empty()
+  claim fails == plan.statements.is_empty()
 
   // It's disputed if it contradicts an unread edit, and for no other reason.
   claim if succeeds {
-    (result is :disputed(_)) == any resident, statement in plan {
-      contradicts(old state, resident, statement, read_revision)
+    (result is :disputed(_)) == any resident, statements in plan.statements {
+      any statement in statements { contradicts(old state, resident, statement, read_revision) }
     }
   }
 
@@ -248,9 +257,13 @@ pub fn record(
 
   // Edits to separate periods both succeed.
   claim if succeeds
-      and (every resident, statement in plan {
-        every day: Date {
-          not (statement.period.covers(day) and is_unread(old state, resident, day, read_revision))
+      and (every resident, statements in plan.statements {
+        every statement in statements {
+          every day: Date {
+            if statement.period.covers(day) {
+              not is_unread(old state, resident, day, read_revision)
+            }
+          }
         }
       }) {
     result is :recorded(_)
@@ -269,7 +282,7 @@ pub fn record(
     }
   }
 
-  if plan.is_empty() {
+  if plan.statements.is_empty() {
     fail error.conflict("Nobody who lived there then is left to move.", code: "nobody_to_move")
   }
 
@@ -285,17 +298,21 @@ pub fn record(
     case,
   })
 
-  for resident, statement in plan {
-    invariant every key: (ResidentId, Int) {
+  for resident, statements in plan.statements {
+    invariant every key: StatementKey {
       state.statements.row(key)
-        == if key.1 == state.revision and plan.has(key.0) and not _rest.has(key.0) {
-          plan.get(key.0)
-        } else {
-          (old state).statements.row(key)
-        }
+        == if key.1 == state.revision
+            and not _rest.has(key.0)
+            and plan.statements.get(key.0)?.get(key.2) is some(statement) {
+              some(statement)
+            } else {
+              (old state).statements.row(key)
+            }
     }
 
-    state.statements.insert((resident, state.revision), statement)
+    for position, statement in statements {
+      state.statements.insert((resident, state.revision, position), statement)
+    }
   }
 
   prove adds_plan(old state, state, plan)
@@ -305,13 +322,15 @@ pub fn record(
 
 // Where the plan contradicts an edit that was recorded after `read_revision`.
 pub fn disputes_with(state: State, plan: Plan, read_revision: Int) -> List<Dispute> {
-  claim result.is_empty() == every resident, statement in plan {
-    not contradicts(state, resident, statement, read_revision)
+  claim result.is_empty() == every resident, statements in plan.statements {
+    every statement in statements { not contradicts(state, resident, statement, read_revision) }
   }
 
   var disputes = List<Dispute>()
-  for resident, statement in plan {
-    disputes.append(disputes_about(state, resident, statement, read_revision))
+  for resident, statements in plan.statements {
+    for statement in statements {
+      disputes.append(disputes_about(state, resident, statement, read_revision))
+    }
   }
 
   disputes
@@ -345,8 +364,8 @@ fn entries_after(state: State, resident: Str, revision: Int) -> List<Entry> {
     entry.0.0 == resident and entry.0.1 > revision and state.statements.row(entry.0) == entry.1
   }
 
-  claim every later: Int {
-    if later > revision and state.statements.row((resident, later)) is some(statement) {
+  claim every key: StatementKey {
+    if key.0 == resident and key.1 > revision and state.statements.row(key) is some(statement) {
       result.any(entry => entry.1 == statement)
     }
   }
@@ -382,7 +401,7 @@ fn disputes_over(statement: Statement, believed: Timeline, unread: [Entry]) -> L
     }
   }
 
-  unread.filter_map((((resident, revision), other)) => {
+  unread.filter_map((((resident, revision, _), other)) => {
     period = try statement.period.overlap(other.period)
     if believed.is_home_throughout(statement.home, period) { return none }
     Dispute { resident, revision, period }

@@ -2,6 +2,7 @@
 import ./model {
   Cell, Day, Person, Place, Step, Unread, World, date_of, day_count, next_world, spans_of,
 }
+import ./period { Period }
 import ./planning
 import ./proposal { Correction, HouseholdMove, Move, Proposal }
 import ./state { Address, Resident }
@@ -69,7 +70,7 @@ test "the register agrees with the model, about every revision" (steps: List<(St
     spans = spans_of(step, worlds[read_revision], worlds[worlds.size - 1])
     plan = planning.plan(state, proposal_for(step), read_revision, state.revision)
     if spans.is_empty() {
-      expect plan.is_empty()
+      expect plan.statements.is_empty()
     } else if next_world(worlds, step, spans, read_revision, checked_from: read_revision)
         is some(world) {
       expect record(edit state, tx, plan, read_revision) == :recorded(worlds.size)
@@ -94,9 +95,10 @@ test "an edit neither loses a move that it shouldn't nor makes one up" (
   for (step, unread) in steps {
     read_revision = max(state.revision - unread, 0)
     plan = planning.plan(state, proposal_for(step), read_revision, state.revision)
-    if plan.is_empty() { continue }
+    if plan.statements.is_empty() { continue }
     :recorded(revision) = record(edit state, tx, plan, read_revision) else continue
-    for resident, statement in plan {
+    for resident, statements in plan.statements {
+      [statement] = statements else panic("these edits have one period")
       if statement.kind is :move { last_reported[(resident, statement.period.from)] = revision }
       before = timeline_at(state, resident, revision - 1)
       after = timeline_at(state, resident, revision)
@@ -119,6 +121,30 @@ test "an edit neither loses a move that it shouldn't nor makes one up" (
       }
     }
   }
+}
+
+test "one revision can say two things about a resident, and either may be disputed" {
+  var state = with_people_and_places()
+  tx = saved_state.fake_tx("ann", Moment.epoch())
+  early = Statement {
+    kind: :correction,
+    period: Period { from: date_of(0), until: date_of(2) },
+    home: "elm",
+  }
+
+  late = Statement { kind: :move, period: Period { from: date_of(3), until: none }, home: "oak" }
+  var both = Plan.of("mia", early)
+  both.statements["mia"] = [early, late]
+  expect record(edit state, tx, both, 0) == :recorded(1)
+  expect timeline_at(state, "mia", 0).moves.is_empty()
+  expect timeline_at(state, "mia", 1).stays().map(stay => stay.period)
+    == [early.period, late.period]
+
+  changed = each(early, late)
+  expect record(edit state, tx, Plan.of("mia", Statement { ..changed, home: "ash" }), 1)
+    == :recorded(2)
+  expect record(edit state, tx, both, 1)
+    == :disputed([Dispute { resident: "mia", revision: 2, period: changed.period }])
 }
 
 test "a new register takes any date, but only once" {

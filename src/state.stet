@@ -41,10 +41,13 @@ RevisionIndexes is store.Indexes<Int, Revision> {
   }
 }
 
+// A resident, a revision, and a position among that revision's statements about the resident.
+pub type StatementKey = (ResidentId, Int, Int)
+
 pub data StatementIndexes { home: store.Index<AddressId> }
 
-StatementIndexes is store.Indexes<(ResidentId, Int), Statement> {
-  fn add_keys(edit self, _key: (ResidentId, Int), statement: Statement) {
+StatementIndexes is store.Indexes<StatementKey, Statement> {
+  fn add_keys(edit self, _key: StatementKey, statement: Statement) {
     if statement.home is some(address) { @home.add(address) }
   }
 }
@@ -82,8 +85,7 @@ pub data State {
   addresses: Table<AddressId, Address, InMemory, AddressIndexes> = Table(),
   revision: Int = 0,  // the latest
   revisions: Table<Int, Revision, InMemory, RevisionIndexes> = Table(),
-  // By resident and revision.
-  statements: Table<(ResidentId, Int), Statement, InMemory, StatementIndexes> = Table(),
+  statements: Table<StatementKey, Statement, InMemory, StatementIndexes> = Table(),
   cases: Table<Text, Case, InMemory, CaseIndexes> = Table(),
 
   // The day that new revisions belong to. It follows the machine's clock, but never goes back, so
@@ -95,7 +97,10 @@ pub data State {
 // A new register's day. It isn't in 1970, since that's what a machine with no clock shows.
 pub const no_day_yet = Date { year: 0, month: 1, day: 1 }
 
-pub State is store.Tables
+pub State is store.Tables { statements as store.key_version(2, by: in_first_position) }
+
+// A revision used to have just one statement about a resident.
+fn in_first_position(key: (ResidentId, Int)) -> StatementKey? { (key.0, key.1, 0) }
 
 // The revisions are numbered from 1 with no gaps, in the order of their days, and each statement is
 // part of one.
@@ -116,7 +121,7 @@ pub spec fn State.is_valid(self) -> Bool {
         }
       }
     })
-    and (every key: (ResidentId, Int) {
+    and (every key: StatementKey {
       if @statements.row(key) is not none { 1 <= key.1 <= @revision }
     })
 }
@@ -134,7 +139,7 @@ pub spec fn State.continues(self, earlier: State) -> Bool {
     and (every id: AddressId {
       earlier.addresses.row(id) is none or identical(@addresses.row(id), earlier.addresses.row(id))
     })
-    and (every key: (ResidentId, Int) {
+    and (every key: StatementKey {
       if key.1 <= earlier.revision { identical(@statements.row(key), earlier.statements.row(key)) }
     })
     and (every number: Int {
@@ -168,7 +173,7 @@ pub State is saved_state.Stored {
       and revisions.all_changes(before.revisions, (number, was, _) => {
         was is none and before.revision < number <= revision
       })
-      and statements.all_changes(before.statements, ((_, number), was, _) => {
+      and statements.all_changes(before.statements, ((_, number, _), was, _) => {
         was is none and before.revision < number <= revision
       })
 

@@ -34,7 +34,7 @@ fn accepted_at(revision: Int) -> Case {
 
 fn record_move(edit state: State, case: Text? = none, by: Str = "ann") {
   tx = saved_state.fake_tx(by, now)
-  _ = register.record(edit state, tx, Map.of_pairs([("mia", at_elm)]), state.revision, case)
+  _ = register.record(edit state, tx, register.Plan.of("mia", at_elm), state.revision, case)
 }
 
 // Returns the first rule that Ann breaks by this change to a register that has one revision and two
@@ -63,10 +63,11 @@ test "a past revision never changes" {
   rule = "a past revision never changes"
   abroad = Statement { ..at_elm, home: none }
   expect broken_by(state => record_move(edit state), clerk_role) is none
-  expect broken_by(state => state.statements.remove(("mia", 1))) == rule
-  expect broken_by(state => state.statements.put(("mia", 1), abroad)) == rule
-  expect broken_by(state => state.statements.insert(("leo", 1), at_elm)) == rule
-  expect broken_by(state => state.statements.insert(("leo", 2), at_elm)) == rule
+  expect broken_by(state => state.statements.remove(("mia", 1, 0))) == rule
+  expect broken_by(state => state.statements.put(("mia", 1, 0), abroad)) == rule
+  expect broken_by(state => state.statements.insert(("leo", 1, 0), at_elm)) == rule
+  expect broken_by(state => state.statements.insert(("leo", 2, 0), at_elm)) == rule
+  expect broken_by(state => state.statements.insert(("mia", 1, 1), abroad)) == rule
   expect broken_by(state => state.revisions.remove(1)) == rule
   expect broken_by(state => state.revision = 0) == rule
 }
@@ -142,7 +143,7 @@ test "only a clerk's edit or an accepted case adds a revision" {
 
   expect rule == broken_by(state => {
     state.revision = 2
-    state.statements.insert(("mia", 2), at_elm)
+    state.statements.insert(("mia", 2, 0), at_elm)
   })
 }
 

@@ -12,10 +12,18 @@ pub data Covered { resident: ResidentId, from: Date, until: Date?, address: Addr
 pub Covered is Json { writes_null = true }
 
 pub fn covered_by(plan: Plan) -> List<Covered> {
-  plan.map((resident, statement) => Covered {
-    resident,
-    from: statement.period.from,
-    until: statement.period.until,
-    address: statement.home,
-  })
+  var covered = List<Covered>()
+  for resident, statements in plan.statements {
+    for statement in statements {
+      period = statement.period
+      covered.push(Covered {
+        resident,
+        from: period.from,
+        until: period.until,
+        address: statement.home,
+      })
+    }
+  }
+
+  covered
 }

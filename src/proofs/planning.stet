@@ -39,8 +39,8 @@ pub proof fn no_outsider_is_moved(
 ) {
   require read_revision <= state.revision,
     is_plan_for(plan, state, :household_move(move), read_revision, state.revision)
-  claim if move.staying.has(resident) { not plan.has(resident) }
-  claim if plan.get(resident) is some(statement)
+  claim if move.staying.has(resident) { not plan.statements.has(resident) }
+  claim if plan.statements.get(resident) is some([statement])
       and not meaning.contradicts(state, resident, statement, read_revision) {
     (move.on.plus_days(-1) is some(eve) and lives_at(state, resident, move.leaving, eve))
       or lives_at(state, resident, move.leaving, move.on)
@@ -61,7 +61,7 @@ pub proof fn no_seen_member_is_left(
     and lived_at(state, resident, move.leaving, eve, read_revision)
   require lived_at(state, resident, move.leaving, move.on, read_revision)
     or lives_at(state, resident, move.leaving, move.on)
-  claim plan.has(resident) or move.staying.has(resident)
+  claim plan.statements.has(resident) or move.staying.has(resident)
 }
 
 // Whether someone is a member never depends on who else lives there. Two registers that agree about
@@ -78,12 +78,11 @@ pub proof fn others_decide_no_membership(
 ) {
   require is_plan_for(plan, state, :household_move(move), read_revision, revision),
     is_plan_for(other_plan, other_state, :household_move(move), read_revision, revision)
-  require every number: Int {
-    identical(
-      state.statements.row((resident, number)),
-      other_state.statements.row((resident, number)),
-    )
+  require every key: StatementKey {
+    if key.0 == resident {
+      identical(state.statements.row(key), other_state.statements.row(key))
+    }
   }
 
-  claim plan.has(resident) == other_plan.has(resident)
+  claim plan.statements.has(resident) == other_plan.statements.has(resident)
 }

@@ -13,8 +13,8 @@ pub proof fn past_beliefs_stay(before: State, after: State, resident: Text, revi
 
 pub proof fn unedited_beliefs_stay(state: State, resident: Str, earlier: Int, later: Int) {
   require earlier <= later,
-    every number: Int {
-      if number > earlier { state.statements.row((resident, number)) is none }
+    every key: StatementKey {
+      if key.0 == resident and key.1 > earlier { state.statements.row(key) is none }
     }
 
   claim every day: Date {
@@ -45,11 +45,8 @@ pub proof fn past_occupants_stay(
 
   was = occupants(before, address, day, revision)
   now = occupants(after, address, day, revision)
-  prove every resident: ResidentId {
-    every number: Int {
-      is_last_word(after, resident, number, day, revision)
-        == is_last_word(before, resident, number, day, revision)
-    }
+  prove every key: StatementKey {
+    is_last_word(after, key, day, revision) == is_last_word(before, key, day, revision)
   }
 
   same_members_sorted(was, now, (a, b) => a < b)
@@ -68,22 +65,11 @@ pub proof fn only_planned_days_change(before: State, after: State, plan: Plan) {
       every day: Date {
         every address: AddressId {
           lives_at(after, resident, address, day)
-            == if plan.get(resident) is some(statement) and statement.period.covers(day) {
+            == if plan.statement_about(resident, day) is some(statement) {
               statement.home == address
             } else {
               lives_at(before, resident, address, day)
             }
-        }
-      }
-    }
-  }
-
-  if before.is_valid() {
-    prove every resident, statement in plan {
-      every day: Date {
-        if statement.period.covers(day) {
-          statement_about(after, resident, after.revision, day) is not none
-            and is_last_word(after, resident, after.revision, day, after.revision)
         }
       }
     }
