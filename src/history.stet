@@ -20,13 +20,13 @@ pub fn add_routes(edit router: http.Router<Text>) {
 
 // Which of the register's beliefs a question is about. With neither field, it's the latest. An
 // empty one is refused, so that a date that was left blank doesn't get today's answer.
-data AsOf { known_on: Date?, revision: Int? }
-AsOf is http.Query { null_is_none = false }
+pub data AsOf { known_on: Date?, revision: Int? }
+pub AsOf is http.Query { null_is_none = false }
 
 // `is_final` says that the same question will always get the same answer.
-data Viewpoint { revision: Int, is_final: Bool }
+pub data Viewpoint { revision: Int, is_final: Bool }
 
-fn AsOf.viewpoint(self, state: State) -> Viewpoint {
+pub fn AsOf.viewpoint(self, state: State) -> Viewpoint {
   claim match (@known_on, @revision) {
     (none, none) => succeeds and result.revision == state.revision
     (some(day), none) => succeeds
@@ -135,6 +135,7 @@ data EditView {
   recorded_at: Moment,
   recorded_by: Text,
   case: Text?,
+  household_move: Int?,
   kind: Kind,
   from: Date,
   until: Date?,
@@ -155,6 +156,7 @@ fn list_edits(_: SignedIn<Text>, request: Request, id: Str, wanted: Wanted) -> P
         recorded_at: revision.at,
         recorded_by: revision.by,
         case: revision.case,
+        household_move: state.versions.read(number, version => version.id),
         kind: statement.kind,
         from: statement.period.from,
         until: statement.period.until,

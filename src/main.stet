@@ -12,6 +12,7 @@ import ./addresses
 import ./cases
 import ./edits
 import ./history
+import ./household_moves
 import ./midnight
 import ./residents
 import ./state { database }
@@ -22,6 +23,7 @@ fn add_routes(edit router: http.Router<Text>) {
   edits.add_routes(edit router)
   cases.add_routes(edit router)
   history.add_routes(edit router)
+  household_moves.add_routes(edit router)
   router.background(midnight.keep_closing_days)
   router.health("/healthz", () => true)
 }

@@ -36,7 +36,8 @@ fn set_up(name: Str) -> Customer {
   revision = clerk().post("{path}/moves", move("2010-01-01", elm, 0)).int_at("revision")
   lodgers: List<Text> = [new_resident("{name} A"), new_resident("{name} B")]
   to_oak = household_move("2015-01-01", oak, lodgers, revision)
-  _ = clerk().post("/addresses/{elm}/household-moves", to_oak)
+  moved = clerk().post("/addresses/{elm}/household-moves", to_oak).int_at("revision")
+  _ = auditor().get("/household-moves/{moved}")
   disputed = correction("2011-01-01", "2012-01-01", oak, 0)
   _ = rule_on(clerk().post("{path}/corrections", disputed).text_at("case"), "accept", revision)
   _ = clerk().post("{path}/moves", move("2020-01-01", none, 0))

@@ -1,7 +1,7 @@
 // What the stored rows mean, day by day. The claims are written in these terms, and none of this
 // runs. Keep it apart from the code that it judges, so that one slip can't change both.
 import time { Date }
-import ./state { State, StatementKey }
+import ./state { ResidentId, State, StatementKey, Version }
 import ./timeline { AddressId, Statement }
 
 // Whether there's a statement with this key, and it covers this day.
@@ -48,6 +48,21 @@ pub spec fn rows_through(
 pub spec fn moved_on(state: State, resident: Str, day: Date, revision: Int) -> Bool {
   opaque
   timeline.leave_move_on(rows_through(state, resident, revision).map(row => row.1), day)
+}
+
+// Whether this version of a household move took the resident, and they still had that move at this
+// revision.
+pub spec fn is_member(state: State, version: Version, resident: ResidentId, revision: Int) -> Bool {
+  version.taken.has(resident)
+    and moved_on(state, resident, version.move.on, revision)
+    and every address: AddressId {
+      lived_at(state, resident, address, version.move.on, revision) == (version.move.to == address)
+    }
+}
+
+// Whether this revision recorded a version of the household move.
+pub spec fn is_version_of(state: State, id: Int, revision: Int) -> Bool {
+  state.versions.row(revision)?.id == id
 }
 
 // Whether a move on this day was reported after `read_revision`, and by `revision`.

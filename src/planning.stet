@@ -7,7 +7,7 @@ import ./meaning { lived_at, lives_at, moved_on }
 import ./period { Period }
 import ./proposal { Correction, HouseholdMove, Move, Proposal }
 import ./register { Plan }
-import ./state { ResidentId, State, StatementKey }
+import ./state { ResidentId, State, StatementKey, Version }
 import ./timeline { AddressId, Statement, Timeline }
 
 // Whether everything that the edit names is in the register.
@@ -93,7 +93,7 @@ spec fn spares_move_on(
 }
 
 // Whether the household move would take this resident at `revision`.
-spec fn is_member(
+spec fn is_taken(
   state: State,
   resident: ResidentId,
   move: HouseholdMove,
@@ -119,7 +119,7 @@ pub spec fn concerns(
   match proposal {
     :correction(correction) => resident == correction.resident
     :move(move) => resident == move.resident
-    :household_move(move) => is_member(state, resident, move, read_revision, revision)
+    :household_move(move) => is_taken(state, resident, move, read_revision, revision)
   }
 }
 
@@ -133,7 +133,8 @@ pub spec fn is_plan_for(
   revision: Int,
 ) -> Bool {
   match proposal {
-    :correction(correction) => plan.statements.size == 1
+    :correction(correction) => plan.version is none
+      and plan.statements.size == 1
       and plan.statements.get(correction.resident) is some([statement])
       and statement.kind is :correction
       and statement.home == correction.address
@@ -143,12 +144,19 @@ pub spec fn is_plan_for(
         statement.spared_moves.has(day)
           == spares_move_on(correction, state, day, read_revision, revision)
       }
-    :move(move) => plan.statements.size == 1
+    :move(move) => plan.version is none
+      and plan.statements.size == 1
       and plan.statements.get(move.resident) is some([statement])
       and is_move(statement, state, move.resident, move.on, move.to, read_revision, revision)
-    :household_move(move) => (every resident: ResidentId {
-      plan.statements.has(resident) == concerns(state, proposal, resident, read_revision, revision)
-    })
+    :household_move(move) => plan.version is some(version)
+      and version.id == revision + 1
+      and version.move == move
+      and not version.is_withdrawal
+      and (every resident: ResidentId {
+        plan.statements.has(resident)
+            == concerns(state, proposal, resident, read_revision, revision)
+          and version.taken.has(resident) == plan.statements.has(resident)
+      })
       and every resident, statements in plan.statements {
         statements is [statement]
           and is_move(statement, state, resident, move.on, move.to, read_revision, revision)
@@ -243,7 +251,9 @@ fn plan_household_move(
     fail error.with_field(error.bad_request("has someone who isn't registered"), "staying")
   }
 
-  Plan { statements: members_moves(state, move, read_revision, revision) }
+  statements = members_moves(state, move, read_revision, revision)
+  version = Version { id: revision + 1, move, taken: statements.keys() }
+  Plan { statements, version }
 }
 
 // A member lived there the day before, which leaves out the next tenants, and on the day itself,
@@ -255,7 +265,7 @@ fn members_moves(
   revision: Int,
 ) -> Map<ResidentId, List<Statement>> {
   claim every resident: ResidentId {
-    result.has(resident) == is_member(state, resident, move, read_revision, revision)
+    result.has(resident) == is_taken(state, resident, move, read_revision, revision)
   }
 
   claim every resident, statements in result {
@@ -271,7 +281,7 @@ fn members_moves(
     invariant every resident: ResidentId {
       moves.has(resident)
         == (candidates[..done].has(resident)
-          and is_member(state, resident, move, read_revision, revision))
+          and is_taken(state, resident, move, read_revision, revision))
     }
 
     invariant every resident, statements in moves {

@@ -8,11 +8,12 @@ import server/saved_state { Tx }
 import ./meaning {
   contradicts, is_about, is_believed, is_last_word, is_unread, lived_at, lives_at, was_known_on,
 }
-import ./state { Dispute, no_day_yet, ResidentId, Revision, State, StatementKey }
+import ./state { Dispute, no_day_yet, ResidentId, Revision, State, StatementKey, Version }
 import ./timeline { AddressId, Statement, Timeline }
 
-// What one edit says about each resident that it concerns, in date order.
-pub data Plan { statements: Map<ResidentId, List<Statement>> }
+// What one edit says about each resident that it concerns, in date order, and about a household
+// move.
+pub data Plan { statements: Map<ResidentId, List<Statement>>, version: Version? = none }
 
 pub fn Plan.of(resident: Str, take statement: Statement) -> Plan {
   var statements = Map<ResidentId, List<Statement>>()
@@ -132,6 +133,21 @@ pub fn ever_at(state: State, address: Str) -> List<ResidentId> {
   residents
 }
 
+// The revisions, up to this one, that recorded a version of the household move.
+pub fn versions_through(state: State, id: Int, revision: Int) -> List<Int> {
+  claim result.strictly_sorted((a, b) => a < b)
+  claim every number: Int {
+    result.has(number) == (number <= revision and meaning.is_version_of(state, id, number))
+  }
+
+  state.versions.all_with_key(it => it.id, id).through(revision).keys()
+}
+
+// The household move's latest version at this revision.
+pub fn version_at(state: State, id: Int, revision: Int) -> Version? {
+  state.versions.get(try versions_through(state, id, revision).last())
+}
+
 // The latest revision at the end of this day, or 0 if there was none yet.
 pub fn revision_on(state: State, day: Date) -> Int {
   claim result == 0 or was_known_on(state, result, day)
@@ -217,16 +233,26 @@ pub fn check_revision(state: State, field: Str, revision: Int) {
   }
 }
 
-// Whether `after` has one more revision, made of just the plan's statements.
+// Whether `after` has one more revision, made of just the plan's statements and version.
 pub spec fn adds_plan(before: State, after: State, plan: Plan) -> Bool {
-  after.revision == before.revision + 1 and every key: StatementKey {
-    after.statements.row(key)
-      == if key.1 == after.revision and plan.statements.get(key.0)?.get(key.2) is some(statement) {
-        some(statement)
-      } else {
-        before.statements.row(key)
-      }
-  }
+  after.revision == before.revision + 1
+    and (every number: Int {
+      after.versions.row(number)
+        == if number == after.revision and plan.version is not none {
+          plan.version
+        } else {
+          before.versions.row(number)
+        }
+    })
+    and every key: StatementKey {
+      after.statements.row(key)
+        == if key.1 == after.revision
+            and plan.statements.get(key.0)?.get(key.2) is some(statement) {
+              some(statement)
+            } else {
+              before.statements.row(key)
+            }
+    }
 }
 
 pub type Outcome = recorded(revision: Int) | disputed(List<Dispute>)
@@ -250,7 +276,7 @@ pub fn record(
     }
   }
 
-  // The next revision has the plan's statements, and no other statement is added or changed.
+  // The next revision has the plan's statements and version, and no other is added or changed.
   claim if succeeds and result is :recorded(revision) {
     revision == state.revision and adds_plan(old state, state, plan)
   }
@@ -298,6 +324,7 @@ pub fn record(
     case,
   })
 
+  if plan.version is some(version) { state.versions.insert(state.revision, version) }
   for resident, statements in plan.statements {
     invariant every key: StatementKey {
       state.statements.row(key)

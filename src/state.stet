@@ -5,7 +5,7 @@ import server/store { InMemory, Table }
 import ./access
 import ./names { Name }
 import ./period { Period }
-import ./proposal { Proposal }
+import ./proposal { HouseholdMove, Proposal }
 import ./timeline { AddressId, Statement }
 
 pub type ResidentId = Text
@@ -52,6 +52,21 @@ StatementIndexes is store.Indexes<StatementKey, Statement> {
   }
 }
 
+// What one revision made of a household move. The move's `id` is the revision of its first version.
+// Whether those that it took are still members is worked out from their statements.
+pub data Version {
+  id: Int,
+  move: HouseholdMove,
+  taken: List<ResidentId>,
+  is_withdrawal: Bool = false,
+} where taken.is_empty() or not is_withdrawal
+
+pub data VersionIndexes { id: store.Index<Int> }
+
+VersionIndexes is store.Indexes<Int, Version> {
+  fn add_keys(edit self, _revision: Int, version: Version) { @id.add(version.id) }
+}
+
 // An edit that contradicts this revision, which its sender hadn't read. Both cover `period`.
 pub data Dispute { resident: ResidentId, revision: Int, period: Period }
 
@@ -86,6 +101,7 @@ pub data State {
   revision: Int = 0,  // the latest
   revisions: Table<Int, Revision, InMemory, RevisionIndexes> = Table(),
   statements: Table<StatementKey, Statement, InMemory, StatementIndexes> = Table(),
+  versions: Table<Int, Version, InMemory, VersionIndexes> = Table(),  // by revision
   cases: Table<Text, Case, InMemory, CaseIndexes> = Table(),
 
   // The day that new revisions belong to. It follows the machine's clock, but never goes back, so
@@ -102,8 +118,8 @@ pub State is store.Tables { statements as store.key_version(2, by: in_first_posi
 // A revision used to have just one statement about a resident.
 fn in_first_position(key: (ResidentId, Int)) -> StatementKey? { (key.0, key.1, 0) }
 
-// The revisions are numbered from 1 with no gaps, in the order of their days, and each statement is
-// part of one.
+// The revisions are numbered from 1 with no gaps, in the order of their days, and each statement or
+// version is part of one.
 pub spec fn State.is_valid(self) -> Bool {
   @revision >= 0
     and (every number: Int {
@@ -124,6 +140,9 @@ pub spec fn State.is_valid(self) -> Bool {
     and (every key: StatementKey {
       if @statements.row(key) is not none { 1 <= key.1 <= @revision }
     })
+    and (every number: Int {
+      if @versions.row(number) is not none { 1 <= number <= @revision }
+    })
 }
 
 pub proof fn new_state_is_valid() { claim State {}.is_valid() }
@@ -141,6 +160,11 @@ pub spec fn State.continues(self, earlier: State) -> Bool {
     })
     and (every key: StatementKey {
       if key.1 <= earlier.revision { identical(@statements.row(key), earlier.statements.row(key)) }
+    })
+    and (every number: Int {
+      if number <= earlier.revision {
+        identical(@versions.row(number), earlier.versions.row(number))
+      }
     })
     and (every number: Int {
       identical(@revisions.row(number), earlier.revisions.row(number))
@@ -161,8 +185,17 @@ pub const database = saved_state.Database<State>.new()
 pub State is saved_state.Stored {
   fn rules(before: State, after: State, edit tx: Tx) {
     // A new table won't compile until it's listed here.
-    State { residents, addresses, revision, revisions, statements, cases, today, confirmed_date } =
-      after
+    State {
+      residents,
+      addresses,
+      revision,
+      revisions,
+      statements,
+      versions,
+      cases,
+      today,
+      confirmed_date,
+    } = after
 
     names_stay = residents.all_old_rows(before.residents, _ => false)
       and addresses.all_old_rows(before.addresses, _ => false)
@@ -174,6 +207,9 @@ pub State is saved_state.Stored {
         was is none and before.revision < number <= revision
       })
       and statements.all_changes(before.statements, ((_, number, _), was, _) => {
+        was is none and before.revision < number <= revision
+      })
+      and versions.all_changes(before.versions, (number, was, _) => {
         was is none and before.revision < number <= revision
       })
 

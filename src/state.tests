@@ -3,12 +3,18 @@
 import time { Date }
 import ./access { clerk_role, registrar_role }
 import ./period { Period }
-import ./proposal { Correction }
+import ./proposal { Correction, HouseholdMove }
 import ./register
 
 const ever_since = Period { from: Date { year: 2020, month: 1, day: 1 }, until: none }
 const at_elm = Statement { kind: :move, period: ever_since, home: "elm" }
 const now = Moment.from_seconds(1_800_000_000)
+
+const to_elm = Version {
+  id: 1,
+  move: HouseholdMove { leaving: "oak", on: ever_since.from, to: "elm", staying: [] },
+  taken: ["mia"],
+}
 
 const open_case = Case {
   opened_at: now,
@@ -34,7 +40,8 @@ fn accepted_at(revision: Int) -> Case {
 
 fn record_move(edit state: State, case: Text? = none, by: Str = "ann") {
   tx = saved_state.fake_tx(by, now)
-  _ = register.record(edit state, tx, register.Plan.of("mia", at_elm), state.revision, case)
+  plan = register.Plan { ..register.Plan.of("mia", at_elm), version: to_elm }
+  _ = register.record(edit state, tx, plan, state.revision, case)
 }
 
 // Returns the first rule that Ann breaks by this change to a register that has one revision and two
@@ -68,6 +75,9 @@ test "a past revision never changes" {
   expect broken_by(state => state.statements.insert(("leo", 1, 0), at_elm)) == rule
   expect broken_by(state => state.statements.insert(("leo", 2, 0), at_elm)) == rule
   expect broken_by(state => state.statements.insert(("mia", 1, 1), abroad)) == rule
+  expect broken_by(state => state.versions.remove(1)) == rule
+  expect broken_by(state => state.versions.put(1, Version { ..to_elm, taken: [] })) == rule
+  expect broken_by(state => state.versions.insert(each(0, 2), to_elm)) == rule
   expect broken_by(state => state.revisions.remove(1)) == rule
   expect broken_by(state => state.revision = 0) == rule
 }

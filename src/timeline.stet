@@ -132,6 +132,12 @@ proof fn home_on_the_eve(timeline: Timeline, day: Date) {
 
 pub spec fn Timeline.has_move_on(self, day: Date) -> Bool { @moves.any(move => move.on == day) }
 
+pub fn Timeline.has_move_to(self, home: AddressId?, day: Date) -> Bool {
+  claim result == (@has_move_on(day) and @home_on(day) == home)
+
+  @moves.get(@count_before(day)) == Move { on: day, home }
+}
+
 // The days from this one up to the next recorded move.
 pub fn Timeline.until_next_move(self, from: Date) -> Period {
   claim result.from == from

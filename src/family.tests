@@ -1,0 +1,65 @@
+// The start that the scenes about recorded household moves share, and steps that go by names.
+import json { Json }
+import server/scenarios { Reply }
+import ./office { auditor, clerk, correction, household_move, move, new_address, new_resident }
+
+pub data Family { mia: Text, leo: Text, pia: Text, elm: Text, oak: Text, ash: Text, fir: Text }
+
+// Mia and Leo moved to Elm in 2010, as revisions 1 and 2, and on to Oak in 2020, as household move
+// 3. Pia has no address.
+pub fn Family.new() -> Family {
+  family = Family {
+    mia: new_resident("Mia"),
+    leo: new_resident("Leo"),
+    pia: new_resident("Pia"),
+    elm: new_address("Elm"),
+    oak: new_address("Oak"),
+    ash: new_address("Ash"),
+    fir: new_address("Fir"),
+  }
+
+  for resident in [family.mia, family.leo] { family.move(resident, "2010-01-01", family.elm) }
+  family.move_household(family.elm, "2020-01-01", family.oak)
+  family
+}
+
+pub fn Family.revision(self) -> Int {
+  auditor().get("/residents/{@pia}/history").int_at("revision")
+}
+
+pub fn Family.move(self, resident: Str, on: Str, to: Str?) {
+  expect clerk().post("/residents/{resident}/moves", move(on, to, @revision())).status() == 201
+}
+
+pub fn Family.correct(self, resident: Str, from: Str, until: Str?, address: Str?) {
+  body = correction(from, until, address, @revision())
+  expect clerk().post("/residents/{resident}/corrections", body).status() == 201
+}
+
+pub fn Family.move_household(self, leaving: Str, on: Str, to: Str?, staying: List<Text> = []) {
+  body = household_move(on, to, staying, @revision())
+  expect clerk().post("/addresses/{leaving}/household-moves", body).status() == 201
+}
+
+pub data Version { revision: Int, recorded_by: Text }
+
+pub data Shown {
+  revision: Int,
+  is_final: Bool,
+  id: Int,
+  leaving: Text,
+  on: Text,
+  to: Text?,
+  members: List<Text>,
+  staying: List<Text>,
+  left_behind: List<Text>,
+  taken_wrongly: List<Text>,
+  status: Text,
+  versions: List<Version>,
+}
+
+pub Shown is Json
+
+pub fn shown(id: Int, query: Str = "") -> Shown {
+  json.decode_strict<Shown>(auditor().get("/household-moves/{id}?{query}").body)
+}

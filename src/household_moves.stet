@@ -1,0 +1,63 @@
+// The routes that show recorded household moves. Those that change one are in edits.stet.
+import error
+import json { Json }
+import time { Date }
+import server/http { Request, SignedIn }
+import server/verbs { Verbs }
+import ./history { AsOf, Viewpoint }
+import ./households { Status }
+import ./register
+import ./state { database, ResidentId, State }
+import ./timeline { AddressId }
+
+pub fn add_routes(edit router: http.Router<Text>) { router.read("GET /household-moves/:id", show) }
+
+data VersionView { revision: Int, recorded_by: Text }
+
+data MoveView {
+  revision: Int,
+  is_final: Bool,
+  id: Int,
+  leaving: AddressId,
+  on: Date,
+  to: AddressId?,
+  members: List<ResidentId>,
+  staying: List<ResidentId>,
+  left_behind: List<ResidentId>,
+  taken_wrongly: List<ResidentId>,
+  status: Status,
+  versions: List<VersionView>,
+}
+
+MoveView is Json { writes_null = true }
+
+fn show(_: SignedIn<Text>, request: Request, id: Int, as_of: AsOf) -> MoveView {
+  database.read(request, state => move_as_of(state, id, as_of))
+}
+
+fn move_as_of(state: State, id: Int, as_of: AsOf) -> MoveView {
+  Viewpoint { revision, is_final } = as_of.viewpoint(state)
+  version = error.found(register.version_at(state, id, revision))
+  people = households.roll_call(state, version, revision)
+  MoveView {
+    revision,
+    is_final,
+    id,
+    leaving: version.move.leaving,
+    on: version.move.on,
+    to: version.move.to,
+    members: people.members,
+    staying: people.staying,
+    left_behind: people.left_behind,
+    taken_wrongly: people.taken_wrongly,
+    status: people.status,
+    versions: with_authors(state, register.versions_through(state, id, revision)),
+  }
+}
+
+fn with_authors(state: State, revisions: [Int]) -> List<VersionView> {
+  revisions.map(revision => {
+    row = state.revisions.get(revision) else panic("every version is part of a revision")
+    VersionView { revision, recorded_by: row.by }
+  })
+}
