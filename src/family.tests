@@ -63,3 +63,16 @@ pub Shown is Json
 pub fn shown(id: Int, query: Str = "") -> Shown {
   json.decode_strict<Shown>(auditor().get("/household-moves/{id}?{query}").body)
 }
+
+data Item { id: Int }
+data Listed is Json { items: List<Item>, next: Text? }
+
+// The ids of the moves on every page of this list.
+pub fn listed(query: Str) -> List<Int> {
+  var ids = List<Int>(), cursor = ""
+  loop {
+    page = json.decode<Listed>(auditor().get("/household-moves?{query}&cursor={cursor}").body)
+    ids.append(page.items.map(item => item.id))
+    cursor = page.next else return ids
+  }
+}

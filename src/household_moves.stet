@@ -6,11 +6,16 @@ import server/http { Request, SignedIn }
 import server/verbs { Verbs }
 import ./history { AsOf, Viewpoint }
 import ./households { Status }
+import ./pages { Page, PageSize }
 import ./register
 import ./state { database, ResidentId, State }
+import ./survey { Survey }
 import ./timeline { AddressId }
 
-pub fn add_routes(edit router: http.Router<Text>) { router.read("GET /household-moves/:id", show) }
+pub fn add_routes(edit router: http.Router<Text>) {
+  router.read("GET /household-moves", list)
+  router.read("GET /household-moves/:id", show)
+}
 
 data VersionView { revision: Int, recorded_by: Text }
 
@@ -60,4 +65,41 @@ fn with_authors(state: State, revisions: [Int]) -> List<VersionView> {
     row = state.revisions.get(revision) else panic("every version is part of a revision")
     VersionView { revision, recorded_by: row.by }
   })
+}
+
+data Wanted is http.Query {
+  status: Status?,
+  leaving: AddressId?,
+  cursor: Text = "",
+  limit: PageSize = pages.usual_size,
+}
+
+data Summary { id: Int, leaving: AddressId, on: Date, to: AddressId?, status: Status }
+Summary is Json { writes_null = true }
+
+// A status isn't saved, since any edit may change it. So a filter on it looks at every move.
+fn list(_: SignedIn<Text>, request: Request, wanted: Wanted) -> Page<Summary> {
+  database.read(request, state => {
+    var survey = Survey()
+    pages.of(match wanted.leaving {
+      none => state.versions.all().page(wanted.cursor, wanted.limit, (id, _) => {
+        summary(state, id, wanted.status, edit survey)
+      })
+      some(address) => state.versions
+        .all_with_key(it => it.leaving, address)
+        .page(
+          wanted.cursor,
+          wanted.limit,
+          (id, _) => summary(state, id, wanted.status, edit survey),
+        )
+    })
+  })
+}
+
+// Returns none if the move has another status, or if this revision only recorded a later version.
+fn summary(state: State, id: Int, wanted: Status?, edit survey: Survey) -> Summary? {
+  version = try register.version_at(state, id, state.revision)
+  status = survey.status(state, version)
+  if wanted is not none and wanted != status { return none }
+  Summary { id, leaving: version.move.leaving, on: version.move.on, to: version.move.to, status }
 }

@@ -1,5 +1,6 @@
+import json
 import server/scenarios { day, move_clock }
-import ./family { Family, Shown, Version, shown }
+import ./family { Family, Shown, Version, listed, shown }
 import ./office { auditor, clerk, household_move, rule_on, with_server }
 
 with scenarios
@@ -78,5 +79,28 @@ test "a household move from a case is remembered once it's accepted" {
     expect rule_on(case, "accept", 3).int_at("ruling.revision") == 4
     expect shown(4).versions == [Version { revision: 4, recorded_by: "rita" }]
     expect shown(4).members.size == 2 and shown(3).members.is_empty()
+  })
+}
+
+test "household moves are listed oldest first, by status and by the address that they leave" {
+  with_server(() => {
+    family = Family()
+    family.move_household(family.oak, "2022-01-01", family.elm)
+    family.move_household(family.elm, "2015-01-01", none, [family.leo])
+    family.move(family.pia, "2021-01-01", family.oak)
+
+    // Mia was abroad before move 3, and Pia stayed at Oak after move 4.
+    pages = "limit={each(1, 2, 100)}"
+    expect listed(pages) == [3, 4, 5]
+    expect listed("{pages}&status=mismatched") == [3, 4]
+      and listed("{pages}&status=standing") == [5]
+    expect listed("{pages}&leaving={family.elm}") == [3, 5]
+    expect listed("{pages}&leaving={family.elm}&status=mismatched") == [3]
+    expect listed("status=withdrawn").is_empty() and listed("leaving=nowhere").is_empty()
+    expect auditor().get("/household-moves?status=lost").status() == 400
+
+    last = json.object().put("id", 5).put("leaving", family.elm).put("on", "2015-01-01")
+    expect auditor().get("/household-moves").json_at("items.2")
+      == last.put<Text?>("to", none).put("status", "standing").finish()
   })
 }

@@ -61,10 +61,13 @@ pub data Version {
   is_withdrawal: Bool = false,
 } where taken.is_empty() or not is_withdrawal
 
-pub data VersionIndexes { id: store.Index<Int> }
+pub data VersionIndexes { id: store.Index<Int>, leaving: store.Index<AddressId> }
 
 VersionIndexes is store.Indexes<Int, Version> {
-  fn add_keys(edit self, _revision: Int, version: Version) { @id.add(version.id) }
+  fn add_keys(edit self, _revision: Int, version: Version) {
+    @id.add(version.id)
+    @leaving.add(version.move.leaving)
+  }
 }
 
 // An edit that contradicts this revision, which its sender hadn't read. Both cover `period`.

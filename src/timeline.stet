@@ -119,7 +119,7 @@ fn Timeline.home_after(self, count: Int) -> AddressId? {
 
 pub fn Timeline.home_on(self, day: Date) -> AddressId? { @home_after(@count_through(day)) }
 
-spec fn Timeline.home_before(self, day: Date) -> AddressId? { @home_after(@count_before(day)) }
+pub fn Timeline.home_before(self, day: Date) -> AddressId? { @home_after(@count_before(day)) }
 
 proof fn home_on_the_eve(timeline: Timeline, day: Date) {
   claim timeline.home_before(day)
