@@ -43,7 +43,14 @@ data CaseView is Json {
 fn view(state: State, id: Str, case: Case) -> CaseView {
   // A registrar who has read an open case may overwrite everything up to its `revision`, so it has
   // to show the disputes that have come up while it waited too.
-  plan = if case.ruling is none { some(plan_of(state, case, state.revision)) } else { none }
+  plan: Plan? = if case.ruling is not none {
+    none
+  } else if planning.is_outdated(state, case.proposal, case.read_revision) {
+    Plan { statements: Map() }
+  } else {
+    plan_of(state, case, state.revision)
+  }
+
   disputes =
     plan.map(it => register.disputes_with(state, it, case.read_revision)) else case.disputes
 

@@ -7,7 +7,7 @@ import server/saved_state { Tx }
 import server/verbs { Verbs }
 import ./access { Clerk }
 import ./planning
-import ./proposal { Correction, HouseholdMove, Move, Proposal }
+import ./proposal { Correction, HouseholdMove, Move, Proposal, Withdrawal }
 import ./register
 import ./state { Case, database, ResidentId, State }
 import ./timeline { AddressId }
@@ -17,6 +17,7 @@ pub fn add_routes(edit router: http.Router<Text>) {
   router.write("POST /residents/:id/corrections", correct)
   router.write("POST /residents/:id/moves", move_resident)
   router.write("POST /addresses/:id/household-moves", move_household)
+  router.write("POST /household-moves/:id/withdrawal", withdraw)
 }
 
 // A null says "for ever" or "no address", which a forgotten field mustn't be taken for.
@@ -64,6 +65,12 @@ fn move_household(clerk: Clerk, request: Request, id: Str, new: NewHouseholdMove
 
   move = HouseholdMove { leaving: id, on: new.on, to, staying: new.staying }
   submit(clerk, request, :household_move(move), new.read_revision)
+}
+
+data NewWithdrawal is Json { read_revision: Int }
+
+fn withdraw(clerk: Clerk, request: Request, id: Int, new: NewWithdrawal) -> Response {
+  submit(clerk, request, :withdrawal(Withdrawal { household_move: id }), new.read_revision)
 }
 
 data Recorded is Json { revision: Int, covers: List<Covered> }

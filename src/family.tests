@@ -41,6 +41,29 @@ pub fn Family.move_household(self, leaving: Str, on: Str, to: Str?, staying: Lis
   expect clerk().post("/addresses/{leaving}/household-moves", body).status() == 201
 }
 
+pub fn withdraw(id: Int, read_revision: Int) -> Reply {
+  body = json.object().put("read_revision", read_revision).finish()
+  clerk().post("/household-moves/{id}/withdrawal", body)
+}
+
+pub fn moves_of(resident: Str) -> List<Text> {
+  json.decode<List<Text>>(auditor().get("/residents/{resident}/history").json_at("moves"))
+}
+
+data Covered is Json { resident: Text, from: Text, until: Text?, address: Text? }
+
+// Returns a line such as "Mia Elm 2020-01-01..2021-01-01" for each period in this field of the
+// reply. Leo's come first, and each resident's stay in the order that they were sent.
+pub fn lines(reply: Reply, field: Str = "covers") -> List<Text> {
+  found = json.decode<List<Covered>>(reply.json_at(field)).map(it => {
+    name = auditor().get("/residents/{it.resident}").text_at("name")
+    line = it.address.map(id => auditor().get("/addresses/{id}").text_at("line")) else "nowhere"
+    (name, "{name} {line} {it.from}..{it.until else ""}")
+  })
+
+  found.sorted_by(it => it.0[..]).map(it => it.1)
+}
+
 pub data Version { revision: Int, recorded_by: Text }
 
 pub data Shown {

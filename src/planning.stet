@@ -1,5 +1,5 @@
 // Works out whom an edit concerns, and which days it covers for each of them.
-part proofs/planning
+part undoing, proofs/planning
 
 import error
 import time { Date }
@@ -9,6 +9,12 @@ import ./proposal { Correction, HouseholdMove, Move, Proposal }
 import ./register { Plan }
 import ./state { ResidentId, State, StatementKey, Version }
 import ./timeline { AddressId, Statement, Timeline }
+
+spec fn is_recorded(state: State, id: Int) -> Bool {
+  any number: Int {
+    number <= state.revision and meaning.is_version_of(state, id, number)
+  }
+}
 
 // Whether everything that the edit names is in the register.
 spec fn is_registered(state: State, proposal: Proposal) -> Bool {
@@ -21,6 +27,7 @@ spec fn is_registered(state: State, proposal: Proposal) -> Bool {
         and move.staying.all(resident => state.residents.row(resident) is not none),
       move.to,
     )
+    :withdrawal(withdrawal) => return is_recorded(state, withdrawal.household_move)
   }
 
   is_subject_known
@@ -120,6 +127,9 @@ pub spec fn concerns(
     :correction(correction) => resident == correction.resident
     :move(move) => resident == move.resident
     :household_move(move) => is_taken(state, resident, move, read_revision, revision)
+    :withdrawal(withdrawal) => register.version_at(state, withdrawal.household_move, state.revision)
+        is some(was)
+      and meaning.is_member(state, was, resident, revision)
   }
 }
 
@@ -161,13 +171,19 @@ pub spec fn is_plan_for(
         statements is [statement]
           and is_move(statement, state, resident, move.on, move.to, read_revision, revision)
       }
+    :withdrawal(_) => every resident: ResidentId {
+      plan.statements.has(resident) == concerns(state, proposal, resident, read_revision, revision)
+    }
   }
 }
 
 // What the edit would say if it were recorded right after `revision`. Fails with a 4xx if it names
-// something that isn't in the register.
+// something that isn't in the register, or if it's outdated.
 pub fn plan(state: State, proposal: Proposal, read_revision: Int, revision: Int) -> Plan {
-  claim succeeds == (0 <= read_revision <= state.revision and is_registered(state, proposal))
+  claim succeeds
+    == (0 <= read_revision <= state.revision
+      and is_registered(state, proposal)
+      and not is_outdated(state, proposal, read_revision))
   claim if succeeds {
     is_plan_for(result, state, proposal, read_revision, revision)
   }
@@ -177,6 +193,8 @@ pub fn plan(state: State, proposal: Proposal, read_revision: Int, revision: Int)
     :correction(correction) => plan_correction(state, correction, read_revision, revision)
     :move(move) => plan_move(state, move, read_revision, revision)
     :household_move(move) => plan_household_move(state, move, read_revision, revision)
+    :withdrawal(withdrawal) =>
+      plan_withdrawal(state, withdrawal.household_move, read_revision, revision)
   }
 }
 

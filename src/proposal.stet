@@ -4,7 +4,12 @@ import time { Date }
 import ./state { ResidentId }
 import ./timeline { AddressId }
 
-pub type Proposal = correction(Correction) | move(Move) | household_move(HouseholdMove)
+pub type Proposal =
+  | correction(Correction)
+  | move(Move)
+  | household_move(HouseholdMove)
+  | withdrawal(Withdrawal)
+
 pub Proposal is Json { tag = :member("kind") }
 
 pub data Correction { resident: ResidentId, from: Date, until: Date?, address: AddressId? }
@@ -17,3 +22,5 @@ pub Move is Json { writes_null = true }
 
 pub data HouseholdMove { leaving: AddressId, on: Date, to: AddressId?, staying: List<ResidentId> }
 pub HouseholdMove is Json { writes_null = true }
+
+pub data Withdrawal { household_move: Int }

@@ -267,7 +267,7 @@ pub fn record(
   case: Text? = none,
 ) -> Outcome {
   claim if fails or result is :disputed(_) { identical(state, old state) }
-  claim fails == plan.statements.is_empty()
+  claim fails == (plan.statements.is_empty() and plan.version?.is_withdrawal != true)
 
   // It's disputed if it contradicts an unread edit, and for no other reason.
   claim if succeeds {
@@ -308,7 +308,7 @@ pub fn record(
     }
   }
 
-  if plan.statements.is_empty() {
+  if plan.statements.is_empty() and plan.version?.is_withdrawal != true {
     fail error.conflict("Nobody who lived there then is left to move.", code: "nobody_to_move")
   }
 
