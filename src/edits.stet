@@ -7,7 +7,7 @@ import server/saved_state { Tx }
 import server/verbs { Verbs }
 import ./access { Clerk }
 import ./planning
-import ./proposal { Correction, HouseholdMove, Move, Proposal, Withdrawal }
+import ./proposal { Amendment, Correction, HouseholdMove, Move, Proposal, Withdrawal }
 import ./register
 import ./state { Case, database, ResidentId, State }
 import ./timeline { AddressId }
@@ -18,6 +18,7 @@ pub fn add_routes(edit router: http.Router<Text>) {
   router.write("POST /residents/:id/moves", move_resident)
   router.write("POST /addresses/:id/household-moves", move_household)
   router.write("POST /household-moves/:id/withdrawal", withdraw)
+  router.write("POST /household-moves/:id/amendments", amend)
 }
 
 // A null says "for ever" or "no address", which a forgotten field mustn't be taken for.
@@ -71,6 +72,25 @@ data NewWithdrawal is Json { read_revision: Int }
 
 fn withdraw(clerk: Clerk, request: Request, id: Int, new: NewWithdrawal) -> Response {
   submit(clerk, request, :withdrawal(Withdrawal { household_move: id }), new.read_revision)
+}
+
+// `staying` has no default here, since a forgotten one would take the lodgers along.
+data NewAmendment is Json {
+  on: Date,
+  to: AddressId??,
+  staying: List<ResidentId>,
+  read_revision: Int,
+}
+
+fn amend(clerk: Clerk, request: Request, id: Int, new: NewAmendment) -> Response {
+  amendment = Amendment {
+    household_move: id,
+    on: new.on,
+    to: sent("to", new.to),
+    staying: new.staying,
+  }
+
+  submit(clerk, request, :amendment(amendment), new.read_revision)
 }
 
 data Recorded is Json { revision: Int, covers: List<Covered> }

@@ -46,6 +46,16 @@ pub fn withdraw(id: Int, read_revision: Int) -> Reply {
   clerk().post("/household-moves/{id}/withdrawal", body)
 }
 
+pub fn amend(id: Int, on: Str, to: Str?, staying: List<Text>, read_revision: Int) -> Reply {
+  clerk().post("/household-moves/{id}/amendments", household_move(on, to, staying, read_revision))
+}
+
+// Amends the move as a clerk who has just looked at it, and repeats what isn't given.
+pub fn amend_shown(id: Int, on: Text? = none, to: Text? = none) -> Reply {
+  seen = shown(id)
+  amend(id, on else seen.on, to else seen.to, seen.staying, seen.revision)
+}
+
 pub fn moves_of(resident: Str) -> List<Text> {
   json.decode<List<Text>>(auditor().get("/residents/{resident}/history").json_at("moves"))
 }

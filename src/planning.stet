@@ -5,7 +5,7 @@ import error
 import time { Date }
 import ./meaning { lived_at, lives_at, moved_on }
 import ./period { Period }
-import ./proposal { Correction, HouseholdMove, Move, Proposal }
+import ./proposal { Amendment, Correction, HouseholdMove, Move, Proposal }
 import ./register { Plan }
 import ./state { ResidentId, State, StatementKey, Version }
 import ./timeline { AddressId, Statement, Timeline }
@@ -28,6 +28,12 @@ spec fn is_registered(state: State, proposal: Proposal) -> Bool {
       move.to,
     )
     :withdrawal(withdrawal) => return is_recorded(state, withdrawal.household_move)
+    :amendment(amendment) => (
+      register.version_at(state, amendment.household_move, state.revision) is some(was)
+        and amendment.to != was.move.leaving
+        and amendment.staying.all(resident => state.residents.row(resident) is not none),
+      amendment.to,
+    )
   }
 
   is_subject_known
@@ -130,6 +136,7 @@ pub spec fn concerns(
     :withdrawal(withdrawal) => register.version_at(state, withdrawal.household_move, state.revision)
         is some(was)
       and meaning.is_member(state, was, resident, revision)
+    :amendment(_) => true
   }
 }
 
@@ -171,7 +178,7 @@ pub spec fn is_plan_for(
         statements is [statement]
           and is_move(statement, state, resident, move.on, move.to, read_revision, revision)
       }
-    :withdrawal(_) => every resident: ResidentId {
+    :withdrawal(_) | :amendment(_) => every resident: ResidentId {
       plan.statements.has(resident) == concerns(state, proposal, resident, read_revision, revision)
     }
   }
@@ -195,6 +202,7 @@ pub fn plan(state: State, proposal: Proposal, read_revision: Int, revision: Int)
     :household_move(move) => plan_household_move(state, move, read_revision, revision)
     :withdrawal(withdrawal) =>
       plan_withdrawal(state, withdrawal.household_move, read_revision, revision)
+    :amendment(amendment) => plan_amendment(state, amendment, read_revision, revision)
   }
 }
 
@@ -263,12 +271,7 @@ fn plan_household_move(
   read_revision: Int,
   revision: Int,
 ) -> Plan {
-  if not state.addresses.has(move.leaving) { fail error.not_found() }
-  check_address(state, "to", move.to)
-  if not move.staying.all(resident => state.residents.has(resident)) {
-    fail error.with_field(error.bad_request("has someone who isn't registered"), "staying")
-  }
-
+  check_household_move(state, move)
   statements = members_moves(state, move, read_revision, revision)
   version = Version { id: revision + 1, move, taken: statements.keys() }
   Plan { statements, version }
@@ -370,6 +373,14 @@ fn Beliefs.move(self, on: Date, to: AddressId?) -> Statement {
   period = until_next.overlap(@as_read.until_next_move(on))
     else panic("both periods begin on the same day")
   Statement { kind: :move, period, home: to, is_cut_short: period != until_next }
+}
+
+fn check_household_move(state: State, move: HouseholdMove) {
+  if not state.addresses.has(move.leaving) { fail error.not_found() }
+  check_address(state, "to", move.to)
+  if not move.staying.all(resident => state.residents.has(resident)) {
+    fail error.with_field(error.bad_request("has someone who isn't registered"), "staying")
+  }
 }
 
 fn check_address(state: State, field: Str, home: AddressId?) {

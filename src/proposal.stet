@@ -9,6 +9,7 @@ pub type Proposal =
   | move(Move)
   | household_move(HouseholdMove)
   | withdrawal(Withdrawal)
+  | amendment(Amendment)
 
 pub Proposal is Json { tag = :member("kind") }
 
@@ -24,3 +25,10 @@ pub data HouseholdMove { leaving: AddressId, on: Date, to: AddressId?, staying: 
 pub HouseholdMove is Json { writes_null = true }
 
 pub data Withdrawal { household_move: Int }
+
+pub data Amendment { household_move: Int, on: Date, to: AddressId?, staying: List<ResidentId> }
+pub Amendment is Json { writes_null = true }
+
+pub fn Amendment.applied_to(self, old_move: HouseholdMove) -> HouseholdMove {
+  HouseholdMove { leaving: old_move.leaving, on: @on, to: @to, staying: @staying }
+}

@@ -1,6 +1,7 @@
+import json
 import server/scenarios { day, move_clock }
-import ./family { Family, lines, listed, moves_of, shown, withdraw }
-import ./office { auditor, clerk, history_of, registrar, rule_on, with_server }
+import ./family { Family, amend, amend_shown, lines, listed, moves_of, shown, withdraw }
+import ./office { auditor, clerk, history_of, household_move, registrar, rule_on, with_server }
 
 with scenarios
 
@@ -26,8 +27,12 @@ test "a withdrawal undoes the move as far as each member's next one, and only on
     retry = sender.post(path, `{"read_revision":4}`)
     expect retry.status() == 201 and retry.body == reply.body
     for read_revision in [4, 5] {
-      again = withdraw(3, read_revision)
-      expect again.status() == 409 and again.text_at("error") == "move_changed"
+      for again in [
+        withdraw(3, read_revision),
+        amend(3, "2020-01-01", family.oak, [], read_revision),
+      ] {
+        expect again.status() == 409 and again.text_at("error") == "move_changed"
+      }
     }
 
     expect registrar().post(path, `{"read_revision":5}`).status() == 403
@@ -110,5 +115,212 @@ test "a withdrawal doesn't drop a move that was reported again, unless its clerk
     read_revision = each(4, 5)
     expect withdraw(3, read_revision).status() == 201
     expect moves_of(family.leo).has("2020-01-01") == (read_revision == 4)
+  })
+}
+
+test "amending takes along someone who was reported late, one move at a time" {
+  with_server(() => {
+    family = Family()
+    family.move_household(family.oak, "2021-01-01", family.ash)
+    family.move(family.pia, "2019-12-01", family.elm)
+    expect listed("status=mismatched") == [3] and shown(3).left_behind == [family.pia]
+
+    reply = amend_shown(3)
+    expect reply.status() == 201 and reply.int_at("revision") == 6
+    expect history_of(family.pia).last() == "Oak 2020-01-01.."
+    expect listed("status=mismatched") == [4]
+
+    expect amend_shown(4).status() == 201
+    expect history_of(family.pia)
+      == ["Elm 2019-12-01..2020-01-01", "Oak 2020-01-01..2021-01-01", "Ash 2021-01-01.."]
+    expect listed("status=mismatched").is_empty() and listed("") == [3, 4]
+    expect shown(3).versions.map(it => it.revision) == [3, 6]
+
+    earlier = shown(3, "revision=5")
+    expect earlier.left_behind == [family.pia] and earlier.versions.size == 1
+    for path in ["3?revision=2", "6"] {
+      expect auditor().get("/household-moves/{path}").status() == 404
+    }
+  })
+}
+
+test "amending lets go of someone who had already left" {
+  with_server(() => {
+    family = Family()
+    family.move(family.leo, "2019-09-01", family.ash)
+    expect shown(3).members.has(family.leo) and shown(3).taken_wrongly == [family.leo]
+    expect lines(amend_shown(3)) == ["Leo Ash 2020-01-01..", "Mia Oak 2020-01-01.."]
+    expect moves_of(family.leo) == ["2010-01-01", "2019-09-01"]
+
+    move = shown(3)
+    expect move.status == "standing" and move.members == [family.mia] and move.staying.is_empty()
+  })
+}
+
+test "a later date covers the days undone too, and leaves out someone who had gone by then" {
+  with_server(() => {
+    family = Family()
+    family.move(family.leo, "2020-01-15", family.fir)
+    reply = amend_shown(3, on: "2020-02-01", to: family.ash)
+    expect reply.status() == 201 and reply.int_at("revision") == 5
+    expect lines(reply) == [
+      "Leo Elm 2020-01-01..2020-01-15",
+      "Mia Elm 2020-01-01..2020-02-01",
+      "Mia Ash 2020-02-01..",
+    ]
+    expect moves_of(family.mia) == ["2010-01-01", "2020-02-01"]
+    expect history_of(family.leo).last() == "Fir 2020-01-15.." and shown(3).members == [family.mia]
+
+    residents = "/addresses/{family.oak}/residents?on=2020-01-10"
+    expect auditor().get(residents).int_at("residents.size") == 0
+    expect auditor().get("{residents}&revision=4").int_at("residents.size") == 2
+
+    // A page may end between the two periods of one revision.
+    var edits = List<Text>(), cursor: Text? = ""
+    while cursor is some(next) {
+      page = auditor().get("/residents/{family.mia}/edits?limit=1&cursor={next}")
+      expect page.int_at("items.size") == 1
+      fields = ["revision", "household_move", "kind", "from"]
+      edits.push(fields.map(field => page.json_at("items.0.{field}")).join(" "))
+      cursor = json.decode<Text?>(page.json_at("next"))
+    }
+
+    expect edits == [
+      `1 null "move" "2010-01-01"`,
+      `3 3 "move" "2020-01-01"`,
+      `5 3 "correction" "2020-01-01"`,
+      `5 3 "move" "2020-02-01"`,
+    ]
+  })
+}
+
+test "an earlier date leaves no move on the old one" {
+  with_server(() => {
+    family = Family()
+    expect lines(amend_shown(3, on: "2019-12-01"))
+      == ["Leo Oak 2019-12-01..", "Mia Oak 2019-12-01.."]
+    for resident in [family.mia, family.leo] {
+      expect moves_of(resident) == ["2010-01-01", "2019-12-01"]
+    }
+
+    family.move(family.mia, "2019-12-15", family.fir)
+    expect history_of(family.mia).last() == "Fir 2019-12-15.."
+
+    before = shown(3)
+    too_early = amend_shown(3, on: "2005-01-01")
+    expect too_early.status() == 409 and too_early.text_at("error") == "nobody_to_move"
+    expect amend_shown(3, to: family.elm).status() == 400
+    expect shown(3) == before
+  })
+}
+
+test "a member's other move may come between the new date and the old one" {
+  with_server(() => {
+    family = Family()
+    family.move(family.leo, "2019-09-01", family.ash)
+    expect lines(amend_shown(3, on: "2019-03-01"))
+      == ["Leo Oak 2019-03-01..2019-09-01", "Leo Ash 2020-01-01..", "Mia Oak 2019-03-01.."]
+    expect moves_of(family.leo) == ["2010-01-01", "2019-03-01", "2019-09-01"]
+  })
+}
+
+test "a former member stays unless an amendment drops them from staying" {
+  with_server(() => {
+    family = Family()
+    family.correct(family.leo, "2020-01-01", none, family.elm)
+    move = shown(3)
+    expect move.status == "standing"
+      and move.members == [family.mia]
+      and move.staying == [family.leo]
+
+    reply = amend_shown(3, to: family.ash)
+    expect reply.int_at("revision") == 5 and lines(reply) == ["Mia Ash 2020-01-01.."]
+    stale = amend(3, "2020-01-01", family.ash, [family.leo], 4)
+    expect stale.status() == 409 and stale.text_at("error") == "move_changed"
+    expect lines(amend(3, "2020-01-01", family.ash, [], 5))
+      == ["Leo Ash 2020-01-01..", "Mia Ash 2020-01-01.."]
+  })
+}
+
+// Opens a case about amending move 3, at revision 4.
+fn disputed_amendment(family: Family) -> Text {
+  family.correct(family.mia, "2020-01-10", "2020-01-20", family.oak)
+  before = shown(3)
+  reply = amend(3, "2020-02-01", family.oak, [], 3)
+  expect reply.status() == 202 and shown(3) == before
+  reply.text_at("case")
+}
+
+test "an amendment that contradicts an unread edit waits for a registrar" {
+  with_server(() => {
+    family = Family()
+    id = disputed_amendment(family)
+    case = auditor().get("/cases/{id}")
+    expect case.text_at("proposal.kind") == "amendment" and case.int_at("would_cover.size") == 4
+    expect case.int_at("disputes.size") == 1 and case.int_at("disputes.0.revision") == 4
+    expect case.text_at("disputes.0.resident") == family.mia
+    expect case.text_at("disputes.0.from") == "2020-01-10"
+    expect case.text_at("disputes.0.until") == "2020-01-20"
+
+    expect rule_on(id, "accept", 4).int_at("ruling.revision") == 5
+    for resident in [family.mia, family.leo] {
+      expect history_of(resident) == ["Elm 2010-01-01..2020-02-01", "Oak 2020-02-01.."]
+    }
+  })
+}
+
+test "a case about a move that has changed covers nothing, and can only be rejected" {
+  with_server(() => {
+    id = disputed_amendment(Family())
+    change = if each(true, false) { withdraw(3, 4) } else { amend_shown(3) }
+    expect change.status() == 201
+    expect auditor().get("/cases/{id}").json_at("would_cover") == "[]"
+    refused = rule_on(id, "accept", each(4, 5))
+    expect refused.status() == 409 and refused.text_at("error") == "move_changed"
+    expect rule_on(id, "reject", 5).status() == 200
+  })
+}
+
+test "an amendment doesn't leave out a member whom its clerk saw" {
+  with_server(() => {
+    family = Family()
+    family.move(family.leo, each("2020-01-01", "2020-01-15"), family.fir)
+    case = auditor().get("/cases/{amend(3, "2020-02-01", family.oak, [], 3).text_at("case")}")
+    expect lines(case, "would_cover").has("Leo Oak 2020-02-01..")
+  })
+}
+
+test "an earlier date doesn't drop a move that was reported again, unless its clerk read that" {
+  with_server(() => {
+    family = Family()
+    family.move(family.leo, "2020-01-01", family.oak)
+    read_revision = each(3, 4)
+    expect amend(3, "2019-12-01", family.oak, [], read_revision).status() == 201
+    expect moves_of(family.leo).has("2020-01-01") == (read_revision == 3)
+    expect moves_of(family.mia) == ["2010-01-01", "2019-12-01"]
+  })
+}
+
+test "an amendment that makes no sense is refused, and names the field" {
+  with_server(() => {
+    family = Family()
+    path = "/household-moves/3/amendments"
+    for (body, field) in [
+      (household_move("2020-01-01", family.elm, [], 3), "to"),
+      (household_move("2020-01-01", "nowhere", [], 3), "to"),
+      (household_move("2020-01-01", none, ["nobody"], 3), "staying"),
+      (household_move("2020-01-01", none, [], 4), "read_revision"),
+      (`{"to":null,"staying":[],"read_revision":3}`, "on"),
+      (`{"on":"2020-01-01","staying":[],"read_revision":3}`, "to"),
+      (`{"on":"2020-01-01","to":null,"read_revision":3}`, "staying"),
+      (`{"on":"2020-01-01","to":null,"staying":null,"read_revision":3}`, "staying"),
+    ] {
+      reply = clerk().post(path, body)
+      expect reply.status() == 400 and reply.text_at("field") == field
+    }
+
+    expect amend(3, "0000-01-01", none, [], 3).text_at("error") == "nobody_to_move"
+    expect amend(2, "2020-01-01", none, [], 3).status() == 404
+    expect registrar().post(path, household_move("2020-01-01", none, [], 3)).status() == 403
   })
 }
