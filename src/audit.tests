@@ -3,8 +3,10 @@
 import json { Json }
 import time { Date }
 import server/scenarios { Reply, kill, move_clock, power_loss, start, wait }
+import ./family
 import ./model {
-  Cell, Day, Person, Place, Span, Step, Unread, World, date_of, day_count, next_world, spans_of,
+  Cell, Day, Household, Newest, Person, Place, Span, Step, Unread, World, date_of, day_count,
+  next_world, spans_of,
 }
 import ./office {
   auditor, clerk, correction, household_move, move, new_address, new_resident, rule_on, with_server,
@@ -13,16 +15,16 @@ import ./office {
 // A clerk sends an edit, the registrar may decide a case, and then some time may pass.
 data Round { step: Step, unread: Unread, ruling: Ruling?, pause: Pause }
 data Ruling { case: Newest, is_accepted: Bool, unread: Unread }
-type Newest = Int where 0 <= it <= 2  // counts back from the latest case
 type Pause = no_time | overnight | clock_set_back | power_cut | jump(is_confirmed: Bool)
 
-data Case { id: Text, step: Step, read_revision: Int, is_open: Bool = true }
+data Case { id: Text, step: Step, target: Household?, read_revision: Int, is_open: Bool = true }
 
 // The server's ids, and what the model expects of it. Days count from the scene's first.
 data Audit {
   people: List<Text>,
   places: List<Text>,
   worlds: List<World>,
+  versions: List<Household> = [],
   known_on: List<Int> = [],  // the day of each revision
   cases: List<Case> = [],
   clock: Int = 0,
@@ -46,20 +48,31 @@ fn Audit.today(self) -> Int { @days[@days.size - 1] }
 fn Audit.is_clock_ahead(self) -> Bool { @clock > @today() + 31 }
 fn Audit.id_of(self, place: Place?) -> Text? { place.map(it => @places[Int(it)]) }
 
+fn Audit.ids_of(self, people: [Person]) -> List<Text> {
+  people.map(it => @people[Int(it)]).sorted()
+}
+
 type Outcome = recorded | contradicts | nobody_to_move | clock_ahead
 
 // Takes the step in the model. It may overwrite what was recorded up to `checked_from`.
-fn Audit.apply(edit self, step: Step, read_revision: Int, checked_from: Int) -> Outcome {
-  spans = spans_of(step, @worlds[read_revision], @worlds[@revision()])
-  if spans.is_empty() { return :nobody_to_move }
+fn Audit.apply(
+  edit self,
+  step: Step,
+  target: Household?,
+  read_revision: Int,
+  checked_from: Int,
+) -> Outcome {
+  spans = spans_of(step, target, @worlds[read_revision], @worlds[@revision()])
+  if spans.is_empty() and step is not :withdraw(_) { return :nobody_to_move }
   world = next_world(@worlds, step, spans, read_revision, checked_from) else return :contradicts
   if @is_clock_ahead() { return :clock_ahead }
+  if model.version_after(step, target, spans, @worlds.size) is some(it) { @versions.push(it) }
   @worlds.push(world)
   @known_on.push(@today())
   :recorded
 }
 
-fn Audit.post(self, step: Step, read_revision: Int) -> Reply {
+fn Audit.post(self, step: Step, household_id: Int, read_revision: Int) -> Reply {
   match step {
     :correct(person, a, b, home) => {
       until = Day.of(max(a, b) + 1).map(end => "{date_of(end)}")
@@ -71,9 +84,14 @@ fn Audit.post(self, step: Step, read_revision: Int) -> Reply {
       clerk().post("/residents/{@people[Int(person)]}/moves", body)
     }
     :move_household(place, day, home, lodger) => {
-      staying: List<Text> = if lodger is some(person) { [@people[Int(person)]] } else { [] }
+      staying = @ids_of(Person.all.filter(person => person == lodger))
       body = household_move("{date_of(day)}", @id_of(home), staying, read_revision)
       clerk().post("/addresses/{@places[Int(place)]}/household-moves", body)
+    }
+    :withdraw(_) => family.withdraw(household_id, read_revision)
+    :amend(_, day, home, lodger) => {
+      staying = @ids_of(Person.all.filter(person => person == lodger))
+      family.amend(household_id, "{date_of(day)}", @id_of(home), staying, read_revision)
     }
   }
 }
@@ -89,19 +107,25 @@ fn Audit.expect_covers(self, covers_json: Str, spans: [Span]) {
   })
 
   covers = json.decode<List<Covered>>(covers_json)
-  expect covers.size == expected.size and expected.all(it => covers.has(it))
+  expect covers.sorted_by(it => it.resident[..]) == expected.sorted_by(it => it.resident[..])
 }
 
 fn Audit.send_edit(edit self, step: Step, unread: Unread) {
   read_revision = max(@revision() - unread, 0)
-  reply = @post(step, read_revision)
+  target = model.target_of(step, @versions)
+  reply = @post(step, target?.id else 0, read_revision)
+  if model.refusal_of(step, target, @versions, read_revision) is some(status) {
+    expect reply.status() == status and (status != 409 or reply.text_at("error") == "move_changed")
+    return
+  }
+
   if step is :move_household(place, _, home, _) and home == place {
     expect reply.status() == 400
     return
   }
 
-  spans = spans_of(step, @worlds[read_revision], @worlds[@revision()])
-  match @apply(step, read_revision, checked_from: read_revision) {
+  spans = spans_of(step, target, @worlds[read_revision], @worlds[@revision()])
+  match @apply(step, target, read_revision, checked_from: read_revision) {
     :recorded => {
       expect reply.status() == 201 and reply.int_at("revision") == @revision()
       @expect_covers(reply.json_at("covers"), spans)
@@ -109,14 +133,23 @@ fn Audit.send_edit(edit self, step: Step, unread: Unread) {
     :nobody_to_move => expect reply.text_at("error") == "nobody_to_move"
     :contradicts if not @is_clock_ahead() => {
       expect reply.status() == 202
-      @cases.push(Case { id: reply.text_at("case"), step, read_revision })
+      @cases.push(Case { id: reply.text_at("case"), step, target, read_revision })
     }
     :contradicts | :clock_ahead => expect reply.text_at("error") == "clock_ahead"
   }
 }
 
+fn Audit.is_outdated(self, case: Case) -> Bool {
+  model.refusal_of(case.step, case.target, @versions, case.read_revision) is not none
+}
+
+fn Audit.spans_in(self, case: Case, revision: Int) -> List<Span> {
+  if @is_outdated(case) { return [] }
+  spans_of(case.step, case.target, @worlds[case.read_revision], @worlds[revision])
+}
+
 fn Audit.people_in(self, case: Case, revision: Int) -> Set<Person> {
-  Set.of(spans_of(case.step, @worlds[case.read_revision], @worlds[revision]).map(it => it.person))
+  Set.of(@spans_in(case, revision).map(it => it.person))
 }
 
 fn Audit.send_ruling(edit self, ruling: Ruling) {
@@ -130,10 +163,12 @@ fn Audit.send_ruling(edit self, ruling: Ruling) {
     expect reply.text_at("error") == "clock_ahead"
   } else if not ruling.is_accepted {
     expect reply.text_at("status") == "rejected"
+  } else if @is_outdated(case) {
+    expect reply.text_at("error") == "move_changed"
   } else if not @people_in(case, read_revision).has_all(@people_in(case, @revision())) {
     expect reply.text_at("error") == "stale_revision"
   } else {
-    match @apply(case.step, case.read_revision, checked_from: read_revision) {
+    match @apply(case.step, case.target, case.read_revision, checked_from: read_revision) {
       :recorded => expect reply.int_at("ruling.revision") == @revision()
       :contradicts => expect reply.text_at("error") == "stale_revision"
       refusal => expect reply.text_at("error") == refusal.name
@@ -152,7 +187,7 @@ fn Audit.expect_case_shown(self, case: Case) {
   reply = auditor().get("/cases/{case.id}")
   shown = json.decode<ShownCase>(reply.body)
   world = @worlds[shown.revision]
-  spans = spans_of(case.step, @worlds[case.read_revision], world)
+  spans = @spans_in(case, shown.revision)
   @expect_covers(reply.json_at("would_cover"), spans)
 
   var is_contradictory = false
@@ -237,24 +272,53 @@ fn Audit.expect_beliefs_on(self, known_on: Int) {
       expect history.moves.has(date) == cell.has_move
     }
   }
+
+  for household in model.households_at(@versions, revision) {
+    (shown, standing) = (family.shown(household.id, as_of), household.standing(world))
+    expect shown.on == "{date_of(household.on)}" and shown.to == @id_of(household.to)
+    expect shown.members == @ids_of(household.members(world))
+    expect shown.staying == @ids_of(standing.staying)
+    expect shown.left_behind == @ids_of(standing.left_behind)
+    expect shown.taken_wrongly == @ids_of(standing.taken_wrongly)
+    expect shown.status == standing.status
+    versions = @versions.filter(it => it.id == household.id and it.revision <= revision)
+    expect shown.versions.map(it => it.revision) == versions.map(it => it.revision)
+  }
 }
 
-test "the server agrees with the model, about what it believed on every day" (rounds: [Round; 12])
-    with scenarios {
+fn Audit.expect_households_listed(self) {
+  households = model.households_at(@versions, @revision())
+  for status in ["standing", "mismatched", "withdrawn"] {
+    expected = households.filter(it => it.standing(@worlds[@revision()]).status == status)
+    expect family.listed("status={status}&limit=2") == expected.map(it => it.id)
+  }
+}
+
+fn Audit.run(edit self, rounds: [Round]) {
+  for round in rounds {
+    @send_edit(round.step, round.unread)
+    if round.ruling is some(ruling) { @send_ruling(ruling) }
+    for case in @cases.filter(case => case.is_open) { @expect_case_shown(case) }
+    @let_time_pass(round.pause)
+  }
+
+  @expect_households_listed()
+  for known_on in Set.of(@days + @days.map(day => day - 1)) { @expect_beliefs_on(known_on) }
+}
+
+test "the server agrees with the model, about what it believed on every day" (
+  rounds: [Round; 20],
+  has_moved: Bool,
+) with scenarios {
   set_time_limit(5m)
   with_server(() => {
     // With everyone at one address from the start, even the first edits may be disputed.
     var audit = Audit()
     for person in Person.all { audit.send_edit(:move(person, 0, :elm), unread: 0) }
-    for round in rounds {
-      audit.send_edit(round.step, round.unread)
-      if round.ruling is some(ruling) { audit.send_ruling(ruling) }
-      for case in audit.cases.filter(case => case.is_open) { audit.expect_case_shown(case) }
-      audit.let_time_pass(round.pause)
+    if has_moved {
+      audit.send_edit(:move_household(:elm, 3, :oak, staying: none), unread: 0)
     }
 
-    for known_on in Set.of(audit.days + audit.days.map(day => day - 1)) {
-      audit.expect_beliefs_on(known_on)
-    }
+    audit.run(rounds)
   })
 }

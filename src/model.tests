@@ -7,11 +7,14 @@ pub type Day = Int where 0 <= it < day_count
 pub type Person = mia | leo
 pub type Place = elm | oak | ash
 pub type Unread = Int where 0 <= it <= 3  // how many revisions the clerk is behind
+pub type Newest = Int where 0 <= it <= 2  // counts back from the latest case or household move
 
 pub type Step =
   | correct(Person, first: Day, last: Day, Place?)
   | move(Person, Day, Place?)
   | move_household(Place, Day, Place?, staying: Person?)
+  | withdraw(Newest)
+  | amend(Newest, Day, Place?, staying: Person?)
 
 pub data Cell {
   home: Place? = none,
@@ -23,7 +26,95 @@ pub data Cell {
 pub type World = List<List<Cell>>
 
 // The days from `first` up to but not including `end`.
-pub data Span { person: Person, first: Int, end: Int, home: Place? }
+pub data Span { person: Person, first: Int, end: Int, home: Place?, is_move: Bool }
+
+// One version of a household move.
+pub data Household {
+  id: Int,
+  revision: Int,
+  leaving: Place,
+  on: Day,
+  to: Place?,
+  staying: Person?,
+  taken: List<Person>,
+  is_withdrawn: Bool = false,
+}
+
+// The latest version of each household move at this revision, oldest move first.
+pub fn households_at(versions: [Household], revision: Int) -> List<Household> {
+  Map.of(versions.filter(it => it.revision <= revision), it => (it.id, it)).values()
+}
+
+pub fn Step.undoes(self) -> Bool { self is :withdraw(_) | :amend(_, _, _, _) }
+
+// The household move that the step undoes, if there is one.
+pub fn target_of(step: Step, versions: [Household]) -> Household? {
+  (:withdraw(back) | :amend(back, _, _, _)) = step else return none
+  households = households_at(versions, Int.max_value())
+  households.get(max(households.size - 1 - back, 0))
+}
+
+// The status of the reply, if the step can't undo its target at all.
+pub fn refusal_of(
+  step: Step,
+  target: Household?,
+  versions: [Household],
+  read_revision: Int,
+) -> Int? {
+  if not step.undoes() { return none }
+  was = target else return 404
+  if step is :amend(_, _, to, _) and to == was.leaving { return 400 }
+  has_changed =
+    versions.any(it => it.id == was.id and (it.is_withdrawn or it.revision > read_revision))
+  if has_changed { 409 } else { none }
+}
+
+pub fn Household.members(self, world: World) -> List<Person> {
+  @taken.filter(person => world[Int(person)][@on].has_move and world[Int(person)][@on].home == @to)
+}
+
+pub data Standing {
+  staying: List<Person>,
+  left_behind: List<Person>,
+  taken_wrongly: List<Person>,
+  status: Text,
+}
+
+pub fn Household.standing(self, world: World) -> Standing {
+  members = @members(world)
+  staying = Person.all.filter(it => @staying == it or (@taken.has(it) and not members.has(it)))
+  if @is_withdrawn {
+    return Standing { staying, left_behind: [], taken_wrongly: [], status: "withdrawn" }
+  }
+
+  left_behind = Person.all.filter(
+    it => not staying.has(it)
+      and world[Int(it)][@on - 1..@on + 1].all(cell => cell.home == @leaving)
+  )
+
+  taken_wrongly = members.filter(it => world[Int(it)][@on - 1].home != @leaving)
+  status = if left_behind.size + taken_wrongly.size > 0 { "mismatched" } else { "standing" }
+  Standing { staying, left_behind, taken_wrongly, status }
+}
+
+// The version that the step leaves, if it's recorded as this revision.
+pub fn version_after(step: Step, target: Household?, spans: [Span], revision: Int) -> Household? {
+  taken = spans.filter(span => span.is_move).map(span => span.person)
+  match step {
+    :correct(_, _, _, _) | :move(_, _, _) => none
+    :move_household(leaving, on, to, staying) => Household {
+      id: revision,
+      revision,
+      leaving,
+      on,
+      to,
+      staying,
+      taken,
+    }
+    :withdraw(_) => Household { ..(try target), revision, taken, is_withdrawn: true }
+    :amend(_, on, to, staying) => Household { ..(try target), revision, on, to, staying, taken }
+  }
+}
 
 fn move_span(seen: World, now: World, person: Person, first: Day, home: Place?) -> Span {
   var end: Int = first + 1
@@ -33,12 +124,47 @@ fn move_span(seen: World, now: World, person: Person, first: Day, home: Place?) 
     end += 1
   }
 
-  Span { person, first, end, home }
+  Span { person, first, end, home, is_move: true }
 }
 
-pub fn spans_of(step: Step, seen: World, now: World) -> List<Span> {
+fn undoing_spans(target: Household, seen: World, now: World) -> List<Span> {
+  target.members(now).map(person => {
+    home = now[Int(person)][target.on - 1].home
+    Span { ..move_span(seen, now, person, target.on, home), is_move: false }
+  })
+}
+
+fn undone(target: Household, seen: World, now: World) -> World {
+  var world = copy now
+  for span in undoing_spans(target, seen, now) {
+    for day in span.first..span.end { world[Int(span.person)][day] = Cell { home: span.home } }
+  }
+
+  world
+}
+
+// Lays each span over the earlier ones, and returns what shows of them, in the order of the days.
+fn flattened(spans: [Span]) -> List<Span> {
+  var showing = List<Span>()
+  for person in Person.all {
+    on_top = List.filled_by(day_count, day => {
+      (day, spans.find_last_where(it => it.person == person and it.first <= day < it.end))
+    })
+
+    for run in on_top.chunks_by(it => it.1) {
+      (first, at) = run[0]
+      showing.push(Span { ..spans[at else continue], first, end: first + run.size })
+    }
+  }
+
+  showing
+}
+
+pub fn spans_of(step: Step, target: Household?, seen: World, now: World) -> List<Span> {
   match step {
-    :correct(person, a, b, home) => [Span { person, first: min(a, b), end: max(a, b) + 1, home }]
+    :correct(person, a, b, home) => [
+      Span { person, first: min(a, b), end: max(a, b) + 1, home, is_move: false },
+    ]
     :move(person, day, home) => [move_span(seen, now, person, day, home)]
     :move_household(place, day, home, staying) => {
       members = Person.all.filter(
@@ -49,6 +175,13 @@ pub fn spans_of(step: Step, seen: World, now: World) -> List<Span> {
       )
 
       members.map(person => move_span(seen, now, person, day, home))
+    }
+    :withdraw(_) => undoing_spans(target else return [], seen, now)
+    :amend(_, day, home, staying) => {
+      was = target else return []
+      anew = Step.move_household(was.leaving, day, home, staying)
+      moves = spans_of(anew, none, undone(was, seen, seen), undone(was, seen, now))
+      if moves.is_empty() { [] } else { flattened(undoing_spans(was, seen, now) + moves) }
     }
   }
 }
@@ -71,18 +204,18 @@ pub fn next_world(
       cells[day] = Cell { ..cells[day], home: span.home, has_move: false, covered_at: worlds.size }
     }
 
-    is_move = step is not :correct(_, _, _, _)
-    if is_move { cells[span.first].move_reported_at = worlds.size }
+    if span.is_move { cells[span.first].move_reported_at = worlds.size }
     for day in span.first..min(span.end + 1, day_count) {
       home_before = if day == 0 { none } else { cells[day - 1].home }
       was = before[day]
+      is_unread = was.move_reported_at > read_revision and was.home == span.home
       cells[day].has_move = cells[day].home != home_before
-        or if is_move {
-          day == span.first or was.has_move
-        } else {
-          is_unread = was.move_reported_at > read_revision and was.home == span.home
+        or (span.is_move and day == span.first)
+        or if step is :correct(_, _, _, _) {
           is_last_day_kept = day == span.end and before[day - 1].home == span.home
           was.has_move and (is_unread or is_last_day_kept)
+        } else {
+          was.has_move and (is_unread or day == span.end)
         }
     }
   }

@@ -1,15 +1,21 @@
 // Compares the register with the model, on many more edits than audit.tests can send to a server.
+import ./households
 import ./model {
-  Cell, Day, Person, Place, Step, Unread, World, date_of, day_count, next_world, spans_of,
+  Cell, Day, Household, Person, Place, Step, Unread, World, date_of, day_count, next_world,
+  spans_of,
 }
 import ./period { Period }
 import ./planning
-import ./proposal { Correction, HouseholdMove, Move, Proposal }
+import ./proposal { Amendment, Correction, HouseholdMove, Move, Proposal, Withdrawal }
 import ./state { Address, Resident }
+import ./survey { Survey }
 
 fn id_of(place: Place?) -> Text? { place.map(it => "{it.name}") }
 
-fn proposal_for(step: Step) -> Proposal {
+fn names_of(people: [Person]) -> List<Text> { people.map(it => "{it.name}").sorted() }
+
+// `household_move` is the id of the one that the step undoes, if it does.
+fn proposal_for(step: Step, household_move: Int) -> Proposal {
   match step {
     :correct(person, a, b, home) => :correction(Correction {
       resident: person.name,
@@ -25,6 +31,28 @@ fn proposal_for(step: Step) -> Proposal {
       to: id_of(home),
       staying: if staying is some(person) { [person.name] } else { [] },
     })
+    :withdraw(_) => :withdrawal(Withdrawal { household_move })
+    :amend(_, day, home, staying) => :amendment(Amendment {
+      household_move,
+      on: date_of(day),
+      to: id_of(home),
+      staying: if staying is some(person) { [person.name] } else { [] },
+    })
+  }
+}
+
+fn expect_same_households(state: State, revision: Int, world: World, versions: [Household]) {
+  var survey = Survey()
+  for expected in model.households_at(versions, revision) {
+    version = version_at(state, expected.id, revision) else panic("a household move is lost")
+    found = households.roll_call(state, version, revision)
+    standing = expected.standing(world)
+    expect found.members == names_of(expected.members(world))
+    expect found.staying == names_of(standing.staying)
+    expect found.left_behind == names_of(standing.left_behind)
+    expect found.taken_wrongly == names_of(standing.taken_wrongly)
+    expect found.status.name == standing.status
+    if revision == state.revision { expect survey.status(state, version) == found.status }
   }
 }
 
@@ -61,19 +89,32 @@ fn with_people_and_places() -> State {
   state
 }
 
-test "the register agrees with the model, about every revision" (steps: List<(Step, Unread)>) {
-  var state = with_people_and_places()
+fn expect_agreement(steps: [(Step, Unread)]) {
+  var state = with_people_and_places(), versions = List<Household>()
   tx = saved_state.fake_tx("ann", Moment.epoch())
   var worlds: List<World> = [Person.all.map(_ => List.filled(day_count, Cell {}))]
   for (step, unread) in steps {
     read_revision = max(worlds.size - 1 - unread, 0)
-    spans = spans_of(step, worlds[read_revision], worlds[worlds.size - 1])
-    plan = planning.plan(state, proposal_for(step), read_revision, state.revision)
-    if spans.is_empty() {
+    target = model.target_of(step, versions)
+    spans = spans_of(step, target, worlds[read_revision], worlds[worlds.size - 1])
+    proposal = proposal_for(step, target?.id else 0)
+    if model.refusal_of(step, target, versions, read_revision) is some(status) {
+      _ = planning.plan(state, proposal, read_revision, state.revision) catch e {
+        expect e.status == status
+        continue
+      }
+
+      panic("the edit should have been refused")
+    }
+
+    plan = planning.plan(state, proposal, read_revision, state.revision)
+    if spans.is_empty() and step is not :withdraw(_) {
       expect plan.statements.is_empty()
     } else if next_world(worlds, step, spans, read_revision, checked_from: read_revision)
         is some(world) {
       expect record(edit state, tx, plan, read_revision) == :recorded(worlds.size)
+      if model.version_after(step, target, spans, worlds.size) is some(it) { versions.push(it) }
+      expect_same_households(state, state.revision, world, versions)
       worlds.push(world)
     } else {
       expect record(edit state, tx, plan, read_revision) is :disputed(_)
@@ -81,25 +122,55 @@ test "the register agrees with the model, about every revision" (steps: List<(St
   }
 
   expect state.revision == worlds.size - 1
-  for revision, world in worlds { expect_same_beliefs(state, revision, world) }
+  for revision, world in worlds {
+    expect_same_beliefs(state, revision, world)
+    expect_same_households(state, revision, world, versions)
+  }
+}
+
+test "the register agrees with the model, about every revision" (steps: List<(Step, Unread)>) {
+  expect_agreement(steps)
+}
+
+// Few generated steps would find a household to move, and so have a move to undo.
+const moved_together: List<(Step, Unread)> = [
+  (:move(:mia, 0, :elm), 0),
+  (:move(:leo, 0, :elm), 0),
+  (:move_household(:elm, 3, :oak, staying: none), 0),
+]
+
+test "it agrees about amendments and withdrawals too" (steps: [(Step, Unread); 8]) {
+  expect_agreement(moved_together + steps)
 }
 
 // The recorded moves decide how far a later backdated move reaches, so they matter even where every
 // day's address is right. This doesn't use the model, which has the same rules as the code.
-test "an edit neither loses a move that it shouldn't nor makes one up" (
-  steps: [(Step, Unread); 20],
-) {
-  var state = with_people_and_places()
+fn expect_no_move_harmed(steps: [(Step, Unread)]) {
+  var state = with_people_and_places(), latest_household = 0
   tx = saved_state.fake_tx("ann", Moment.epoch())
   var last_reported = Map<(ResidentId, Date), Int>()  // the revision of each day's latest move
   for (step, unread) in steps {
     read_revision = max(state.revision - unread, 0)
-    plan = planning.plan(state, proposal_for(step), read_revision, state.revision)
+    proposal = proposal_for(step, latest_household)
+    plan = planning.plan(state, proposal, read_revision, state.revision) catch _ {
+      expect step.undoes()
+      continue
+    }
+
     if plan.statements.is_empty() { continue }
+    undone_on = if step.undoes() {
+      version_at(state, latest_household, state.revision)?.move.on
+    } else {
+      none
+    }
+
     :recorded(revision) = record(edit state, tx, plan, read_revision) else continue
+    if plan.version is some(version) { latest_household = version.id }
     for resident, statements in plan.statements {
-      [statement] = statements else panic("these edits have one period")
-      if statement.kind is :move { last_reported[(resident, statement.period.from)] = revision }
+      for statement in statements {
+        if statement.kind is :move { last_reported[(resident, statement.period.from)] = revision }
+      }
+
       before = timeline_at(state, resident, revision - 1)
       after = timeline_at(state, resident, revision)
       for day in 0..day_count {
@@ -111,16 +182,28 @@ test "an edit neither loses a move that it shouldn't nor makes one up" (
 
         // A move on a day that the edit doesn't cover only goes if it's been given an earlier date.
         eve = date_of(day - 1)
-        if had_move and not statement.period.covers(date) {
+        if had_move and not statements.any(statement => statement.period.covers(date)) {
           expect has_move or after.home_on(eve) != before.home_on(eve)
         }
 
         if has_move and not had_move {
           expect reported_at == revision or after.home_on(date) != after.home_on(eve)
         }
+
+        // Undoing a household move disturbs no other, unless it's on the new moving day.
+        if had_move and step.undoes() and date != undone_on and reported_at != revision {
+          expect has_move and after.home_on(date) == before.home_on(date)
+        }
       }
     }
   }
+}
+
+test "an edit neither loses a move that it shouldn't nor makes one up" (
+  steps: [(Step, Unread); 35],
+) {
+  expect_no_move_harmed(steps)
+  expect_no_move_harmed(moved_together + steps)
 }
 
 test "one revision can say two things about a resident, and either may be disputed" {
