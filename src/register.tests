@@ -206,6 +206,29 @@ test "an edit neither loses a move that it shouldn't nor makes one up" (
   expect_no_move_harmed(moved_together + steps)
 }
 
+test "after any one edit, read or not, every way to undo a move is right and harmless" {
+  set_time_limit(120s)
+  var edits = List<Step>(), undoings: List<Step> = [:withdraw(0)]
+  homes: List<Place?> = [none, :elm, :oak, :ash]
+  for home in homes {
+    for day in 0..day_count {
+      undoings.push(:amend(0, day, home, staying: none))
+      edits.push(:move(:leo, day, home))
+      for last in day..day_count { edits.push(:correct(:leo, first: day, last: last, home)) }
+    }
+  }
+
+  for between in edits {
+    for undoing in undoings {
+      for unread in 0..2 {
+        steps = moved_together + [(between, 0), (undoing, unread)]
+        expect_agreement(steps)
+        expect_no_move_harmed(steps)
+      }
+    }
+  }
+}
+
 test "one revision can say two things about a resident, and either may be disputed" {
   var state = with_people_and_places()
   tx = saved_state.fake_tx("ann", Moment.epoch())
