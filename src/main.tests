@@ -3,6 +3,7 @@ import tasks
 import server/access_test { Customer }
 import server/request_search
 import server/scenarios { anonymous }
+import ./family { Family, amend, shown, withdraw }
 import ./office {
   auditor, clerk, correction, history_of, household_move, move, new_address, new_resident,
   registrar, rule_on, with_server,
@@ -29,6 +30,41 @@ test "whatever fails, a household moves together, and a retry doesn't record it 
   })
 }
 
+test "whatever fails, an amendment reaches everyone or nobody, and a retry doesn't repeat it" {
+  with_server(() => {
+    family = Family()
+    sender = clerk().with_header("idempotency-key", "the-amendment")
+    (path, body) =
+      ("/household-moves/3/amendments", household_move("2020-02-01", family.ash, [], 3))
+    reply = simulate(() => sender.post(path, body))
+    is_amended = shown(3).versions.size == 2
+    if reply.end is :status(201) { expect is_amended }
+    for resident in [family.mia, family.leo] {
+      expect history_of(resident).last()
+        == if is_amended { "Ash 2020-02-01.." } else { "Oak 2020-01-01.." }
+    }
+
+    expect sender.post(path, body).int_at("revision") == 4 and family.revision() == 4
+  })
+}
+
+test "of an amendment and a withdrawal that arrive together, only one counts" {
+  with_server(() => {
+    family = Family()
+    statuses = simulate(
+      only: [],
+      () => tasks.all(
+        () => amend(3, "2020-02-01", family.ash, [], 3).status(),
+        () => withdraw(3, 3).status(),
+      ),
+    )
+
+    expect statuses is (201, 409) | (409, 201) and family.revision() == 4
+    expect shown(3).status == if statuses.0 == 201 { "standing" } else { "withdrawn" }
+    expect history_of(family.mia) == history_of(family.leo)
+  })
+}
+
 // Sends each kind of edit and leaves a case open, so that generated requests have some to copy.
 fn set_up(name: Str) -> Customer {
   (resident, elm, oak) = (new_resident(name), new_address("{name} Elm"), new_address("{name} Oak"))
@@ -38,6 +74,10 @@ fn set_up(name: Str) -> Customer {
   to_oak = household_move("2015-01-01", oak, lodgers, revision)
   moved = clerk().post("/addresses/{elm}/household-moves", to_oak).int_at("revision")
   _ = auditor().get("/household-moves/{moved}")
+  amended = amend(moved, "2016-01-01", oak, lodgers, moved).int_at("revision")
+  and_back = household_move("2017-01-01", elm, [], amended)
+  mistake = clerk().post("/addresses/{oak}/household-moves", and_back).int_at("revision")
+  _ = withdraw(mistake, mistake)
   disputed = correction("2011-01-01", "2012-01-01", oak, 0)
   _ = rule_on(clerk().post("{path}/corrections", disputed).text_at("case"), "accept", revision)
   _ = clerk().post("{path}/moves", move("2020-01-01", none, 0))
