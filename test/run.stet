@@ -14,6 +14,10 @@ const token = "the-token-of-a-test-clerk"
 const household_size = 5_000
 const history_size = 2_000
 
+// These make the 20,000 household moves that the list has to work with.
+const household_count = 200
+const moves_per_household = 100
+
 const clerks_at_once = 20
 
 data Registered is Json { id: Text }
@@ -41,9 +45,9 @@ fn new_address(api: web.Client, line: Str) -> Text {
 
 data Recorded is Json { revision: Int }
 
-fn send_move(api: web.Client, path: Url, on: Date, to: Str, read_revision: Int) {
+fn send_move(api: web.Client, path: Url, on: Date, to: Str, read_revision: Int) -> Int {
   body = json.object().put("on", on).put("to", to).put("read_revision", read_revision).finish()
-  _ = api.post_json<Recorded>(path, body)
+  api.post_json<Recorded>(path, body).revision
 }
 
 fn occupants(api: web.Client, address: Str) -> Occupants {
@@ -58,18 +62,62 @@ fn move_large_household(api: web.Client) -> Text {
       "/residents",
       json.object().put("name", "a".repeat(500)).finish(),
     ).id
-    send_move(api, "/residents/{id}/moves", Date.from_day_number(0), old_hall, 0)
+    _ = send_move(api, "/residents/{id}/moves", Date.from_day_number(0), old_hall, 0)
   })
 
   revision = occupants(api, old_hall).revision
-  send_move(
+  id = send_move(
     api,
     "/addresses/{old_hall}/household-moves",
     Date.from_day_number(9),
     new_hall,
     revision,
   )
+
+  // A later date gives each member two periods.
+  nobody: List<Text> = []
+  later =
+    json.object().put("on", Date.from_day_number(20)).put("to", new_hall).put("staying", nobody)
+  _ = api.post_json<Recorded>(
+    "/household-moves/{id}/amendments",
+    later.put("read_revision", id).finish(),
+  )
   new_hall
+}
+
+fn new_tenant(api: web.Client, address: Str, on: Date) -> Int {
+  id = api.post_json<Registered>("/residents", `{"name":"Leo"}`).id
+  send_move(api, "/residents/{id}/moves", on, address, 0)
+}
+
+// Each household goes back and forth, and just the last move of each leaves someone behind.
+fn record_many_household_moves(api: web.Client) {
+  repeat_in_parallel(household_count, household => {
+    homes = [new_address(api, "{household} Ash"), new_address(api, "{household} Fir")]
+    var revision = 0
+    for _ in 0..2 {
+      revision = new_tenant(api, homes[0], Date.from_day_number(0))
+    }
+
+    for day in 1..=moves_per_household {
+      path: Url = "/addresses/{homes[1 - day % 2]}/household-moves"
+      revision = send_move(api, path, Date.from_day_number(day), homes[day % 2], revision)
+    }
+
+    _ = new_tenant(api, homes[1], Date.from_day_number(moves_per_household - 1))
+  })
+}
+
+data Listed { id: Int }
+data Page is Json { items: List<Listed>, next: Text? }
+
+fn count_household_moves(api: web.Client, status: Str) -> Int {
+  var count = 0, cursor = ""
+  loop {
+    page = api.get_json<Page>("/household-moves?status={status}&limit=1000&cursor={cursor}")
+    count += page.items.size
+    cursor = page.next else return count
+  }
 }
 
 // Returns the resident. Each move is earlier than the ones before it, which is the slowest order.
@@ -77,7 +125,7 @@ fn record_long_history(api: web.Client) -> Text {
   homes = [new_address(api, "Elm"), new_address(api, "Oak")]
   id = api.post_json<Registered>("/residents", `{"name":"Mia"}`).id
   for day in reverse 0..history_size {
-    send_move(api, "/residents/{id}/moves", Date.from_day_number(day), homes[day % 2], 0)
+    _ = send_move(api, "/residents/{id}/moves", Date.from_day_number(day), homes[day % 2], 0)
   }
 
   id
@@ -88,8 +136,11 @@ fn main() {
   url = settings.url("URL") else panic("URL isn't set")
   api = web.Client { site: web.site(url), auth: web.bearer_from_secret(token, url) }
   var server = start()
-  hall = move_large_household(api)
-  mia = record_long_history(api)
+  (hall, mia, _) = tasks.all(
+    () => move_large_household(api),
+    () => record_long_history(api),
+    () => record_many_household_moves(api),
+  )
 
   // It's all really on the disk.
   _ = exec.stop(server, :kill, 0s)
@@ -97,5 +148,10 @@ fn main() {
   if occupants(api, hall).residents.size != household_size { panic("someone was left behind") }
   history = api.get_json<History>("/residents/{mia}/history")
   if history.periods.size != history_size { panic("a move is lost") }
+  counts = ["mismatched", "standing"].map(status => count_household_moves(api, status))
+  if counts != [household_count, household_count * (moves_per_household - 1) + 1] {
+    panic("a household move has the wrong status")
+  }
+
   if exec.stop(server, :term, 10s) is not :exited(0) { panic("the server didn't stop cleanly") }
 }
