@@ -5,7 +5,8 @@ import time { Date }
 import server/http { Request, SignedIn }
 import server/verbs { Verbs }
 import ./history { AsOf, Viewpoint }
-import ./households { Status }
+import ./households { RollCall, Status }
+import ./meaning
 import ./pages { Page, PageSize }
 import ./register
 import ./state { database, ResidentId, State }
@@ -41,6 +42,26 @@ fn show(_: SignedIn<Text>, request: Request, id: Int, as_of: AsOf) -> MoveView {
 }
 
 fn move_as_of(state: State, id: Int, as_of: AsOf) -> MoveView {
+  claim if succeeds {
+    as_of.viewpoint(state) == Viewpoint { revision: result.revision, is_final: result.is_final }
+      and meaning.version_at(state, id, result.revision) is some(version)
+      and (result.id, result.leaving, result.on, result.to)
+        == (id, version.move.leaving, version.move.on, version.move.to)
+      and households.roll_call(state, version, result.revision) == RollCall {
+        members: result.members,
+        staying: result.staying,
+        left_behind: result.left_behind,
+        taken_wrongly: result.taken_wrongly,
+        status: result.status,
+      }
+      and result.versions
+        == with_authors(state, register.versions_through(state, id, result.revision))
+  }
+
+  claim if as_of.viewpoint(state) returns seen {
+    succeeds == (meaning.version_at(state, id, seen.revision) is not none)
+  }
+
   Viewpoint { revision, is_final } = as_of.viewpoint(state)
   version = error.found(register.version_at(state, id, revision))
   people = households.roll_call(state, version, revision)
@@ -61,10 +82,39 @@ fn move_as_of(state: State, id: Int, as_of: AsOf) -> MoveView {
 }
 
 fn with_authors(state: State, revisions: [Int]) -> List<VersionView> {
+  claim result.size == revisions.size
+  claim every i, view in result {
+    revisions.get(i) == view.revision and state.revisions.row(view.revision)?.by == view.recorded_by
+  }
+
   revisions.map(revision => {
     row = state.revisions.get(revision) else panic("every version is part of a revision")
     VersionView { revision, recorded_by: row.by }
   })
+}
+
+// What was called final about a household move is the same after any later changes.
+pub proof fn final_move_stays(before: State, after: State, id: Int, as_of: AsOf) {
+  require before.is_valid(), after.continues(before)
+  claim if as_of.viewpoint(before) returns seen {
+    if seen.is_final {
+      as_of.viewpoint(after) == seen
+        and meaning.version_at(after, id, seen.revision)
+          == meaning.version_at(before, id, seen.revision)
+    }
+  }
+
+  claim if move_as_of(before, id, as_of) returns was and move_as_of(after, id, as_of) returns now {
+    if was.is_final { now == was }
+  }
+
+  if as_of.viewpoint(before) returns Viewpoint { revision, is_final: true } {
+    history.final_viewpoint_stays(before, after, as_of)
+    register.past_versions_stay(before, after, id, revision)
+    if meaning.version_at(before, id, revision) is some(version) {
+      households.past_roll_call_stays(before, after, version, revision)
+    }
+  }
 }
 
 data Wanted is http.Query {

@@ -1,5 +1,6 @@
 // How a recorded household move compares with what the register believes about its people.
-import ./meaning { is_member, lived_at }
+import ./meaning { is_member, lived_at, lived_before }
+import ./proposal { HouseholdMove }
 import ./register
 import ./state { ResidentId, State, Version }
 
@@ -11,11 +12,6 @@ pub data RollCall {
   left_behind: List<ResidentId>,
   taken_wrongly: List<ResidentId>,
   status: Status,
-}
-
-spec fn lived_there_before(state: State, version: Version, resident: Str, revision: Int) -> Bool {
-  version.move.on.plus_days(-1) is some(eve)
-    and lived_at(state, resident, version.move.leaving, eve, revision)
 }
 
 // Sorts out the people whom this version concerns, as the register believed at this revision.
@@ -34,14 +30,14 @@ pub fn roll_call(state: State, version: Version, revision: Int) -> RollCall {
     result.left_behind.has(resident)
       == (not version.is_withdrawal
         and not result.staying.has(resident)
-        and lived_there_before(state, version, resident, revision)
+        and lived_before(state, resident, version.move.leaving, version.move.on, revision)
         and lived_at(state, resident, version.move.leaving, version.move.on, revision))
   }
 
   claim every resident: ResidentId {
     result.taken_wrongly.has(resident)
       == (result.members.has(resident)
-        and not lived_there_before(state, version, resident, revision))
+        and not lived_before(state, resident, version.move.leaving, version.move.on, revision))
   }
 
   claim (result.status is :withdrawn) == version.is_withdrawal
@@ -61,9 +57,18 @@ pub fn roll_call(state: State, version: Version, revision: Int) -> RollCall {
 }
 
 fn members_of(state: State, version: Version, revision: Int) -> List<ResidentId> {
-  version.taken.filter(resident => {
-    register.timeline_at(state, resident, revision).has_move_to(version.move.to, version.move.on)
-  })
+  claim result
+    == version.taken.filter(resident => meaning.has_move(state, resident, version.move, revision))
+
+  version.taken.filter(resident => has_move(state, resident, version.move, revision))
+}
+
+fn has_move(state: State, resident: Str, move: HouseholdMove, revision: Int) -> Bool {
+  claim result == meaning.has_move(state, resident, move, revision)
+
+  believed = register.timeline_at(state, resident, revision)
+  proof register.same_home(believed, state, resident, move.to, move.on, revision)
+  believed.has_move_to(move.to, move.on)
 }
 
 fn RollCall.of(
@@ -72,6 +77,26 @@ fn RollCall.of(
   on_the_eve: [ResidentId],
   on_the_day: [ResidentId],
 ) -> RollCall {
+  claim result.members == old members
+  claim every resident: ResidentId {
+    result.staying.has(resident)
+      == (version.move.staying.has(resident)
+        or (version.taken.has(resident) and not result.members.has(resident)))
+  }
+
+  claim every resident: ResidentId {
+    result.left_behind.has(resident)
+      == (not version.is_withdrawal
+        and not result.staying.has(resident)
+        and on_the_eve.has(resident)
+        and on_the_day.has(resident))
+  }
+
+  claim every resident: ResidentId {
+    result.taken_wrongly.has(resident)
+      == (result.members.has(resident) and not on_the_eve.has(resident))
+  }
+
   (was_there, moved) = (Set.of(on_the_eve), Set.of(members))
   staying = Set.of(version.move.staying + version.taken.filter(resident => not moved.has(resident)))
   left_behind = on_the_day.filter(resident => {
@@ -88,4 +113,26 @@ fn RollCall.of(
   }
 
   RollCall { members, staying: staying.keys().sorted(), left_behind, taken_wrongly, status }
+}
+
+pub proof fn past_roll_call_stays(before: State, after: State, version: Version, revision: Int) {
+  require after.continues(before), revision <= before.revision
+  claim if roll_call(before, version, revision) returns was
+      and roll_call(after, version, revision) returns now {
+    now == was
+  }
+
+  move = version.move
+  prove every resident in version.taken {
+    meaning.has_move(after, resident, move, revision)
+      == meaning.has_move(before, resident, move, revision)
+  } by {
+    register.past_day_stays(before, after, resident, move.on, revision)
+  }
+
+  prove members_of(after, version, revision) == members_of(before, version, revision)
+  register.past_occupants_stay(before, after, move.leaving, move.on, revision)
+  if move.on.plus_days(-1) is some(eve) {
+    register.past_occupants_stay(before, after, move.leaving, eve, revision)
+  }
 }

@@ -1,6 +1,7 @@
 // What the stored rows mean, day by day. The claims are written in these terms, and none of this
 // runs. Keep it apart from the code that it judges, so that one slip can't change both.
 import time { Date }
+import ./proposal { HouseholdMove }
 import ./state { ResidentId, State, StatementKey, Version }
 import ./timeline { AddressId, Statement }
 
@@ -23,6 +24,30 @@ pub spec fn lived_at(state: State, resident: Str, address: Str, day: Date, revis
       and is_last_word(state, key, day, revision)
       and state.statements.row(key)?.home == address
   }
+}
+
+// The same, for a home that may be none.
+pub spec fn was_home(
+  state: State,
+  resident: Str,
+  home: AddressId?,
+  day: Date,
+  revision: Int,
+) -> Bool {
+  every address: AddressId {
+    lived_at(state, resident, address, day, revision) == (home == address)
+  }
+}
+
+// Whether it believed that they lived there on the day before this one.
+pub spec fn lived_before(
+  state: State,
+  resident: Str,
+  address: Str,
+  day: Date,
+  revision: Int,
+) -> Bool {
+  day.plus_days(-1) is some(eve) and lived_at(state, resident, address, eve, revision)
 }
 
 // What the register believes now.
@@ -50,19 +75,40 @@ pub spec fn moved_on(state: State, resident: Str, day: Date, revision: Int) -> B
   timeline.leave_move_on(rows_through(state, resident, revision).map(row => row.1), day)
 }
 
+// Whether the resident had, at this revision, a recorded move on the same day and to the same
+// place.
+pub spec fn has_move(state: State, resident: Str, move: HouseholdMove, revision: Int) -> Bool {
+  moved_on(state, resident, move.on, revision)
+    and was_home(state, resident, move.to, move.on, revision)
+}
+
 // Whether this version of a household move took the resident, and they still had that move at this
 // revision.
 pub spec fn is_member(state: State, version: Version, resident: ResidentId, revision: Int) -> Bool {
-  version.taken.has(resident)
-    and moved_on(state, resident, version.move.on, revision)
-    and every address: AddressId {
-      lived_at(state, resident, address, version.move.on, revision) == (version.move.to == address)
-    }
+  version.taken.has(resident) and has_move(state, resident, version.move, revision)
 }
 
 // Whether this revision recorded a version of the household move.
 pub spec fn is_version_of(state: State, id: Int, revision: Int) -> Bool {
   state.versions.row(revision)?.id == id
+}
+
+// The latest revision, up to this one, that recorded a version of the household move.
+pub spec fn last_changed(state: State, id: Int, revision: Int) -> Int? {
+  opaque
+
+  claim if result is some(last) { last <= revision and is_version_of(state, id, last) }
+  claim every number: Int {
+    if number <= revision and is_version_of(state, id, number) {
+      result is some(last) and number <= last
+    }
+  }
+
+  state.versions.entries().filter(row => row.0 <= revision and row.1.id == id).last()?.0
+}
+
+pub spec fn version_at(state: State, id: Int, revision: Int) -> Version? {
+  state.versions.row(try last_changed(state, id, revision))
 }
 
 // Whether a move on this day was reported after `read_revision`, and by `revision`.

@@ -1,5 +1,5 @@
 // Works out whom an edit concerns, and which days it covers for each of them.
-part undoing, proofs/planning
+part undoing, undoing_terms, proofs/planning, proofs/undoing
 
 import error
 import time { Date }
@@ -9,12 +9,6 @@ import ./proposal { Amendment, Correction, HouseholdMove, Move, Proposal }
 import ./register { Plan }
 import ./state { ResidentId, State, StatementKey, Version }
 import ./timeline { AddressId, Statement, Timeline }
-
-spec fn is_recorded(state: State, id: Int) -> Bool {
-  any number: Int {
-    number <= state.revision and meaning.is_version_of(state, id, number)
-  }
-}
 
 // Whether everything that the edit names is in the register.
 spec fn is_registered(state: State, proposal: Proposal) -> Bool {
@@ -27,9 +21,10 @@ spec fn is_registered(state: State, proposal: Proposal) -> Bool {
         and move.staying.all(resident => state.residents.row(resident) is not none),
       move.to,
     )
-    :withdrawal(withdrawal) => return is_recorded(state, withdrawal.household_move)
+    :withdrawal(withdrawal) => return latest(state, withdrawal.household_move) is not none
     :amendment(amendment) => (
-      register.version_at(state, amendment.household_move, state.revision) is some(was)
+      latest(state, amendment.household_move) is some(was)
+        and state.addresses.row(was.move.leaving) is not none
         and amendment.to != was.move.leaving
         and amendment.staying.all(resident => state.residents.row(resident) is not none),
       amendment.to,
@@ -133,10 +128,12 @@ pub spec fn concerns(
     :correction(correction) => resident == correction.resident
     :move(move) => resident == move.resident
     :household_move(move) => is_taken(state, resident, move, read_revision, revision)
-    :withdrawal(withdrawal) => register.version_at(state, withdrawal.household_move, state.revision)
-        is some(was)
+    :withdrawal(withdrawal) => latest(state, withdrawal.household_move) is some(was)
       and meaning.is_member(state, was, resident, revision)
-    :amendment(_) => true
+    :amendment(amendment) => latest(state, amendment.household_move) is some(was)
+      and takes_anyone(state, was, amendment.applied_to(was.move), read_revision, revision)
+      and subject(state, resident, was, amendment.applied_to(was.move), read_revision, revision)
+        .is_reached()
   }
 }
 
@@ -178,9 +175,14 @@ pub spec fn is_plan_for(
         statements is [statement]
           and is_move(statement, state, resident, move.on, move.to, read_revision, revision)
       }
-    :withdrawal(_) | :amendment(_) => every resident: ResidentId {
-      plan.statements.has(resident) == concerns(state, proposal, resident, read_revision, revision)
-    }
+    :withdrawal(withdrawal) => latest(state, withdrawal.household_move) is some(was)
+      and plan.version is some(version)
+      and version.id == was.id
+      and version.move == was.move
+      and version.is_withdrawal
+      and undoes(plan.statements, state, was, none, read_revision, revision)
+    :amendment(amendment) => latest(state, amendment.household_move) is some(was)
+      and is_amendment(plan, state, was, amendment.applied_to(was.move), read_revision, revision)
   }
 }
 

@@ -67,6 +67,8 @@ pub fn timeline_at(state: State, resident: Str, revision: Int) -> Timeline {
   believed
 }
 
+// This and `entries_after` end their own walks, since a proof doesn't know what `through` or
+// `after` keeps of keys that have three parts.
 fn entries_through(state: State, resident: Str, revision: Int) -> List<Entry> {
   claim result.strictly_sorted((a, b) => a.0 < b.0)
   claim every (key, statement) in result {
@@ -81,7 +83,27 @@ fn entries_through(state: State, resident: Str, revision: Int) -> List<Entry> {
     }
   }
 
-  state.statements.all().under(resident).through((resident, revision)).to_list()
+  var entries = List<Entry>()
+  for row in state.statements.all().under(resident) {
+    invariant entries.strictly_sorted((a, b) => a.0 < b.0)
+    invariant every (key, _) in entries {
+      every later: StatementKey {
+        if _rest.rows_left().has(later) { key < later }
+      }
+    }
+
+    invariant every key: StatementKey {
+      if key.0 == resident and state.statements.row(key) is some(statement) {
+        entries.has((key, statement)) or _rest.rows_left().has(key)
+      }
+    }
+
+    found = row.key()
+    if found.1 > revision { break }
+    entries.push((found, row.value()))
+  }
+
+  entries
 }
 
 pub fn is_edited_after(state: State, resident: Str, revision: Int) -> Bool {
@@ -145,7 +167,16 @@ pub fn versions_through(state: State, id: Int, revision: Int) -> List<Int> {
 
 // The household move's latest version at this revision.
 pub fn version_at(state: State, id: Int, revision: Int) -> Version? {
-  state.versions.get(try versions_through(state, id, revision).last())
+  claim result == meaning.version_at(state, id, revision)
+
+  state.versions.get(try last_changed(state, id, revision))
+}
+
+// The revision of that version.
+pub fn last_changed(state: State, id: Int, revision: Int) -> Int? {
+  claim result == meaning.last_changed(state, id, revision)
+
+  versions_through(state, id, revision).last()
 }
 
 // The latest revision at the end of this day, or 0 if there was none yet.
@@ -393,11 +424,28 @@ fn entries_after(state: State, resident: Str, revision: Int) -> List<Entry> {
 
   claim every key: StatementKey {
     if key.0 == resident and key.1 > revision and state.statements.row(key) is some(statement) {
-      result.any(entry => entry.1 == statement)
+      result.has((key, statement))
     }
   }
 
-  state.statements.all().under(resident).after((resident, revision)).to_list()
+  var entries = List<Entry>()
+  for row in state.statements.all().under(resident).reversed() {
+    invariant every entry in entries {
+      entry.0.0 == resident and entry.0.1 > revision and state.statements.row(entry.0) == entry.1
+    }
+
+    invariant every key: StatementKey {
+      if key.0 == resident and state.statements.row(key) is some(statement) {
+        entries.has((key, statement)) or _rest.rows_left().has(key)
+      }
+    }
+
+    found = row.key()
+    if found.1 <= revision { break }
+    entries.push((found, row.value()))
+  }
+
+  entries.reversed()
 }
 
 fn disputes_over(statement: Statement, believed: Timeline, unread: [Entry]) -> List<Dispute> {

@@ -57,7 +57,7 @@ spec fn changes_home_on(statements: [Statement], day: Date) -> Bool {
 
 // Whether the statement leaves a recorded move on this day even if the address doesn't change. A
 // move does so on its own day, and at the move that it stops at.
-spec fn Statement.vouches_for_move_on(self, day: Date) -> Bool {
+pub spec fn Statement.vouches_for_move_on(self, day: Date) -> Bool {
   @spared_moves.has(day)
     or (@kind is :move and (@period.from == day or (@period.until == day and not @is_cut_short)))
 }
@@ -74,6 +74,18 @@ pub spec fn leave_move_on(statements: [Statement], day: Date) -> Bool {
   } else {
     not last.period.covers(day) and leave_move_on(statements[..statements.size - 1], day)
   }
+}
+
+// Whether the statement doesn't cover this day, and keeps a move on it even if it ends there.
+pub spec fn Statement.passes_by(self, day: Date) -> Bool {
+  not @period.covers(day) and (@period.until != day or @vouches_for_move_on(day))
+}
+
+pub proof fn passed_move_stays(earlier: [Statement], later: [Statement], day: Date) {
+  require leave_move_on(earlier, day), every statement in later { statement.passes_by(day) }
+  claim leave_move_on(earlier + later, day)
+
+  if not later.is_empty() { passed_move_stays(earlier, later[..later.size - 1], day) }
 }
 
 // The timeline that these statements add up to, oldest first.
@@ -121,7 +133,7 @@ pub fn Timeline.home_on(self, day: Date) -> AddressId? { @home_after(@count_thro
 
 pub fn Timeline.home_before(self, day: Date) -> AddressId? { @home_after(@count_before(day)) }
 
-proof fn home_on_the_eve(timeline: Timeline, day: Date) {
+pub proof fn home_on_the_eve(timeline: Timeline, day: Date) {
   claim timeline.home_before(day)
     == if day.plus_days(-1) is some(eve) { timeline.home_on(eve) } else { none }
 

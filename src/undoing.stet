@@ -3,8 +3,13 @@ part of planning
 
 // Whether the household move is withdrawn, or has a version that the clerk hadn't read.
 fn has_changed(state: State, id: Int, read_revision: Int) -> Bool {
-  latest = register.versions_through(state, id, state.revision).last() else return false
-  latest > read_revision or state.versions.get(latest)?.is_withdrawal == true
+  claim result
+    == (latest(state, id)?.is_withdrawal == true or any number: Int {
+      read_revision < number <= state.revision and meaning.is_version_of(state, id, number)
+    })
+
+  last = register.last_changed(state, id, state.revision) else return false
+  last > read_revision or state.versions.get(last)?.is_withdrawal == true
 }
 
 // Whether the edit is about a household move that has changed. It can then never be recorded.
@@ -28,55 +33,144 @@ fn check_unchanged(state: State, id: Int, read_revision: Int) {
 fn plan_withdrawal(state: State, id: Int, read_revision: Int, revision: Int) -> Plan {
   was = error.found(register.version_at(state, id, state.revision))
   check_unchanged(state, id, read_revision)
-
-  var statements = Map<ResidentId, List<Statement>>()
-  for resident in was.taken {
-    undoing =
-      beliefs_about(state, resident, read_revision, revision).undoing(was.move) else continue
-    statements[resident] = [
-      sparing_unread(undoing, state, resident, was.move, read_revision, revision),
-    ]
+  Plan {
+    statements: undo_for_all(state, was, none, read_revision, revision),
+    version: Version { ..was, taken: [], is_withdrawal: true },
   }
-
-  Plan { statements, version: Version { id, move: was.move, taken: [], is_withdrawal: true } }
 }
 
-// The plan is empty if the new move would take nobody.
 fn plan_amendment(state: State, amendment: Amendment, read_revision: Int, revision: Int) -> Plan {
-  id = amendment.household_move
-  was = error.found(register.version_at(state, id, state.revision))
+  was = error.found(register.version_at(state, amendment.household_move, state.revision))
   move = amendment.applied_to(was.move)
   if move.to == move.leaving {
     fail error.with_field(error.bad_request("must be another address"), "to")
   }
 
   check_household_move(state, move)
-  check_unchanged(state, id, read_revision)
+  check_unchanged(state, amendment.household_move, read_revision)
+  amended(state, was, move, read_revision, revision)
+}
 
-  var statements = Map<ResidentId, List<Statement>>(), taken = List<ResidentId>()
-  (was_taken, staying) = (Set.of(was.taken), Set.of(move.staying))
-  for resident in Set.of(register.ever_at(state, move.leaving) + was.taken) {
-    beliefs = beliefs_about(state, resident, read_revision, revision)
-    old_move = if was_taken.has(resident) { some(was.move) } else { none }
-    undoing = if old_move is some(it) { beliefs.undoing(it) } else { none }
-    moving = if staying.has(resident) { none } else { beliefs.move_instead(move, old_move) }
-    if moving is not none { taken.push(resident) }
-    if undoing is some(first) {
-      statements[resident] = followed_by(first, moving).map(statement => {
-        sparing_unread(statement, state, resident, was.move, read_revision, revision)
-      })
-    } else if moving is some(only) {
-      statements[resident] = [only]
-    }
+// The plan is empty if the new move would take nobody.
+fn amended(
+  state: State,
+  was: Version,
+  move: HouseholdMove,
+  read_revision: Int,
+  revision: Int,
+) -> Plan {
+  claim is_amendment(result, state, was, move, read_revision, revision)
+
+  statements = undo_for_all(state, was, move, read_revision, revision)
+  taken = those_moved(statements)
+  prove every resident: ResidentId {
+    taken.has(resident) == subject(state, resident, was, move, read_revision, revision).is_taken()
   }
 
   if taken.is_empty() { return Plan { statements: Map() } }
-  Plan { statements, version: Version { id, move, taken } }
+  prove taken.has(taken[0])
+  Plan { statements, version: Version { id: was.id, move, taken } }
+}
+
+fn those_moved(planned: Map<ResidentId, List<Statement>>) -> List<ResidentId> {
+  claim every resident: ResidentId {
+    result.has(resident)
+      == (planned.get(resident) is some(statements) and statements.any(it => it.kind is :move))
+  }
+
+  planned.keys().filter(resident => planned[resident].any(it => it.kind is :move))
+}
+
+// Undoes this version of a household move, and then makes the new move, if there is one.
+fn undo_for_all(
+  state: State,
+  was: Version,
+  move: HouseholdMove?,
+  read_revision: Int,
+  revision: Int,
+) -> Map<ResidentId, List<Statement>> {
+  claim undoes(result, state, was, move, read_revision, revision)
+
+  var planned = Map<ResidentId, List<Statement>>()
+  (taken, staying) = (Set.of(was.taken), Set.of(move?.staying else []))
+  candidates = candidates_for(state, was, move)
+  for done, candidate in candidates {
+    invariant every resident: ResidentId {
+      planned.has(resident)
+        == (candidates[..done].has(resident)
+          and subject(state, resident, was, move, read_revision, revision).is_reached())
+    }
+
+    invariant every resident, statements in planned {
+      subject(state, resident, was, move, read_revision, revision).is_told_by(statements)
+    }
+
+    old_move = if taken.has(candidate) { some(was.move) } else { none }
+    new_move = if staying.has(candidate) { none } else { move }
+    statements = undo_for(state, candidate, old_move, new_move, read_revision, revision)
+    if not statements.is_empty() { planned[candidate] = statements }
+  }
+
+  prove every resident: ResidentId {
+    if subject(state, resident, was, move, read_revision, revision).is_reached() {
+      candidates.has(resident)
+    }
+  }
+
+  planned
+}
+
+fn candidates_for(state: State, was: Version, move: HouseholdMove?) -> List<ResidentId> {
+  claim every resident in was.taken { result.has(resident) }
+  claim every key: StatementKey {
+    if move is some(it) and state.statements.row(key)?.home == it.leaving { result.has(key.0) }
+  }
+
+  leaving = move?.leaving else return was.taken
+  Set.of(register.ever_at(state, leaving) + was.taken).keys()
+}
+
+// `old_move` is none if it didn't take the resident, and `new_move` is none if they're staying.
+fn undo_for(
+  state: State,
+  resident: ResidentId,
+  old_move: HouseholdMove?,
+  new_move: HouseholdMove?,
+  read_revision: Int,
+  revision: Int,
+) -> List<Statement> {
+  spec who = Subject { state, resident, old_move, new_move, read_revision, revision }
+  claim who.is_told_by(result) and result.is_empty() == not who.is_reached()
+
+  beliefs = beliefs_about(state, resident, read_revision, revision)
+  var undoing = beliefs.undoing(old_move)
+  proof undoing_is_right(who, beliefs, undoing)
+  as_read = View { believed: beliefs.as_read, undone: days_of(old_move, beliefs.as_read) }
+  now = View { believed: beliefs.now, undone: undoing?.period }
+  proof clerks_view_is_right(who, as_read)
+  proof view_is_right(who, now)
+  var moving = move_in(as_read, now, new_move)
+  proof moving_is_right(who, as_read, now, moving)
+
+  // Someone may have reported the old move again since the clerk read. If this edit agrees about
+  // that day, no registrar will see it, so it has to leave that move standing.
+  if old_move is some(it)
+      and undoing is not none
+      and is_reported_again(state, resident, it.on, read_revision, revision) {
+    spare(edit undoing, it)
+    spare(edit moving, it)
+  }
+
+  prove who.undoes_by(undoing) and who.moves_by(moving)
+  statements = in_date_order(undoing, moving)
+  proof statements_are_right(who, undoing, moving, statements)
+  statements
 }
 
 // Keeps the address of the day before, up to where a move on that day would stop. As a correction,
 // that drops the move on its first day. Returns none if the resident no longer has the move.
-fn Beliefs.undoing(self, move: HouseholdMove) -> Statement? {
+fn Beliefs.undoing(self, old_move: HouseholdMove?) -> Statement? {
+  move = try old_move
   if not @now.has_move_to(move.to, move.on) { return none }
   stay = @move(move.on, @now.home_before(move.on))
   spared_moves: List<Date> = if stay.period.until is some(end) and not stay.is_cut_short {
@@ -86,6 +180,12 @@ fn Beliefs.undoing(self, move: HouseholdMove) -> Statement? {
   }
 
   Statement { kind: :correction, period: stay.period, home: stay.home, spared_moves }
+}
+
+// The days from the move up to the next one, if this timeline has it.
+fn days_of(old_move: HouseholdMove?, believed: Timeline) -> Period? {
+  move = try old_move
+  if believed.has_move_to(move.to, move.on) { believed.until_next_move(move.on) } else { none }
 }
 
 // One view of a resident, and the days on which a move is undone in it.
@@ -99,7 +199,18 @@ fn View.home_on(self, day: Date) -> AddressId? {
   }
 }
 
+spec fn View.has_move_on(self, day: Date) -> Bool {
+  @believed.has_move_on(day) and @undone?.from != day
+}
+
 fn View.until_next_move(self, from: Date) -> Period {
+  claim result.from == from
+  claim every day: Date {
+    if from < day and result.covers(day) { not @has_move_on(day) }
+  }
+
+  claim if result.until is some(end) { @has_move_on(end) }
+
   period = @believed.until_next_move(from)
   if @undone is some(days) and period.until == days.from {
     Period { from, until: @believed.until_next_move(days.from).until }
@@ -108,18 +219,13 @@ fn View.until_next_move(self, from: Date) -> Period {
   }
 }
 
-// The resident's part in the new move, by the usual rules, with the old one undone in each view
-// that has it. Returns none if they aren't a member.
-fn Beliefs.move_instead(self, move: HouseholdMove, old_move: HouseholdMove?) -> Statement? {
-  var as_read = View { believed: @as_read, undone: none }
-  var now = View { believed: @now, undone: none }
-  if old_move is some(it) {
-    if @as_read.has_move_to(it.to, it.on) { as_read.undone = @as_read.until_next_move(it.on) }
-    now.undone = @undoing(it)?.period
-  }
-
-  for day in [try move.on.plus_days(-1), move.on] {
-    if as_read.home_on(day) != move.leaving and now.home_on(day) != move.leaving { return none }
+// The resident's part in the new move, by the usual rules. Returns none if they aren't a member.
+fn move_in(as_read: View, now: View, new_move: HouseholdMove?) -> Statement? {
+  move = try new_move
+  eve = try move.on.plus_days(-1)
+  if as_read.home_on(eve) != move.leaving and now.home_on(eve) != move.leaving { return none }
+  if as_read.home_on(move.on) != move.leaving and now.home_on(move.on) != move.leaving {
+    return none
   }
 
   until_next = now.until_next_move(move.on)
@@ -128,39 +234,46 @@ fn Beliefs.move_instead(self, move: HouseholdMove, old_move: HouseholdMove?) -> 
   Statement { kind: :move, period, home: move.to, is_cut_short: period != until_next }
 }
 
-// The new move and what it leaves of the undoing, in date order. If they overlap, they end
-// together.
-fn followed_by(take undoing: Statement, take moving: Statement?) -> List<Statement> {
-  move = take moving else return [undoing]
-  (undone, on) = (undoing.period, move.period.from)
-  if move.period.covers(undone.from) {
-    [move]
-  } else if undone.covers(on) {
-    [
-      Statement { ..undoing, period: Period { from: undone.from, until: on }, spared_moves: [] },
-      move,
-    ]
-  } else if on < undone.from {
-    [move, undoing]
-  } else {
-    [undoing, move]
+fn is_reported_again(
+  state: State,
+  resident: Str,
+  on: Date,
+  read_revision: Int,
+  revision: Int,
+) -> Bool {
+  claim result == meaning.is_unread_move(state, resident, on, read_revision, revision)
+
+  register.is_edited_after(state, resident, read_revision)
+    and register.unread_moves(state, resident, read_revision, revision).has(on)
+}
+
+fn spare(edit statement: Statement?, move: HouseholdMove) {
+  if edit statement is some(it) and it.period.covers(move.on) and it.home == move.to {
+    it.spared_moves.push(move.on)
   }
 }
 
-// Someone may have reported a member's move again since the clerk read. If the statement agrees
-// about that day, no registrar will see it, so it has to leave that move standing.
-fn sparing_unread(
-  take statement: Statement,
-  state: State,
-  member: Str,
-  move: HouseholdMove,
-  read_revision: Int,
-  revision: Int,
-) -> Statement {
-  is_spared = statement.period.covers(move.on)
-    and statement.home == move.to
-    and register.is_edited_after(state, member, read_revision)
-    and register.unread_moves(state, member, read_revision, revision).has(move.on)
-  if is_spared { statement.spared_moves.push(move.on) }
-  statement
+// The new move and what it leaves of the undoing. If the two overlap, they end together.
+fn in_date_order(undoing: Statement?, moving: Statement?) -> List<Statement> {
+  match (undoing, moving) {
+    (none, none) => []
+    (some(only), none) | (none, some(only)) => [only]
+    (some(undo), some(move)) => if move.period.covers(undo.period.from) {
+      [move]
+    } else if undo.period.covers(move.period.from) {
+      [cut_at(undo, move.period.from), move]
+    } else if move.period.from < undo.period.from {
+      [move, undo]
+    } else {
+      [undo, move]
+    }
+  }
+}
+
+fn cut_at(statement: Statement, end: Date) -> Statement {
+  Statement {
+    ..statement,
+    period: Period { from: statement.period.from, until: end },
+    spared_moves: statement.spared_moves.filter(day => day < end),
+  }
 }

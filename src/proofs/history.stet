@@ -38,7 +38,7 @@ pub proof fn final_occupants_stay(
   }
 }
 
-proof fn final_viewpoint_stays(before: State, after: State, as_of: AsOf) {
+pub proof fn final_viewpoint_stays(before: State, after: State, as_of: AsOf) {
   require before.is_valid(), after.continues(before)
   claim if as_of.viewpoint(before) returns seen {
     if seen.is_final {

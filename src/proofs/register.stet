@@ -11,6 +11,23 @@ pub proof fn past_beliefs_stay(before: State, after: State, resident: Text, revi
   same_members_sorted(was, now, (a, b) => a.0 < b.0)
 }
 
+pub proof fn past_day_stays(before: State, after: State, resident: Text, day: Date, revision: Int) {
+  require after.continues(before), revision <= before.revision
+  claim meaning.moved_on(after, resident, day, revision)
+    == meaning.moved_on(before, resident, day, revision)
+  claim every address: AddressId {
+    lived_at(after, resident, address, day, revision)
+      == lived_at(before, resident, address, day, revision)
+  }
+
+  was = meaning.rows_through(before, resident, revision)
+  now = meaning.rows_through(after, resident, revision)
+  same_members_sorted(was, now, (a, b) => a.0 < b.0)
+  prove every key: StatementKey {
+    is_last_word(after, key, day, revision) == is_last_word(before, key, day, revision)
+  }
+}
+
 pub proof fn unedited_beliefs_stay(state: State, resident: Str, earlier: Int, later: Int) {
   require earlier <= later,
     every key: StatementKey {
@@ -74,4 +91,112 @@ pub proof fn only_planned_days_change(before: State, after: State, plan: Plan) {
       }
     }
   }
+
+  if before.is_valid() {
+    prove every resident: ResidentId {
+      every day: Date {
+        every address: AddressId {
+          lives_at(after, resident, address, day)
+            == if plan.statement_about(resident, day) is some(statement) {
+              statement.home == address
+            } else {
+              lives_at(before, resident, address, day)
+            }
+        }
+      }
+    } by {
+      one_day_after(before, after, plan, resident, day, address)
+    }
+  }
+}
+
+proof fn one_day_after(
+  before: State,
+  after: State,
+  plan: Plan,
+  resident: ResidentId,
+  day: Date,
+  address: AddressId,
+) {
+  require before.is_valid(), adds_plan(before, after, plan)
+  claim lives_at(after, resident, address, day)
+    == if plan.statement_about(resident, day) is some(statement) {
+      statement.home == address
+    } else {
+      lives_at(before, resident, address, day)
+    }
+
+  if plan.statements.get(resident) is some(statements)
+      and statements.find_last_where(statement => statement.period.covers(day)) is some(position) {
+    key = (resident, after.revision, position)
+    prove after.statements.row(key) == statements[position]
+    prove is_last_word(after, key, day, after.revision)
+  } else {
+    prove every key: StatementKey {
+      if key.0 == resident { is_about(after, key, day) == is_about(before, key, day) }
+    }
+
+    prove every key: StatementKey {
+      if key.0 == resident {
+        is_last_word(after, key, day, after.revision)
+          == is_last_word(before, key, day, before.revision)
+      }
+    }
+  }
+}
+
+pub proof fn same_home(
+  believed: Timeline,
+  state: State,
+  resident: Str,
+  home: AddressId?,
+  day: Date,
+  revision: Int,
+) {
+  require every address: AddressId {
+    (believed.home_on(day) == address) == lived_at(state, resident, address, day, revision)
+  }
+
+  claim meaning.was_home(state, resident, home, day, revision) == (believed.home_on(day) == home)
+
+  if believed.home_on(day) is some(address) {
+    prove lived_at(state, resident, address, day, revision)
+  }
+
+  if home is some(address) {
+    prove lived_at(state, resident, address, day, revision) == (believed.home_on(day) == address)
+  }
+}
+
+// The resident's statements once a plan is recorded are the earlier ones, and then the plan's.
+pub proof fn statements_after(before: State, after: State, plan: Plan, resident: ResidentId) {
+  require before.is_valid(), adds_plan(before, after, plan)
+  claim meaning.rows_through(after, resident, after.revision).map(row => row.1)
+    == meaning.rows_through(before, resident, before.revision).map(row => row.1)
+      + (plan.statements.get(resident) else [])
+
+  planned = plan.statements.get(resident) else []
+  added = range_list(0, planned.size)
+    .map(position => ((resident, after.revision, position), planned[position]))
+  was = meaning.rows_through(before, resident, before.revision)
+  now = meaning.rows_through(after, resident, after.revision)
+  prove (was + added).strictly_sorted((a, b) => a.0 < b.0)
+  prove every row in was + added { now.has(row) }
+  prove every row in now {
+    if row.0.1 == after.revision { added[row.0.2] == row } else { was.has(row) }
+  }
+
+  same_members_sorted(now, was + added, (a, b) => a.0 < b.0)
+}
+
+pub proof fn past_versions_stay(before: State, after: State, id: Int, revision: Int) {
+  require after.continues(before), revision <= before.revision
+  claim versions_through(after, id, revision) == versions_through(before, id, revision)
+  claim meaning.version_at(after, id, revision) == meaning.version_at(before, id, revision)
+
+  same_members_sorted(
+    versions_through(before, id, revision),
+    versions_through(after, id, revision),
+    (a, b) => a < b,
+  )
 }

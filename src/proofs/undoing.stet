@@ -1,0 +1,205 @@
+// What undoing a household move must never do, and then the steps that show `undo_for` to be right.
+part of planning
+
+// An amendment or a withdrawal never disturbs anyone's other moves. Each keeps its date and its
+// destination, unless it's on the new moving day.
+pub proof fn other_moves_stand(
+  before: State,
+  after: State,
+  proposal: Proposal,
+  plan: Plan,
+  read_revision: Int,
+  resident: ResidentId,
+  day: Date,
+) {
+  require before.is_valid(),
+    is_plan_for(plan, before, proposal, read_revision, before.revision),
+    register.adds_plan(before, after, plan)
+  require (proposal is :withdrawal(withdrawal)
+      and latest(before, withdrawal.household_move)?.move.on != day)
+    or (proposal is :amendment(amendment)
+      and latest(before, amendment.household_move)?.move.on != day
+      and amendment.on != day)
+  require moved_on(before, resident, day, before.revision)
+  claim moved_on(after, resident, day, after.revision)
+  claim every address: AddressId {
+    lives_at(after, resident, address, day) == lives_at(before, resident, address, day)
+  }
+
+  planned = plan.statements.get(resident) else []
+  prove every statement in planned { statement.passes_by(day) } by {
+    if plan.statements.has(resident)
+        and proposal is :withdrawal(withdrawal)
+        and latest(before, withdrawal.household_move) is some(was) {
+      other_move_is_passed(
+        subject(before, resident, was, none, read_revision, before.revision),
+        planned,
+        day,
+      )
+    }
+
+    if plan.statements.has(resident)
+        and proposal is :amendment(amendment)
+        and latest(before, amendment.household_move) is some(was) {
+      move = amendment.applied_to(was.move)
+      other_move_is_passed(
+        subject(before, resident, was, move, read_revision, before.revision),
+        planned,
+        day,
+      )
+    }
+  }
+
+  register.only_planned_days_change(before, after, plan)
+  register.statements_after(before, after, plan, resident)
+  earlier = meaning.rows_through(before, resident, before.revision).map(row => row.1)
+  timeline.passed_move_stays(earlier, planned, day)
+}
+
+proof fn other_move_is_passed(who: Subject, statements: [Statement], day: Date) {
+  require who.is_told_by(statements), moved_on(who.state, who.resident, day, who.revision)
+  require who.old_move?.on != day, who.new_move?.on != day
+  claim every statement in statements { statement.passes_by(day) }
+
+  prove who.has_other_move_on(day) and not who.is_undone_on(day) and not who.is_moved_on(day)
+  prove every statement in statements { statement.period.covers(statement.period.from) }
+}
+
+// An amendment or a withdrawal reaches all of the move's old and new members, and nobody else.
+pub proof fn just_members_are_reached(
+  state: State,
+  proposal: Proposal,
+  plan: Plan,
+  was: Version,
+  read_revision: Int,
+  resident: ResidentId,
+) {
+  require is_plan_for(plan, state, proposal, read_revision, state.revision)
+  require (proposal is :withdrawal(withdrawal) and latest(state, withdrawal.household_move) == was)
+    or (proposal is :amendment(amendment) and latest(state, amendment.household_move) == was)
+  claim plan.statements.has(resident)
+    == (plan.version is some(version)
+      and (meaning.is_member(state, was, resident, state.revision) or version.taken.has(resident)))
+}
+
+spec fn Subject.is_read_as(self, believed: Timeline) -> Bool {
+  was_believed(believed, @state, @resident, @revision)
+}
+
+// Whether the period runs from its first day right up to the next move, and no further.
+spec fn Subject.is_whole_run(self, period: Period) -> Bool {
+  (every day: Date {
+    if period.from < day and period.covers(day) {
+      not @has_other_move_on(day) and not @as_read().has_other_move_on(day)
+    }
+  })
+    and if period.until is some(end) {
+      @has_other_move_on(end) or @as_read().has_other_move_on(end)
+    } else {
+      true
+    }
+}
+
+proof fn covers_its_run(who: Subject, period: Period) {
+  require who.is_whole_run(period)
+  claim every day: Date { period.covers(day) == who.runs_to(period.from, day) }
+}
+
+spec fn Subject.is_bare(self, statement: Statement) -> Bool {
+  every day: Date {
+    statement.vouches_for_move_on(day) == @begins_or_stops(statement, day)
+  }
+}
+
+spec fn Subject.is_undone_by(self, undoing: Statement?) -> Bool {
+  (undoing is not none) == @is_member()
+    and if undoing is some(it) { @is_undoing(it) and @is_whole_run(it.period) } else { true }
+}
+
+spec fn Subject.is_moved_by(self, moving: Statement?) -> Bool {
+  (moving is not none) == @is_taken()
+    and if moving is some(it) { @is_new_move(it) and @is_whole_run(it.period) } else { true }
+}
+
+spec fn Subject.undoes_by(self, undoing: Statement?) -> Bool {
+  @is_undone_by(undoing) and if undoing is some(it) { @leaves_right_moves(it) } else { true }
+}
+
+spec fn Subject.moves_by(self, moving: Statement?) -> Bool {
+  @is_moved_by(moving) and if moving is some(it) { @leaves_right_moves(it) } else { true }
+}
+
+proof fn membership_is_read(who: Subject, believed: Timeline) {
+  require who.is_read_as(believed)
+  claim who.is_member()
+    == (who.old_move is some(move)
+      and believed.has_move_on(move.on)
+      and believed.home_on(move.on) == move.to)
+  claim if who.old_move is some(move) {
+    every address: AddressId {
+      (believed.home_before(move.on) == address)
+        == meaning.lived_before(who.state, who.resident, address, move.on, who.revision)
+    }
+  }
+
+  if who.old_move is some(move) {
+    register.same_home(believed, who.state, who.resident, move.to, move.on, who.revision)
+    timeline.home_on_the_eve(believed, move.on)
+  }
+}
+
+proof fn undoing_is_right(who: Subject, beliefs: Beliefs, undoing: Statement?) {
+  require who.is_read_as(beliefs.now), who.as_read().is_read_as(beliefs.as_read)
+  require undoing == beliefs.undoing(who.old_move)
+  claim who.is_undone_by(undoing)
+  claim if undoing is some(it) { who.is_bare(it) }
+
+  membership_is_read(who, beliefs.now)
+}
+
+// Whether the view is the resident's history, with the old move undone.
+spec fn Subject.is_shown_by(self, view: View) -> Bool {
+  (every day: Date { view.has_move_on(day) == @has_other_move_on(day) }) and every day: Date {
+    every address: AddressId {
+      (view.home_on(day) == address) == @would_live_at(address, day)
+    }
+  }
+}
+
+proof fn view_is_right(who: Subject, view: View) {
+  require who.is_read_as(view.believed), (view.undone is not none) == who.is_member()
+  require if view.undone is some(days) { who.old_move?.on == days.from and who.is_whole_run(days) }
+  claim who.is_shown_by(view)
+
+  membership_is_read(who, view.believed)
+  if view.undone is some(days) { covers_its_run(who, days) }
+}
+
+proof fn clerks_view_is_right(who: Subject, view: View) {
+  require who.as_read().is_read_as(view.believed),
+    view.undone == days_of(who.old_move, view.believed)
+  claim who.as_read().is_shown_by(view)
+
+  membership_is_read(who.as_read(), view.believed)
+  view_is_right(who.as_read(), view)
+}
+
+proof fn moving_is_right(who: Subject, as_read: View, now: View, moving: Statement?) {
+  require who.is_shown_by(now), who.as_read().is_shown_by(as_read)
+  require moving == move_in(as_read, now, who.new_move)
+  claim who.is_moved_by(moving)
+  claim if moving is some(it) { who.is_bare(it) }
+}
+
+proof fn statements_are_right(
+  who: Subject,
+  undoing: Statement?,
+  moving: Statement?,
+  statements: [Statement],
+) {
+  require who.undoes_by(undoing), who.moves_by(moving), statements == in_date_order(undoing, moving)
+  claim who.is_told_by(statements)
+
+  if undoing is some(it) { covers_its_run(who, it.period) }
+  if moving is some(it) { covers_its_run(who, it.period) }
+}
