@@ -131,6 +131,8 @@ pub proof fn past_roll_call_stays(before: State, after: State, version: Version,
   }
 
   prove members_of(after, version, revision) == members_of(before, version, revision)
+
+  // Besides its members, a roll call only reads who lived there on those two days.
   register.past_occupants_stay(before, after, move.leaving, move.on, revision)
   if move.on.plus_days(-1) is some(eve) {
     register.past_occupants_stay(before, after, move.leaving, eve, revision)

@@ -161,7 +161,6 @@ fn undo_for(
     spare(edit moving, it)
   }
 
-  prove who.undoes_by(undoing) and who.moves_by(moving)
   statements = in_date_order(undoing, moving)
   proof statements_are_right(who, undoing, moving, statements)
   statements

@@ -129,19 +129,7 @@ proof fn one_day_after(
   if plan.statements.get(resident) is some(statements)
       and statements.find_last_where(statement => statement.period.covers(day)) is some(position) {
     key = (resident, after.revision, position)
-    prove after.statements.row(key) == statements[position]
     prove is_last_word(after, key, day, after.revision)
-  } else {
-    prove every key: StatementKey {
-      if key.0 == resident { is_about(after, key, day) == is_about(before, key, day) }
-    }
-
-    prove every key: StatementKey {
-      if key.0 == resident {
-        is_last_word(after, key, day, after.revision)
-          == is_last_word(before, key, day, before.revision)
-      }
-    }
   }
 }
 

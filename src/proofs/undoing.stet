@@ -62,7 +62,6 @@ proof fn other_move_is_passed(who: Subject, statements: [Statement], day: Date) 
   claim every statement in statements { statement.passes_by(day) }
 
   prove who.has_other_move_on(day) and not who.is_undone_on(day) and not who.is_moved_on(day)
-  prove every statement in statements { statement.period.covers(statement.period.from) }
 }
 
 // An amendment or a withdrawal reaches all of the move's old and new members, and nobody else.
@@ -172,7 +171,6 @@ proof fn view_is_right(who: Subject, view: View) {
   claim who.is_shown_by(view)
 
   membership_is_read(who, view.believed)
-  if view.undone is some(days) { covers_its_run(who, days) }
 }
 
 proof fn clerks_view_is_right(who: Subject, view: View) {
