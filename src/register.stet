@@ -402,9 +402,10 @@ fn disputes_about(
 ) -> List<Dispute> {
   claim result.is_empty() == not contradicts(state, resident, statement, read_revision)
 
-  believed = timeline_at(state, resident, state.revision)
   unread = entries_after(state, resident, read_revision)
+  if unread.is_empty() { return [] }
 
+  believed = timeline_at(state, resident, state.revision)
   prove every day: Date {
     is_believed(state, resident, statement.home, day) == (believed.home_on(day) == statement.home)
   } by {
