@@ -127,6 +127,7 @@ spec fn concerns(state: State, case: Case, resident: ResidentId, revision: Int) 
 fn accept(edit state: State, tx: Tx, id: Str, case: Case, read_by_registrar: Int) -> Int {
   claim before register.record(current, _, planned, checked_from, _) {
     checked_from == read_by_registrar
+      and not planning.is_outdated(current, case.proposal, case.read_revision)
       and planning.is_plan_for(
         planned, current, case.proposal, case.read_revision, current.revision,
       )

@@ -114,6 +114,7 @@ fn record_or_refer(
 ) -> Response {
   claim before register.record(current, _, planned, checked_from, _) {
     checked_from == read_revision
+      and not planning.is_outdated(current, proposal, read_revision)
       and planning.is_plan_for(planned, current, proposal, read_revision, current.revision)
   }
 

@@ -30,5 +30,9 @@ pub data Amendment { household_move: Int, on: Date, to: AddressId?, staying: Lis
 pub Amendment is Json { writes_null = true }
 
 pub fn Amendment.applied_to(self, old_move: HouseholdMove) -> HouseholdMove {
+  claim result.leaving == old_move.leaving
+    and (result.on, result.to) == (@on, @to)
+    and result.staying == @staying
+
   HouseholdMove { leaving: old_move.leaving, on: @on, to: @to, staying: @staying }
 }

@@ -8,6 +8,7 @@ pub proof fn other_moves_stand(
   after: State,
   proposal: Proposal,
   plan: Plan,
+  was: Version,
   read_revision: Int,
   resident: ResidentId,
   day: Date,
@@ -15,11 +16,11 @@ pub proof fn other_moves_stand(
   require before.is_valid(),
     is_plan_for(plan, before, proposal, read_revision, before.revision),
     register.adds_plan(before, after, plan)
-  require (proposal is :withdrawal(withdrawal)
-      and latest(before, withdrawal.household_move)?.move.on != day)
+  require (proposal is :withdrawal(withdrawal) and latest(before, withdrawal.household_move) == was)
     or (proposal is :amendment(amendment)
-      and latest(before, amendment.household_move)?.move.on != day
+      and latest(before, amendment.household_move) == was
       and amendment.on != day)
+  require day != was.move.on or not meaning.is_member(before, was, resident, before.revision)
   require moved_on(before, resident, day, before.revision)
   claim moved_on(after, resident, day, after.revision)
   claim every address: AddressId {
@@ -28,20 +29,13 @@ pub proof fn other_moves_stand(
 
   planned = plan.statements.get(resident) else []
   prove every statement in planned { statement.passes_by(day) } by {
-    if plan.statements.has(resident)
-        and proposal is :withdrawal(withdrawal)
-        and latest(before, withdrawal.household_move) is some(was) {
-      other_move_is_passed(
-        subject(before, resident, was, none, read_revision, before.revision),
-        planned,
-        day,
-      )
-    }
+    if plan.statements.has(resident) {
+      move = if proposal is :amendment(amendment) {
+        some(amendment.applied_to(was.move))
+      } else {
+        none
+      }
 
-    if plan.statements.has(resident)
-        and proposal is :amendment(amendment)
-        and latest(before, amendment.household_move) is some(was) {
-      move = amendment.applied_to(was.move)
       other_move_is_passed(
         subject(before, resident, was, move, read_revision, before.revision),
         planned,
@@ -57,11 +51,10 @@ pub proof fn other_moves_stand(
 }
 
 proof fn other_move_is_passed(who: Subject, statements: [Statement], day: Date) {
-  require who.is_told_by(statements), moved_on(who.state, who.resident, day, who.revision)
-  require who.old_move?.on != day, who.new_move?.on != day
+  require who.is_told_by(statements), who.has_other_move_on(day), who.new_move?.on != day
   claim every statement in statements { statement.passes_by(day) }
 
-  prove who.has_other_move_on(day) and not who.is_undone_on(day) and not who.is_moved_on(day)
+  prove not who.is_undone_on(day) and not who.is_moved_on(day)
 }
 
 // An amendment or a withdrawal reaches all of the move's old and new members, and nobody else.
