@@ -35,7 +35,7 @@ Each has the answer that the program gives today.
 - Someone whom a household move took is a member whenever they have a recorded move to its `to` on its day, whichever edit last recorded that.
 - In a resident's edits, days that were undone have the kind `correction`, and those of an amendment's new move have `move`.
 - An amendment or a withdrawal that makes no sense gets its 400 or 404 before `move_changed`, which comes before `nobody_to_move` and `stale_revision`.
-- An open case changes nothing, and blocks no other edit. If it's accepted, its members and dates are worked out again, and it counts as known from then.
+- An open case changes nothing, and blocks no other edit. If it's accepted, its members, its dates and the addresses that it would go back to are worked out again, and it counts as known from then.
 - An open case's `disputes` are as of now, and may be none. They list each edit that its clerk hadn't read and that covers a day which accepting would change, even one that has since been replaced. A decided case shows those that it was opened with.
 - Accepting a case gets 409 `stale_revision` if it would overwrite an edit that the registrar hasn't read, or move someone who wasn't in its `would_cover` at the revision that they read.
 - Dates may be in the future. `known_on` for a day that isn't over gives the latest belief, which isn't final.
@@ -46,5 +46,5 @@ Each has the answer that the program gives today.
 - A query's unknown fields are ignored, so a misspelled `known_on` gets the latest belief, which isn't final. A `cursor` that can't be read gets the first page.
 - Residents and addresses can't be renamed or removed. Searches match a whole name, ignoring case and spacing. Two residents may share a name, but a municipality has each address once.
 - The staff file is read at the start, and a role other than 1 or 2 can only read.
-- A clerk has no quota. An edit that repeats what's believed is saved again, and a case saves a dispute for each unread edit. Once the people who were ever at an address have about a million edits between them, a household move from it gets 422 `over_cpu`, and they have to be moved one by one.
-- A name has at most 500 bytes, and a request's body at most 64 KiB.
+- A clerk has no quota. An edit that repeats what's believed is saved again, and a case saves a dispute for each unread edit. Once the people who were ever at an address have about a million edits between them, a household move from it gets 422 `over_cpu`, and they have to be moved one by one. An amendment can get that sooner, from a household of about 50,000.
+- A name has at most 500 bytes, and a request's body at most 64 KiB, which is room for about 1,800 residents in `staying`.
