@@ -3,8 +3,8 @@
 ## Open questions
 Each has the answer that the program gives today.
 
-- **Should an amendment or a withdrawal remove a move that someone has reported again since its clerk read?** The ticket says that each member loses the move, but rule 5 forbids undoing an unread edit's. If that day's address would change, it goes to a registrar. If it wouldn't, as when the household moves to the same place sooner, it gets 201 and that member keeps the move.
-- **Who is `staying` in a withdrawn household move?** Just those whom the version before named. A withdrawal counts as taking nobody, so the former members aren't listed. They can be read at an earlier `revision`.
+- **Should a corrected name also show in answers about what was believed earlier?** The ticket says that the resident goes by it among an address's residents, but rule 2 says that an earlier belief never changes. So a `revision` or a `known_on` from before the correction still gives the old spelling, with the same id. Any other question gives the new one, whatever its `on` date.
+- **Should a name be correctable while the clock is ahead?** The ticket names no such refusal, but the correction would count as known on a day before it arrived, against rules 2 and 9. So it gets 503 `clock_ahead`, like any other edit.
 
 ## Rules that must always hold
 1. Nobody has two home addresses on the same day.
@@ -18,6 +18,8 @@ Each has the answer that the program gives today.
 9. A closed day is never reopened, and no day is closed by a jump of more than 31 days that nobody confirmed. While the clock is that far ahead, no edit or ruling is saved.
 10. An amendment or a withdrawal is one revision. It reaches all of the household move's old and new members or none, and nobody else.
 11. An amendment or a withdrawal never disturbs a member's other moves. Each keeps its date and destination, unless it's on the new moving day.
+12. Correcting a name changes nobody else's name, and nobody's id, periods or moves.
+13. A clerk never replaces a name other than the one that they say they saw.
 
 ## Other rules
 - A household is everyone at one address. Nobody keeps a list of who belongs to it, and a clerk names any lodger who stays behind.
@@ -32,6 +34,8 @@ Each has the answer that the program gives today.
 - A household's members are those who lived at the address on the day before the move, either as the clerk read it or as the register believes when it records the move. That leaves out anyone who's `staying`, and anyone who's elsewhere on the moving day in both views. Open cases and rulings go by the same members. Other edits never amend a recorded household move.
 - A household move with no members gets 409 `nobody_to_move`, and so does an amendment whose new move would take nobody. A withdrawal with no members is recorded.
 - Undoing a household move goes by its members, and their addresses of the day before, as the register believes them when it records the edit. Someone who has stopped being a member since the clerk read is left alone, unless an amendment's new move takes them.
+- A member keeps a move that someone has reported again since the clerk of an amendment or a withdrawal read. If undoing would change that day's address, the edit goes to a registrar. If it wouldn't, as when the household moves to the same place sooner, it gets 201 and that member's move stands.
+- A withdrawn household move's `staying` has just those whom the version before named. Its former members can be read at an earlier `revision`.
 - Someone whom a household move took is a member whenever they have a recorded move to its `to` on its day, whichever edit last recorded that.
 - In a resident's edits, days that were undone have the kind `correction`, and those of an amendment's new move have `move`.
 - An amendment or a withdrawal that makes no sense gets its 400 or 404 before `move_changed`, which comes before `nobody_to_move` and `stale_revision`.
@@ -44,7 +48,10 @@ Each has the answer that the program gives today.
 - Only a request that would have succeeded gets `clock_ahead`, which includes an edit that would open a case and a ruling that rejects one. Any other refusal comes first.
 - `CONFIRM_DATE` counts only at the start, so it doesn't confirm a date that the clock reaches later. An empty one is the same as none.
 - A query's unknown fields are ignored, so a misspelled `known_on` gets the latest belief, which isn't final. A `cursor` that can't be read gets the first page.
-- Residents and addresses can't be renamed or removed. Searches match a whole name, ignoring case and spacing. Two residents may share a name, but a municipality has each address once.
+- A name's correction takes the next revision, but covers no days. So it contradicts no edit, and isn't among the resident's edits. Sending the current name as both fields adds no revision, and gets 200 even while the clock is ahead.
+- A name's correction gets its 400 before 404, and 404 before `name_changed`. A `was` that couldn't be a name, such as a blank one, gets `name_changed`. Only the current name counts, even if it has been changed and changed back since the clerk saw it.
+- Someone whose name is corrected while a client pages through the residents may be listed twice, or missed.
+- Addresses can't be renamed, and no resident or address can be removed. Searches match only current names. They match a whole name, ignoring case and spacing. Two residents may share a name, but a municipality has each address once.
 - The staff file is read at the start, and a role other than 1 or 2 can only read.
 - A clerk has no quota. An edit that repeats what's believed is saved again, and a case saves a dispute for each unread edit. Once the people who were ever at an address have about a million edits between them, a household move from it gets 422 `over_cpu`, and they have to be moved one by one. An amendment can get that sooner, from a household of about 50,000.
 - A name has at most 500 bytes, and a request's body at most 64 KiB, which is room for about 1,800 residents in `staying`.
