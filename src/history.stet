@@ -6,6 +6,7 @@ import json { Json }
 import time { Date }
 import server/http { Request, SignedIn }
 import server/verbs { Verbs }
+import ./naming
 import ./pages { Page, PageSize }
 import ./register
 import ./state { database, ResidentId, State }
@@ -111,19 +112,20 @@ fn occupants_as_of(state: State, address: Str, day: Date, as_of: AsOf) -> Occupa
 
   if not state.addresses.has(address) { fail error.not_found() }
   Viewpoint { revision, is_final } = as_of.viewpoint(state)
-  residents = with_names(state, register.occupants(state, address, day, revision))
+  residents = with_names(state, register.occupants(state, address, day, revision), revision)
   Occupants { revision, is_final, residents }
 }
 
-fn with_names(state: State, ids: [ResidentId]) -> List<ResidentView> {
+fn with_names(state: State, ids: [ResidentId], revision: Int) -> List<ResidentView> {
   claim result.size == ids.size
   claim every i, view in result {
-    ids.get(i) == view.id and state.residents.row(view.id) is some(row) and row.name == view.name
+    ids.get(i) == view.id and naming.name_at(state, view.id, revision) == view.name
   }
 
   ids.map(id => {
-    row = state.residents.get(id) else panic("only a registered resident has statements")
-    ResidentView { id, name: row.name }
+    name =
+      naming.name_at(state, id, revision) else panic("only a registered resident has statements")
+    ResidentView { id, name }
   })
 }
 

@@ -346,15 +346,7 @@ pub fn record(
   disputes = disputes_with(state, plan, read_revision)
   if not disputes.is_empty() { return :disputed(disputes) }
 
-  close_past_days(edit state, tx.now)
-  state.revision += 1
-  state.revisions.insert(state.revision, Revision {
-    day: state.today,
-    at: tx.now,
-    by: tx.user_id,
-    case,
-  })
-
+  add_revision(edit state, tx, case)
   if plan.version is some(version) { state.versions.insert(state.revision, version) }
   for resident, statements in plan.statements {
     invariant every key: StatementKey {
@@ -376,6 +368,18 @@ pub fn record(
   prove adds_plan(old state, state, plan)
   proof only_planned_days_change(old state, state, plan)
   :recorded(state.revision)
+}
+
+// Starts the next revision, with nothing in it yet.
+pub fn add_revision(edit state: State, tx: Tx, case: Text? = none) {
+  close_past_days(edit state, tx.now)
+  state.revision += 1
+  state.revisions.insert(state.revision, Revision {
+    day: state.today,
+    at: tx.now,
+    by: tx.user_id,
+    case,
+  })
 }
 
 // Where the plan contradicts an edit that was recorded after `read_revision`.

@@ -100,6 +100,9 @@ CaseIndexes is store.Indexes<Text, Case> {
 
 pub data State {
   residents: Table<ResidentId, Resident, InMemory, ResidentIndexes> = Table(),
+
+  // The name that a resident had until this revision corrected it.
+  former_names: Table<(ResidentId, Int), Name> = Table(),
   addresses: Table<AddressId, Address, InMemory, AddressIndexes> = Table(),
   revision: Int = 0,  // the latest
   revisions: Table<Int, Revision, InMemory, RevisionIndexes> = Table(),
@@ -190,6 +193,7 @@ pub State is saved_state.Stored {
     // A new table won't compile until it's listed here.
     State {
       residents,
+      former_names,
       addresses,
       revision,
       revisions,
@@ -200,10 +204,24 @@ pub State is saved_state.Stored {
       confirmed_date,
     } = after
 
-    names_stay = residents.all_old_rows(before.residents, _ => false)
+    registered_stays = residents.all_changes(before.residents, (_, _, now) => now is not none)
       and addresses.all_old_rows(before.addresses, _ => false)
-    kept_names_stay = tx.keeps_rule("what's registered stays as it is", names_stay)
-    proved require kept_names_stay
+    kept_registered_stays =
+      tx.keeps_rule("no resident is removed, and no address changes", registered_stays)
+    proved require kept_registered_stays
+
+    past_names_stay = residents.all_changes(before.residents, (id, was, _) => {
+      was is none or (before.revision < revision and former_names.get((id, revision)) == was?.name)
+    })
+      and former_names.all_changes(before.former_names, ((id, number), was, now) => {
+        was is none
+          and before.revision < number <= revision
+          and now == before.residents.get(id)?.name
+      })
+
+    kept_past_names_stay =
+      tx.keeps_rule("a name changes only by a revision that keeps the old one", past_names_stay)
+    proved require kept_past_names_stay
 
     past_stays = before.revision <= revision
       and revisions.all_changes(before.revisions, (number, was, _) => {

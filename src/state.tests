@@ -2,6 +2,7 @@
 // would notice if a rule were weakened or removed.
 import time { Date }
 import ./access { clerk_role, registrar_role }
+import ./naming
 import ./period { Period }
 import ./proposal { Correction, HouseholdMove }
 import ./register
@@ -53,6 +54,7 @@ fn broken_by(change: fn(edit State), role: Int = registrar_role, at: Moment = no
   before.cases.insert("open", open_case)
   before.cases.insert("decided", decided_case)
   record_move(edit before)
+  before.former_names.insert(("mia", 1), "Mai")
 
   var after = copy before, tx = saved_state.fake_tx("ann", at, role)
   change(edit after)
@@ -60,10 +62,33 @@ fn broken_by(change: fn(edit State), role: Int = registrar_role, at: Moment = no
   tx.broken_rule.map(rule => "{rule.text()}")
 }
 
-test "what's registered stays as it is" {
-  rule = "what's registered stays as it is"
-  expect broken_by(state => state.residents.put("mia", Resident { name: "Pia" })) == rule
+test "no resident is removed, and no address changes" {
+  rule = "no resident is removed, and no address changes"
+  oak = Address { municipality: "Northby", line: "Oak" }
+  expect broken_by(state => state.residents.remove("mia")) == rule
+  expect broken_by(state => state.addresses.put("elm", oak)) == rule
   expect broken_by(state => state.addresses.remove("elm")) == rule
+}
+
+fn correct_name(edit state: State) {
+  naming.correct(edit state, saved_state.fake_tx("ann", now), "mia", was: "Mia", name: "Pia")
+}
+
+test "a name changes only by a revision that keeps the old one" {
+  rule = "a name changes only by a revision that keeps the old one"
+  expect broken_by(state => correct_name(edit state), clerk_role) is none
+  expect broken_by(state => state.residents.put("mia", Resident { name: "Pia" })) == rule
+  expect broken_by(state => state.former_names.remove(("mia", 1))) == rule
+  expect broken_by(state => state.former_names.put(("mia", each(0..=2)), "Mia")) == rule
+  expect rule == broken_by(state => {
+    correct_name(edit state)
+    state.former_names.remove(("mia", 2))
+  })
+
+  expect rule == broken_by(state => {
+    record_move(edit state)
+    state.former_names.insert(("mia", 2), "Pia")
+  })
 }
 
 test "a past revision never changes" {
@@ -124,6 +149,7 @@ test "no edit or ruling is saved while the clock is ahead" {
   expect broken_by(state => state.residents.insert("pia", Resident { name: "Pia" }), at: far)
     is none
   expect broken_by(state => record_move(edit state), clerk_role, far) == rule
+  expect broken_by(state => correct_name(edit state), clerk_role, far) == rule
   expect broken_by(state => state.cases.insert("new", open_case), at: far) == rule
   expect broken_by(state => state.cases.put("open", decided_case), at: far) == rule
 }
@@ -139,6 +165,7 @@ test "only a clerk's edit or an accepted case adds a revision" {
   expect broken_by(state => accept(edit state)) is none
   for role in [0, registrar_role, 3] {
     expect broken_by(state => record_move(edit state), role) == rule
+    expect broken_by(state => correct_name(edit state), role) == rule
   }
 
   for case in ["open", "decided", "unknown"] {
