@@ -78,6 +78,7 @@ A period runs from `from` up to but not including `until`. A null `until` has no
 | POST | Who | Body |
 |-|-|-|
 | `/residents` | clerk | `name` |
+| `/residents/:id/name` | clerk | `name`, the right one, and `was`, the one that the clerk saw |
 | `/addresses` | clerk | `municipality`, `line` |
 | `/residents/:id/moves` | clerk | `on`, `to`, `read_revision` |
 | `/residents/:id/corrections` | clerk | `from`, `until`, `address`, `read_revision` |

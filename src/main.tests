@@ -5,7 +5,7 @@ import server/request_search
 import server/scenarios { anonymous }
 import ./family { Family, amend, shown, withdraw }
 import ./office {
-  auditor, clerk, correction, history_of, household_move, move, new_address, new_resident,
+  auditor, clerk, correction, history_of, household_move, move, new_address, new_name, new_resident,
   registrar, rule_on, with_server,
 }
 
@@ -69,6 +69,7 @@ test "of an amendment and a withdrawal that arrive together, only one counts" {
 fn set_up(name: Str) -> Customer {
   (resident, elm, oak) = (new_resident(name), new_address("{name} Elm"), new_address("{name} Oak"))
   path = "/residents/{resident}"
+  _ = clerk().post("{path}/name", new_name("{name} Holm", was: name))
   revision = clerk().post("{path}/moves", move("2010-01-01", elm, 0)).int_at("revision")
   lodgers: List<Text> = [new_resident("{name} A"), new_resident("{name} B")]
   to_oak = household_move("2015-01-01", oak, lodgers, revision)

@@ -33,6 +33,12 @@ pub fn new_address(line: Str) -> Text {
   clerk().post("/addresses", body).text_at("id")
 }
 
+pub fn new_name(name: Str, was: Str) -> Text {
+  json.object().put("name", name).put("was", was).finish()
+}
+
+pub fn name_of(resident: Str) -> Text { auditor().get("/residents/{resident}").text_at("name") }
+
 pub fn correction(from: Str, until: Str?, address: Str?, read_revision: Int) -> Text {
   json.object()
     .put("from", from)

@@ -1,16 +1,19 @@
-// Registering residents and finding them.
+// Registering residents, correcting their names and finding them.
 import error
 import json { Json }
 import server/http { Created, Reply, Request, Response, SignedIn }
 import server/verbs { Verbs }
 import ./access { Clerk }
 import ./names { Name }
+import ./naming
 import ./pages { Page, PageSize }
+import ./register { check_clock }
 import ./state { database, Resident }
 import ./views { ResidentView }
 
 pub fn add_routes(edit router: http.Router<Text>) {
   router.write("POST /residents", register)
+  router.write("POST /residents/:id/name", correct_name)
   router.read("GET /residents", list)
   router.read("GET /residents/:id", show)
 }
@@ -22,6 +25,17 @@ fn register(clerk: Clerk, request: Request, new: NewResident) -> Response {
     id = tx.new_id()
     state.residents.insert(id, Resident { name: new.name })
     Created(ResidentView { id, name: new.name }).respond()
+  })
+}
+
+data NewName is Json { name: Name, was: Text }
+
+fn correct_name(clerk: Clerk, request: Request, id: Str, new: NewName) -> Response {
+  database.write(request, clerk.caller, (state, tx) => {
+    access.check_clerk(tx.role)  // The proof of `State.rules` sees only this change.
+    naming.correct(edit state, tx, id, new.was, new.name)
+    if new.name != new.was { check_clock(state, tx.now) }  // Otherwise nothing is saved.
+    http.json_of(200, ResidentView { id, name: new.name })
   })
 }
 
