@@ -9,11 +9,14 @@ import ./model {
   next_world, spans_of,
 }
 import ./office {
-  auditor, clerk, correction, household_move, move, new_address, new_resident, rule_on, with_server,
+  auditor, clerk, correction, household_move, move, new_address, new_name, new_resident, rule_on,
+  with_server,
 }
 
-// A clerk sends an edit, the registrar may decide a case, and then some time may pass.
-data Round { step: Step, unread: Unread, ruling: Ruling?, pause: Pause }
+// A clerk sends an edit, the registrar may decide a case, a clerk may correct a name, and then some
+// time may pass.
+data Round { step: Step, unread: Unread, ruling: Ruling?, renaming: Renaming?, pause: Pause }
+data Renaming { person: Person, like: Person, unread: Unread }
 data Ruling { case: Newest, is_accepted: Bool, unread: Unread }
 type Pause = no_time | overnight | clock_set_back | power_cut | jump(is_confirmed: Bool)
 
@@ -24,6 +27,7 @@ data Audit {
   people: List<Text>,
   places: List<Text>,
   worlds: List<World>,
+  names: List<List<Text>>,  // everyone's, at each revision
   versions: List<Household> = [],
   known_on: List<Int> = [],  // the day of each revision
   cases: List<Case> = [],
@@ -40,6 +44,7 @@ fn Audit.new() -> Audit {
     people: Person.all.map(person => new_resident(person.name)),
     places: Place.all.map(place => new_address(place.name)),
     worlds: [Person.all.map(_ => List.filled(day_count, Cell {}))],
+    names: [Person.all.map(person => "{person.name}")],
   }
 }
 
@@ -67,9 +72,14 @@ fn Audit.apply(
   world = next_world(@worlds, step, spans, read_revision, checked_from) else return :contradicts
   if @is_clock_ahead() { return :clock_ahead }
   if model.version_after(step, target, spans, @worlds.size) is some(it) { @versions.push(it) }
-  @worlds.push(world)
-  @known_on.push(@today())
+  @add_revision(world, @names[@revision()])
   :recorded
+}
+
+fn Audit.add_revision(edit self, take world: World, take names: List<Text>) {
+  @worlds.push(world)
+  @names.push(names)
+  @known_on.push(@today())
 }
 
 fn Audit.post(self, step: Step, household_id: Int, read_revision: Int) -> Reply {
@@ -136,6 +146,22 @@ fn Audit.send_edit(edit self, step: Step, unread: Unread) {
       @cases.push(Case { id: reply.text_at("case"), step, target, read_revision })
     }
     :contradicts | :clock_ahead => expect reply.text_at("error") == "clock_ahead"
+  }
+}
+
+fn Audit.send_renaming(edit self, renaming: Renaming) {
+  (person, name) = (Int(renaming.person), renaming.like.name)
+  was = @names[max(@revision() - renaming.unread, 0)][person]
+  reply = clerk().post("/residents/{@people[person]}/name", new_name(name, was))
+  var names = @names[@revision()]
+  if was != names[person] {
+    expect reply.text_at("error") == "name_changed"
+  } else if name != was and @is_clock_ahead() {
+    expect reply.text_at("error") == "clock_ahead"
+  } else {
+    expect reply.status() == 200
+    names[person] = name
+    if name != was { @add_revision(@worlds[@revision()], names) }
   }
 }
 
@@ -243,7 +269,7 @@ fn Audit.let_time_pass(edit self, pause: Pause) {
   }
 }
 
-data Named { name: Text }
+data Named { id: Text, name: Text }
 data Occupants is Json { revision: Int, is_final: Bool, residents: List<Named> }
 data Stay { from: Date, until: Date?, address: Text }
 data History is Json { periods: List<Stay>, moves: List<Date> }
@@ -257,7 +283,8 @@ fn Audit.expect_beliefs_on(self, known_on: Int) {
       reply = auditor().get("/addresses/{@places[Int(place)]}/residents?on={date_of(day)}&{as_of}")
       answer = json.decode<Occupants>(reply.body)
       there = Person.all.filter(person => world[Int(person)][day].home == place)
-      expect answer.residents.map(it => it.name).sorted() == there.map(it => "{it.name}").sorted()
+      named = there.map(it => Named { id: @people[Int(it)], name: @names[revision][Int(it)] })
+      expect answer.residents == named.sorted_by(it => it.id[..])
       expect answer.revision == revision and answer.is_final == (known_on < @today())
     }
   }
@@ -298,6 +325,7 @@ fn Audit.run(edit self, rounds: [Round]) {
   for round in rounds {
     @send_edit(round.step, round.unread)
     if round.ruling is some(ruling) { @send_ruling(ruling) }
+    if round.renaming is some(renaming) { @send_renaming(renaming) }
     for case in @cases.filter(case => case.is_open) { @expect_case_shown(case) }
     @let_time_pass(round.pause)
   }

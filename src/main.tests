@@ -5,8 +5,8 @@ import server/request_search
 import server/scenarios { anonymous }
 import ./family { Family, amend, shown, withdraw }
 import ./office {
-  auditor, clerk, correction, history_of, household_move, move, new_address, new_name, new_resident,
-  registrar, rule_on, with_server,
+  auditor, clerk, correction, history_of, household_move, move, name_of, new_address, new_name,
+  new_resident, other_clerk, registrar, rule_on, with_server,
 }
 
 with scenarios
@@ -62,6 +62,41 @@ test "of an amendment and a withdrawal that arrive together, only one counts" {
     expect statuses is (201, 409) | (409, 201) and family.revision() == 4
     expect shown(3).status == if statuses.0 == 201 { "standing" } else { "withdrawn" }
     expect history_of(family.mia) == history_of(family.leo)
+  })
+}
+
+test "whatever fails, a name and its revision are saved together, and just once" {
+  with_server(() => {
+    family = Family()
+    sender = clerk().with_header("idempotency-key", "the-name")
+    (path, body) = ("/residents/{family.mia}/name", new_name("Maia", was: "Mia"))
+    reply = simulate(() => sender.post(path, body))
+    is_corrected = family.revision() == 4
+    if reply.end is :status(200) { expect is_corrected }
+    expect name_of(family.mia) == if is_corrected { "Maia" } else { "Mia" }
+
+    expect sender.post(path, body).text_at("name") == "Maia" and family.revision() == 4
+    earlier = auditor().get("/addresses/{family.elm}/residents?on=2010-01-01&revision=1")
+    expect earlier.text_at("residents.0.name") == "Mia"
+  })
+}
+
+test "of two clerks who correct a name at once, one succeeds, and neither stops a move" {
+  with_server(() => {
+    family = Family()
+    path = "/residents/{family.mia}"
+    statuses = simulate(
+      only: [],
+      () => tasks.all(
+        () => clerk().post("{path}/name", new_name("Maia", was: "Mia")).status(),
+        () => other_clerk().post("{path}/name", new_name("Mya", was: "Mia")).status(),
+        () => clerk().post("{path}/moves", move("2021-01-01", family.ash, 3)).status(),
+      ),
+    )
+
+    expect statuses is (200, 409, 201) | (409, 200, 201) and family.revision() == 5
+    expect name_of(family.mia) == if statuses.0 == 200 { "Maia" } else { "Mya" }
+    expect name_of(family.leo) == "Leo"
   })
 }
 
