@@ -10,9 +10,10 @@ import web
 
 const token = "the-token-of-a-test-clerk"
 
-// Both are far more than a real register would see.
+// These are far more than a real register would see.
 const household_size = 5_000
 const history_size = 2_000
+const name_corrections = 2_000
 
 // These make the 20,000 household moves that the list has to work with.
 const household_count = 200
@@ -21,7 +22,8 @@ const moves_per_household = 100
 const clerks_at_once = 20
 
 data Registered is Json { id: Text }
-data Occupants is Json { revision: Int, residents: List<Registered> }
+data Named is Json { name: Text }
+data Occupants is Json { revision: Int, residents: List<Named> }
 data Stay { address: Text }
 data History is Json { periods: List<Stay> }
 
@@ -131,15 +133,32 @@ fn record_long_history(api: web.Client) -> Text {
   id
 }
 
+fn longest_name(number: Int) -> Text { number.zero_pad(500) }
+
+// Returns the resident's address, and the revision of their move there, before any correction.
+fn correct_name_often(api: web.Client) -> (Text, Int) {
+  home = new_address(api, "Yew")
+  body = json.object().put("name", longest_name(0)).finish()
+  id = api.post_json<Registered>("/residents", body).id
+  revision = send_move(api, "/residents/{id}/moves", Date.from_day_number(0), home, 0)
+  for i in 0..name_corrections {
+    correction = json.object().put("name", longest_name(i + 1)).put("was", longest_name(i))
+    _ = api.post_json<Named>("/residents/{id}/name", correction.finish())
+  }
+
+  (home, revision)
+}
+
 fn main() {
   io.save("staff.txt", "ann@northby 1 {token}\n")
   url = settings.url("URL") else panic("URL isn't set")
   api = web.Client { site: web.site(url), auth: web.bearer_from_secret(token, url) }
   var server = start()
-  (hall, mia, _) = tasks.all(
+  (hall, mia, _, (yew, moved_in)) = tasks.all(
     () => move_large_household(api),
     () => record_long_history(api),
     () => record_many_household_moves(api),
+    () => correct_name_often(api),
   )
 
   // It's all really on the disk.
@@ -152,6 +171,10 @@ fn main() {
   if counts != [household_count, household_count * (moves_per_household - 1) + 1] {
     panic("a household move has the wrong status")
   }
+
+  first = api.get_json<Occupants>("/addresses/{yew}/residents?on=2020-01-01&revision={moved_in}")
+  names = (first.residents + occupants(api, yew).residents).map(resident => resident.name)
+  if names != [longest_name(0), longest_name(name_corrections)] { panic("a name is lost") }
 
   if exec.stop(server, :term, 10s) is not :exited(0) { panic("the server didn't stop cleanly") }
 }
