@@ -108,6 +108,7 @@ fn occupants_as_of(state: State, address: Str, day: Date, as_of: AsOf) -> Occupa
     as_of.viewpoint(state) == Viewpoint { revision: result.revision, is_final: result.is_final }
       and result.residents.map(resident => resident.id)
         == register.occupants(state, address, day, result.revision)
+      and every view in result.residents { state.was_called(view.id, view.name, result.revision) }
   }
 
   if not state.addresses.has(address) { fail error.not_found() }
@@ -119,7 +120,7 @@ fn occupants_as_of(state: State, address: Str, day: Date, as_of: AsOf) -> Occupa
 fn with_names(state: State, ids: [ResidentId], revision: Int) -> List<ResidentView> {
   claim result.size == ids.size
   claim every i, view in result {
-    ids.get(i) == view.id and naming.name_at(state, view.id, revision) == view.name
+    ids.get(i) == view.id and state.was_called(view.id, view.name, revision)
   }
 
   ids.map(id => {

@@ -50,6 +50,23 @@ pub proof fn unedited_beliefs_stay(state: State, resident: Str, earlier: Int, la
   same_members_sorted(was, now, (a, b) => a.0 < b.0)
 }
 
+// A revision that has no statements leaves the recorded moves as they were.
+pub proof fn moves_stay(before: State, after: State, id: ResidentId) {
+  require identical(after.statements, before.statements), before.revision <= after.revision
+  claim if before.is_valid() {
+    every day: Date {
+      meaning.moved_on(after, id, day, after.revision)
+        == meaning.moved_on(before, id, day, before.revision)
+    }
+  }
+
+  if before.is_valid() {
+    was = meaning.rows_through(before, id, before.revision)
+    now = meaning.rows_through(after, id, after.revision)
+    same_members_sorted(was, now, (a, b) => a.0 < b.0)
+  }
+}
+
 pub proof fn past_occupants_stay(
   before: State,
   after: State,
