@@ -15,7 +15,7 @@ stet build
 tmp/main
 ```
 
-Its settings are `HOST` (127.0.0.1), `PORT` (8080), `STAFF_FILE` (staff.txt), `CONFIRM_DATE` (see below) and `DATA` (data), the folder that it saves in. Data from before household moves were remembered is upgraded at the first start, and an older build can't open it afterward, so back it up first.
+Its settings are `HOST` (127.0.0.1), `PORT` (8080), `STAFF_FILE` (staff.txt), `CONFIRM_DATE` (see below) and `DATA` (data), the folder that it saves in. Data from before household moves were remembered is upgraded at the first start, and an older build can't open it afterward, so back it up first. Nor can a build from before names could be corrected open data that has a corrected name.
 
 Then, in another shell:
 
@@ -66,7 +66,7 @@ call clerk "/household-moves?status=mismatched"  # none
 ## After a long shutdown, or with a wrong clock
 The register's day is the latest date, in UTC, that it has reached. All earlier days are closed for good. A new register takes the machine's date, so check the clock before the first start.
 
-**A jump of 31 days or fewer is believed,** even if it's wrong. While the machine's date is more than 31 days after the register's, no day is closed. Moves, corrections, household moves, amendments, withdrawals and rulings get 503 `clock_ahead`, with both dates, and store nothing. Everything else works as usual. Check the date with `date -u`:
+**A jump of 31 days or fewer is believed,** even if it's wrong. While the machine's date is more than 31 days after the register's, no day is closed. Moves, corrections of periods or names, household moves, amendments, withdrawals and rulings get 503 `clock_ahead`, with both dates, and store nothing. Everything else works as usual. Check the date with `date -u`:
 - If it's wrong, put the clock right. The service needs no restart.
 - If it's right, as after a long shutdown, start the service with that date, as in `CONFIRM_DATE=2027-04-02 tmp/main`. The register goes to that day, which can't be undone. So type the date from a calendar, and don't have a script fill it in from the clock. Any other date confirms nothing, and a value that isn't a date stops the start.
 
@@ -90,6 +90,8 @@ A period runs from `from` up to but not including `until`. A null `until` has no
 Revisions are numbered across the whole register. `read_revision` is the `revision` of the history, the address's residents, the household move or the case that the sender was looking at. An edit gets 201, with its own `revision` and the days that it `covers`, or else 202 with the id of a `case`. Errors look like `{"error":"code","message":"…"}`. To retry a write safely within a day by the machine's clock, send an `Idempotency-Key` header.
 
 A withdrawal undoes a household move: each member loses that recorded move, and keeps their address of the day before, up to where a move on that day would stop. An amendment undoes it and makes a new one from the same address, so it may cover two periods of one resident. If the move is withdrawn, or has a version after `read_revision`, either gets 409 `move_changed`, and so does accepting a case about it.
+
+Correcting a name gets 200, with the resident's `id` and new `name`, and never opens a case. Unless `was` is exactly the current name, case and spacing included, it gets 409 `name_changed`. Lists, searches and an address's residents then go by the new name. The correction is a revision, so asking what was believed before it, by `known_on` or `revision`, still gives the old spelling.
 
 | GET, for all staff | Query | Answer |
 |-|-|-|
@@ -117,33 +119,34 @@ A household move's id is the revision that first recorded it. Those that were sa
 These are proved, with the numbers of the rules in NOTES.md:
 - **One home a day (1).** No two periods in a resident's history share a day. Each day has the address from the latest edit that covered it, no day with an address is left out, and neighbors at one address are joined.
 - **The auditor's question (2).** An address's residents are just those whose latest edit about that date, up to the revision, put them there, each listed once. `known_on` takes in all the revisions of that day and earlier ones, and no others.
-- **The past stays (2).** No route changes a past revision or adds one to a closed day. An answer about a revision or a closed day is final, and a final history, list of residents or household move is the same after any later changes.
+- **The past stays (2).** No route changes a past revision or adds one to a closed day. An answer about a revision or a closed day is final, and a final history, list of an address's residents or household move is the same after any later changes, names included.
 - **Edits (3, 5).** An edit is disputed if it would change a day that an unread edit covers, and only then. So edits to separate periods both succeed, as do overlaps that agree, and nobody changes the address on a day that an unread edit covers. A recorded edit gives its residents its addresses on its days, and changes no other day or resident. A clerk's disputed edit records nothing, and is kept as a case.
 - **Moves (4).** A move runs up to the next recorded move, counting any that its clerk read, and changes no address from there on. A move is recorded on its own day, and keeps the one that it stops at, if that still stands. A correction keeps any move to its address that its clerk hadn't read, and one on its `until` date if it leaves its last day's address as it was. Undoing keeps the move that it stops at, and one that it agrees with and that its clerk hadn't read. Otherwise an edit keeps the recorded moves outside it, removes those inside, and leaves one at either end just where the address changes.
 - **Households (6).** A household move takes just the members that NOTES.md describes, all or none, each as far as their own next move. It never leaves out a member whom its clerk saw, and nobody else's history affects whether someone is a member. It never takes someone who's `staying`. Without a registrar, it never changes the moving day's address for someone who was elsewhere on both that day and the day before.
 - **Looking at a household move.** Each one is saved with its revision, and with just the people that it took. Its four lists and its status are as described above, for its latest version at the revision asked about.
 - **Amendments and withdrawals (10, 11).** Each is one revision, which reaches just the move's members and those whom the new move takes. It covers just the days undone and the days of the new move, in periods that are in order and don't overlap. Every other recorded move keeps its date and destination, unless it's on the new moving day. Neither is recorded if the move is withdrawn or has a version that the clerk hadn't read.
+- **Names (2, 12, 13).** A correction is taken just when `was` is exactly the resident's name, and gives them the new one. It changes nobody else's name, nobody's id, periods or moves, and no case. A refused one changes nothing. No route changes a name without a revision that keeps the old one. An address's residents have the names that they had at the revision asked about, which at the latest are their current ones.
 - **Cases (5, 8).** A case is decided at most once, and only by a registrar. Accepting one plans and checks its edit as above, and never moves someone whom the case didn't concern at the revision that the registrar read. Only a clerk's edit or an accepted case adds a revision, which names its sender, and an accepted case and its revision name each other.
 - **The clock (9).** The register's day never goes back, and only moves to the machine's date. It moves by more than 31 days only in a new register, or if that date is saved as confirmed. Otherwise, while the clock is that far ahead, no revision, case or ruling is saved.
 
 Where the proofs stop:
 - They take the store library's word for what it does, and are about calls that return, so they don't rule out a panic.
-- They take a sender's word for the revision that they read.
-- They start at the functions that the routes call (`record_or_refer`, `accept`, `history_as_of`, `occupants_as_of` and `move_as_of`), and end before the reply is written as JSON.
-- Those about edits are of `register.record` and its two callers. A new route that wrote statements by itself would have to pass `State.rules`, but those don't look for contradictions.
+- They take a sender's word for the revision or the name that they read.
+- They start at the functions that the routes call (`record_or_refer`, `accept`, `naming.correct`, `history_as_of`, `occupants_as_of` and `move_as_of`), and end before the reply is written as JSON.
+- Those about edits are of `register.record` and its two callers, or of `naming.correct`. A new route that wrote statements or names by itself would have to pass `State.rules`, but those don't look for contradictions, or at what the clerk saw.
 - Some suppose that the stored revisions are numbered in order (`State.is_valid`). That's proved of a new register and through every change, but isn't checked when saved data is opened.
 
-The eight named rules in `State.rules` are proved for every route, and also checked at run time before each change is saved. src/meaning.stet and src/undoing_terms.stet define the main terms that the claims use.
+The nine named rules in `State.rules` are proved for every route, and also checked at run time before each change is saved. src/meaning.stet and src/undoing_terms.stet define the main terms that the claims use.
 
 These are only tested:
 - Reading requests, passing the right values to those functions, and writing replies, including a history's list of `moves`, an edit's `covers` and a case's `disputes` and `would_cover`. So it's only tested that a case shows a registrar all that accepting it would overwrite.
 - The list of household moves, which works out each status in a faster way of its own.
-- That an undone move drops out of a member's `moves`, and which code a refused amendment or withdrawal gets.
+- That an undone move drops out of a member's `moves`, and which code a refused amendment, withdrawal or name gets.
 - That a revision gets the day on which it arrived, and that a day closes at midnight.
 - That only a start with the right `CONFIRM_DATE` confirms a date, that a shorter jump is believed, and which requests get `clock_ahead`.
-- Signing in, who may register residents and addresses, searches and pages.
+- Signing in, who may register residents and addresses, searches and pages. That includes finding and ordering residents by a corrected name.
 - Clerks who act at once, crashes and retries (7).
 
-Generated edits are also checked for a lost or made-up move, and compared with a day-by-day model. Some go through the server, along with rulings, nights, power cuts and a clock that's set back or jumps ahead, and then what it believed on each day is audited.
+Generated edits are also checked for a lost or made-up move, and compared with a day-by-day model. Some go through the server, along with rulings, corrected names, nights, power cuts and a clock that's set back or jumps ahead, and then what it believed on each day is audited.
 
-The data is kept in memory and synced to disk before each reply. The tests run the built server with a household of 5,000, a resident with 2,000 moves, and 20,000 household moves. By hand, moving a household of 50,000 took 0.7 s, and so did accepting a case about it. With a dispute about every member, accepting took 1.1 s, which is near the most that one change may take. Withdrawing that move took 0.6 s, and amending it to a later date 1.0 to 1.2 s. A status isn't saved, so filtering by one may look at every household move, which took about 0.2 s for 20,000. A resident's edits are replayed for each request, so one more move took 70 ms for someone with 6,700, in the slowest order.
+The data is kept in memory and synced to disk before each reply. The tests run the built server with a household of 5,000, a resident with 2,000 moves, a name that's corrected 2,000 times, and 20,000 household moves. By hand, moving a household of 50,000 took 0.7 s, and so did accepting a case about it. With a dispute about every member, accepting took 1.1 s, which is near the most that one change may take. Withdrawing that move took 0.6 s, and amending it to a later date 1.0 to 1.2 s. A status isn't saved, so filtering by one may look at every household move, which took about 0.2 s for 20,000. A resident's edits are replayed for each request, so one more move took 70 ms for someone with 6,700, in the slowest order.

@@ -54,6 +54,7 @@ proof fn other_move_is_passed(who: Subject, statements: [Statement], day: Date) 
   require who.is_told_by(statements), who.has_other_move_on(day), who.new_move?.on != day
   claim every statement in statements { statement.passes_by(day) }
 
+  // Undoing and the new move both stop at the other move, so neither covers its day.
   prove not who.is_undone_on(day) and not who.is_moved_on(day)
 }
 
