@@ -116,24 +116,31 @@ A household move's id is the revision that first recorded it. Those that were sa
 `known_on=2027-03-01` asks what was believed at the end of that day. An answer's `is_final` is true if it can never change. A page has `items` and `next`, which you pass back as `cursor`, and `limit` may be up to 1,000. `/healthz` needs no token.
 
 ## What's proved and what's tested
-These are proved, with the numbers of the rules in NOTES.md:
+These are proved, with the numbers of the rules in NOTES.md. An edit is "unread" if it came after the revision that the sender read, and "undoing" is what an amendment or a withdrawal does to a household move.
 - **One home a day (1).** No two periods in a resident's history share a day. Each day has the address from the latest edit that covered it, no day with an address is left out, and neighbors at one address are joined.
 - **The auditor's question (2).** An address's residents are just those whose latest edit about that date, up to the revision, put them there, each listed once. `known_on` takes in all the revisions of that day and earlier ones, and no others.
 - **The past stays (2).** No route changes a past revision or adds one to a closed day. An answer about a revision or a closed day is final, and a final history, list of an address's residents or household move is the same after any later changes, names included.
-- **Edits (3, 5).** An edit is disputed if it would change a day that an unread edit covers, and only then. So edits to separate periods both succeed, as do overlaps that agree, and nobody changes the address on a day that an unread edit covers. A recorded edit gives its residents its addresses on its days, and changes no other day or resident. A clerk's disputed edit records nothing, and is kept as a case.
-- **Moves (4).** A move runs up to the next recorded move, counting any that its clerk read, and changes no address from there on. A move is recorded on its own day, and keeps the one that it stops at, if that still stands. A correction keeps any move to its address that its clerk hadn't read, and one on its `until` date if it leaves its last day's address as it was. Undoing keeps the move that it stops at, and one that it agrees with and that its clerk hadn't read. Otherwise an edit keeps the recorded moves outside it, removes those inside, and leaves one at either end just where the address changes.
+- **Edits (3, and part of 5).** An edit is disputed just when it would change the address on a day that an unread edit covers. So edits to separate periods both succeed, as do overlaps that agree. A clerk's disputed edit changes no history, and is kept as a case. A recorded edit sets the addresses on the days that it covers, and changes none on any other day or for anyone else.
+- **Moves (4).** A move runs up to the next recorded move, counting any that its clerk read, and changes no address from there on.
+- **Which moves stay recorded (part of 5).** An edit keeps the moves outside its dates, removes those inside, and leaves one at either end just where the address changes. The exceptions are:
+  - A move is always recorded on its own day.
+  - Moving or undoing keeps the move that it stops at, if that still stands.
+  - A correction keeps a move on its `until` date if it leaves its last day's address as it was.
+  - Correcting or undoing keeps an unread move that it agrees with, if that was sent as a move, for one person or a household. **This doesn't cover a move that an unread correction made,** which can be lost, against rule 5. See the first bug in REVIEWS.md.
 - **Households (6).** A household move takes just the members that NOTES.md describes, all or none, each as far as their own next move. It never leaves out a member whom its clerk saw, and nobody else's history affects whether someone is a member. It never takes someone who's `staying`. Without a registrar, it never changes the moving day's address for someone who was elsewhere on both that day and the day before.
 - **Looking at a household move.** Each one is saved with its revision, and with just the people that it took. Its four lists and its status are as described above, for its latest version at the revision asked about.
 - **Amendments and withdrawals (10, 11).** Each is one revision, which reaches just the move's members and those whom the new move takes. It covers just the days undone and the days of the new move, in periods that are in order and don't overlap. Every other recorded move keeps its date and destination, unless it's on the new moving day. Neither is recorded if the move is withdrawn or has a version that the clerk hadn't read.
-- **Names (2, 12, 13).** A correction is taken just when `was` is exactly the resident's name, and gives them the new one. It changes nobody else's name, nobody's id, periods or moves, and no case. A refused one changes nothing. No route changes a name without a revision that keeps the old one. An address's residents have the names that they had at the revision asked about, which at the latest are their current ones.
-- **Cases (5, 8).** A case is decided at most once, and only by a registrar. Accepting one plans and checks its edit as above, and never moves someone whom the case didn't concern at the revision that the registrar read. Only a clerk's edit or an accepted case adds a revision, which names its sender, and an accepted case and its revision name each other.
+- **Names (2, 12, 13).** A resident gets the new name just when `was` is exactly their current one. That changes nobody else's name, nobody's id, periods or moves, and no case. With any other `was`, nothing changes. No route changes a name without a revision that keeps the old one. An address's residents have the names that they had at the revision asked about, which at the latest are their current ones.
+- **Cases (8, and part of 5).** A case is decided at most once, and only by a registrar. Accepting one works out its edit afresh, by the rules above. It never changes the address on a day that an edit covered after the registrar read, and never moves someone whom the case didn't concern then. But undoing may send someone back to a different address than the registrar saw.
+- **Who adds a revision (8).** Only a clerk's edit or an accepted case does, and the revision names its sender. An accepted case and its revision name each other.
 - **The clock (9).** The register's day never goes back, and only moves to the machine's date. It moves by more than 31 days only in a new register, or if that date is saved as confirmed. Otherwise, while the clock is that far ahead, no revision, case or ruling is saved.
 
 Where the proofs stop:
-- They take the store library's word for what it does, and are about calls that return, so they don't rule out a panic.
+- They take the store library's word for what it does, and are about calls that return, so they don't rule out a panic, or a request that runs out of time or memory.
 - They take a sender's word for the revision or the name that they read.
-- They start at the functions that the routes call (`record_or_refer`, `accept`, `naming.correct`, `history_as_of`, `occupants_as_of` and `move_as_of`), and end before the reply is written as JSON.
+- They start at the functions that the routes call (`record_or_refer`, `accept`, `naming.correct`, `history_as_of`, `occupants_as_of` and `move_as_of`), and end before the reply is written as JSON. A route may still refuse what they allow, as it does while the clock is ahead.
 - Those about edits are of `register.record` and its two callers, or of `naming.correct`. A new route that wrote statements or names by itself would have to pass `State.rules`, but those don't look for contradictions, or at what the clerk saw.
+- They're about one build. That a newer build gives the same past answers from an older one's data isn't proved.
 - Some suppose that the stored revisions are numbered in order (`State.is_valid`). That's proved of a new register and through every change, but isn't checked when saved data is opened.
 
 The nine named rules in `State.rules` are proved for every route, and also checked at run time before each change is saved. src/meaning.stet and src/undoing_terms.stet define the main terms that the claims use.
