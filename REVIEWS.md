@@ -38,3 +38,42 @@ These follow the rules as written, or look deliberate, but could hurt a user. I 
 - A household of 20,000, a case against 3,000 unread moves, and the mismatches among 70,000 moves of four people each. Each took about a second or less.
 
 I didn't try upgrading data from an older build.
+
+## 2027-01-06, second review, of 82db38a
+The code is the same as in the review above, so its bugs are still open. Each example here starts from a new register in which Mia and Leo moved to Elm on 2010-01-01, as revisions 1 and 2.
+
+### Bug
+**An edit brings back a move that an unread edit removed, and leaves people at a home that they never moved to.**
+1. Elm's household moves to Oak on 2020-01-01, as revision 3. Oak's household moves to Ash on 2021-01-01, as revision 4.
+2. A clerk withdraws move 4, read 4. Mia's `moves` are 2010-01-01 and 2020-01-01.
+3. Another clerk withdraws move 3, also read 4.
+
+- Right: both have lived at Elm since 2010, or else step 3 goes to a registrar. Their only move to Oak is withdrawn. Rule 5 says that nobody undoes what an unread edit did to the recorded moves. NOTES.md does let an edit stop at a move that has since been removed, but says that it "doesn't bring that one back". The program leaves both at Elm if steps 2 and 3 arrive in the other order, or if step 3 has read 5.
+- Seen: step 3 gets 201, and covers only 2020. Both live at Oak from 2021-01-01 with no end, and that date is back in Mia's `moves`. Both household moves are `withdrawn`, and there's no case or mismatch.
+
+It happens in these ways too:
+- Step 3 amends move 3 to go to Fir instead. They're at Fir for 2020, and then at Oak for ever, while move 3 is `standing`.
+- After step 1, a correction confirms Mia at Oak for March 2020, so withdrawing move 3, read 4, opens a case. Move 4 is then withdrawn. A registrar who has read everything accepts the case, and Mia is at Oak from 2021.
+- With no household: Mia moves to Oak on 2020-01-01, as revision 3, and a correction puts her back at Elm from that day with no end. A move to Ash on 2015-01-01, read 3, then gives her a move to Elm on 2020-01-01, where she had none.
+
+The two halves of that line in NOTES.md can't both hold in these cases, so the owner may want to say which gives way.
+
+### For the owner to decide
+These follow the rules as written, but could hurt a user. I saw each on the built server. "Move 3" takes Elm's household to Oak on 2020-01-01.
+
+1. **Two clerks can disagree about who stayed, and no registrar hears of it.** Move 3 has Leo `staying`. Another clerk sends the same move with nobody staying, read 2. It gets 201 and takes Leo to Oak. In the other order he's at Oak too. Either way both moves are `standing`, and one lists him as `staying`.
+2. **Giving a household move a later date takes the next tenants along.** After move 3, Pia moves to Elm on 2020-01-15. Amending move 3 to 2020-02-01 puts her at Oak for ever, and it's `standing`. Only `covers`, `members` and her own history show it.
+3. **README.md's way to mend a mismatch can erase a true move.** After step 1 of the bug, amend move 3 to go to Fir. Move 4 is then `mismatched`, and its `leaving` can't be amended. Sending it back gets 409 `nobody_to_move`. If Pia lives at Oak, it gets 201 instead, moves her to Ash, and leaves the family at Fir for ever.
+4. **Mending can take someone only part of the way.** Pia was left behind by move 3, and a correction has her at Ash for June 2020. The amendment puts her at Oak until June, but she's at Elm from July for ever, and the move is `standing`. README.md gives this limit only for undoing.
+5. **Amending a move back doesn't restore what it replaced.** After move 3, Mia returns to Elm on 2021-01-01. Amend move 3 to that date by mistake, and then back to 2020-01-01. Her return is gone, and she's at Oak for ever.
+6. **After a restore from a backup, revision numbers are used again.** `revision=3` then gives another history, and calls it final. An edit whose clerk read the lost revision 3 overwrites the new one with 201. README.md advises a backup, but says nothing about restoring one.
+7. **One person can decide their own case,** if the staff file lists their name twice, once in each role. Two clerks who are listed under one name also share idempotency keys.
+8. **Searches miss some usual spellings.** "O'Brien" doesn't find "O’Brien", with a curly apostrophe. "ΝΙΚΟΣ Π" doesn't find "Νίκος Π", though Greek capitals are written without accents.
+9. **A very large edit's reply isn't repeated.** Retrying a move of 12,000 people with its key gets 409 `already_done`, without the move's id. It isn't recorded twice, but README.md and NOTES.md don't mention that code.
+
+### What else I tried, and found right
+- Upgrades from b0bb419, 50db9ba, 04ef525, f7eab54 and 44b27f2, both one after another and each straight to this build, with kills during the first start. Each build made about 400 random edits and rulings. All 14,568 of the older builds' past answers stayed the same, as did their edits, cases and replies to retries. Their open cases could be accepted. Each older build refused the newer data, and left it whole.
+- The built server with its own clock shifted: midnight while three clerks wrote and three callers read, a clock set back by hours or to 1970, jumps of 31 days, 32 days and ten years, and a right and a wrong `CONFIRM_DATE`. The closed day's answer never changed. Putting the clock right from 1970 expires the keys, as rule 7 allows.
+- A data file that couldn't grow, flipped bits, a missing data file, a data folder replaced while in use, and a stop while sixteen callers wrote. It refused the write or the start, or else kept every acknowledged write.
+- Odd staff files and keys, unknown and repeated fields, a cursor from another list, and paging through addresses with the longest names.
+- 128 reads of a 12,000-member move, 64 at a time, which took 2.5 s in all. After 100 corrections over 6,000 unread moves, a request took about 0.1 s or less.
