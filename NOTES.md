@@ -1,10 +1,7 @@
 # Notes
 
 ## Open questions
-Each has the answer that the program gives today.
-
-- **Should a corrected name also show in answers about what was believed earlier?** The ticket says that the resident goes by it among an address's residents, but rule 2 says that an earlier belief never changes. So a `revision` or a `known_on` from before the correction still gives the old spelling, with the same id. Any other question gives the new one, whatever its `on` date.
-- **Should a name be correctable while the clock is ahead?** The ticket names no such refusal, but the correction would count as known on a day before it arrived, against rules 2 and 9. So it gets 503 `clock_ahead`, like any other edit.
+None.
 
 ## Rules that must always hold
 1. Nobody has two home addresses on the same day.
@@ -49,6 +46,8 @@ Each has the answer that the program gives today.
 - `CONFIRM_DATE` counts only at the start, so it doesn't confirm a date that the clock reaches later. An empty one is the same as none.
 - A query's unknown fields are ignored, so a misspelled `known_on` gets the latest belief, which isn't final. A `cursor` that can't be read gets the first page.
 - A name's correction takes the next revision, but covers no days. So it contradicts no edit, and isn't among the resident's edits. Sending the current name as both fields adds no revision, and gets 200 even while the clock is ahead.
+- A `revision` or a `known_on` from before a name's correction gives the old spelling, with the same id. Any other question gives the new one, whatever its `on` date.
+- While the clock is ahead, a name's correction gets 503 `clock_ahead`, like any other edit.
 - A name's correction gets its 400 before 404, and 404 before `name_changed`. A `was` that couldn't be a name, such as a blank one, gets `name_changed`. Only the current name counts, even if it has been changed and changed back since the clerk saw it.
 - Someone whose name is corrected while a client pages through the residents may be listed twice, or missed.
 - Addresses can't be renamed, and no resident or address can be removed. Searches match only current names. They match a whole name, ignoring case and spacing. Two residents may share a name, but a municipality has each address once.
