@@ -1,7 +1,9 @@
 import json
 import server/scenarios { day, move_clock }
 import ./family { Family, amend, amend_shown, lines, listed, moves_of, shown, withdraw }
-import ./office { auditor, clerk, history_of, household_move, registrar, rule_on, with_server }
+import ./office {
+  auditor, clerk, history_of, household_move, move, registrar, rule_on, with_server,
+}
 
 with scenarios
 
@@ -322,5 +324,114 @@ test "an amendment that makes no sense is refused, and names the field" {
     expect amend(3, "0000-01-01", none, [], 3).text_at("error") == "nobody_to_move"
     expect amend(2, "2020-01-01", none, [], 3).status() == 404
     expect registrar().post(path, household_move("2020-01-01", none, [], 3)).status() == 403
+  })
+}
+
+// The family has moved on from Oak to Ash in 2021, as household move 4.
+fn moved_twice() -> Family {
+  family = Family()
+  family.move_household(family.oak, "2021-01-01", family.ash)
+  family
+}
+
+fn Family.expect_never_left_elm(self) {
+  for resident in [@mia, @leo] {
+    expect history_of(resident) == ["Elm 2010-01-01.."] and moves_of(resident) == ["2010-01-01"]
+  }
+}
+
+test "a withdrawal runs past a move that an unread one removed, and so waits for a registrar" {
+  with_server(() => {
+    family = moved_twice()
+    expect withdraw(4, 4).status() == 201
+    reply = withdraw(3, 4)
+    expect reply.status() == 202
+
+    case = auditor().get("/cases/{reply.text_at("case")}")
+    expect lines(case, "would_cover") == ["Leo Elm 2020-01-01..", "Mia Elm 2020-01-01.."]
+    expect case.int_at("disputes.size") == 2
+    for i in 0..2 { expect case.int_at("disputes.{i}.revision") == 5 }
+    expect rule_on(reply.text_at("case"), "accept", 5).status() == 200
+    family.expect_never_left_elm()
+  })
+}
+
+test "an amendment runs past a move that an unread withdrawal removed" {
+  with_server(() => {
+    family = moved_twice()
+    expect withdraw(4, 4).status() == 201
+    reply = amend(3, "2020-01-01", family.fir, [], 4)
+    expect reply.status() == 202 and rule_on(reply.text_at("case"), "accept", 5).status() == 200
+    for resident in [family.mia, family.leo] {
+      expect history_of(resident) == ["Elm 2010-01-01..2020-01-01", "Fir 2020-01-01.."]
+    }
+  })
+}
+
+test "two withdrawals need no registrar if the earlier move goes first" {
+  with_server(() => {
+    family = moved_twice()
+    expect withdraw(3, 4).status() == 201 and withdraw(4, 4).status() == 201
+    family.expect_never_left_elm()
+  })
+}
+
+test "an accepted withdrawal runs past a move that was withdrawn while its case waited" {
+  with_server(() => {
+    family = moved_twice()
+    family.correct(family.mia, "2020-03-01", "2020-04-01", family.oak)
+    case = withdraw(3, 4).text_at("case")
+    expect withdraw(4, 5).int_at("revision") == 6
+
+    refused = rule_on(case, "accept", 5)
+    expect refused.status() == 409 and refused.text_at("error") == "stale_revision"
+    expect rule_on(case, "accept", 6).status() == 200
+    family.expect_never_left_elm()
+  })
+}
+
+// Mia moves to Ash in 2015, by a clerk who has read nothing since household move 3.
+fn Family.backdate_mia(self) -> scenarios.Reply {
+  clerk().post("/residents/{@mia}/moves", move("2015-01-01", @ash, 3))
+}
+
+test "a backdated move runs past one that an unread withdrawal removed" {
+  with_server(() => {
+    family = Family()
+    expect withdraw(3, 3).status() == 201
+    reply = family.backdate_mia()
+    expect reply.status() == 202 and rule_on(reply.text_at("case"), "accept", 4).status() == 200
+    expect history_of(family.mia) == ["Elm 2010-01-01..2015-01-01", "Ash 2015-01-01.."]
+    expect moves_of(family.mia) == ["2010-01-01", "2015-01-01"]
+  })
+}
+
+test "a backdated move runs on to the date that an unread amendment gave the next one" {
+  with_server(() => {
+    family = Family()
+    expect amend_shown(3, on: "2020-02-01").status() == 201
+    case = auditor().get("/cases/{family.backdate_mia().text_at("case")}")
+    expect lines(case, "would_cover") == ["Mia Ash 2015-01-01..2020-02-01"]
+  })
+}
+
+test "a backdated move stops at one that an unread correction was the last to remove" {
+  with_server(() => {
+    family = Family()
+    if each(false, true) {
+      expect withdraw(3, 3).status() == 201
+      family.move_household(family.elm, "2020-01-01", family.oak)
+    }
+
+    family.correct(family.mia, "2020-01-01", none, family.elm)
+
+    // She's no longer a member, so this removes no move of hers.
+    if each(false, true) {
+      expect withdraw(listed("status=standing")[0], family.revision()).status() == 201
+    }
+
+    expect family.backdate_mia().status() == 201
+    expect history_of(family.mia)
+      == ["Elm 2010-01-01..2015-01-01", "Ash 2015-01-01..2020-01-01", "Elm 2020-01-01.."]
   })
 }
