@@ -128,6 +128,31 @@ pub spec fn is_unread_move(
   }
 }
 
+// Whether this revision amended or withdrew a household move.
+pub spec fn is_undoing(state: State, revision: Int) -> Bool {
+  state.versions.row(revision) is some(version) and version.id != revision
+}
+
+// Whether an amendment or a withdrawal after `read_revision` removed the resident's move on this
+// day, and none had been recorded there again by `revision`.
+pub spec fn is_undone_move(
+  state: State,
+  resident: Str,
+  day: Date,
+  read_revision: Int,
+  revision: Int,
+) -> Bool {
+  opaque
+  any number: Int {
+    read_revision < number <= revision
+      and is_undoing(state, number)
+      and moved_on(state, resident, day, number - 1)
+      and every later: Int {
+        if number <= later <= revision { not moved_on(state, resident, day, later) }
+      }
+  }
+}
+
 pub spec fn was_known_on(state: State, revision: Int, day: Date) -> Bool {
   state.revisions.row(revision) is some(row) and row.day <= day
 }

@@ -21,6 +21,7 @@ pub data Cell {
   has_move: Bool = false,
   covered_at: Int = 0,
   move_reported_at: Int = 0,
+  move_undone_at: Int = 0,  // 0 once the day has a move again
 }
 
 pub type World = List<List<Cell>>
@@ -116,11 +117,14 @@ pub fn version_after(step: Step, target: Household?, spans: [Span], revision: In
   }
 }
 
+fn stops_a_move(seen: Cell, now: Cell) -> Bool {
+  is_undoing_unread = now.move_undone_at > seen.covered_at
+  now.has_move or (seen.has_move and not is_undoing_unread)
+}
+
 fn move_span(seen: World, now: World, person: Person, first: Day, home: Place?) -> Span {
   var end: Int = first + 1
-  while end < day_count
-      and not seen[Int(person)][end].has_move
-      and not now[Int(person)][end].has_move {
+  while end < day_count and not stops_a_move(seen[Int(person)][end], now[Int(person)][end]) {
     end += 1
   }
 
@@ -137,7 +141,9 @@ fn undoing_spans(target: Household, seen: World, now: World) -> List<Span> {
 fn undone(target: Household, seen: World, now: World) -> World {
   var world = copy now
   for span in undoing_spans(target, seen, now) {
-    for day in span.first..span.end { world[Int(span.person)][day] = Cell { home: span.home } }
+    for edit cell in world[Int(span.person)][span.first..span.end] {
+      cell = Cell { ..cell, home: span.home, has_move: false }
+    }
   }
 
   world
@@ -217,6 +223,12 @@ pub fn next_world(
         } else {
           was.has_move and (is_unread or day == span.end)
         }
+
+      if cells[day].has_move {
+        cells[day].move_undone_at = 0
+      } else if was.has_move and step.undoes() {
+        cells[day].move_undone_at = worlds.size
+      }
     }
   }
 

@@ -149,6 +149,7 @@ fn expect_no_move_harmed(steps: [(Step, Unread)]) {
   var state = with_people_and_places(), latest_household = 0
   tx = saved_state.fake_tx("ann", Moment.epoch())
   var last_reported = Map<(ResidentId, Date), Int>()  // the revision of each day's latest move
+  var undone = Set<(ResidentId, Date)>()              // the days whose latest move was undone
   for (step, unread) in steps {
     read_revision = max(state.revision - unread, 0)
     proposal = proposal_for(step, latest_household)
@@ -190,6 +191,13 @@ fn expect_no_move_harmed(steps: [(Step, Unread)]) {
           expect reported_at == revision or after.home_on(date) != after.home_on(eve)
         }
 
+        // An undone move only comes back by a correction, or if it's reported again.
+        if has_move and undone.swap_remove((resident, date)) {
+          expect step is :correct(_, _, _, _) or reported_at == revision
+        }
+
+        if had_move and not has_move and step.undoes() { undone.add((resident, date)) }
+
         // Undoing a household move disturbs no other, unless it's on the new moving day.
         if had_move and step.undoes() and date != undone_on and reported_at != revision {
           expect has_move and after.home_on(date) == before.home_on(date)
@@ -206,25 +214,50 @@ test "an edit neither loses a move that it shouldn't nor makes one up" (
   expect_no_move_harmed(moved_together + steps)
 }
 
+const homes: List<Place?> = [none, :elm, :oak, :ash]
+
 test "after any one edit, read or not, every way to undo a move is right and harmless" {
   set_time_limit(120s)
-  var edits = List<Step>(), undoings: List<Step> = [:withdraw(0)]
-  homes: List<Place?> = [none, :elm, :oak, :ash]
+  var edits = List<Step>()
   for home in homes {
     for day in 0..day_count {
-      undoings.push(:amend(0, day, home, staying: none))
       edits.push(:move(:leo, day, home))
       for last in day..day_count { edits.push(:correct(:leo, first: day, last: last, home)) }
     }
   }
 
   for between in edits {
-    for undoing in undoings {
+    for undoing in undoings_of(0) {
       for unread in 0..2 {
         steps = moved_together + [(between, 0), (undoing, unread)]
         expect_agreement(steps)
         expect_no_move_harmed(steps)
       }
+    }
+  }
+}
+
+// Every way to undo the latest household move, or one further back.
+fn undoings_of(back: model.Newest) -> List<Step> {
+  var undoings: List<Step> = [:withdraw(back)]
+  for home in homes {
+    for day in 0..day_count { undoings.push(:amend(back, day, home, staying: none)) }
+  }
+
+  undoings
+}
+
+test "two clerks who haven't read each other can undo a family's two moves in any way" {
+  moved_twice: List<(Step, Unread)> = [
+    (:move(:mia, 0, :elm), 0),
+    (:move_household(:elm, 2, :oak, staying: none), 0),
+    (:move_household(:oak, 4, :ash, staying: none), 0),
+  ]
+
+  back = each(0, 1)
+  for first in undoings_of(back) {
+    for second in undoings_of(1 - back) {
+      expect_agreement(moved_twice + [(first, 0), (second, 1)])
     }
   }
 }

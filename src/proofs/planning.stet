@@ -28,6 +28,24 @@ pub proof fn later_moves_stand(
   register.only_planned_days_change(before, after, plan)
 }
 
+// Moving or undoing never stops at a move that an unread withdrawal or amendment removed, unless it
+// has been recorded again, as an amendment does on its new moving day.
+pub proof fn no_undone_move_stops_an_edit(
+  state: State,
+  proposal: Proposal,
+  plan: Plan,
+  read_revision: Int,
+  revision: Int,
+  resident: ResidentId,
+  day: Date,
+) {
+  require is_plan_for(plan, state, proposal, read_revision, revision),
+    proposal is not :correction(_)
+  require meaning.is_undone_move(state, resident, day, read_revision, revision)
+  require not (proposal is :amendment(amendment) and amendment.on == day)
+  claim every statement in plan.statements.get(resident) else [] { statement.period.until != day }
+}
+
 // Without a registrar, a household move never uproots someone who was elsewhere both on its day and
 // on the day before, however stale the clerk's reading. Nor does it take anyone who's staying.
 pub proof fn no_outsider_is_moved(
