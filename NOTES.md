@@ -17,6 +17,7 @@ None.
 11. An amendment or a withdrawal never disturbs a member's other moves. Each keeps its date and destination, unless it's on the new moving day.
 12. Correcting a name changes nobody else's name, and nobody's id, periods or moves.
 13. A clerk never replaces a name other than the one that they say they saw.
+14. Moving or undoing never stops at a move that an unread withdrawal or amendment removed, unless it has been recorded again.
 
 ## Other rules
 - A household is everyone at one address. Nobody keeps a list of who belongs to it, and a clerk names any lodger who stays behind.
@@ -26,7 +27,8 @@ None.
 - Wherever the address changes, that's a recorded move, even at the end of a correction.
 - A move to where the resident already lives shows as one period, but still stops a backdated move. A correction removes the moves inside it, and one at either end that no longer changes the address, even if it only confirms what was believed. But it leaves standing a move to its own address that its clerk hadn't read. It also keeps a move on its `until` date if it leaves its last day's address as the register believed it.
 - A move replaces one on the same day. To change the date of one person's move, send a correction for the days in between.
-- A move also stops at a later one that its clerk read, even if that has since been corrected away. It doesn't bring that one back.
+- A move or an undoing also stops at a later move that its clerk read, if a correction has since removed that. The day then has a recorded move again only if the address changes there, which rule 5 allows.
+- If a withdrawal or an amendment removed it instead, the edit runs on to the next move, and goes to a registrar if that changes a day which an unread edit covered. For a move that was recorded again and removed again, the last removal decides. Who the clerk saw as a member still goes by the moves that they read.
 - An unread edit counts in a contradiction even if it only confirmed what was believed.
 - A household's members are those who lived at the address on the day before the move, either as the clerk read it or as the register believes when it records the move. That leaves out anyone who's `staying`, and anyone who's elsewhere on the moving day in both views. Open cases and rulings go by the same members. Other edits never amend a recorded household move.
 - A household move with no members gets 409 `nobody_to_move`, and so does an amendment whose new move would take nobody. A withdrawal with no members is recorded.

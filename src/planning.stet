@@ -36,7 +36,7 @@ spec fn is_registered(state: State, proposal: Proposal) -> Bool {
 }
 
 // Whether the resident has a recorded move on this day at `revision`, or had one when the clerk
-// read.
+// read that hasn't been undone since.
 spec fn stops_a_move(
   state: State,
   resident: Str,
@@ -44,7 +44,9 @@ spec fn stops_a_move(
   read_revision: Int,
   revision: Int,
 ) -> Bool {
-  moved_on(state, resident, day, revision) or moved_on(state, resident, day, read_revision)
+  moved_on(state, resident, day, revision)
+    or (moved_on(state, resident, day, read_revision)
+      and not meaning.is_undone_move(state, resident, day, read_revision, revision))
 }
 
 // Whether this is the resident's move on that day, right up to their next one and no further.
@@ -323,7 +325,8 @@ fn members_moves(
 }
 
 // One resident's timeline as the clerk read it, and at the revision that the edit is planned for.
-data Beliefs { as_read: Timeline, now: Timeline }
+// `undone_since` has the days of the moves that amendments and withdrawals removed in between.
+data Beliefs { as_read: Timeline, now: Timeline, undone_since: Set<Date> }
 
 spec fn was_believed(believed: Timeline, state: State, resident: Str, revision: Int) -> Bool {
   (every day: Date {
@@ -339,15 +342,23 @@ spec fn was_believed(believed: Timeline, state: State, resident: Str, revision: 
 fn beliefs_about(state: State, resident: Str, read_revision: Int, revision: Int) -> Beliefs {
   claim was_believed(result.as_read, state, resident, read_revision)
   claim was_believed(result.now, state, resident, revision)
+  claim every day: Date {
+    result.undone_since.has(day)
+      == meaning.is_undone_move(state, resident, day, read_revision, revision)
+  }
 
   // Most residents have no unread edit, and one replay is then enough.
   now = register.timeline_at(state, resident, revision)
   if read_revision <= revision and not register.is_edited_after(state, resident, read_revision) {
     proof register.unedited_beliefs_stay(state, resident, read_revision, revision)
-    return Beliefs { as_read: now, now }
+    return Beliefs { as_read: now, now, undone_since: Set() }
   }
 
-  Beliefs { as_read: register.timeline_at(state, resident, read_revision), now }
+  Beliefs {
+    as_read: register.timeline_at(state, resident, read_revision),
+    now,
+    undone_since: register.undone_moves(state, resident, read_revision, revision),
+  }
 }
 
 // Either view is enough to make someone a member. Where they differ, the household's move may
@@ -357,7 +368,8 @@ fn Beliefs.either_at(self, address: Str, day: Date) -> Bool {
 }
 
 // A move stops at the next one. That includes one that the clerk read and that has since been
-// corrected away, because the clerk meant to say nothing about the days beyond it.
+// corrected away, because the clerk meant to say nothing about the days beyond it. But it runs past
+// one that has been undone, since stopping there would bring it back.
 fn Beliefs.move(self, on: Date, to: AddressId?) -> Statement {
   claim result.period.from == on and result.home == to
 
@@ -368,11 +380,11 @@ fn Beliefs.move(self, on: Date, to: AddressId?) -> Statement {
 
   // Nothing else cuts it short.
   claim if result.period.until is some(end) {
-    @now.moves.any(next => next.on == end) or @as_read.moves.any(next => next.on == end)
+    @now.has_move_on(end) or (@as_read.has_move_on(end) and not @undone_since.has(end))
   }
 
   until_next = @now.until_next_move(on)
-  period = until_next.overlap(@as_read.until_next_move(on))
+  period = until_next.overlap(@as_read.until_next_stop(on, day => @undone_since.has(day)))
     else panic("both periods begin on the same day")
   Statement { kind: :move, period, home: to, is_cut_short: period != until_next }
 }

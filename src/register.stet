@@ -125,6 +125,41 @@ pub fn unread_moves(state: State, resident: Str, read_revision: Int, revision: I
   Set.of(unread.map(entry => entry.1.period.from))
 }
 
+// The days whose moves were undone after `read_revision`, and not recorded again by `revision`.
+pub fn undone_moves(state: State, resident: Str, read_revision: Int, revision: Int) -> Set<Date> {
+  claim every day: Date {
+    result.has(day) == meaning.is_undone_move(state, resident, day, read_revision, revision)
+  }
+
+  entries = entries_through(state, resident, revision)
+  var reached = read_revision, done = count_through(entries, reached)
+  if not entries[done..].any(entry => is_undoing(state, entry.0.1)) { return Set() }
+
+  statements = entries.map(entry => entry.1)
+  var believed = timeline.replay(statements[..done]), undone = List<Date>()
+  while done < entries.size {
+    // Of the moves that stood before an undoing, it removed those that are gone after it.
+    number = entries[done].0.1
+    if is_undoing(state, number) { undone.append(believed.moves.map(move => move.on)) }
+    end = count_through(entries, number)
+    believed.catch_up(statements[..end], done)
+    undone.retain(day => believed.move_on(day) is none)
+    (reached, done) = (number, end)
+  }
+
+  Set.of(undone)
+}
+
+fn count_through(entries: [Entry], revision: Int) -> Int {
+  entries.partition_point(entry => entry.0.1 <= revision)
+}
+
+fn is_undoing(state: State, revision: Int) -> Bool {
+  claim result == meaning.is_undoing(state, revision)
+
+  state.versions.read(revision, version => version.id) is some(id) and id != revision
+}
+
 // Who lived at the address on this day, as the register believed at this revision.
 pub fn occupants(state: State, address: Str, day: Date, revision: Int) -> List<ResidentId> {
   claim result.strictly_sorted((a, b) => a < b)

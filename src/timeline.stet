@@ -88,33 +88,38 @@ pub proof fn passed_move_stays(earlier: [Statement], later: [Statement], day: Da
   if not later.is_empty() { passed_move_stays(earlier, later[..later.size - 1], day) }
 }
 
+// Whether it's what these statements add up to. On each day, the latest one about that day holds.
+pub spec fn Timeline.is_replay_of(self, statements: [Statement]) -> Bool {
+  (every day: Date { @home_on(day) == last_word(statements, day) })
+    and every day: Date { @has_move_on(day) == leave_move_on(statements, day) }
+}
+
 // The timeline that these statements add up to, oldest first.
 pub fn replay(statements: [Statement]) -> Timeline {
-  // On each day, the latest statement about that day holds.
-  claim every day: Date { result.home_on(day) == last_word(statements, day) }
-  claim every day: Date { result.has_move_on(day) == leave_move_on(statements, day) }
+  claim result.is_replay_of(statements)
 
   var timeline = Timeline {}
-  for done, statement in statements {
+  timeline.catch_up(statements, 0)
+  timeline
+}
+
+// Goes on with a replay that has got as far as `statements[first]`.
+pub fn Timeline.catch_up(edit self, statements: [Statement], first: Int) {
+  proved require 0 <= first <= statements.size and @is_replay_of(statements[..first])
+  claim @is_replay_of(statements)
+
+  for done in first..statements.size {
     // `apply` takes the same step as `leave_move_on`, one statement at a time.
-    invariant every day: Date {
-      timeline.has_move_on(day) == leave_move_on(statements[..done], day)
-    }
+    invariant @is_replay_of(statements[..done])
 
-    timeline.apply(statement)
+    @apply(statements[done])
+    prove every day: Date { @home_on(day) == last_word(statements[..done + 1], day) }
     prove every day: Date {
-      timeline.home_on(day) == last_word(statements[..done + 1], day)
-    }
-
-    prove every day: Date {
-      (timeline.home_on(day) != timeline.home_before(day))
-        == changes_home_on(statements[..done + 1], day)
+      (@home_on(day) != @home_before(day)) == changes_home_on(statements[..done + 1], day)
     } by {
-      home_on_the_eve(timeline, day)
+      home_on_the_eve(self, day)
     }
   }
-
-  timeline
 }
 
 fn Timeline.count_before(self, day: Date) -> Int { @moves.partition_point(move => move.on < day) }
@@ -144,6 +149,13 @@ pub proof fn home_on_the_eve(timeline: Timeline, day: Date) {
 
 pub spec fn Timeline.has_move_on(self, day: Date) -> Bool { @moves.any(move => move.on == day) }
 
+pub fn Timeline.move_on(self, day: Date) -> Move? {
+  claim (result is not none) == @has_move_on(day)
+
+  move = try @moves.get(@count_before(day))
+  if move.on == day { move } else { none }
+}
+
 pub fn Timeline.has_move_to(self, home: AddressId?, day: Date) -> Bool {
   claim result == (@has_move_on(day) and @home_on(day) == home)
 
@@ -157,6 +169,19 @@ pub fn Timeline.until_next_move(self, from: Date) -> Period {
   claim if result.until is some(end) { @has_move_on(end) }
 
   Period { from, until: @moves.get(@count_through(from))?.on }
+}
+
+// The same, but it runs past the moves on some days.
+pub fn Timeline.until_next_stop(self, from: Date, is_passed: pure fn(Date) -> Bool) -> Period {
+  claim result.from == from
+  claim every move in @moves {
+    move.on == from or is_passed(move.on) or not result.covers(move.on)
+  }
+
+  claim if result.until is some(end) { @has_move_on(end) and not is_passed(end) }
+
+  later = @moves[@count_through(from)..]
+  Period { from, until: later.first_where(move => not is_passed(move.on))?.on }
 }
 
 pub fn Timeline.is_home_throughout(self, home: AddressId?, period: Period) -> Bool {

@@ -149,8 +149,8 @@ fn undo_for(
   now = View { believed: beliefs.now, undone: undoing?.period }
   proof clerks_view_is_right(who, as_read)
   proof view_is_right(who, now)
-  var moving = move_in(as_read, now, new_move)
-  proof moving_is_right(who, as_read, now, moving)
+  var moving = move_in(as_read, now, beliefs.undone_since, new_move)
+  proof moving_is_right(who, as_read, now, beliefs.undone_since, moving)
 
   // Someone may have reported the old move again since the clerk read. If this edit agrees about
   // that day, no registrar will see it, so it has to leave that move standing.
@@ -202,24 +202,24 @@ spec fn View.has_move_on(self, day: Date) -> Bool {
   @believed.has_move_on(day) and @undone?.from != day
 }
 
-fn View.until_next_move(self, from: Date) -> Period {
+fn View.until_next_stop(self, from: Date, passed: Set<Date>) -> Period {
   claim result.from == from
   claim every day: Date {
-    if from < day and result.covers(day) { not @has_move_on(day) }
+    if from < day and result.covers(day) { not @has_move_on(day) or passed.has(day) }
   }
 
-  claim if result.until is some(end) { @has_move_on(end) }
+  claim if result.until is some(end) { @has_move_on(end) and not passed.has(end) }
 
-  period = @believed.until_next_move(from)
-  if @undone is some(days) and period.until == days.from {
-    Period { from, until: @believed.until_next_move(days.from).until }
-  } else {
-    period
-  }
+  @believed.until_next_stop(from, day => @undone?.from == day or passed.has(day))
 }
 
 // The resident's part in the new move, by the usual rules. Returns none if they aren't a member.
-fn move_in(as_read: View, now: View, new_move: HouseholdMove?) -> Statement? {
+fn move_in(
+  as_read: View,
+  now: View,
+  undone_since: Set<Date>,
+  new_move: HouseholdMove?,
+) -> Statement? {
   move = try new_move
   eve = try move.on.plus_days(-1)
   if as_read.home_on(eve) != move.leaving and now.home_on(eve) != move.leaving { return none }
@@ -227,8 +227,8 @@ fn move_in(as_read: View, now: View, new_move: HouseholdMove?) -> Statement? {
     return none
   }
 
-  until_next = now.until_next_move(move.on)
-  period = until_next.overlap(as_read.until_next_move(move.on))
+  until_next = now.until_next_stop(move.on, Set())
+  period = until_next.overlap(as_read.until_next_stop(move.on, undone_since))
     else panic("both periods begin on the same day")
   Statement { kind: :move, period, home: move.to, is_cut_short: period != until_next }
 }

@@ -39,13 +39,20 @@ spec fn Subject.has_other_move_on(self, day: Date) -> Bool {
   moved_on(@state, @resident, day, @revision) and not (@old_move?.on == day and @is_member())
 }
 
-// Whether a move on `from` would cover this day, since neither view has another move to stop it.
+spec fn Subject.was_undone_since(self, day: Date) -> Bool {
+  meaning.is_undone_move(@state, @resident, day, @read_revision, @revision)
+}
+
+// Whether either view has another move on this day, unless an unread edit has undone it.
+spec fn Subject.is_stopped_on(self, day: Date) -> Bool {
+  @has_other_move_on(day) or (@as_read().has_other_move_on(day) and not @was_undone_since(day))
+}
+
+// Whether a move on `from` would cover this day, since nothing stops it sooner.
 spec fn Subject.runs_to(self, from: Date, day: Date) -> Bool {
   opaque
   from <= day and every other: Date {
-    if from < other <= day {
-      not @has_other_move_on(other) and not @as_read().has_other_move_on(other)
-    }
+    if from < other <= day { not @is_stopped_on(other) }
   }
 }
 

@@ -82,15 +82,8 @@ spec fn Subject.is_read_as(self, believed: Timeline) -> Bool {
 // Whether the period runs from its first day right up to the next move, and no further.
 spec fn Subject.is_whole_run(self, period: Period) -> Bool {
   (every day: Date {
-    if period.from < day and period.covers(day) {
-      not @has_other_move_on(day) and not @as_read().has_other_move_on(day)
-    }
-  })
-    and if period.until is some(end) {
-      @has_other_move_on(end) or @as_read().has_other_move_on(end)
-    } else {
-      true
-    }
+    if period.from < day and period.covers(day) { not @is_stopped_on(day) }
+  }) and if period.until is some(end) { @is_stopped_on(end) } else { true }
 }
 
 proof fn covers_its_run(who: Subject, period: Period) {
@@ -143,6 +136,7 @@ proof fn membership_is_read(who: Subject, believed: Timeline) {
 
 proof fn undoing_is_right(who: Subject, beliefs: Beliefs, undoing: Statement?) {
   require who.is_read_as(beliefs.now), who.as_read().is_read_as(beliefs.as_read)
+  require every day: Date { beliefs.undone_since.has(day) == who.was_undone_since(day) }
   require undoing == beliefs.undoing(who.old_move)
   claim who.is_undone_by(undoing)
   claim if undoing is some(it) { who.is_bare(it) }
@@ -176,9 +170,16 @@ proof fn clerks_view_is_right(who: Subject, view: View) {
   view_is_right(who.as_read(), view)
 }
 
-proof fn moving_is_right(who: Subject, as_read: View, now: View, moving: Statement?) {
+proof fn moving_is_right(
+  who: Subject,
+  as_read: View,
+  now: View,
+  undone_since: Set<Date>,
+  moving: Statement?,
+) {
   require who.is_shown_by(now), who.as_read().is_shown_by(as_read)
-  require moving == move_in(as_read, now, who.new_move)
+  require every day: Date { undone_since.has(day) == who.was_undone_since(day) }
+  require moving == move_in(as_read, now, undone_since, who.new_move)
   claim who.is_moved_by(moving)
   claim if moving is some(it) { who.is_bare(it) }
 }
