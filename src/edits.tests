@@ -1,6 +1,8 @@
 import server/scenarios
+import ./family { Family, lines, moves_of }
 import ./office {
-  auditor, clerk, correction, history_of, move, new_address, new_resident, registrar, with_server,
+  auditor, clerk, correction, history_of, move, new_address, new_resident, registrar, rule_on,
+  with_server,
 }
 
 with scenarios
@@ -155,5 +157,35 @@ test "a move takes a clerk, a registered resident and a destination" {
     expect clerk().post("/residents/nobody/moves", move("2020-01-01", none, 0)).status() == 404
     expect clerk().post(path, move("2020-01-01", "nowhere", 0)).text_at("field") == "to"
     expect clerk().post(path, `{"on":"2020-01-01","read_revision":0}`).text_at("field") == "to"
+  })
+}
+
+test "a correction leaves standing a move that an unread correction began with" {
+  with_server(() => {
+    family = Family.at_elm()
+    path = "/residents/{family.mia}"
+    family.correct(family.mia, "2015-01-01", none, family.oak)
+    stale = correction("2012-01-01", each("2016-01-01", "2015-01-01"), family.oak, 2)
+    expect clerk().post("{path}/corrections", stale).status() == 201
+    expect moves_of(family.mia) == ["2010-01-01", "2012-01-01", "2015-01-01"]
+
+    backdated = clerk().post("{path}/moves", move("2013-01-01", family.ash, 4))
+    expect lines(backdated) == ["Mia Ash 2013-01-01..2015-01-01"]
+    expect history_of(family.mia).last() == "Oak 2015-01-01.."
+  })
+}
+
+test "a correction removes a move that its clerk read, or that only ends an unread correction" {
+  with_server(() => {
+    family = Family.at_elm()
+    family.correct(family.mia, "2015-01-01", none, family.oak)
+    family.correct(family.mia, "2012-01-01", "2016-01-01", family.oak)
+    expect moves_of(family.mia) == ["2010-01-01", "2012-01-01"]
+
+    family.correct(family.leo, "2015-01-01", "2016-01-01", family.oak)
+    stale = correction("2011-01-01", none, family.elm, 2)
+    reply = clerk().post("/residents/{family.leo}/corrections", stale)
+    expect reply.status() == 202 and rule_on(reply.text_at("case"), "accept", 5).status() == 200
+    expect moves_of(family.leo) == ["2010-01-01"]
   })
 }

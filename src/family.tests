@@ -5,9 +5,8 @@ import ./office { auditor, clerk, correction, household_move, move, new_address,
 
 pub data Family { mia: Text, leo: Text, pia: Text, elm: Text, oak: Text, ash: Text, fir: Text }
 
-// Mia and Leo moved to Elm in 2010, as revisions 1 and 2, and on to Oak in 2020, as household move
-// 3. Pia has no address.
-pub fn Family.new() -> Family {
+// Mia and Leo moved to Elm in 2010, as revisions 1 and 2. Pia has no address.
+pub fn Family.at_elm() -> Family {
   family = Family {
     mia: new_resident("Mia"),
     leo: new_resident("Leo"),
@@ -19,6 +18,12 @@ pub fn Family.new() -> Family {
   }
 
   for resident in [family.mia, family.leo] { family.move(resident, "2010-01-01", family.elm) }
+  family
+}
+
+// They then moved on to Oak in 2020, as household move 3.
+pub fn Family.new() -> Family {
+  family = Family.at_elm()
   family.move_household(family.elm, "2020-01-01", family.oak)
   family
 }

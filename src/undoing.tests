@@ -295,7 +295,12 @@ test "an amendment doesn't leave out a member whom its clerk saw" {
 test "an earlier date doesn't drop a move that was reported again, unless its clerk read that" {
   with_server(() => {
     family = Family()
-    family.move(family.leo, "2020-01-01", family.oak)
+    if each(true, false) {
+      family.move(family.leo, "2020-01-01", family.oak)
+    } else {
+      family.correct(family.leo, "2020-01-01", "2020-02-01", family.oak)
+    }
+
     read_revision = each(3, 4)
     expect amend(3, "2019-12-01", family.oak, [], read_revision).status() == 201
     expect moves_of(family.leo).has("2020-01-01") == (read_revision == 3)
