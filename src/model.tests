@@ -20,7 +20,7 @@ pub data Cell {
   home: Place? = none,
   has_move: Bool = false,
   covered_at: Int = 0,
-  move_reported_at: Int = 0,
+  begun_at: Int = 0,  // the latest edit that began on this day
   move_undone_at: Int = 0,  // 0 once the day has a move again
 }
 
@@ -210,11 +210,11 @@ pub fn next_world(
       cells[day] = Cell { ..cells[day], home: span.home, has_move: false, covered_at: worlds.size }
     }
 
-    if span.is_move { cells[span.first].move_reported_at = worlds.size }
+    cells[span.first].begun_at = worlds.size
     for day in span.first..min(span.end + 1, day_count) {
       home_before = if day == 0 { none } else { cells[day - 1].home }
       was = before[day]
-      is_unread = was.move_reported_at > read_revision and was.home == span.home
+      is_unread = was.begun_at > read_revision and was.home == span.home
       cells[day].has_move = cells[day].home != home_before
         or (span.is_move and day == span.first)
         or if step is :correct(_, _, _, _) {

@@ -149,6 +149,7 @@ fn expect_no_move_harmed(steps: [(Step, Unread)]) {
   var state = with_people_and_places(), latest_household = 0
   tx = saved_state.fake_tx("ann", Moment.epoch())
   var last_reported = Map<(ResidentId, Date), Int>()  // the revision of each day's latest move
+  var last_begun = Map<(ResidentId, Date), Int>()     // and of the latest edit that began on it
   var undone = Set<(ResidentId, Date)>()              // the days whose latest move was undone
   for (step, unread) in steps {
     read_revision = max(state.revision - unread, 0)
@@ -179,7 +180,8 @@ fn expect_no_move_harmed(steps: [(Step, Unread)]) {
         had_move = before.moves.any(move => move.on == date)
         has_move = after.moves.any(move => move.on == date)
         reported_at = last_reported.get((resident, date)) else 0
-        if had_move and reported_at > read_revision { expect has_move }
+        begun_at = last_begun.get((resident, date)) else 0
+        if had_move and max(reported_at, begun_at) > read_revision { expect has_move }
 
         // A move on a day that the edit doesn't cover only goes if it's been given an earlier date.
         eve = date_of(day - 1)
@@ -203,6 +205,8 @@ fn expect_no_move_harmed(steps: [(Step, Unread)]) {
           expect has_move and after.home_on(date) == before.home_on(date)
         }
       }
+
+      for statement in statements { last_begun[(resident, statement.period.from)] = revision }
     }
   }
 }
