@@ -26,6 +26,7 @@ None.
 - A clerk may edit any resident and any address, in any municipality.
 - Wherever the address changes, that's a recorded move, even at the end of a correction.
 - A move to where the resident already lives shows as one period, but still stops a backdated move. A correction removes the moves inside it, and one at either end that no longer changes the address, even if it only confirms what was believed. But it leaves standing a move to its own address that its clerk hadn't read. It also keeps a move on its `until` date if it leaves its last day's address as the register believed it.
+- A recorded move counts as unread if an unread edit of any kind begins on its day. One that only ends an unread correction doesn't, so rule 5 doesn't keep it.
 - A move replaces one on the same day. To change the date of one person's move, send a correction for the days in between.
 - A move or an undoing also stops at a later move that its clerk read, if a correction has since removed that. The day then has a recorded move again only if the address changes there, which rule 5 allows.
 - If a withdrawal or an amendment removed it instead, the edit runs on to the next move, and goes to a registrar if that changes a day which an unread edit covered. For a move that was recorded again and removed again, the last removal decides. Who the clerk saw as a member still goes by the moves that they read.
@@ -33,7 +34,7 @@ None.
 - A household's members are those who lived at the address on the day before the move, either as the clerk read it or as the register believes when it records the move. That leaves out anyone who's `staying`, and anyone who's elsewhere on the moving day in both views. Open cases and rulings go by the same members. Other edits never amend a recorded household move.
 - A household move with no members gets 409 `nobody_to_move`, and so does an amendment whose new move would take nobody. A withdrawal with no members is recorded.
 - Undoing a household move goes by its members, and their addresses of the day before, as the register believes them when it records the edit. Someone who has stopped being a member since the clerk read is left alone, unless an amendment's new move takes them.
-- A member keeps a move that someone has reported again since the clerk of an amendment or a withdrawal read. If undoing would change that day's address, the edit goes to a registrar. If it wouldn't, as when the household moves to the same place sooner, it gets 201 and that member's move stands.
+- A member keeps a move that someone has reported again, by any edit that begins on its day, since the clerk of an amendment or a withdrawal read. If undoing would change that day's address, the edit goes to a registrar. If it wouldn't, as when the household moves to the same place sooner, it gets 201 and that member's move stands.
 - A withdrawn household move's `staying` has just those whom the version before named. Its former members can be read at an earlier `revision`.
 - Someone whom a household move took is a member whenever they have a recorded move to its `to` on its day, whichever edit last recorded that.
 - In a resident's edits, days that were undone have the kind `correction`, and those of an amendment's new move have `move`.

@@ -111,8 +111,8 @@ pub spec fn version_at(state: State, id: Int, revision: Int) -> Version? {
   state.versions.row(try last_changed(state, id, revision))
 }
 
-// Whether a move on this day would count as unread: an edit of any kind begins on it, that came after
-// `read_revision` and by `revision`.
+// Whether a move on this day would count as unread: an edit of any kind begins on it, that came
+// after `read_revision` and by `revision`.
 pub spec fn is_unread_move(
   state: State,
   resident: Str,

@@ -20,7 +20,7 @@ pub data Cell {
   home: Place? = none,
   has_move: Bool = false,
   covered_at: Int = 0,
-  begun_at: Int = 0,  // the latest edit that began on this day
+  begun_at: Int = 0,        // the latest edit that began on this day
   move_undone_at: Int = 0,  // 0 once the day has a move again
 }
 

@@ -114,14 +114,14 @@ pub fn is_edited_after(state: State, resident: Str, revision: Int) -> Bool {
   not entries_after(state, resident, revision).is_empty()
 }
 
-// The days of the moves that were reported after `read_revision`, and by `revision`.
+// The days on which a move counts as unread, since an edit that began on them was recorded after
+// `read_revision`, and by `revision`.
 pub fn unread_moves(state: State, resident: Str, read_revision: Int, revision: Int) -> Set<Date> {
   claim every day: Date {
     result.has(day) == meaning.is_unread_move(state, resident, day, read_revision, revision)
   }
 
-  unread = entries_through(state, resident, revision)
-    .filter(entry => entry.0.1 > read_revision and entry.1.kind is :move)
+  unread = entries_through(state, resident, revision).filter(entry => entry.0.1 > read_revision)
   Set.of(unread.map(entry => entry.1.period.from))
 }
 
