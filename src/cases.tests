@@ -1,5 +1,6 @@
 import tasks
 import server/scenarios
+import ./family { Family, amend, lines, withdraw }
 import ./office {
   auditor, clerk, correction, history_of, move, new_address, new_resident, other_clerk, registrar,
   rule_on, with_server,
@@ -177,5 +178,81 @@ test "an open case shows a contradictory edit that was recorded while it waited"
     expect shown.int_at("revision") == 2 and shown.int_at("disputes.size") == 2
     expect shown.int_at("disputes.1.revision") == 2
     expect shown.text_at("disputes.1.from") == "2020-01-01"
+  })
+}
+
+// Opens a case about withdrawing household move 3, at revision 4.
+fn disputed_withdrawal(family: Family) -> Text {
+  family.correct(family.mia, "2021-01-01", "2022-01-01", family.oak)
+  case = withdraw(3, 3).text_at("case")
+  expect would_cover(case) == ["Leo Elm 2020-01-01..", "Mia Elm 2020-01-01.."]
+  case
+}
+
+fn would_cover(case: Str) -> List<Text> { lines(registrar().get("/cases/{case}"), "would_cover") }
+
+fn expect_stale(case: Str, read_revision: Int) {
+  refused = rule_on(case, "accept", read_revision)
+  expect refused.status() == 409 and refused.text_at("error") == "stale_revision"
+  expect registrar().get("/cases/{case}").text_at("status") == "open"
+}
+
+test "accepting doesn't record another address than its registrar was shown" {
+  with_server(() => {
+    family = Family()
+    case = disputed_withdrawal(family)
+    family.correct(family.mia, "2019-12-01", "2020-01-01", family.ash)
+    expect_stale(case, 4)
+    for resident in [family.mia, family.leo] {
+      expect history_of(resident) == history_of(resident, "revision=5")
+    }
+
+    expect would_cover(case) == ["Leo Elm 2020-01-01..", "Mia Ash 2020-01-01.."]
+    expect rule_on(case, "accept", 5).status() == 200
+    expect history_of(family.mia) == ["Elm 2010-01-01..2019-12-01", "Ash 2019-12-01.."]
+    expect history_of(family.leo) == ["Elm 2010-01-01.."]
+  })
+}
+
+test "accepting doesn't cover more days than its registrar was shown, even if they agree" {
+  with_server(() => {
+    family = Family.at_elm()
+    family.correct(family.mia, "2016-01-01", "2017-01-01", family.elm)
+    family.move(family.mia, "2020-01-01", family.oak)
+    stale = move("2015-01-01", family.ash, 2)
+    case = clerk().post("/residents/{family.mia}/moves", stale).text_at("case")
+    expect would_cover(case) == ["Mia Ash 2015-01-01..2020-01-01"]
+
+    family.correct(family.mia, "2015-01-01", none, family.ash)
+    expect would_cover(case) == ["Mia Ash 2015-01-01.."]
+    expect_stale(case, 4)
+  })
+}
+
+test "accepting may record less than its registrar was shown" {
+  with_server(() => {
+    family = Family()
+    case = disputed_withdrawal(family)
+    family.move(family.leo, "2023-01-01", family.fir)
+    expect rule_on(case, "accept", 4).status() == 200
+    expect history_of(family.leo) == ["Elm 2010-01-01..2023-01-01", "Fir 2023-01-01.."]
+  })
+}
+
+test "a case that has nobody left to move says so, however stale its registrar's reading" {
+  with_server(() => {
+    family = Family()
+    family.move(family.pia, "2019-01-01", family.elm)
+    case = amend(3, "2020-01-01", family.ash, [family.mia, family.leo], 3).text_at("case")
+    family.correct(family.pia, "2019-01-01", none, none)
+    expect rule_on(case, "accept", 4).text_at("error") == "nobody_to_move"
+  })
+}
+
+test "a clerk's withdrawal goes by the address that's believed when it's recorded" {
+  with_server(() => {
+    family = Family()
+    family.correct(family.mia, "2019-12-01", "2020-01-01", family.ash)
+    expect lines(withdraw(3, 3)) == ["Leo Elm 2020-01-01..", "Mia Ash 2020-01-01.."]
   })
 }
