@@ -174,8 +174,14 @@ fn Audit.spans_in(self, case: Case, revision: Int) -> List<Span> {
   spans_of(case.step, case.target, @worlds[case.read_revision], @worlds[revision])
 }
 
-fn Audit.people_in(self, case: Case, revision: Int) -> Set<Person> {
-  Set.of(@spans_in(case, revision).map(it => it.person))
+// Each day that the case would cover at this revision, with the home that it would give.
+fn Audit.days_in(self, case: Case, revision: Int) -> Set<(Person, Int, Place?)> {
+  var days = Set<(Person, Int, Place?)>()
+  for span in @spans_in(case, revision) {
+    for day in span.first..span.end { days.add((span.person, day, span.home)) }
+  }
+
+  days
 }
 
 fn Audit.send_ruling(edit self, ruling: Ruling) {
@@ -191,7 +197,7 @@ fn Audit.send_ruling(edit self, ruling: Ruling) {
     expect reply.text_at("status") == "rejected"
   } else if @is_outdated(case) {
     expect reply.text_at("error") == "move_changed"
-  } else if not @people_in(case, read_revision).has_all(@people_in(case, @revision())) {
+  } else if not @days_in(case, read_revision).has_all(@days_in(case, @revision())) {
     expect reply.text_at("error") == "stale_revision"
   } else {
     match @apply(case.step, case.target, case.read_revision, checked_from: read_revision) {

@@ -138,6 +138,11 @@ fn accept(edit state: State, tx: Tx, id: Str, case: Case, read_by_registrar: Int
     every resident, _ in planned.statements { concerns(current, case, resident, read_by_registrar) }
   }
 
+  // Nor does it give anyone a home, on any day, that the case didn't show then.
+  claim before register.record(current, _, planned, _, _) {
+    plan_of(current, case, read_by_registrar) returns shown and planned.is_part_of(shown)
+  }
+
   claim if succeeds {
     register.record returned :recorded(_)
   } else {

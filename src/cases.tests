@@ -1,10 +1,12 @@
 import tasks
 import server/scenarios
 import ./family { Family, amend, lines, withdraw }
+import ./model { Person, Step, Unread, date_of, day_count }
 import ./office {
   auditor, clerk, correction, history_of, move, new_address, new_resident, other_clerk, registrar,
   rule_on, with_server,
 }
+import ./rehearsal
 
 with scenarios
 
@@ -255,4 +257,64 @@ test "a clerk's withdrawal goes by the address that's believed when it's recorde
     family.correct(family.mia, "2019-12-01", "2020-01-01", family.ash)
     expect lines(withdraw(3, 3)) == ["Leo Elm 2020-01-01..", "Mia Ash 2020-01-01.."]
   })
+}
+
+// A case, and what it `would_cover` at one revision.
+data Showing { case: Case, revision: Int, covered: List<Covered> }
+
+// Accepts the case in a copy of the register, as a registrar who has seen only this of it.
+fn Showing.expect_no_surprise(self, state: State) {
+  var after = copy state
+  tx = saved_state.fake_tx("rita", Moment.epoch())
+  revision = accept(edit after, tx, "case", @case, @revision) catch e {
+    expect e.status == 409
+    return
+  }
+
+  for ((resident, number, _), statement) in after.statements.all().to_list() {
+    for day in 0..day_count {
+      date = date_of(day)
+      if number != revision or not statement.period.covers(date) { continue }
+      expect @covered.any(
+        it => it.resident == resident
+          and it.address == statement.home
+          and it.from <= date < (it.until else date_of(day_count))
+      )
+    }
+  }
+}
+
+test "whatever is recorded while a case waits, accepting it holds no surprise" (
+  waiting: [Step; 6],
+  meanwhile: [(Step, Unread); 4],
+) {
+  var state = rehearsal.with_people_and_places(), showings = List<Showing>()
+  tx = saved_state.fake_tx("ann", Moment.epoch())
+  cases = waiting.map(step => Case {
+    opened_at: tx.now,
+    clerk: "bo",
+    read_revision: 3,
+    proposal: rehearsal.proposal_for(step, household_move: 3),
+    disputes: [],
+  })
+
+  for (step, unread) in rehearsal.moved_together + meanwhile {
+    read_revision = max(state.revision - unread, 0)
+    proposal = rehearsal.proposal_for(step, household_move: 3)
+    _ = register.record(
+      edit state,
+      tx,
+      planning.plan(state, proposal, read_revision, state.revision),
+      read_revision,
+    ) catch _ {
+      continue
+    }
+
+    for showing in showings { showing.expect_no_surprise(state) }
+    for case in cases {
+      // It may be one that no clerk could have opened.
+      shown = view(state, "case", case) catch _ { continue }
+      showings.push(Showing { case, revision: shown.revision, covered: shown.would_cover else [] })
+    }
+  }
 }

@@ -26,6 +26,23 @@ pub spec fn Plan.statement_about(self, resident: ResidentId, day: Date) -> State
   statements[try statements.find_last_where(statement => statement.period.covers(day))]
 }
 
+// Whether the plan gives the resident this home on this day.
+pub spec fn Plan.says(self, resident: ResidentId, home: AddressId?, day: Date) -> Bool {
+  @statements.get(resident) is some(statements)
+    and statements.any(statement => statement.period.covers(day) and statement.home == home)
+}
+
+// Whether the other plan says all that this one does.
+pub spec fn Plan.is_part_of(self, other: Plan) -> Bool {
+  every resident, statements in @statements {
+    every statement in statements {
+      every day: Date {
+        if statement.period.covers(day) { other.says(resident, statement.home, day) }
+      }
+    }
+  }
+}
+
 type Entry = (StatementKey, Statement)
 
 pub fn timeline_at(state: State, resident: Str, revision: Int) -> Timeline {

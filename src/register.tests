@@ -6,40 +6,10 @@ import ./model {
 }
 import ./period { Period }
 import ./planning
-import ./proposal { Amendment, Correction, HouseholdMove, Move, Proposal, Withdrawal }
-import ./state { Address, Resident }
+import ./rehearsal { id_of, moved_together, proposal_for, with_people_and_places }
 import ./survey { Survey }
 
-fn id_of(place: Place?) -> Text? { place.map(it => "{it.name}") }
-
 fn names_of(people: [Person]) -> List<Text> { people.map(it => "{it.name}").sorted() }
-
-// `household_move` is the id of the one that the step undoes, if it does.
-fn proposal_for(step: Step, household_move: Int) -> Proposal {
-  match step {
-    :correct(person, a, b, home) => :correction(Correction {
-      resident: person.name,
-      from: date_of(min(a, b)),
-      until: Day.of(max(a, b) + 1).map(end => date_of(end)),
-      address: id_of(home),
-    })
-    :move(person, day, home) =>
-      :move(Move { resident: person.name, on: date_of(day), to: id_of(home) })
-    :move_household(place, day, home, staying) => :household_move(HouseholdMove {
-      leaving: place.name,
-      on: date_of(day),
-      to: id_of(home),
-      staying: if staying is some(person) { [person.name] } else { [] },
-    })
-    :withdraw(_) => :withdrawal(Withdrawal { household_move })
-    :amend(_, day, home, staying) => :amendment(Amendment {
-      household_move,
-      on: date_of(day),
-      to: id_of(home),
-      staying: if staying is some(person) { [person.name] } else { [] },
-    })
-  }
-}
 
 fn expect_same_households(state: State, revision: Int, world: World, versions: [Household]) {
   var survey = Survey()
@@ -74,19 +44,6 @@ fn expect_same_beliefs(state: State, revision: Int, world: World) {
       }
     }
   }
-}
-
-fn with_people_and_places() -> State {
-  var state = State {}
-  for person in Person.all {
-    state.residents.insert(person.name, Resident { name: person.name })
-  }
-
-  for place in Place.all {
-    state.addresses.insert(place.name, Address { municipality: "Northby", line: place.name })
-  }
-
-  state
 }
 
 fn expect_agreement(steps: [(Step, Unread)]) {
@@ -131,13 +88,6 @@ fn expect_agreement(steps: [(Step, Unread)]) {
 test "the register agrees with the model, about every revision" (steps: List<(Step, Unread)>) {
   expect_agreement(steps)
 }
-
-// Few generated steps would find a household to move, and so have a move to undo.
-const moved_together: List<(Step, Unread)> = [
-  (:move(:mia, 0, :elm), 0),
-  (:move(:leo, 0, :elm), 0),
-  (:move_household(:elm, 3, :oak, staying: none), 0),
-]
 
 test "it agrees about amendments and withdrawals too" (steps: [(Step, Unread); 8]) {
   expect_agreement(moved_together + steps)
