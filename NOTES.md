@@ -18,6 +18,7 @@ None.
 12. Correcting a name changes nobody else's name, and nobody's id, periods or moves.
 13. A clerk never replaces a name other than the one that they say they saw.
 14. Moving or undoing never stops at a move that an unread withdrawal or amendment removed, unless it has been recorded again.
+15. Accepting a case never records an address for anyone, on any day, that its registrar wasn't shown.
 
 ## Other rules
 - A household is everyone at one address. Nobody keeps a list of who belongs to it, and a clerk names any lodger who stays behind.
@@ -41,7 +42,7 @@ None.
 - An amendment or a withdrawal that makes no sense gets its 400 or 404 before `move_changed`, which comes before `nobody_to_move` and `stale_revision`.
 - An open case changes nothing, and blocks no other edit. If it's accepted, its members, its dates and the addresses that it would go back to are worked out again, and it counts as known from then.
 - An open case's `disputes` are as of now, and may be none. They list each edit that its clerk hadn't read and that covers a day which accepting would change, even one that has since been replaced. A decided case shows those that it was opened with.
-- Accepting a case gets 409 `stale_revision` if it would overwrite an edit that the registrar hasn't read, or move someone who wasn't in its `would_cover` at the revision that they read.
+- Accepting a case gets 409 `stale_revision` if it would overwrite an edit that the registrar hasn't read, or cover a resident's day that wasn't in its `would_cover` at the revision that they read, or give that day another address. It may record less than that showed. The case stays open, and `move_changed` and `nobody_to_move` come first.
 - Dates may be in the future. `known_on` for a day that isn't over gives the latest belief, which isn't final.
 - A clock that runs more than a day ahead expires the saved idempotency keys, even if it's then put right.
 - If the clock is set back, new edits count as known on the register's day until the calendar catches up. Their `recorded_at` still has the clock's time.

@@ -149,17 +149,15 @@ fn accept(edit state: State, tx: Tx, id: Str, case: Case, read_by_registrar: Int
     planning.plan failed _
       or register.record failed _
       or register.record returned :disputed(_)
-      or any resident: ResidentId {
-        concerns(old state, case, resident, (old state).revision)
-          and not concerns(old state, case, resident, read_by_registrar)
-      }
+      or (plan_of(old state, case, (old state).revision) returns afresh
+        and plan_of(old state, case, read_by_registrar) returns shown
+        and not afresh.is_part_of(shown))
   }
 
   plan = plan_of(state, case, state.revision)
-  shown = plan_of(state, case, read_by_registrar)
-  if not plan.statements.all((resident, _) => shown.statements.has(resident)) {
+  if not plan.is_implied_by(plan_of(state, case, read_by_registrar)) {
     fail error.conflict(
-      "The household has changed since the revision that you read.",
+      "What this case would cover has changed since the revision that you read.",
       code: "stale_revision",
     )
   }

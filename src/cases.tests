@@ -284,37 +284,33 @@ fn Showing.expect_no_surprise(self, state: State) {
   }
 }
 
+fn try_to_record(edit state: State, step: Step, unread: Unread) {
+  read_revision = max(state.revision - unread, 0)
+  proposal = rehearsal.proposal_for(step, household_move: 3)
+  plan = planning.plan(state, proposal, read_revision, state.revision) catch _ { return }
+  tx = saved_state.fake_tx("ann", Moment.epoch())
+  _ = register.record(edit state, tx, plan, read_revision) catch _ { return }
+}
+
 test "whatever is recorded while a case waits, accepting it holds no surprise" (
   waiting: [Step; 6],
   meanwhile: [(Step, Unread); 4],
 ) {
   var state = rehearsal.with_people_and_places(), showings = List<Showing>()
-  tx = saved_state.fake_tx("ann", Moment.epoch())
-  cases = waiting.map(step => Case {
-    opened_at: tx.now,
-    clerk: "bo",
-    read_revision: 3,
-    proposal: rehearsal.proposal_for(step, household_move: 3),
-    disputes: [],
+  for (step, unread) in rehearsal.moved_together { try_to_record(edit state, step, unread) }
+  cases = waiting.filter_map(step => {
+    proposal = rehearsal.proposal_for(step, household_move: 3)
+    _ = planning.plan(state, proposal, 3, 3) catch _ { return none }  // A refusal opens no case.
+    Case { opened_at: Moment.epoch(), clerk: "bo", read_revision: 3, proposal, disputes: [] }
   })
 
-  for (step, unread) in rehearsal.moved_together + meanwhile {
-    read_revision = max(state.revision - unread, 0)
-    proposal = rehearsal.proposal_for(step, household_move: 3)
-    _ = register.record(
-      edit state,
-      tx,
-      planning.plan(state, proposal, read_revision, state.revision),
-      read_revision,
-    ) catch _ {
-      continue
-    }
-
-    for showing in showings { showing.expect_no_surprise(state) }
+  for (step, unread) in meanwhile {
     for case in cases {
-      // It may be one that no clerk could have opened.
-      shown = view(state, "case", case) catch _ { continue }
+      shown = view(state, "case", case)
       showings.push(Showing { case, revision: shown.revision, covered: shown.would_cover else [] })
     }
+
+    try_to_record(edit state, step, unread)
+    for showing in showings { showing.expect_no_surprise(state) }
   }
 }

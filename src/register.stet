@@ -32,15 +32,24 @@ pub spec fn Plan.says(self, resident: ResidentId, home: AddressId?, day: Date) -
     and statements.any(statement => statement.period.covers(day) and statement.home == home)
 }
 
-// Whether the other plan says all that this one does.
+// Whether the other plan has all of this one's residents, and says all that it does.
 pub spec fn Plan.is_part_of(self, other: Plan) -> Bool {
   every resident, statements in @statements {
-    every statement in statements {
+    other.statements.has(resident) and every statement in statements {
       every day: Date {
         if statement.period.covers(day) { other.says(resident, statement.home, day) }
       }
     }
   }
+}
+
+pub fn Plan.is_implied_by(self, other: Plan) -> Bool {
+  claim result == @is_part_of(other)
+
+  @statements.all((resident, statements) => {
+    other.statements.get(resident) is some(others)
+      and statements.all(it => it.is_implied_by(others))
+  })
 }
 
 type Entry = (StatementKey, Statement)

@@ -22,6 +22,25 @@ pub data Statement {
 
 pub type Kind = move | correction
 
+// Whether some of the others give the same home on each of this statement's days.
+pub fn Statement.is_implied_by(self, others: [Statement]) -> Bool {
+  claim result == every day: Date {
+    if @period.covers(day) { others.any(it => it.period.covers(day) and it.home == @home) }
+  }
+
+  var next = @period.from
+  while @period.ends_after(next) {
+    invariant @period.from <= next and every day: Date {
+      if @period.from <= day < next { others.any(it => it.period.covers(day) and it.home == @home) }
+    }
+
+    other = others.first_where(it => it.period.covers(next) and it.home == @home) else return false
+    next = other.period.until else return true
+  }
+
+  true
+}
+
 // An unbroken time at one address.
 pub data Stay { period: Period, address: AddressId }
 

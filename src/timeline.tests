@@ -54,3 +54,20 @@ test "two moves to one address are one stay, but both are remembered" {
   timeline.say(:move, 1, 20, "elm")
   expect timeline.summary() == "elm 1.." and timeline.moves.size == 2
 }
+
+fn at(home: Text?, from: time.Day, until: time.Day?) -> Statement {
+  Statement {
+    kind: :move,
+    period: Period { from: may(from), until: until.map(day => may(day)) },
+    home,
+  }
+}
+
+test "a statement is implied by others that join up, but not across a gap or another home" {
+  expect at("elm", 5, none).is_implied_by([at("elm", 10, none), at("elm", 1, 10)])
+  expect at("elm", 5, 10).is_implied_by([at("elm", 5, 10)])
+  expect not at("elm", 5, 11).is_implied_by([at("elm", 5, 10)])
+  expect not at("elm", 5, none).is_implied_by([at("elm", 1, 10), at("elm", 11, none)])
+  expect not at("elm", 5, none).is_implied_by([at("elm", 1, 10), at("oak", 10, none)])
+  expect not at(none, 5, 10).is_implied_by([])
+}
