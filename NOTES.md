@@ -48,7 +48,7 @@ None.
 - If the clock is set back, new edits count as known on the register's day until the calendar catches up. Their `recorded_at` still has the clock's time.
 - Only a request that would have succeeded gets `clock_ahead`, which includes an edit that would open a case and a ruling that rejects one. Any other refusal comes first.
 - `CONFIRM_DATE` counts only at the start, so it doesn't confirm a date that the clock reaches later. An empty one is the same as none.
-- A query's unknown fields are ignored, so a misspelled `known_on` gets the latest belief, which isn't final. A `cursor` that can't be read gets the first page.
+- A query's unknown field gets its 400 even if it's empty, and before an unknown resident, address, case or move gets 404. A POST's query is ignored. A `cursor` that can't be read gets the first page.
 - A name's correction takes the next revision, but covers no days. So it contradicts no edit, and isn't among the resident's edits. Sending the current name as both fields adds no revision, and gets 200 even while the clock is ahead.
 - A `revision` or a `known_on` from before a name's correction gives the old spelling, with the same id. Any other question gives the new one, whatever its `on` date.
 - While the clock is ahead, a name's correction gets 503 `clock_ahead`, like any other edit.

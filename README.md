@@ -113,7 +113,7 @@ A household move's id is the revision that first recorded it. Those that were sa
 - `taken_wrongly`: members who didn't live at `leaving` the day before.
 - `status`: `withdrawn`, or `mismatched` if either of the last two lists has anyone, or else `standing`. A withdrawn move has no members, and nobody is left behind.
 
-`known_on=2027-03-01` asks what was believed at the end of that day. An answer's `is_final` is true if it can never change. A page has `items` and `next`, which you pass back as `cursor`, and `limit` may be up to 1,000. `/healthz` needs no token.
+`known_on=2027-03-01` asks what was believed at the end of that day. An answer's `is_final` is true if it can never change. A page has `items` and `next`, which you pass back as `cursor`, and `limit` may be up to 1,000. A query field that the table doesn't give for a route gets 400, including `known_on` on one that only answers about today. `/healthz` needs no token, and ignores its query.
 
 ## What's proved and what's tested
 These are proved, with the numbers of the rules in NOTES.md. An edit is "unread" if it came after the revision that the sender read, and "undoing" is what an amendment or a withdrawal does to a household move.

@@ -7,6 +7,7 @@ import server/verbs { Verbs }
 import ./access { Clerk }
 import ./names { Name }
 import ./pages { Page, PageSize }
+import ./queries { check_fields, fields }
 import ./state { Address, database }
 import ./timeline { AddressId }
 
@@ -44,6 +45,7 @@ data Search is http.Query {
 }
 
 fn list(_: SignedIn<Text>, request: Request, search: Search) -> Page<AddressView> {
+  check_fields(request, fields<Search>)
   database.read(request, state => {
     all = state.addresses.all_by(it => it.place)
     rows = match (
@@ -61,6 +63,7 @@ fn list(_: SignedIn<Text>, request: Request, search: Search) -> Page<AddressView
   })
 }
 
-fn show(_: SignedIn<Text>, id: Str) -> AddressView {
+fn show(_: SignedIn<Text>, request: Request, id: Str) -> AddressView {
+  check_fields(request, [])
   view(id, error.found(database.state().addresses.get(id)))
 }

@@ -9,6 +9,7 @@ import ./access { Registrar }
 import ./pages { Page, PageSize }
 import ./planning
 import ./proposal { Proposal }
+import ./queries { check_fields, fields }
 import ./register { Plan }
 import ./state { Case, database, ResidentId, Ruling, State, Status }
 import ./views { Covered }
@@ -74,6 +75,7 @@ fn view(state: State, id: Str, case: Case) -> CaseView {
 }
 
 fn show(_: SignedIn<Text>, request: Request, id: Str) -> CaseView {
+  check_fields(request, [])
   database.read(request, state => view(state, id, error.found(state.cases.get(id))))
 }
 
@@ -86,6 +88,7 @@ data Wanted is http.Query {
 data Summary is Json { id: Text, opened_at: Moment, clerk: Text, proposal: Proposal }
 
 fn list(_: SignedIn<Text>, request: Request, wanted: Wanted) -> Page<Summary> {
+  check_fields(request, fields<Wanted>)
   database.read(request, state => {
     rows = state.cases.all_with_key(it => it.status, wanted.status.name)
     pages.of(rows.page(wanted.cursor, wanted.limit, (id, case) => {

@@ -8,6 +8,7 @@ import server/http { Request, SignedIn }
 import server/verbs { Verbs }
 import ./naming
 import ./pages { Page, PageSize }
+import ./queries { check_fields, fields }
 import ./register
 import ./state { database, ResidentId, State }
 import ./timeline { AddressId, Kind, Stay }
@@ -61,6 +62,7 @@ StayView is Json { writes_null = true }
 data History is Json { revision: Int, is_final: Bool, periods: List<StayView>, moves: List<Date> }
 
 fn show_history(_: SignedIn<Text>, request: Request, id: Str, as_of: AsOf) -> History {
+  check_fields(request, fields<AsOf>)
   database.read(request, state => history_as_of(state, id, as_of))
 }
 
@@ -99,6 +101,7 @@ fn show_occupants(
   day: OnDay,
   as_of: AsOf,
 ) -> Occupants {
+  check_fields(request, fields<OnDay> + fields<AsOf>)
   database.read(request, state => occupants_as_of(state, id, day.on, as_of))
 }
 
@@ -148,6 +151,7 @@ data EditView {
 EditView is Json { writes_null = true }
 
 fn list_edits(_: SignedIn<Text>, request: Request, id: Str, wanted: Wanted) -> Page<EditView> {
+  check_fields(request, fields<Wanted>)
   database.read(request, state => {
     if not state.residents.has(id) { fail error.not_found() }
     rows = state.statements.all().under(id)

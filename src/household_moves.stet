@@ -8,6 +8,7 @@ import ./history { AsOf, Viewpoint }
 import ./households { RollCall, Status }
 import ./meaning
 import ./pages { Page, PageSize }
+import ./queries { check_fields, fields }
 import ./register
 import ./state { database, ResidentId, State }
 import ./survey { Survey }
@@ -38,6 +39,7 @@ data MoveView {
 MoveView is Json { writes_null = true }
 
 fn show(_: SignedIn<Text>, request: Request, id: Int, as_of: AsOf) -> MoveView {
+  check_fields(request, fields<AsOf>)
   database.read(request, state => move_as_of(state, id, as_of))
 }
 
@@ -129,6 +131,7 @@ Summary is Json { writes_null = true }
 
 // A status isn't saved, since any edit may change it. So a filter on it looks at every move.
 fn list(_: SignedIn<Text>, request: Request, wanted: Wanted) -> Page<Summary> {
+  check_fields(request, fields<Wanted>)
   database.read(request, state => {
     var survey = Survey()
     pages.of(match wanted.leaving {

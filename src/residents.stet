@@ -7,6 +7,7 @@ import ./access { Clerk }
 import ./names { Name }
 import ./naming
 import ./pages { Page, PageSize }
+import ./queries { check_fields, fields }
 import ./register { check_clock }
 import ./state { database, Resident }
 import ./views { ResidentView }
@@ -42,6 +43,7 @@ fn correct_name(clerk: Clerk, request: Request, id: Str, new: NewName) -> Respon
 data Search is http.Query { name: Name?, cursor: Text = "", limit: PageSize = pages.usual_size }
 
 fn list(_: SignedIn<Text>, request: Request, search: Search) -> Page<ResidentView> {
+  check_fields(request, fields<Search>)
   database.read(request, state => {
     var rows = state.residents.all_by(it => it.name)
     if search.name is some(name) { rows = rows.from(names.key(name)).through(names.key(name)) }
@@ -52,6 +54,7 @@ fn list(_: SignedIn<Text>, request: Request, search: Search) -> Page<ResidentVie
   })
 }
 
-fn show(_: SignedIn<Text>, id: Str) -> ResidentView {
+fn show(_: SignedIn<Text>, request: Request, id: Str) -> ResidentView {
+  check_fields(request, [])
   ResidentView { id, name: error.found(database.state().residents.get(id)).name }
 }
