@@ -30,3 +30,23 @@ test "addresses are found by municipality and line" {
     expect found.int_at("items.size") == 1 and found.text_at("items.0.id") == elm
   })
 }
+
+fn post_address(municipality: Str, line: Str) -> scenarios.Reply {
+  body = json.object().put("municipality", municipality).put("line", line).finish()
+  clerk().post("/addresses", body)
+}
+
+fn search(municipality: Str, line: Str) -> Text {
+  "/addresses?municipality={municipality.percent_encode()}&line={line.percent_encode()}"
+}
+
+test "an address is the same whichever i it's typed with" {
+  with_server(() => {
+    first = post_address("İzmir", "1 Işık Road")
+    again = post_address("izmir", "1 IŞIK ROAD")
+    expect again.status() == 409 and again.text_at("error") == "address_exists"
+    expect auditor().get(search("izmir", "1 IŞIK ROAD")).json_at("items") == "[{first.body}]"
+    expect first.text_at("municipality") == "İzmir" and first.text_at("line") == "1 Işık Road"
+    expect post_address("izmir", "1 Isik Road").status() == 201
+  })
+}

@@ -74,6 +74,22 @@ fn expect_name_changed(reply: scenarios.Reply) {
   expect reply.status() == 409 and reply.text_at("error") == "name_changed"
 }
 
+test "a search counts i, I, ı and İ as one letter, and shows names as they were typed" {
+  with_server(() => {
+    (ayse, ipek) = (new_resident("Ayşe Yılmaz"), new_resident("İpek Kaya"))
+    for (typed, id, name) in [
+      ("AYŞE YILMAZ", ayse, "Ayşe Yılmaz"),
+      ("ayşe yilmaz", ayse, "Ayşe Yılmaz"),
+      ("ipek kaya", ipek, "İpek Kaya"),
+    ] {
+      found = auditor().get("/residents?name={typed.percent_encode()}")
+      expect found.json_at("items") == "[{view(id, name)}]"
+    }
+
+    expect listed("name=Ayse+Yilmaz").is_empty()
+  })
+}
+
 test "a resident goes by a corrected name, and keeps their periods and moves" {
   with_server(() => {
     mia = Mia()
