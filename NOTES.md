@@ -54,7 +54,7 @@ None.
 - While the clock is ahead, a name's correction gets 503 `clock_ahead`, like any other edit.
 - A name's correction gets its 400 before 404, and 404 before `name_changed`. A `was` that couldn't be a name, such as a blank one, gets `name_changed`. Only the current name counts, even if it has been changed and changed back since the clerk saw it.
 - Someone whose name is corrected while a client pages through the residents may be listed twice, or missed.
-- Addresses can't be renamed, and no resident or address can be removed. Searches match only current names. They match a whole name, ignoring case and spacing. Two residents may share a name, but a municipality has each address once.
+- Addresses can't be renamed, and no resident or address can be removed. Searches match only current names. They match a whole name. A dot above an i never counts, however it was typed. Two residents may share a name, but no address is registered twice in a municipality.
 - The staff file is read at the start, and a role other than 1 or 2 can only read.
 - A clerk has no quota. An edit that repeats what's believed is saved again, and a case saves a dispute for each unread edit. Once the people who were ever at an address have about a million edits between them, a household move from it gets 422 `over_cpu`, and they have to be moved one by one. An amendment can get that sooner, from a household of about 50,000.
 - A name has at most 500 bytes, and a request's body at most 64 KiB, which is room for about 1,800 residents in `staying`.

@@ -93,6 +93,8 @@ A withdrawal undoes a household move: each member loses that recorded move, and 
 
 Correcting a name gets 200, with the resident's `id` and new `name`, and never opens a case. Unless `was` is exactly the current name, case and spacing included, it gets 409 `name_changed`. Lists, searches and an address's residents then go by the new name. The correction is a revision, so asking what was believed before it, by `known_on` or `revision`, still gives the old spelling.
 
+Searches, and the check that an address isn't registered already, ignore case and spacing, and count i, I, ı and İ as one letter. Other accents count, so "AYŞE YILMAZ" finds "Ayşe Yılmaz", but "Ayse Yilmaz" doesn't. Names are shown as they were typed. Older data may have twin addresses that differ only in those four letters. Both stay usable and a search finds both, but a third gets 409 `address_exists`.
+
 | GET, for all staff | Query | Answer |
 |-|-|-|
 | `/residents/:id/history` | `known_on` or `revision` | The joined `periods`, and the dates of the recorded `moves` |

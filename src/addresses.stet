@@ -28,7 +28,7 @@ fn register(clerk: Clerk, request: Request, new: NewAddress) -> Response {
   database.write(request, clerk.caller, (state, tx) => {
     id = tx.new_id()
     address = Address { municipality: new.municipality, line: new.line }
-    if state.addresses.has_conflict(id, address) {
+    if state.addresses.count_by(it => it.place, address.place()) > 0 {
       fail error.conflict("That address is already registered.", code: "address_exists")
     }
 

@@ -1,5 +1,10 @@
+import server/rules
+import server/saved_state
 import server/scenarios
-import ./office { auditor, clerk, new_address, with_server }
+import server/store { Table }
+import ./main
+import ./state { Resident }
+import ./office { auditor, clerk, history_of, household_move, move, new_address, with_server }
 
 with scenarios
 
@@ -48,5 +53,55 @@ test "an address is the same whichever i it's typed with" {
     expect auditor().get(search("izmir", "1 IŞIK ROAD")).json_at("items") == "[{first.body}]"
     expect first.text_at("municipality") == "İzmir" and first.text_at("line") == "1 Işık Road"
     expect post_address("izmir", "1 Isik Road").status() == 201
+  })
+}
+
+// Two of the tables, as a build saved them when it still told ı from i.
+data OldState {
+  residents: Table<Text, Resident> = Table(),
+  addresses: Table<Text, Address> = Table(),
+}
+
+OldState is store.Tables
+
+OldState is saved_state.Stored {
+  fn rules(_before: OldState, _after: OldState, edit _tx: saved_state.Tx) {}
+}
+
+const old_database = saved_state.Database<OldState>.new()
+
+fn save_twins() {
+  with saved_state.Store = old_database.open() {
+    old_database.change(rules.no_caller(), (state, _) => {
+      state.residents.insert("ayse", Resident { name: "Ayşe Yılmaz" })
+      state.addresses.insert("first", Address { municipality: "İzmir", line: "1 Işık Road" })
+      state.addresses.insert("second", Address { municipality: "izmir", line: "1 IŞIK ROAD" })
+    })
+  }
+}
+
+fn start_on_old_data() -> u8 {
+  save_twins() catch e { panic("the old data wasn't saved: {e}") }
+  main.main()
+}
+
+test "older data with twin addresses opens, and both stay usable, but a third is refused" {
+  scenarios.run(start_on_old_data, files: [("staff.txt", office.staff_file)], scene: () => {
+    expect auditor().get("/residents?name=AY%C5%9EE+YILMAZ").text_at("items.0.id") == "ayse"
+
+    query = search("IZMIR", "1 işik road")
+    expect auditor().get(query).int_at("items.size") == 2
+    page = auditor().get("{query}&limit=1")
+    expect page.text_at("items.0.id") == "first"
+    expect auditor().get("{query}&cursor={page.text_at("next")}").text_at("items.0.id") == "second"
+
+    expect clerk().post("/residents/ayse/moves", move("2010-01-01", "first", 0)).status() == 201
+    body = household_move("2020-01-01", "second", [], 1)
+    expect clerk().post("/addresses/first/household-moves", body).status() == 201
+    expect history_of("ayse") == ["1 Işık Road 2010-01-01..2020-01-01", "1 IŞIK ROAD 2020-01-01.."]
+
+    third = post_address("Izmir", "1 işik road")
+    expect third.status() == 409 and third.text_at("error") == "address_exists"
+    expect post_address("Izmir", "2 Işık Road").status() == 201
   })
 }

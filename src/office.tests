@@ -4,7 +4,7 @@ import json
 import server/scenarios { Reply, TestClient, as_user }
 import ./main
 
-const staff_file = """
+pub const staff_file = """
   ann@northby 1 token-of-the-first-clerk
   bo@southby 1 token-of-the-second-clerk
   rita 2 token-of-the-registrar

@@ -20,12 +20,15 @@ ResidentIndexes is store.Indexes<ResidentId, Resident> {
 }
 
 pub data Address { municipality: Name, line: Name }
+
+pub fn Address.place(self) -> (Text, Text) { (names.key(@municipality), names.key(@line)) }
+
+// A place isn't unique, since older data may have twins that differ only in how an i was typed.
+// `State.rules` stops any more.
 pub data AddressIndexes { place: store.Index<(Text, Text)> }
 
 AddressIndexes is store.Indexes<AddressId, Address> {
-  fn add_keys(edit self, _id: AddressId, address: Address) {
-    @place.add_unique((names.key(address.municipality), names.key(address.line)))
-  }
+  fn add_keys(edit self, _id: AddressId, address: Address) { @place.add(address.place()) }
 }
 
 // When an edit was recorded, and by whom. Revisions are numbered from 1 across the whole register,
@@ -244,6 +247,14 @@ pub State is saved_state.Stored {
     kept_registered_stays =
       tx.keeps_rule("no resident is removed, and no address changes", registered_stays)
     proved require kept_registered_stays
+
+    is_place_new = addresses.all_changes(before.addresses, (_, _, now) => {
+      added = now else return true
+      addresses.count_by(it => it.place, added.place()) == 1
+    })
+
+    kept_is_place_new = tx.keeps_rule("no address is registered twice", is_place_new)
+    proved require kept_is_place_new
 
     past_names_stay = residents.all_changes(before.residents, (id, was, _) => {
       was is none or (before.revision < revision and former_names.get((id, revision)) == was?.name)

@@ -70,6 +70,17 @@ test "no resident is removed, and no address changes" {
   expect broken_by(state => state.addresses.remove("elm")) == rule
 }
 
+test "no address is registered twice" {
+  rule = "no address is registered twice"
+  at = Address { municipality: "Northby", line: "Fir" }
+  expect broken_by(state => state.addresses.insert("fir", at)) is none
+  expect broken_by(state => state.addresses.insert("twin", Address { ..at, line: "ELM" })) == rule
+  expect rule == broken_by(state => {
+    state.addresses.insert("fir", at)
+    state.addresses.insert("twin", Address { ..at, line: "Fır" })
+  })
+}
+
 fn correct_name(edit state: State) {
   naming.correct(edit state, saved_state.fake_tx("ann", now), "mia", was: "Mia", name: "Pia")
 }
