@@ -158,7 +158,9 @@ fn accept(edit state: State, tx: Tx, id: Str, case: Case, read_by_registrar: Int
   }
 
   plan = plan_of(state, case, state.revision)
-  if not plan.is_implied_by(plan_of(state, case, read_by_registrar)) {
+  is_shown = read_by_registrar == state.revision
+    or plan.is_implied_by(plan_of(state, case, read_by_registrar))
+  if not is_shown {
     fail error.conflict(
       "What this case would cover has changed since the revision that you read.",
       code: "stale_revision",

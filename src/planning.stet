@@ -325,7 +325,7 @@ fn members_moves(
 }
 
 // One resident's timeline as the clerk read it, and at the revision that the edit is planned for.
-// `undone_since` has the days of the moves that amendments and withdrawals removed in between.
+// `undone_since` says which of the moves that the clerk read have been undone in between.
 data Beliefs { as_read: Timeline, now: Timeline, undone_since: Set<Date> }
 
 spec fn was_believed(believed: Timeline, state: State, resident: Str, revision: Int) -> Bool {
@@ -343,8 +343,10 @@ fn beliefs_about(state: State, resident: Str, read_revision: Int, revision: Int)
   claim was_believed(result.as_read, state, resident, read_revision)
   claim was_believed(result.now, state, resident, revision)
   claim every day: Date {
-    result.undone_since.has(day)
-      == meaning.is_undone_move(state, resident, day, read_revision, revision)
+    if moved_on(state, resident, day, read_revision) {
+      result.undone_since.has(day)
+        == meaning.is_undone_move(state, resident, day, read_revision, revision)
+    }
   }
 
   // Most residents have no unread edit, and one replay is then enough.
@@ -354,11 +356,15 @@ fn beliefs_about(state: State, resident: Str, read_revision: Int, revision: Int)
     return Beliefs { as_read: now, now, undone_since: Set() }
   }
 
-  Beliefs {
-    as_read: register.timeline_at(state, resident, read_revision),
-    now,
-    undone_since: register.undone_moves(state, resident, read_revision, revision),
+  // Few have lost a move, and only then does it matter what removed it.
+  as_read = register.timeline_at(state, resident, read_revision)
+  undone_since = if as_read.moves.any(move => now.move_on(move.on) is none) {
+    register.undone_moves(state, resident, read_revision, revision)
+  } else {
+    Set<Date>()
   }
+
+  Beliefs { as_read, now, undone_since }
 }
 
 // Either view is enough to make someone a member. Where they differ, the household's move may

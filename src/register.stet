@@ -158,10 +158,8 @@ pub fn undone_moves(state: State, resident: Str, read_revision: Int, revision: I
   }
 
   entries = entries_through(state, resident, revision)
-  var reached = read_revision, done = count_through(entries, reached)
-  if not entries[done..].any(entry => is_undoing(state, entry.0.1)) { return Set() }
-
   statements = entries.map(entry => entry.1)
+  var done = count_through(entries, read_revision)
   var believed = timeline.replay(statements[..done]), undone = List<Date>()
   while done < entries.size {
     // Of the moves that stood before an undoing, it removed those that are gone after it.
@@ -170,7 +168,7 @@ pub fn undone_moves(state: State, resident: Str, read_revision: Int, revision: I
     end = count_through(entries, number)
     believed.catch_up(statements[..end], done)
     undone.retain(day => believed.move_on(day) is none)
-    (reached, done) = (number, end)
+    done = end
   }
 
   Set.of(undone)

@@ -79,6 +79,13 @@ spec fn Subject.is_read_as(self, believed: Timeline) -> Bool {
   was_believed(believed, @state, @resident, @revision)
 }
 
+// Whether these are the undone ones among the moves that the clerk read.
+spec fn Subject.has_undone(self, days: Set<Date>) -> Bool {
+  every day: Date {
+    if moved_on(@state, @resident, day, @read_revision) { days.has(day) == @was_undone_since(day) }
+  }
+}
+
 // Whether the period runs from its first day right up to the next move, and no further.
 spec fn Subject.is_whole_run(self, period: Period) -> Bool {
   (every day: Date {
@@ -136,7 +143,7 @@ proof fn membership_is_read(who: Subject, believed: Timeline) {
 
 proof fn undoing_is_right(who: Subject, beliefs: Beliefs, undoing: Statement?) {
   require who.is_read_as(beliefs.now), who.as_read().is_read_as(beliefs.as_read)
-  require every day: Date { beliefs.undone_since.has(day) == who.was_undone_since(day) }
+  require who.has_undone(beliefs.undone_since)
   require undoing == beliefs.undoing(who.old_move)
   claim who.is_undone_by(undoing)
   claim if undoing is some(it) { who.is_bare(it) }
@@ -178,7 +185,7 @@ proof fn moving_is_right(
   moving: Statement?,
 ) {
   require who.is_shown_by(now), who.as_read().is_shown_by(as_read)
-  require every day: Date { undone_since.has(day) == who.was_undone_since(day) }
+  require who.has_undone(undone_since)
   require moving == move_in(as_read, now, undone_since, who.new_move)
   claim who.is_moved_by(moving)
   claim if moving is some(it) { who.is_bare(it) }
