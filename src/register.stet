@@ -161,16 +161,41 @@ pub fn undone_moves(state: State, resident: Str, read_revision: Int, revision: I
   statements = entries.map(entry => entry.1)
   var done = count_through(entries, read_revision)
   var believed = timeline.replay(statements[..done]), undone = List<Date>()
+  spec var reached = read_revision
   while done < entries.size {
+    invariant read_revision <= reached and (reached == read_revision or reached <= revision)
+    invariant done == count_through(entries, reached)
+    invariant believed.is_replay_of(statements[..done])
+    invariant every day: Date {
+      undone.has(day) == meaning.is_undone_move(state, resident, day, read_revision, reached)
+    }
+
     // Of the moves that stood before an undoing, it removed those that are gone after it.
     number = entries[done].0.1
+    proof moves_after_entries(state, resident, entries, revision, reached)
+    spec earlier = undone
     if is_undoing(state, number) { undone.append(believed.moves.map(move => move.on)) }
+    prove every day: Date {
+      undone.has(day)
+        == (earlier.has(day) or (meaning.is_undoing(state, number) and believed.has_move_on(day)))
+    }
+
+    spec candidates = undone
     end = count_through(entries, number)
     believed.catch_up(statements[..end], done)
     undone.retain(day => believed.move_on(day) is none)
+    proof moves_after_entries(state, resident, entries, revision, number)
+    prove every day: Date {
+      undone.has(day)
+        == (candidates.has(day) and not meaning.moved_on(state, resident, day, number))
+    }
+
+    proof undone_after_edit(state, resident, read_revision, reached, number)
+    spec reached = number
     done = end
   }
 
+  proof undone_stay(state, resident, read_revision, reached, revision)
   Set.of(undone)
 }
 

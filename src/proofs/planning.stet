@@ -44,6 +44,20 @@ pub proof fn no_undone_move_stops_an_edit(
   require meaning.is_undone_move(state, resident, day, read_revision, revision)
   require not (proposal is :amendment(amendment) and amendment.on == day)
   claim every statement in plan.statements.get(resident) else [] { statement.period.until != day }
+
+  prove not moved_on(state, resident, day, revision)
+
+  if plan.statements.get(resident) is some(statements) {
+    if proposal is :withdrawal(withdrawal)
+        and latest(state, withdrawal.household_move) is some(was) {
+      ends_at_a_stop(subject(state, resident, was, none, read_revision, revision), statements, day)
+    }
+
+    if proposal is :amendment(amendment) and latest(state, amendment.household_move) is some(was) {
+      move = amendment.applied_to(was.move)
+      ends_at_a_stop(subject(state, resident, was, move, read_revision, revision), statements, day)
+    }
+  }
 }
 
 // Without a registrar, a household move never uproots someone who was elsewhere both on its day and

@@ -58,6 +58,22 @@ proof fn other_move_is_passed(who: Subject, statements: [Statement], day: Date) 
   prove not who.is_undone_on(day) and not who.is_moved_on(day)
 }
 
+proof fn ends_at_a_stop(who: Subject, statements: [Statement], day: Date) {
+  require who.is_told_by(statements), not who.is_stopped_on(day), who.new_move?.on != day
+  require not moved_on(who.state, who.resident, day, who.revision)
+  claim every statement in statements { statement.period.until != day }
+
+  // Whatever covers the day before runs on to this one, and no other statement begins on it.
+  if statements.first_where(it => it.period.until == day) is some(statement) {
+    eve = day.plus_days(-1) else return
+    prove statement.period.covers(eve)
+    prove who.is_undone_on(eve) or who.is_moved_on(eve)
+    prove who.runs_to(statement.period.from, eve)
+    prove who.runs_to(statement.period.from, day)
+    prove who.is_undone_on(day) or who.is_moved_on(day)
+  }
+}
+
 // An amendment or a withdrawal reaches all of the move's old and new members, and nobody else.
 pub proof fn just_members_are_reached(
   state: State,
