@@ -164,8 +164,9 @@ pub fn undone_moves(state: State, resident: Str, read_revision: Int, revision: I
   spec var reached = read_revision
   while done < entries.size {
     invariant read_revision <= reached and (reached == read_revision or reached <= revision)
-    invariant done == count_through(entries, reached)
-    invariant believed.is_replay_of(statements[..done])
+
+    // The replay and the list are both right as of `reached`.
+    invariant done == count_through(entries, reached) and believed.is_replay_of(statements[..done])
     invariant every day: Date {
       undone.has(day) == meaning.is_undone_move(state, resident, day, read_revision, reached)
     }

@@ -222,7 +222,6 @@ proof fn moves_after_entries(
 
   first = entries[..count_through(entries, sooner)]
   same_members_sorted(first, meaning.rows_through(state, resident, sooner), (a, b) => a.0 < b.0)
-  prove entries.map(entry => entry.1)[..first.size] == first.map(entry => entry.1)
 }
 
 // Whether no revision after `earlier`, and up to `later`, says anything about the resident.
@@ -243,16 +242,6 @@ proof fn quiet_moves_stay(state: State, resident: Str, earlier: Int, later: Int)
   same_members_sorted(was, now, (a, b) => a.0 < b.0)
 }
 
-// What one more revision does to the undone moves.
-proof fn undone_step(state: State, resident: Str, day: Date, read_revision: Int, number: Int) {
-  require read_revision < number
-  claim meaning.is_undone_move(state, resident, day, read_revision, number)
-    == (not meaning.moved_on(state, resident, day, number)
-      and (meaning.is_undone_move(state, resident, day, read_revision, number - 1)
-        or (meaning.is_undoing(state, number)
-          and meaning.moved_on(state, resident, day, number - 1))))
-}
-
 proof fn undone_stay(state: State, resident: Str, read_revision: Int, earlier: Int, later: Int) {
   require read_revision <= earlier,
     earlier <= later or earlier == read_revision,
@@ -266,12 +255,6 @@ proof fn undone_stay(state: State, resident: Str, read_revision: Int, earlier: I
   if earlier < later {
     undone_stay(state, resident, read_revision, earlier, later - 1)
     quiet_moves_stay(state, resident, later - 1, later)
-    prove every day: Date {
-      meaning.is_undone_move(state, resident, day, read_revision, later)
-        == meaning.is_undone_move(state, resident, day, read_revision, later - 1)
-    } by {
-      undone_step(state, resident, day, read_revision, later)
-    }
   }
 }
 
@@ -293,6 +276,5 @@ proof fn undone_after_edit(
   } by {
     undone_stay(state, resident, read_revision, earlier, number - 1)
     quiet_moves_stay(state, resident, earlier, number - 1)
-    undone_step(state, resident, day, read_revision, number)
   }
 }
