@@ -13,6 +13,7 @@ const token = "the-token-of-a-test-clerk"
 // These are far more than a real register would see.
 const household_size = 5_000
 const history_size = 2_000
+const withdrawal_count = 1_000
 const name_corrections = 2_000
 
 // These make the 20,000 household moves that the list has to work with.
@@ -133,6 +134,38 @@ fn record_long_history(api: web.Client) -> Text {
   id
 }
 
+data Referred is Json { case: Text }
+data Covered { until: Date? }
+data Case is Json { would_cover: List<Covered> }
+
+// Sends a move that has to run past many others, all withdrawn since its clerk read them.
+fn move_past_withdrawals(api: web.Client) {
+  homes = [new_address(api, "Birch"), new_address(api, "Lime")]
+  id = api.post_json<Registered>("/residents", `{"name":"Pia"}`).id
+  var revision = send_move(api, "/residents/{id}/moves", Date.from_day_number(0), homes[0], 0)
+  var moves = List<Int>()
+  for day in 1..=withdrawal_count {
+    path: Url = "/addresses/{homes[1 - day % 2]}/household-moves"
+    revision = send_move(api, path, Date.from_day_number(day), homes[day % 2], revision)
+    moves.push(revision)
+  }
+
+  stale = json.object()
+    .put("on", Date.from_day_number(0))
+    .put("to", homes[1])
+    .put("read_revision", revision)
+    .finish()
+  for move in reverse moves {
+    body = json.object().put("read_revision", revision).finish()
+    revision = api.post_json<Recorded>("/household-moves/{move}/withdrawal", body).revision
+  }
+
+  case = api.post_json<Referred>("/residents/{id}/moves", stale).case
+  if api.get_json<Case>("/cases/{case}").would_cover != [Covered { until: none }] {
+    panic("a withdrawn move stops another")
+  }
+}
+
 fn longest_name(number: Int) -> Text { number.zero_pad(500) }
 
 // Returns the resident's address, and the revision of their move there, before any correction.
@@ -154,11 +187,12 @@ fn main() {
   url = settings.url("URL") else panic("URL isn't set")
   api = web.Client { site: web.site(url), auth: web.bearer_from_secret(token, url) }
   var server = start()
-  (hall, mia, _, (yew, moved_in)) = tasks.all(
+  (hall, mia, _, (yew, moved_in), _) = tasks.all(
     () => move_large_household(api),
     () => record_long_history(api),
     () => record_many_household_moves(api),
     () => correct_name_often(api),
+    () => move_past_withdrawals(api),
   )
 
   // It's all really on the disk.
