@@ -15,7 +15,7 @@ stet build
 tmp/main
 ```
 
-Its settings are `HOST` (127.0.0.1), `PORT` (8080), `STAFF_FILE` (staff.txt), `CONFIRM_DATE` (see below) and `DATA` (data), the folder that it saves in. Data from before household moves were remembered is upgraded at the first start, and an older build can't open it afterward, so back it up first. Nor can a build from before names could be corrected open data that has a corrected name.
+Its settings are `HOST` (127.0.0.1), `PORT` (8080), `STAFF_FILE` (staff.txt), `CONFIRM_DATE` (see below) and `DATA` (data), the folder that it saves in. Data from before household moves were remembered is upgraded at the first start, and an older build can't open it afterward, so back it up first. Nor can a build from before names could be corrected open data that has a corrected name. After an upgrade, have registrars look at an open case again before they accept it, since its `would_cover` is worked out by the running build's rules.
 
 Then, in another shell:
 
@@ -91,6 +91,8 @@ Revisions are numbered across the whole register. `read_revision` is the `revisi
 
 A withdrawal undoes a household move: each member loses that recorded move, and keeps their address of the day before, up to where a move on that day would stop. An amendment undoes it and makes a new one from the same address, so it may cover two periods of one resident. If the move is withdrawn, or has a version after `read_revision`, either gets 409 `move_changed`, and so does accepting a case about it.
 
+A move or an undoing runs past a move that an unread withdrawal or amendment removed, and so may go to a registrar. Accepting a case may record less than its `would_cover` showed at the registrar's `read_revision`, but never anything else. If it would, it gets 409 `stale_revision`, and the registrar has to look at the case again.
+
 Correcting a name gets 200, with the resident's `id` and new `name`, and never opens a case. Unless `was` is exactly the current name, case and spacing included, it gets 409 `name_changed`. Lists, searches and an address's residents then go by the new name. The correction is a revision, so asking what was believed before it, by `known_on` or `revision`, still gives the old spelling.
 
 Searches, and the check that an address isn't registered already, ignore case and spacing, and count i, I, ı and İ as one letter. Other accents count, so "AYŞE YILMAZ" finds "Ayşe Yılmaz", but "Ayse Yilmaz" doesn't. Names are shown as they were typed. Older data may have twin addresses that differ only in those four letters. Both stay usable and a search finds both, but a third gets 409 `address_exists`.
@@ -123,17 +125,17 @@ These are proved, with the numbers of the rules in NOTES.md. An edit is "unread"
 - **The auditor's question (2).** An address's residents are just those whose latest edit about that date, up to the revision, put them there, each listed once. `known_on` takes in all the revisions of that day and earlier ones, and no others.
 - **The past stays (2).** No route changes a past revision or adds one to a closed day. An answer about a revision or a closed day is final, and a final history, list of an address's residents or household move is the same after any later changes, names included.
 - **Edits (3, and part of 5).** An edit is disputed just when it would change the address on a day that an unread edit covers. So edits to separate periods both succeed, as do overlaps that agree. A clerk's disputed edit changes no history, and is kept as a case. A recorded edit sets the addresses on the days that it covers, and changes none on any other day or for anyone else.
-- **Moves (4).** A move runs up to the next recorded move, counting any that its clerk read, and changes no address from there on.
+- **Moves (4, 14).** A move runs up to the next recorded move, and changes no address from there on. It also stops at one that its clerk read, unless an unread withdrawal or amendment removed that and none has been recorded on that day since. Neither a move nor an undoing ever stops at such a day, unless it's an amendment's new moving day.
 - **Which moves stay recorded (part of 5).** An edit keeps the moves outside its dates, removes those inside, and leaves one at either end just where the address changes. The exceptions are:
   - A move is always recorded on its own day.
   - Moving or undoing keeps the move that it stops at, if that still stands.
   - A correction keeps a move on its `until` date if it leaves its last day's address as it was.
-  - Correcting or undoing keeps an unread move that it agrees with, if that was sent as a move, for one person or a household. **This doesn't cover a move that an unread correction made,** which can be lost, against rule 5. See the first bug in REVIEWS.md.
+  - Correcting or undoing keeps an unread move that it agrees with, which is one on the first day of an unread edit of any kind.
 - **Households (6).** A household move takes just the members that NOTES.md describes, all or none, each as far as their own next move. It never leaves out a member whom its clerk saw, and nobody else's history affects whether someone is a member. It never takes someone who's `staying`. Without a registrar, it never changes the moving day's address for someone who was elsewhere on both that day and the day before.
 - **Looking at a household move.** Each one is saved with its revision, and with just the people that it took. Its four lists and its status are as described above, for its latest version at the revision asked about.
 - **Amendments and withdrawals (10, 11).** Each is one revision, which reaches just the move's members and those whom the new move takes. It covers just the days undone and the days of the new move, in periods that are in order and don't overlap. Every other recorded move keeps its date and destination, unless it's on the new moving day. Neither is recorded if the move is withdrawn or has a version that the clerk hadn't read.
 - **Names (2, 12, 13).** A resident gets the new name just when `was` is exactly their current one. That changes nobody else's name, nobody's id, periods or moves, and no case. With any other `was`, nothing changes. No route changes a name without a revision that keeps the old one. An address's residents have the names that they had at the revision asked about, which at the latest are their current ones.
-- **Cases (8, and part of 5).** A case is decided at most once, and only by a registrar. Accepting one works out its edit afresh, by the rules above. It never changes the address on a day that an edit covered after the registrar read, and never moves someone whom the case didn't concern then. But undoing may send someone back to a different address than the registrar saw.
+- **Cases (8, 15, and part of 5).** A case is decided at most once, and only by a registrar. Accepting one works out its edit afresh, by the rules above. It never changes the address on a day that an edit covered after the registrar read, and never moves someone whom the case didn't concern then. Each day that it covers, and that day's address, is also in the edit as worked out for the revision that the registrar read. That `would_cover` showed just that at the time is only tested.
 - **Who adds a revision (8).** Only a clerk's edit or an accepted case does, and the revision names its sender. An accepted case and its revision name each other.
 - **The clock (9).** The register's day never goes back, and only moves to the machine's date. It moves by more than 31 days only in a new register, or if that date is saved as confirmed. Otherwise, while the clock is that far ahead, no revision, case or ruling is saved.
 
@@ -145,7 +147,7 @@ Where the proofs stop:
 - They're about one build. That a newer build gives the same past answers from an older one's data isn't proved.
 - Some suppose that the stored revisions are numbered in order (`State.is_valid`). That's proved of a new register and through every change, but isn't checked when saved data is opened.
 
-The nine named rules in `State.rules` are proved for every route, and also checked at run time before each change is saved. src/meaning.stet and src/undoing_terms.stet define the main terms that the claims use.
+The ten named rules in `State.rules` are proved for every route, and also checked at run time before each change is saved. src/meaning.stet and src/undoing_terms.stet define the main terms that the claims use.
 
 These are only tested:
 - Reading requests, passing the right values to those functions, and writing replies, including a history's list of `moves`, an edit's `covers` and a case's `disputes` and `would_cover`. So it's only tested that a case shows a registrar all that accepting it would overwrite.
@@ -153,9 +155,9 @@ These are only tested:
 - That an undone move drops out of a member's `moves`, and which code a refused amendment, withdrawal or name gets.
 - That a revision gets the day on which it arrived, and that a day closes at midnight.
 - That only a start with the right `CONFIRM_DATE` confirms a date, that a shorter jump is believed, and which requests get `clock_ahead`.
-- Signing in, who may register residents and addresses, searches and pages. That includes finding and ordering residents by a corrected name.
+- Signing in, who may register residents and addresses, searches and pages. That includes finding and ordering residents by a corrected name, which spellings count as the same, opening data that has twin addresses, and refusing a query's unknown fields.
 - Clerks who act at once, crashes and retries (7).
 
 Generated edits are also checked for a lost or made-up move, and compared with a day-by-day model. Some go through the server, along with rulings, corrected names, nights, power cuts and a clock that's set back or jumps ahead, and then what it believed on each day is audited.
 
-The data is kept in memory and synced to disk before each reply. The tests run the built server with a household of 5,000, a resident with 2,000 moves, a name that's corrected 2,000 times, and 20,000 household moves. By hand, moving a household of 50,000 took 0.7 s, and so did accepting a case about it. With a dispute about every member, accepting took 1.1 s, which is near the most that one change may take. Withdrawing that move took 0.6 s, and amending it to a later date 1.0 to 1.2 s. A status isn't saved, so filtering by one may look at every household move, which took about 0.2 s for 20,000. A resident's edits are replayed for each request, so one more move took 70 ms for someone with 6,700, in the slowest order.
+The data is kept in memory and synced to disk before each reply. The tests run the built server with a household of 5,000, a resident with 2,000 moves, a move that runs past 1,000 withdrawn ones, a name that's corrected 2,000 times, and 20,000 household moves. By hand, moving a household of 50,000 took 0.7 s, and so did accepting a case about it. With a dispute about every member, accepting took up to 1.1 s, which is near the most that one change may take. Withdrawing that move took 0.6 s, and amending it to a later date 1.0 to 1.2 s. A status isn't saved, so filtering by one may look at every household move, which took about 0.2 s for 20,000. A resident's edits are replayed for each request, so one more move took 70 ms for someone with 6,700, in the slowest order.

@@ -1,4 +1,5 @@
 # Reviews
+Each says what was true at its commit. The three bugs below have since been fixed, as have points 1 and 7 of the first review. The owner chose to leave the other points as they are.
 
 ## 2027-01-06, of 0da7c9d
 Each example starts from a new register in which Mia moved to Elm on 2010-01-01, as revision 1. "Read 1" means `read_revision` 1. Otherwise a sender has read the latest revision.
