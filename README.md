@@ -125,7 +125,7 @@ These are proved, with the numbers of the rules in NOTES.md. An edit is "unread"
 - **The auditor's question (2).** An address's residents are just those whose latest edit about that date, up to the revision, put them there, each listed once. `known_on` takes in all the revisions of that day and earlier ones, and no others.
 - **The past stays (2).** No route changes a past revision or adds one to a closed day. An answer about a revision or a closed day is final, and a final history, list of an address's residents or household move is the same after any later changes, names included.
 - **Edits (3, and part of 5).** An edit is disputed just when it would change the address on a day that an unread edit covers. So edits to separate periods both succeed, as do overlaps that agree. A clerk's disputed edit changes no history, and is kept as a case. A recorded edit sets the addresses on the days that it covers, and changes none on any other day or for anyone else.
-- **Moves (4, 14).** A move runs up to the next recorded move, and changes no address from there on. It also stops at one that its clerk read, unless an unread withdrawal or amendment removed that and none has been recorded on that day since. Neither a move nor an undoing ever stops at such a day, unless it's an amendment's new moving day.
+- **Moves (4).** A move runs up to the next recorded move, and changes no address from there on. It also stops at one that its clerk read, unless an unread withdrawal or amendment removed that and none has been recorded on that day since. Neither a move nor an undoing ever stops at such a day, unless it's an amendment's new moving day.
 - **Which moves stay recorded (part of 5).** An edit keeps the moves outside its dates, removes those inside, and leaves one at either end just where the address changes. The exceptions are:
   - A move is always recorded on its own day.
   - Moving or undoing keeps the move that it stops at, if that still stands.
@@ -133,9 +133,9 @@ These are proved, with the numbers of the rules in NOTES.md. An edit is "unread"
   - Correcting or undoing keeps an unread move that it agrees with, which is one on the first day of an unread edit of any kind.
 - **Households (6).** A household move takes just the members that NOTES.md describes, all or none, each as far as their own next move. It never leaves out a member whom its clerk saw, and nobody else's history affects whether someone is a member. It never takes someone who's `staying`. Without a registrar, it never changes the moving day's address for someone who was elsewhere on both that day and the day before.
 - **Looking at a household move.** Each one is saved with its revision, and with just the people that it took. Its four lists and its status are as described above, for its latest version at the revision asked about.
-- **Amendments and withdrawals (10, 11).** Each is one revision, which reaches just the move's members and those whom the new move takes. It covers just the days undone and the days of the new move, in periods that are in order and don't overlap. Every other recorded move keeps its date and destination, unless it's on the new moving day. Neither is recorded if the move is withdrawn or has a version that the clerk hadn't read.
-- **Names (2, 12, 13).** A resident gets the new name just when `was` is exactly their current one. That changes nobody else's name, nobody's id, periods or moves, and no case. With any other `was`, nothing changes. No route changes a name without a revision that keeps the old one. An address's residents have the names that they had at the revision asked about, which at the latest are their current ones.
-- **Cases (8, 15, and part of 5).** A case is decided at most once, and only by a registrar. Accepting one works out its edit afresh, by the rules above. It never changes the address on a day that an edit covered after the registrar read, and never moves someone whom the case didn't concern then. Each day that it covers, and that day's address, is also in the edit as worked out for the revision that the registrar read. That `would_cover` showed just that at the time is only tested.
+- **Amendments and withdrawals (10).** Each is one revision, which reaches just the move's members and those whom the new move takes. It covers just the days undone and the days of the new move, in periods that are in order and don't overlap. Every other recorded move keeps its date and destination, unless it's on the new moving day. Neither is recorded if the move is withdrawn or has a version that the clerk hadn't read.
+- **Names (2, 11).** A resident gets the new name just when `was` is exactly their current one. That changes nobody else's name, nobody's id, periods or moves, and no case. With any other `was`, nothing changes. No route changes a name without a revision that keeps the old one. An address's residents have the names that they had at the revision asked about, which at the latest are their current ones.
+- **Cases (8, and part of 5).** A case is decided at most once, and only by a registrar. Accepting one works out its edit afresh, by the rules above. It never changes the address on a day that an edit covered after the registrar read, and never moves someone whom the case didn't concern then. Each day that it covers, and that day's address, is also in the edit as worked out for the revision that the registrar read. That `would_cover` showed just that at the time is only tested.
 - **Who adds a revision (8).** Only a clerk's edit or an accepted case does, and the revision names its sender. An accepted case and its revision name each other.
 - **The clock (9).** The register's day never goes back, and only moves to the machine's date. It moves by more than 31 days only in a new register, or if that date is saved as confirmed. Otherwise, while the clock is that far ahead, no revision, case or ruling is saved.
 
