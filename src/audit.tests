@@ -3,7 +3,7 @@
 import json { Json }
 import time { Date }
 import server/scenarios { Reply, kill, move_clock, power_loss, start, wait }
-import ./family
+import ./family { Covered, send_correction, send_household_move, send_move }
 import ./model {
   Cell, Day, Household, Newest, Person, Place, Span, Step, Unread, World, date_of, day_count,
   next_world, spans_of,
@@ -86,17 +86,15 @@ fn Audit.post(self, step: Step, household_id: Int, read_revision: Int) -> Reply 
   match step {
     :correct(person, a, b, home) => {
       until = Day.of(max(a, b) + 1).map(end => "{date_of(end)}")
-      body = correction("{date_of(min(a, b))}", until, @id_of(home), read_revision)
-      clerk().post("/residents/{@people[Int(person)]}/corrections", body)
+      from = "{date_of(min(a, b))}"
+      send_correction(@people[Int(person)], from, until, @id_of(home), read_revision)
     }
-    :move(person, day, home) => {
-      body = move("{date_of(day)}", @id_of(home), read_revision)
-      clerk().post("/residents/{@people[Int(person)]}/moves", body)
-    }
+    :move(person, day, home) =>
+      send_move(@people[Int(person)], "{date_of(day)}", @id_of(home), read_revision)
     :move_household(place, day, home, lodger) => {
       staying = @ids_of(Person.all.filter(person => person == lodger))
-      body = household_move("{date_of(day)}", @id_of(home), staying, read_revision)
-      clerk().post("/addresses/{@places[Int(place)]}/household-moves", body)
+      leaving = @places[Int(place)]
+      send_household_move(leaving, "{date_of(day)}", @id_of(home), staying, read_revision)
     }
     :withdraw(_) => family.withdraw(household_id, read_revision)
     :amend(_, day, home, lodger) => {
@@ -105,8 +103,6 @@ fn Audit.post(self, step: Step, household_id: Int, read_revision: Int) -> Reply 
     }
   }
 }
-
-data Covered is Json { resident: Text, from: Date, until: Date?, address: Text? }
 
 fn Audit.expect_covers(self, covers_json: Str, spans: [Span]) {
   expected = spans.map(span => Covered {

@@ -1,6 +1,8 @@
-// The start that the scenes about recorded household moves share, and steps that go by names.
+// The start that most scenes share, and a step for each kind of edit. A Family's own steps have
+// read the latest revision and expect 201. The others take the revision, and return the reply.
 import json { Json }
-import server/scenarios { Reply }
+import time { Date }
+import server/scenarios { Reply, TestClient }
 import ./office { auditor, clerk, correction, household_move, move, new_address, new_resident }
 
 pub data Family { mia: Text, leo: Text, pia: Text, elm: Text, oak: Text, ash: Text, fir: Text }
@@ -33,17 +35,47 @@ pub fn Family.revision(self) -> Int {
 }
 
 pub fn Family.move(self, resident: Str, on: Str, to: Str?) {
-  expect clerk().post("/residents/{resident}/moves", move(on, to, @revision())).status() == 201
+  expect send_move(resident, on, to, @revision()).status() == 201
 }
 
 pub fn Family.correct(self, resident: Str, from: Str, until: Str?, address: Str?) {
-  body = correction(from, until, address, @revision())
-  expect clerk().post("/residents/{resident}/corrections", body).status() == 201
+  expect send_correction(resident, from, until, address, @revision()).status() == 201
 }
 
 pub fn Family.move_household(self, leaving: Str, on: Str, to: Str?, staying: List<Text> = []) {
-  body = household_move(on, to, staying, @revision())
-  expect clerk().post("/addresses/{leaving}/household-moves", body).status() == 201
+  expect send_household_move(leaving, on, to, staying, @revision()).status() == 201
+}
+
+pub fn send_move(
+  resident: Str,
+  on: Str,
+  to: Str?,
+  read_revision: Int,
+  by: TestClient = clerk(),
+) -> Reply {
+  by.post("/residents/{resident}/moves", move(on, to, read_revision))
+}
+
+pub fn send_correction(
+  resident: Str,
+  from: Str,
+  until: Str?,
+  address: Str?,
+  read_revision: Int,
+  by: TestClient = clerk(),
+) -> Reply {
+  by.post("/residents/{resident}/corrections", correction(from, until, address, read_revision))
+}
+
+pub fn send_household_move(
+  leaving: Str,
+  on: Str,
+  to: Str?,
+  staying: List<Text>,
+  read_revision: Int,
+  by: TestClient = clerk(),
+) -> Reply {
+  by.post("/addresses/{leaving}/household-moves", household_move(on, to, staying, read_revision))
 }
 
 pub fn withdraw(id: Int, read_revision: Int) -> Reply {
@@ -65,7 +97,8 @@ pub fn moves_of(resident: Str) -> List<Text> {
   json.decode<List<Text>>(auditor().get("/residents/{resident}/history").json_at("moves"))
 }
 
-data Covered is Json { resident: Text, from: Text, until: Text?, address: Text? }
+pub data Covered { resident: Text, from: Date, until: Date?, address: Text? }
+pub Covered is Json
 
 // Returns a line such as "Mia Elm 2020-01-01..2021-01-01" for each period in this field of the
 // reply. Leo's come first, and each resident's stay in the order that they were sent.
@@ -73,7 +106,8 @@ pub fn lines(reply: Reply, field: Str = "covers") -> List<Text> {
   found = json.decode<List<Covered>>(reply.json_at(field)).map(it => {
     name = auditor().get("/residents/{it.resident}").text_at("name")
     line = it.address.map(id => auditor().get("/addresses/{id}").text_at("line")) else "nowhere"
-    (name, "{name} {line} {it.from}..{it.until else ""}")
+    until = it.until.map(end => "{end}") else ""
+    (name, "{name} {line} {it.from}..{until}")
   })
 
   found.sorted_by(it => it.0[..]).map(it => it.1)

@@ -1,39 +1,25 @@
 import server/scenarios { Reply, day, kill, move_clock, run_command, start, wait }
-import ./office {
-  auditor, clerk, correction, household_move, move, new_address, new_resident, rule_on, with_server,
-}
+import ./family { Family, send_correction, send_household_move, send_move }
+import ./office { auditor, clerk, new_address, new_resident, rule_on, with_server }
 
 with scenarios
 
 const ten_years = day * 3_653
 
-data Street { elm: Text, oak: Text, mia: Text }
-
-// Mia and Leo moved to Elm in 2010, as revisions 1 and 2, and the register's day is 2027-03-01.
-fn Street.new() -> Street {
-  (elm, mia, leo) = (new_address("Elm"), new_resident("Mia"), new_resident("Leo"))
-  for id in [mia, leo] {
-    _ = clerk().post("/residents/{id}/moves", move("2010-01-01", elm, 0))
-  }
-
-  Street { elm, oak: new_address("Oak"), mia }
+// Each scene starts at revision 2, and the register's day is 2027-03-01.
+fn Family.move_mia(self) -> Reply {
+  send_move(@mia, "2020-01-01", @oak, 2, by: clerk().with_header("idempotency-key", "the-move"))
 }
 
-fn Street.move_mia(self) -> Reply {
-  clerk()
-    .with_header("idempotency-key", "the-move")
-    .post("/residents/{@mia}/moves", move("2020-01-01", @oak, 2))
-}
-
-fn Street.history_known_on(self, date: Str) -> Reply {
+fn Family.history_known_on(self, date: Str) -> Reply {
   auditor().get("/residents/{@mia}/history?known_on={date}")
 }
 
-fn Street.is_closed(self, date: Str) -> Bool {
+fn Family.is_closed(self, date: Str) -> Bool {
   @history_known_on(date).json_at("is_final") == "true"
 }
 
-fn Street.expect_move_known_on(self, date: Str) {
+fn Family.expect_move_known_on(self, date: Str) {
   reply = @move_mia()
   expect reply.status() == 201 and reply.int_at("revision") == 3
   expect auditor().get("/residents/{@mia}/edits").text_at("items.1.known_on") == date
@@ -53,38 +39,38 @@ fn expect_clock_ahead(reply: Reply, machine_date: Str) {
 
 test "a start with the clock ten years ahead closes no day, and a refused move can be sent again" {
   with_server(() => {
-    street = Street()
+    family = Family.at_elm()
     restart(ten_years)
-    expect_clock_ahead(street.move_mia(), "2037-03-01")
-    expect street.history_known_on("2027-03-01").int_at("revision") == 2
-    expect not street.is_closed("2027-03-01")
+    expect_clock_ahead(family.move_mia(), "2037-03-01")
+    expect family.history_known_on("2027-03-01").int_at("revision") == 2
+    expect not family.is_closed("2027-03-01")
 
     restart(day - ten_years)
-    street.expect_move_known_on("2027-03-02")
+    family.expect_move_known_on("2027-03-02")
   })
 }
 
 test "a jump of 31 days is believed" {
   with_server(() => {
-    street = Street()
+    family = Family.at_elm()
     restart(day * 31)
-    street.expect_move_known_on("2027-04-01")
+    family.expect_move_known_on("2027-04-01")
   })
 }
 
 test "a jump of 32 days is believed only if a start confirms that very date" {
   with_server(() => {
-    street = Street()
+    family = Family.at_elm()
     restart(day * 32)
-    expect_clock_ahead(street.move_mia(), "2027-04-02")
+    expect_clock_ahead(family.move_mia(), "2027-04-02")
     for other in ["2027-04-01", "2027-04-03"] {
       start(["CONFIRM_DATE={other}"])
-      expect_clock_ahead(street.move_mia(), "2027-04-02")
+      expect_clock_ahead(family.move_mia(), "2027-04-02")
     }
 
     start(["CONFIRM_DATE=2027-04-02"])
-    expect street.is_closed("2027-04-01") and not street.is_closed("2027-04-02")
-    street.expect_move_known_on("2027-04-02")
+    expect family.is_closed("2027-04-01") and not family.is_closed("2027-04-02")
+    family.expect_move_known_on("2027-04-02")
   })
 }
 
@@ -98,56 +84,53 @@ test "a CONFIRM_DATE that isn't a date stops the start" {
 
 test "a CONFIRM_DATE doesn't confirm a jump that comes after the start" {
   with_server(() => {
-    street = Street()
+    family = Family.at_elm()
     start(["CONFIRM_DATE={each("2027-03-01", "2037-03-01")}"])
     move_clock(ten_years)
     wait(2m)
-    expect_clock_ahead(street.move_mia(), "2037-03-01")
+    expect_clock_ahead(family.move_mia(), "2037-03-01")
   })
 }
 
 test "days close again once a running clock is put right, even with no edit" {
   with_server(() => {
-    street = Street()
+    family = Family.at_elm()
     move_clock(ten_years)
     wait(2m)
-    expect not street.is_closed("2027-03-01")
+    expect not family.is_closed("2027-03-01")
 
     move_clock(day - ten_years)
     wait(2m)
-    expect street.is_closed("2027-03-01") and not street.is_closed("2027-03-02")
+    expect family.is_closed("2027-03-01") and not family.is_closed("2027-03-02")
   })
 }
 
 test "a clock that's ahead stops just the edits and rulings that would have succeeded" {
   with_server(() => {
-    street = Street()
-    path = "/residents/{street.mia}"
-    disputed = move("2010-01-01", street.oak, 0)
-    case = clerk().post("{path}/moves", disputed).text_at("case")
+    family = Family.at_elm()
+    case = send_move(family.mia, "2010-01-01", family.oak, 0).text_at("case")
     move_clock(ten_years + day * 303)
 
-    leave_elm = "/addresses/{street.elm}/household-moves"
     for reply in [
-      clerk().post("{path}/moves", disputed),
-      clerk().post("{path}/corrections", correction("2015-01-01", none, none, 2)),
-      clerk().post(leave_elm, household_move("2020-01-01", street.oak, [], 2)),
+      send_move(family.mia, "2010-01-01", family.oak, 0),
+      send_correction(family.mia, "2015-01-01", none, none, 2),
+      send_household_move(family.elm, "2020-01-01", family.oak, [], 2),
       rule_on(case, "accept", 2),
       rule_on(case, "reject", 2),
     ] {
       expect_clock_ahead(reply, "2037-12-29")
     }
 
-    expect auditor().get("{path}/history").int_at("revision") == 2
+    expect family.revision() == 2
     expect auditor().get("/cases").int_at("items.size") == 1
 
-    expect clerk().post("{path}/moves", move("2020-01-01", "nowhere", 2)).status() == 400
-    expect clerk().post("/residents/nobody/moves", disputed).status() == 404
-    expect clerk().post(leave_elm, household_move("2005-01-01", none, [], 2)).text_at("error")
+    expect send_move(family.mia, "2020-01-01", "nowhere", 2).status() == 400
+    expect send_move("nobody", "2010-01-01", family.oak, 0).status() == 404
+    expect send_household_move(family.elm, "2005-01-01", none, [], 2).text_at("error")
       == "nobody_to_move"
     expect rule_on(case, "accept", 0).text_at("error") == "stale_revision"
-    expect auditor().get("/residents/{new_resident("Pia")}").status() == 200
-    expect auditor().get("/addresses/{new_address("Ash")}").status() == 200
+    expect auditor().get("/residents/{new_resident("Ida")}").status() == 200
+    expect auditor().get("/addresses/{new_address("Yew")}").status() == 200
     expect auditor().get("/healthz").status() == 200
   })
 }
