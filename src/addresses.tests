@@ -2,9 +2,10 @@ import server/rules
 import server/saved_state
 import server/scenarios
 import server/store { Table }
+import ./family { send_household_move, send_move }
 import ./main
 import ./state { Resident }
-import ./office { auditor, clerk, history_of, household_move, move, new_address, with_server }
+import ./office { auditor, clerk, history_of, new_address, with_server }
 
 with scenarios
 
@@ -95,9 +96,8 @@ test "older data with twin addresses opens, and both stay usable, but a third is
     expect page.text_at("items.0.id") == "first"
     expect auditor().get("{query}&cursor={page.text_at("next")}").text_at("items.0.id") == "second"
 
-    expect clerk().post("/residents/ayse/moves", move("2010-01-01", "first", 0)).status() == 201
-    body = household_move("2020-01-01", "second", [], 1)
-    expect clerk().post("/addresses/first/household-moves", body).status() == 201
+    expect send_move("ayse", "2010-01-01", "first", 0).status() == 201
+    expect send_household_move("first", "2020-01-01", "second", [], 1).status() == 201
     expect history_of("ayse") == ["1 Işık Road 2010-01-01..2020-01-01", "1 IŞIK ROAD 2020-01-01.."]
 
     third = post_address("Izmir", "1 işik road")

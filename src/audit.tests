@@ -8,10 +8,7 @@ import ./model {
   Cell, Day, Household, Newest, Person, Place, Span, Step, Unread, World, date_of, day_count,
   next_world, spans_of,
 }
-import ./office {
-  auditor, clerk, correction, household_move, move, new_address, new_name, new_resident, rule_on,
-  with_server,
-}
+import ./office { auditor, clerk, new_address, new_name, new_resident, rule_on, with_server }
 
 // A clerk sends an edit, the registrar may decide a case, a clerk may correct a name, and then some
 // time may pass.

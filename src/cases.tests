@@ -1,10 +1,10 @@
 import tasks
 import server/scenarios
-import ./family { Family, amend, lines, withdraw }
-import ./model { Person, Step, Unread, date_of, day_count }
+import ./family { Family, amend, lines, moves_of, send_correction, send_move, withdraw }
+import ./model { Step, Unread, date_of, day_count }
 import ./office {
-  auditor, clerk, correction, history_of, move, new_address, new_resident, other_clerk, registrar,
-  rule_on, with_server,
+  auditor, clerk, history_of, new_address, new_resident, other_clerk, registrar, rule_on,
+  with_server,
 }
 import ./rehearsal
 
@@ -13,12 +13,11 @@ with scenarios
 test "edits to separate periods both succeed, even if they touch and arrive together" {
   with_server(() => {
     (mia, elm, oak) = (new_resident("Mia"), new_address("Elm"), new_address("Oak"))
-    path = "/residents/{mia}/corrections"
     statuses = simulate(
       only: [],
       () => tasks.all(
-        () => clerk().post(path, correction("2010-01-01", "2015-01-01", elm, 0)).status(),
-        () => other_clerk().post(path, correction("2015-01-01", none, oak, 0)).status(),
+        () => send_correction(mia, "2010-01-01", "2015-01-01", elm, 0).status(),
+        () => send_correction(mia, "2015-01-01", none, oak, 0, by: other_clerk()).status(),
       ),
     )
 
@@ -30,12 +29,11 @@ test "edits to separate periods both succeed, even if they touch and arrive toge
 test "of two contradictory edits that arrive together, one is recorded and one referred" {
   with_server(() => {
     (mia, elm, oak) = (new_resident("Mia"), new_address("Elm"), new_address("Oak"))
-    path = "/residents/{mia}/corrections"
     statuses = simulate(
       only: [],
       () => tasks.all(
-        () => clerk().post(path, correction("2010-01-01", "2015-01-02", elm, 0)).status(),
-        () => other_clerk().post(path, correction("2015-01-01", none, oak, 0)).status(),
+        () => send_correction(mia, "2010-01-01", "2015-01-02", elm, 0).status(),
+        () => send_correction(mia, "2015-01-01", none, oak, 0, by: other_clerk()).status(),
       ),
     )
 
@@ -48,9 +46,8 @@ test "of two contradictory edits that arrive together, one is recorded and one r
 test "overlapping edits that agree are joined" {
   with_server(() => {
     (mia, elm) = (new_resident("Mia"), new_address("Elm"))
-    path = "/residents/{mia}/corrections"
-    _ = clerk().post(path, correction("2010-01-01", "2016-01-01", elm, 0))
-    expect other_clerk().post(path, correction("2014-01-01", none, elm, 0)).status() == 201
+    _ = send_correction(mia, "2010-01-01", "2016-01-01", elm, 0)
+    expect send_correction(mia, "2014-01-01", none, elm, 0, by: other_clerk()).status() == 201
     expect history_of(mia) == ["Elm 2010-01-01.."]
   })
 }
@@ -58,10 +55,9 @@ test "overlapping edits that agree are joined" {
 test "an unread edit counts even if it only confirmed what was believed" {
   with_server(() => {
     (mia, elm) = (new_resident("Mia"), new_address("Elm"))
-    path = "/residents/{mia}/corrections"
-    _ = clerk().post(path, correction("2010-01-01", none, elm, 0))
-    _ = clerk().post(path, correction("2012-01-01", "2016-01-01", elm, 1))
-    id = other_clerk().post(path, correction("2014-01-01", none, none, 1)).text_at("case")
+    _ = send_correction(mia, "2010-01-01", none, elm, 0)
+    _ = send_correction(mia, "2012-01-01", "2016-01-01", elm, 1)
+    id = send_correction(mia, "2014-01-01", none, none, 1, by: other_clerk()).text_at("case")
 
     case = auditor().get("/cases/{id}")
     expect case.text_at("clerk") == "bo@southby" and case.text_at("proposal.from") == "2014-01-01"
@@ -74,9 +70,8 @@ test "an unread edit counts even if it only confirmed what was believed" {
 // Returns a resident and an open case about her, at revision 1.
 fn open_case() -> (Text, Text) {
   (mia, elm, oak) = (new_resident("Mia"), new_address("Elm"), new_address("Oak"))
-  path = "/residents/{mia}/corrections"
-  _ = clerk().post(path, correction("2010-01-01", none, elm, 0))
-  (mia, other_clerk().post(path, correction("2015-01-01", none, oak, 0)).text_at("case"))
+  _ = send_correction(mia, "2010-01-01", none, elm, 0)
+  (mia, send_correction(mia, "2015-01-01", none, oak, 0, by: other_clerk()).text_at("case"))
 }
 
 test "an accepted edit is recorded, and its case leaves the queue" {
@@ -130,7 +125,7 @@ test "of two rulings at once, only one counts" {
 test "a registrar can't overwrite an unread edit either" {
   with_server(() => {
     (mia, case) = open_case()
-    _ = clerk().post("/residents/{mia}/corrections", correction("2020-01-01", none, none, 1))
+    _ = send_correction(mia, "2020-01-01", none, none, 1)
     expect rule_on(case, "accept", 1).text_at("error") == "stale_revision"
     expect rule_on(case, "accept", 3).status() == 400
     expect rule_on(case, "accept", 2).status() == 200
@@ -150,10 +145,9 @@ test "only a registrar decides a case" {
 test "an accepted move stops at one that was recorded while its case waited" {
   with_server(() => {
     (mia, elm, oak) = (new_resident("Mia"), new_address("Elm"), new_address("Oak"))
-    path = "/residents/{mia}/moves"
-    _ = clerk().post(path, move("2015-01-01", elm, 0))
-    case = other_clerk().post(path, move("2015-01-01", oak, 0)).text_at("case")
-    _ = clerk().post(path, move("2020-01-01", none, 1))
+    _ = send_move(mia, "2015-01-01", elm, 0)
+    case = send_move(mia, "2015-01-01", oak, 0, by: other_clerk()).text_at("case")
+    _ = send_move(mia, "2020-01-01", none, 1)
     expect registrar().get("/cases/{case}").text_at("would_cover.0.until") == "2020-01-01"
     expect rule_on(case, "accept", 2).status() == 200
     expect history_of(mia) == ["Oak 2015-01-01..2020-01-01"]
@@ -163,18 +157,17 @@ test "an accepted move stops at one that was recorded while its case waited" {
 test "an accepted correction removes the unread move that it overrules" {
   with_server(() => {
     (mia, elm, oak) = (new_resident("Mia"), new_address("Elm"), new_address("Oak"))
-    _ = clerk().post("/residents/{mia}/moves", move("2020-01-01", oak, 0))
-    disputed = correction("2010-01-01", none, elm, 0)
-    case = other_clerk().post("/residents/{mia}/corrections", disputed).text_at("case")
+    _ = send_move(mia, "2020-01-01", oak, 0)
+    case = send_correction(mia, "2010-01-01", none, elm, 0, by: other_clerk()).text_at("case")
     expect rule_on(case, "accept", 1).status() == 200
-    expect auditor().get("/residents/{mia}/history").json_at("moves") == `["2010-01-01"]`
+    expect moves_of(mia) == ["2010-01-01"]
   })
 }
 
 test "an open case shows a contradictory edit that was recorded while it waited" {
   with_server(() => {
     (mia, case) = open_case()
-    _ = clerk().post("/residents/{mia}/corrections", correction("2020-01-01", none, none, 1))
+    _ = send_correction(mia, "2020-01-01", none, none, 1)
 
     shown = registrar().get("/cases/{case}")
     expect shown.int_at("revision") == 2 and shown.int_at("disputes.size") == 2
@@ -221,8 +214,7 @@ test "accepting doesn't cover more days than its registrar was shown, even if th
     family = Family.at_elm()
     family.correct(family.mia, "2016-01-01", "2017-01-01", family.elm)
     family.move(family.mia, "2020-01-01", family.oak)
-    stale = move("2015-01-01", family.ash, 2)
-    case = clerk().post("/residents/{family.mia}/moves", stale).text_at("case")
+    case = send_move(family.mia, "2015-01-01", family.ash, 2).text_at("case")
     expect would_cover(case) == ["Mia Ash 2015-01-01..2020-01-01"]
 
     family.correct(family.mia, "2015-01-01", none, family.ash)

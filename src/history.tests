@@ -1,7 +1,6 @@
 import server/scenarios { Reply, day, kill, move_clock, start, wait }
-import ./office {
-  auditor, clerk, correction, history_of, move, new_address, new_resident, other_clerk, with_server,
-}
+import ./family { send_correction, send_move }
+import ./office { auditor, history_of, new_address, new_resident, other_clerk, with_server }
 
 with scenarios
 
@@ -17,10 +16,9 @@ fn names_at(address: Str, query: Str) -> List<Text> {
 // spent 2015 at Oak.
 fn two_beliefs() -> (Text, Text, Text) {
   (mia, elm, oak) = (new_resident("Mia"), new_address("Elm"), new_address("Oak"))
-  _ = clerk().post("/residents/{mia}/moves", move("2010-01-01", elm, 0))
+  _ = send_move(mia, "2010-01-01", elm, 0)
   move_clock(day * 2)
-  _ = other_clerk()
-    .post("/residents/{mia}/corrections", correction("2015-01-01", "2016-01-01", oak, 1))
+  _ = send_correction(mia, "2015-01-01", "2016-01-01", oak, 1, by: other_clerk())
   (mia, elm, oak)
 }
 
@@ -93,7 +91,7 @@ test "a quiet day is closed too, and stays closed if the clock is set back" {
     kill()
     move_clock(-48h)
     start([])
-    expect clerk().post("/residents/{mia}/moves", move("2015-02-01", none, 2)).status() == 201
+    expect send_move(mia, "2015-02-01", none, 2).status() == 201
     expect who_lived_at(oak, "on=2015-06-01&known_on=2027-03-03").body == answer.body
     expect names_at(oak, "on=2015-06-01&known_on=2027-03-04").is_empty()
   })
@@ -103,9 +101,9 @@ test "a day's beliefs have all of its revisions, up to midnight and no further" 
   with_server(() => {
     (mia, elm, _) = two_beliefs()
     move_clock(15h - 1m)
-    _ = clerk().post("/residents/{mia}/moves", move("2020-01-01", none, 2))
+    _ = send_move(mia, "2020-01-01", none, 2)
     move_clock(1m)
-    _ = clerk().post("/residents/{mia}/moves", move("2021-01-01", elm, 3))
+    _ = send_move(mia, "2021-01-01", elm, 3)
     expect who_lived_at(elm, "on=2022-01-01&known_on=2027-03-03").int_at("revision") == 3
     expect who_lived_at(elm, "on=2022-01-01&known_on=2027-03-04").int_at("revision") == 4
   })

@@ -1,7 +1,7 @@
 import json
 import server/scenarios { day, move_clock }
-import ./family { Family, Shown, Version, listed, shown }
-import ./office { auditor, clerk, household_move, rule_on, with_server }
+import ./family { Family, Shown, Version, listed, send_household_move, shown }
+import ./office { auditor, rule_on, with_server }
 
 with scenarios
 
@@ -72,8 +72,7 @@ test "a lodger and a former member are staying, and the next tenant isn't left b
 test "a household move from a case is remembered once it's accepted" {
   with_server(() => {
     family = Family()
-    stale = household_move("2020-01-01", family.ash, [], 2)
-    case = clerk().post("/addresses/{family.elm}/household-moves", stale).text_at("case")
+    case = send_household_move(family.elm, "2020-01-01", family.ash, [], 2).text_at("case")
     expect auditor().get("/household-moves/4").status() == 404
 
     expect rule_on(case, "accept", 3).int_at("ruling.revision") == 4

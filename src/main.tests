@@ -2,30 +2,24 @@
 import tasks
 import server/access_test { Customer }
 import server/request_search
-import server/scenarios { anonymous }
-import ./family { Family, amend, shown, withdraw }
+import server/scenarios
+import ./family { Family, amend, send_correction, send_household_move, send_move, shown, withdraw }
 import ./office {
-  auditor, clerk, correction, history_of, household_move, move, name_of, new_address, new_name,
-  new_resident, other_clerk, registrar, rule_on, with_server,
+  auditor, clerk, history_of, household_move, name_of, new_address, new_name, new_resident,
+  other_clerk, registrar, rule_on, with_server,
 }
 
 with scenarios
 
 test "whatever fails, a household moves together, and a retry doesn't record it twice" {
   with_server(() => {
-    (elm, oak) = (new_address("Elm"), new_address("Oak"))
-    (mia, leo) = (new_resident("Mia"), new_resident("Leo"))
-    for id in [mia, leo] {
-      _ = clerk().post("/residents/{id}/moves", move("2010-01-01", elm, 0))
-    }
-
+    Family { mia, leo, elm, oak, .. } = Family.at_elm()
     sender = clerk().with_header("idempotency-key", "the-move")
-    (path, body) = ("/addresses/{elm}/household-moves", household_move("2015-01-01", oak, [], 2))
-    reply = simulate(() => sender.post(path, body))
+    reply = simulate(() => send_household_move(elm, "2015-01-01", oak, [], 2, sender))
     expect history_of(mia) == history_of(leo)
     if reply.end is :status(201) { expect history_of(mia).size == 2 }
 
-    expect sender.post(path, body).int_at("revision") == 3
+    expect send_household_move(elm, "2015-01-01", oak, [], 2, sender).int_at("revision") == 3
     expect auditor().get("/residents/{leo}/edits").int_at("items.size") == 2
   })
 }
@@ -90,7 +84,7 @@ test "of two clerks who correct a name at once, one succeeds, and neither stops 
       () => tasks.all(
         () => clerk().post("{path}/name", new_name("Maia", was: "Mia")).status(),
         () => other_clerk().post("{path}/name", new_name("Mya", was: "Mia")).status(),
-        () => clerk().post("{path}/moves", move("2021-01-01", family.ash, 3)).status(),
+        () => send_move(family.mia, "2021-01-01", family.ash, 3).status(),
       ),
     )
 
@@ -105,18 +99,16 @@ fn set_up(name: Str) -> Customer {
   (resident, elm, oak) = (new_resident(name), new_address("{name} Elm"), new_address("{name} Oak"))
   path = "/residents/{resident}"
   _ = clerk().post("{path}/name", new_name("{name} Holm", was: name))
-  revision = clerk().post("{path}/moves", move("2010-01-01", elm, 0)).int_at("revision")
+  revision = send_move(resident, "2010-01-01", elm, 0).int_at("revision")
   lodgers: List<Text> = [new_resident("{name} A"), new_resident("{name} B")]
-  to_oak = household_move("2015-01-01", oak, lodgers, revision)
-  moved = clerk().post("/addresses/{elm}/household-moves", to_oak).int_at("revision")
+  moved = send_household_move(elm, "2015-01-01", oak, lodgers, revision).int_at("revision")
   _ = auditor().get("/household-moves/{moved}")
   amended = amend(moved, "2016-01-01", oak, lodgers, moved).int_at("revision")
-  and_back = household_move("2017-01-01", elm, [], amended)
-  mistake = clerk().post("/addresses/{oak}/household-moves", and_back).int_at("revision")
+  mistake = send_household_move(oak, "2017-01-01", elm, [], amended).int_at("revision")
   _ = withdraw(mistake, mistake)
-  disputed = correction("2011-01-01", "2012-01-01", oak, 0)
-  _ = rule_on(clerk().post("{path}/corrections", disputed).text_at("case"), "accept", revision)
-  _ = clerk().post("{path}/moves", move("2020-01-01", none, 0))
+  disputed = send_correction(resident, "2011-01-01", "2012-01-01", oak, 0)
+  _ = rule_on(disputed.text_at("case"), "accept", revision)
+  _ = send_move(resident, "2020-01-01", none, 0)
   _ = auditor().get("/addresses/{elm}/residents?on=2010-01-01")
   Customer {
     people: [clerk(), registrar(), auditor()],

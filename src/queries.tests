@@ -1,6 +1,6 @@
 import server/scenarios { anonymous }
-import ./family { Family }
-import ./office { auditor, clerk, move, with_server }
+import ./family { Family, send_move }
+import ./office { auditor, with_server }
 
 with scenarios
 
@@ -57,8 +57,7 @@ fn name_in(field: Str) -> Str { field.cut('=').0 }
 test "every GET takes its own fields, and no others" {
   with_server(() => {
     family = Family()
-    case =
-      clerk().post("/residents/{family.mia}/moves", move("2020-01-01", none, 2)).text_at("case")
+    case = send_move(family.mia, "2020-01-01", none, 2).text_at("case")
     routes = scenarios.served_routes().filter(it => it.0 == "GET" and it.1 != "/healthz")
     expect routes.size >= 11
     all_fields = Set.of(routes.flat_map(it => fields_of(it.1).words().map(word => "{word}")))

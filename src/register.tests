@@ -1,8 +1,7 @@
 // Compares the register with the model, on many more edits than audit.tests can send to a server.
 import ./households
 import ./model {
-  Cell, Day, Household, Person, Place, Step, Unread, World, date_of, day_count, next_world,
-  spans_of,
+  Cell, Household, Person, Place, Step, Unread, World, date_of, day_count, next_world, spans_of,
 }
 import ./period { Period }
 import ./planning

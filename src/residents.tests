@@ -1,8 +1,8 @@
 import server/scenarios { TestClient, anonymous, kill, move_clock, start, wait }
-import ./family { moves_of }
+import ./family { moves_of, send_move }
 import ./office {
-  auditor, clerk, history_of, move, name_of, new_address, new_name, new_resident, other_clerk,
-  registrar, with_server,
+  auditor, clerk, history_of, name_of, new_address, new_name, new_resident, other_clerk, registrar,
+  with_server,
 }
 
 with scenarios
@@ -46,7 +46,7 @@ data Mia { id: Text, elm: Text }
 // She's registered as "Mia Hlom", and moved to Elm in 2010, as revision 1.
 fn Mia.new() -> Mia {
   mia = Mia { id: new_resident("Mia Hlom"), elm: new_address("Elm") }
-  expect clerk().post("/residents/{mia.id}/moves", move("2010-01-01", mia.elm, 0)).status() == 201
+  expect send_move(mia.id, "2010-01-01", mia.elm, 0).status() == 201
   mia
 }
 
@@ -183,8 +183,7 @@ test "an unread correction of a name contradicts no move" {
     read_revision = auditor().get("/residents/{mia.id}/history").int_at("revision")
     expect mia.correct(other_clerk()).status() == 200
 
-    to_oak = move("2020-01-01", oak, read_revision)
-    expect clerk().post("/residents/{mia.id}/moves", to_oak).status() == 201
+    expect send_move(mia.id, "2020-01-01", oak, read_revision).status() == 201
     expect history_of(mia.id) == ["Elm 2010-01-01..2020-01-01", "Oak 2020-01-01.."]
   })
 }

@@ -1,9 +1,7 @@
 import json
 import server/scenarios { day, move_clock }
-import ./family { Family, amend, amend_shown, lines, listed, moves_of, shown, withdraw }
-import ./office {
-  auditor, clerk, history_of, household_move, move, registrar, rule_on, with_server,
-}
+import ./family { Family, amend, amend_shown, lines, listed, moves_of, send_move, shown, withdraw }
+import ./office { auditor, clerk, history_of, household_move, registrar, rule_on, with_server }
 
 with scenarios
 
@@ -396,9 +394,7 @@ test "an accepted withdrawal runs past a move that was withdrawn while its case 
 }
 
 // Mia moves to Ash in 2015, by a clerk who has read nothing since household move 3.
-fn Family.backdate_mia(self) -> scenarios.Reply {
-  clerk().post("/residents/{@mia}/moves", move("2015-01-01", @ash, 3))
-}
+fn Family.backdate_mia(self) -> scenarios.Reply { send_move(@mia, "2015-01-01", @ash, 3) }
 
 test "a backdated move runs past one that an unread withdrawal removed" {
   with_server(() => {
