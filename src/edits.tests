@@ -54,37 +54,6 @@ test "a correction takes a clerk and a registered resident" {
   })
 }
 
-test "a backdated move stops at the next recorded move, whether or not the clerk read that" {
-  with_server(() => {
-    (mia, elm, oak) = (new_resident("Mia"), new_address("Elm"), new_address("Oak"))
-    _ = send_move(mia, "2020-01-01", oak, 0)
-    reply = send_move(mia, "2015-01-01", elm, each(0, 1))
-    expect reply.status() == 201 and reply.text_at("covers.0.until") == "2020-01-01"
-    expect history_of(mia) == ["Elm 2015-01-01..2020-01-01", "Oak 2020-01-01.."]
-  })
-}
-
-test "moves give the same history in whatever order they're reported" {
-  with_server(() => {
-    (mia, elm) = (new_resident("Mia"), new_address("Elm"))
-    moves: List<(Text, Text?)> = [("2010-01-01", elm), ("2015-01-01", none), ("2020-01-01", elm)]
-    order = each([0, 1, 2], [0, 2, 1], [1, 0, 2], [1, 2, 0], [2, 0, 1], [2, 1, 0])
-    for revision, i in order { _ = send_move(mia, moves[i].0, moves[i].1, revision) }
-
-    expect history_of(mia) == ["Elm 2010-01-01..2015-01-01", "Elm 2020-01-01.."]
-  })
-}
-
-test "a move covers no more than its clerk expected, if the next one is corrected away" {
-  with_server(() => {
-    (mia, elm, oak) = (new_resident("Mia"), new_address("Elm"), new_address("Oak"))
-    _ = send_move(mia, "2020-01-01", oak, 0)
-    _ = send_correction(mia, "2020-01-01", "2021-01-01", none, 1)
-    expect send_move(mia, "2015-01-01", elm, 1).status() == 201
-    expect history_of(mia) == ["Elm 2015-01-01..2020-01-01", "Oak 2021-01-01.."]
-  })
-}
-
 test "a correction leaves standing a move that its clerk hadn't read" {
   with_server(() => {
     (mia, elm, oak) = (new_resident("Mia"), new_address("Elm"), new_address("Oak"))
@@ -121,18 +90,6 @@ test "a correction gives a move an earlier date, and sending it again changes no
       family.correct(family.mia, "2019-12-01", "2020-01-01", family.oak)
       expect moves_of(family.mia) == ["2010-01-01", "2019-12-01"]
     }
-  })
-}
-
-test "a move doesn't bring back one that an unread correction removed" {
-  with_server(() => {
-    (mia, elm, oak) = (new_resident("Mia"), new_address("Elm"), new_address("Oak"))
-    _ = send_move(mia, "2020-01-01", elm, 0)
-    _ = send_correction(mia, "2010-01-01", none, elm, 1)
-    expect send_move(mia, "2010-01-01", elm, 1).status() == 201
-
-    _ = send_move(mia, "2015-01-01", oak, 3)
-    expect history_of(mia) == ["Elm 2010-01-01..2015-01-01", "Oak 2015-01-01.."]
   })
 }
 

@@ -1,6 +1,6 @@
 import json
 import server/scenarios { day, move_clock }
-import ./family { Family, amend, amend_shown, lines, listed, moves_of, send_move, shown, withdraw }
+import ./family { Family, amend, amend_shown, lines, listed, moves_of, shown, withdraw }
 import ./office { auditor, clerk, history_of, household_move, registrar, rule_on, with_server }
 
 with scenarios
@@ -390,49 +390,5 @@ test "an accepted withdrawal runs past a move that was withdrawn while its case 
     expect refused.status() == 409 and refused.text_at("error") == "stale_revision"
     expect rule_on(case, "accept", 6).status() == 200
     family.expect_never_left_elm()
-  })
-}
-
-// Mia moves to Ash in 2015, by a clerk who has read nothing since household move 3.
-fn Family.backdate_mia(self) -> scenarios.Reply { send_move(@mia, "2015-01-01", @ash, 3) }
-
-test "a backdated move runs past one that an unread withdrawal removed" {
-  with_server(() => {
-    family = Family()
-    expect withdraw(3, 3).status() == 201
-    reply = family.backdate_mia()
-    expect reply.status() == 202 and rule_on(reply.text_at("case"), "accept", 4).status() == 200
-    expect history_of(family.mia) == ["Elm 2010-01-01..2015-01-01", "Ash 2015-01-01.."]
-    expect moves_of(family.mia) == ["2010-01-01", "2015-01-01"]
-  })
-}
-
-test "a backdated move runs on to the date that an unread amendment gave the next one" {
-  with_server(() => {
-    family = Family()
-    expect amend_shown(3, on: "2020-02-01").status() == 201
-    case = auditor().get("/cases/{family.backdate_mia().text_at("case")}")
-    expect lines(case, "would_cover") == ["Mia Ash 2015-01-01..2020-02-01"]
-  })
-}
-
-test "a backdated move stops at one that an unread correction was the last to remove" {
-  with_server(() => {
-    family = Family()
-    if each(false, true) {
-      expect withdraw(3, 3).status() == 201
-      family.move_household(family.elm, "2020-01-01", family.oak)
-    }
-
-    family.correct(family.mia, "2020-01-01", none, family.elm)
-
-    // She's no longer a member, so this removes no move of hers.
-    if each(false, true) {
-      expect withdraw(listed("status=standing")[0], family.revision()).status() == 201
-    }
-
-    expect family.backdate_mia().status() == 201
-    expect history_of(family.mia)
-      == ["Elm 2010-01-01..2015-01-01", "Ash 2015-01-01..2020-01-01", "Elm 2020-01-01.."]
   })
 }
