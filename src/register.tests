@@ -1,4 +1,5 @@
 // Compares the register with the model, on many more edits than audit.tests can send to a server.
+import ./harm { expect_no_move_harmed }
 import ./households
 import ./model {
   Cell, Household, Person, Place, Step, Unread, World, date_of, day_count, next_world, spans_of,
@@ -90,81 +91,6 @@ test "the register agrees with the model, about every revision" (steps: List<(St
 
 test "it agrees about amendments and withdrawals too" (steps: [(Step, Unread); 8]) {
   expect_agreement(moved_together + steps)
-}
-
-// The recorded moves decide how far a later backdated move reaches, so they matter even where every
-// day's address is right. This doesn't use the model, which has the same rules as the code.
-fn expect_no_move_harmed(steps: [(Step, Unread)]) {
-  var state = with_people_and_places(), latest_household = 0
-  tx = saved_state.fake_tx("ann", Moment.epoch())
-  var last_reported = Map<(ResidentId, Date), Int>()  // the revision of each day's latest move
-  var last_begun = Map<(ResidentId, Date), Int>()     // and of the latest edit that began on it
-  var undone = Set<(ResidentId, Date)>()              // the days whose latest move was undone
-  for (step, unread) in steps {
-    read_revision = max(state.revision - unread, 0)
-    proposal = proposal_for(step, latest_household)
-    plan = planning.plan(state, proposal, read_revision, state.revision) catch _ {
-      expect step.undoes()
-      continue
-    }
-
-    if plan.statements.is_empty() { continue }
-    undone_on = if step.undoes() {
-      version_at(state, latest_household, state.revision)?.move.on
-    } else {
-      none
-    }
-
-    :recorded(revision) = record(edit state, tx, plan, read_revision) else continue
-    if plan.version is some(version) { latest_household = version.id }
-    for resident, statements in plan.statements {
-      for statement in statements {
-        if statement.kind is :move { last_reported[(resident, statement.period.from)] = revision }
-      }
-
-      before = timeline_at(state, resident, revision - 1)
-      after = timeline_at(state, resident, revision)
-      for day in 0..day_count {
-        date = date_of(day)
-        had_move = before.moves.any(move => move.on == date)
-        has_move = after.moves.any(move => move.on == date)
-        reported_at = last_reported.get((resident, date)) else 0
-        begun_at = last_begun.get((resident, date)) else 0
-        if had_move and max(reported_at, begun_at) > read_revision { expect has_move }
-
-        // A move on a day that the edit doesn't cover only goes if it's been given an earlier date.
-        eve = date_of(day - 1)
-        if had_move and not statements.any(statement => statement.period.covers(date)) {
-          expect has_move or after.home_on(eve) != before.home_on(eve)
-        }
-
-        if has_move and not had_move {
-          expect reported_at == revision or after.home_on(date) != after.home_on(eve)
-        }
-
-        // An undone move only comes back by a correction, or if it's reported again.
-        if has_move and undone.swap_remove((resident, date)) {
-          expect step is :correct(_, _, _, _) or reported_at == revision
-        }
-
-        if had_move and not has_move and step.undoes() { undone.add((resident, date)) }
-
-        // Undoing a household move disturbs no other, unless it's on the new moving day.
-        if had_move and step.undoes() and date != undone_on and reported_at != revision {
-          expect has_move and after.home_on(date) == before.home_on(date)
-        }
-      }
-
-      for statement in statements { last_begun[(resident, statement.period.from)] = revision }
-    }
-  }
-}
-
-test "an edit neither loses a move that it shouldn't nor makes one up" (
-  steps: [(Step, Unread); 35],
-) {
-  expect_no_move_harmed(steps)
-  expect_no_move_harmed(moved_together + steps)
 }
 
 const homes: List<Place?> = [none, :elm, :oak, :ash]
