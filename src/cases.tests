@@ -176,6 +176,46 @@ test "an open case shows a contradictory edit that was recorded while it waited"
   })
 }
 
+test "a rejected case shows just the disputes that it was opened with" {
+  with_server(() => {
+    family = Family.at_elm()
+    family.move(family.mia, "2015-01-01", family.oak)
+    referred = send_correction(family.mia, "2016-01-01", none, family.ash, 2)
+    expect referred.status() == 202
+    case = referred.text_at("case")
+    family.correct(family.mia, "2020-01-01", none, family.fir)
+    expect disputed_revisions(case) == [3, 4]
+
+    blank = registrar()
+      .post("/cases/{case}/ruling", `{"decision":"reject","reason":" ","read_revision":4}`)
+    expect blank.status() == 400 and blank.text_at("field") == "reason"
+    expect rule_on(case, "reject", 0).status() == 200
+    expect disputed_revisions(case) == [3] and family.revision() == 4
+    expect registrar().get("/cases?status=rejected").text_at("items.0.id") == case
+  })
+}
+
+fn disputed_revisions(case: Str) -> List<Int> {
+  shown = registrar().get("/cases/{case}")
+  List.filled_by(shown.int_at("disputes.size"), i => shown.int_at("disputes.{i}.revision"))
+}
+
+test "a disputed edit that's sent again with its key opens no second case" {
+  with_server(() => {
+    family = Family.at_elm()
+    family.move(family.mia, "2015-01-01", family.oak)
+    sender = clerk().with_header("idempotency-key", "the-move")
+    first = send_move(family.mia, "2016-01-01", family.ash, 2, sender)
+    retry = send_move(family.mia, "2016-01-01", family.ash, 2, sender)
+    expect first.status() == 202 and retry.status() == 202
+    expect retry.text_at("case") == first.text_at("case")
+
+    other = send_move(family.mia, "2016-01-01", family.fir, 2, sender)
+    expect other.status() == 409 and other.text_at("error") == "key_reused"
+    expect registrar().get("/cases").int_at("items.size") == 1
+  })
+}
+
 // Opens a case about withdrawing household move 3, at revision 4.
 fn disputed_withdrawal(family: Family) -> Text {
   family.correct(family.mia, "2021-01-01", "2022-01-01", family.oak)

@@ -5,7 +5,7 @@ import server/request_search
 import server/scenarios
 import ./family { Family, amend, send_correction, send_household_move, send_move, shown, withdraw }
 import ./office {
-  auditor, clerk, history_of, household_move, name_of, new_address, new_name, new_resident,
+  auditor, clerk, history_of, household_move, intern, name_of, new_address, new_name, new_resident,
   other_clerk, registrar, rule_on, with_server,
 }
 
@@ -123,6 +123,17 @@ fn set_up(name: Str) -> Customer {
 test "no route is open to a stranger, or to the wrong role" {
   set_time_limit(5m)
   access_test.run(with_server, set_up, [:shared("/*")])
+}
+
+test "a role that stands for nothing can only read" {
+  with_server(() => {
+    family = Family()
+    case = send_move(family.mia, "2020-01-01", none, 2).text_at("case")
+    expect intern().get("/residents/{family.mia}").status() == 200
+    expect intern().post("/residents", `{"name":"Ida"}`).status() == 403
+    ruling = `{"decision":"reject","reason":"No.","read_revision":3}`
+    expect intern().post("/cases/{case}/ruling", ruling).status() == 403
+  })
 }
 
 test "no sequence of requests breaks a rule" (seed: request_search.Seed) {

@@ -9,6 +9,7 @@ pub const staff_file = """
   bo@southby 1 token-of-the-second-clerk
   rita 2 token-of-the-registrar
   aud 0 token-of-the-auditor
+  ivo 3 token-of-the-intern
   """
 
 pub fn with_server(scene: fn()) {
@@ -23,6 +24,7 @@ pub fn clerk() -> TestClient { signed_in("first-clerk") }
 pub fn other_clerk() -> TestClient { signed_in("second-clerk") }
 pub fn registrar() -> TestClient { signed_in("registrar") }
 pub fn auditor() -> TestClient { signed_in("auditor") }
+pub fn intern() -> TestClient { signed_in("intern") }  // Role 3 stands for nothing.
 
 pub fn new_resident(name: Str) -> Text {
   clerk().post("/residents", json.object().put("name", name).finish()).text_at("id")

@@ -1,6 +1,6 @@
 import server/scenarios { anonymous }
 import ./family { Family, send_move }
-import ./office { auditor, with_server }
+import ./office { auditor, clerk, with_server }
 
 with scenarios
 
@@ -35,6 +35,17 @@ test "a field counts by its decoded name, with or without a value" {
     for query in ["%72evision=1", "&revision=1&"] {
       expect auditor().get("{history}?{query}").int_at("revision") == 1
     }
+  })
+}
+
+test "an unknown field is refused before an unknown id, but a POST's query is ignored" {
+  with_server(() => {
+    for path in ["/residents/nobody?x=1", "/cases/nothing?x=", "/household-moves/99?x=1"] {
+      reply = auditor().get(path)
+      expect reply.status() == 400 and reply.text_at("field") == "x"
+    }
+
+    expect clerk().post("/residents?x=1", `{"name":"Mia"}`).status() == 201
   })
 }
 

@@ -32,6 +32,23 @@ test "residents are listed by name, in pages" {
   })
 }
 
+test "a page's limit has to be in range, but a cursor that can't be read gets the first page" {
+  with_server(() => {
+    mia = new_resident("Mia")
+    for limit in [0, 1_001] {
+      expect auditor().get("/residents?limit={limit}").status() == 400
+    }
+
+    expect listed("cursor=junk") == [mia]
+  })
+}
+
+test "a request's body has at most 64 KiB" {
+  with_server(() => {
+    expect clerk().post("/residents", `{"name":"Mia"}`.pad_end(70_000)).status() == 413
+  })
+}
+
 test "only a clerk registers a resident, who has to have a name" {
   with_server(() => {
     expect anonymous().post("/residents", `{"name":"Mia"}`).status() == 401
@@ -156,6 +173,7 @@ test "only a clerk corrects a name, of a known resident, and to one that could b
     }
 
     expect Mia { ..mia, id: "nobody" }.correct().status() == 404
+    expect Mia { ..mia, id: "nobody" }.correct(name: " ").status() == 400
     expect mia.correct(registrar()).status() == 403 and mia.correct(auditor()).status() == 403
     expect name_of(mia.id) == "Mia Hlom"
     expect mia.correct(name: "a".repeat(500)).status() == 200

@@ -1,6 +1,8 @@
 import json
-import server/scenarios { day, move_clock }
-import ./family { Family, amend, amend_shown, lines, listed, moves_of, shown, withdraw }
+import server/scenarios { day, kill, move_clock, start }
+import ./family {
+  Family, amend, amend_shown, lines, listed, moves_of, send_household_move, shown, withdraw,
+}
 import ./office { auditor, clerk, history_of, household_move, registrar, rule_on, with_server }
 
 with scenarios
@@ -390,5 +392,89 @@ test "an accepted withdrawal runs past a move that was withdrawn while its case 
     expect refused.status() == 409 and refused.text_at("error") == "stale_revision"
     expect rule_on(case, "accept", 6).status() == 200
     family.expect_never_left_elm()
+  })
+}
+
+test "a move from the wrong address is mended by withdrawing it and recording the right one" {
+  with_server(() => {
+    family = moved_twice()
+    expect amend_shown(3, to: family.fir).status() == 201
+    expect shown(4).status == "mismatched"
+    expect shown(4).taken_wrongly == [family.mia, family.leo].sorted()
+    sent_back = amend_shown(4)
+    expect sent_back.status() == 409 and sent_back.text_at("error") == "nobody_to_move"
+
+    expect withdraw(4, 5).status() == 201
+    family.move_household(family.fir, "2021-01-01", family.ash)
+    for resident in [family.mia, family.leo] {
+      expect history_of(resident)
+        == ["Elm 2010-01-01..2020-01-01", "Fir 2020-01-01..2021-01-01", "Ash 2021-01-01.."]
+    }
+
+    expect listed("status=standing") == [3, 7] and listed("status=mismatched").is_empty()
+  })
+}
+
+test "an amendment keeps the move that it stops at, but doesn't bring back one that's gone" {
+  with_server(() => {
+    family = Family()
+    for resident in [family.mia, family.leo] { family.move(resident, "2022-01-01", family.oak) }
+    family.correct(family.leo, "2021-01-01", "2023-01-01", family.oak)
+    reply = amend(3, "2020-01-01", family.oak, [], 5)
+    expect reply.status() == 201
+    expect lines(reply) == ["Leo Oak 2020-01-01..2022-01-01", "Mia Oak 2020-01-01..2022-01-01"]
+
+    for is_restarted in [false, true] {
+      if is_restarted {
+        kill()
+        start([])
+      }
+
+      expect moves_of(family.mia) == ["2010-01-01", "2020-01-01", "2022-01-01"]
+      expect moves_of(family.leo) == ["2010-01-01", "2020-01-01"]
+    }
+  })
+}
+
+test "a later date leaves the next tenant alone if they're named as staying" {
+  with_server(() => {
+    family = Family()
+    family.move(family.pia, "2020-01-15", family.elm)
+    expect amend(3, "2020-02-01", family.oak, [family.pia], 4).status() == 201
+    move = shown(3)
+    expect move.status == "standing" and move.staying == [family.pia]
+    expect move.members == [family.mia, family.leo].sorted()
+    expect history_of(family.pia) == ["Elm 2020-01-15.."]
+  })
+}
+
+test "a withdrawn move's staying has just those who were named" {
+  with_server(() => {
+    family = Family.at_elm()
+    family.move(family.pia, "2010-01-01", family.elm)
+    family.move_household(family.elm, "2020-01-01", family.oak, [family.pia])
+    family.correct(family.leo, "2020-01-01", none, family.elm)
+    expect shown(4).staying == [family.leo, family.pia].sorted()
+    expect lines(withdraw(4, 5)) == ["Mia Elm 2020-01-01.."]
+    expect shown(4).staying == [family.pia]
+  })
+}
+
+fn expect_bad_field(reply: scenarios.Reply, field: Str) {
+  expect reply.status() == 400 and reply.text_at("field") == field
+}
+
+test "a household move or an amendment with two faults always gets the same refusal" {
+  with_server(() => {
+    family = Family()
+    expect send_household_move("nowhere", "2021-01-01", family.oak, [], 3).status() == 404
+    expect_bad_field(send_household_move("nowhere", "2021-01-01", "nowhere", [], 3), "to")
+    expect_bad_field(send_household_move(family.elm, "2021-01-01", family.elm, [], 99), "to")
+    expect_bad_field(amend(3, "2020-01-01", family.elm, [], 99), "read_revision")
+
+    expect withdraw(3, 3).status() == 201
+    expect_bad_field(amend(3, "2020-01-01", family.elm, [], 4), "to")
+    too_early = amend(3, "2005-01-01", family.ash, [], 4)
+    expect too_early.status() == 409 and too_early.text_at("error") == "move_changed"
   })
 }
