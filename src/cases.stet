@@ -6,6 +6,7 @@ import server/http { Request, Response, SignedIn }
 import server/saved_state { Tx }
 import server/verbs { Verbs }
 import ./access { Registrar }
+import ./clock
 import ./pages { Page, PageSize }
 import ./planning
 import ./proposal { Proposal }
@@ -117,7 +118,7 @@ fn decide(registrar: Registrar, request: Request, id: Str, new: NewRuling) -> Re
 
     case.ruling = Ruling { at: tx.now, registrar: tx.user_id, reason: new.reason, revision }
     state.cases.put(id, case)
-    register.check_clock(state, tx.now)
+    clock.check_not_ahead(state, tx.now)
     http.json_of(200, view(state, id, case))
   })
 }

@@ -6,6 +6,7 @@ import server/http { Accepted, Created, Reply, Request, Response }
 import server/saved_state { Tx }
 import server/verbs { Verbs }
 import ./access { Clerk }
+import ./clock
 import ./planning
 import ./proposal { Amendment, Correction, HouseholdMove, Move, Proposal, Withdrawal }
 import ./register
@@ -100,7 +101,7 @@ fn submit(clerk: Clerk, request: Request, proposal: Proposal, read_revision: Int
   database.write(request, clerk.caller, (state, tx) => {
     access.check_clerk(tx.role)  // The proof of `State.rules` sees only this change.
     response = record_or_refer(edit state, edit tx, proposal, read_revision)
-    register.check_clock(state, tx.now)
+    clock.check_not_ahead(state, tx.now)
     response
   })
 }

@@ -10,10 +10,10 @@ import server/http
 import server/saved_state
 import ./addresses
 import ./cases
+import ./clock
 import ./edits
 import ./history
 import ./household_moves
-import ./midnight
 import ./residents
 import ./state { database }
 
@@ -24,7 +24,7 @@ fn add_routes(edit router: http.Router<Text>) {
   cases.add_routes(edit router)
   history.add_routes(edit router)
   household_moves.add_routes(edit router)
-  router.background(midnight.keep_closing_days)
+  router.background(clock.keep_closing_days)
   router.health("/healthz", () => true)
 }
 
@@ -39,7 +39,7 @@ pub fn main() {
   // Check the settings first, since opening the data may upgrade it, and that can't be undone.
   http_config.validate(host)
   with saved_state.Store = database.open() {
-    if confirmed_date is some(date) { midnight.confirm_date(date) }
+    if confirmed_date is some(date) { clock.confirm_date(date) }
     cores.each(config.core_count(port), _ => {
       http.serve(
         host,

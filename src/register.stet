@@ -5,10 +5,11 @@ part proofs/register
 import error
 import time { Date }
 import server/saved_state { Tx }
+import ./clock
 import ./meaning {
-  contradicts, is_about, is_believed, is_last_word, is_unread, lived_at, lives_at, was_known_on,
+  contradicts, is_believed, is_last_word, is_unread, lived_at, lives_at, was_known_on,
 }
-import ./state { Dispute, no_day_yet, ResidentId, Revision, State, StatementKey, Version }
+import ./state { Dispute, ResidentId, Revision, State, StatementKey, Version }
 import ./timeline { AddressId, Statement, Timeline }
 
 // What one edit says about each resident that it concerns, in date order, and about a household
@@ -300,48 +301,6 @@ fn last_indexed_through(state: State, day_number: Int) -> Int? {
   state.revisions.all_by(it => it.day).through(day_number).reversed().limit(1).keys().first()
 }
 
-// A closed day can't be reopened, so a longer jump of the machine's date has to be confirmed.
-const max_days_believed = 31
-
-fn is_clock_ahead(state: State, now: Moment) -> Bool {
-  state.today != no_day_yet and time.days_between(state.today, time.date(now)) > max_days_believed
-}
-
-pub fn has_days_to_close(state: State, now: Moment) -> Bool {
-  state.today < time.date(now) and not is_clock_ahead(state, now)
-}
-
-pub fn close_past_days(edit state: State, now: Moment) {
-  if has_days_to_close(state, now) { state.today = time.date(now) }
-}
-
-// Takes an operator's word for the machine's date. Any other date confirms nothing.
-pub fn confirm_date(edit state: State, date: Date, now: Moment) {
-  if date == time.date(now) and is_clock_ahead(state, now) {
-    state.today = date
-    state.confirmed_date = date
-  }
-}
-
-// Fails with 503 while the clock is ahead. Call it last in a change, so that any other refusal
-// comes first. Failing discards the whole change.
-pub fn check_clock(state: State, now: Moment) {
-  if is_clock_ahead(state, now) {
-    (date, today) = (spelled(time.date(now)), spelled(state.today))
-    fail error.with_public_reason(
-      error.unavailable(
-        "The machine's date is {date}, but the register's is {today}.",
-        code: "clock_ahead",
-      )
-    )
-  }
-}
-
-// An error's message can hold numbers, but not a Date or padded text.
-fn spelled(date: Date) -> error.Sentence {
-  "{date.year}-{date.month / 10}{date.month % 10}-{date.day / 10}{date.day % 10}"
-}
-
 // Fails with 400 if the revision, which came from this field of a request, doesn't exist yet.
 pub fn check_revision(state: State, field: Str, revision: Int) {
   if not (0 <= revision <= state.revision) {
@@ -457,7 +416,7 @@ pub fn record(
 
 // Starts the next revision, with nothing in it yet.
 pub fn add_revision(edit state: State, tx: Tx, case: Text? = none) {
-  close_past_days(edit state, tx.now)
+  clock.close_past_days(edit state, tx.now)
   state.revision += 1
   state.revisions.insert(state.revision, Revision {
     day: state.today,

@@ -164,11 +164,3 @@ test "one revision can say two things about a resident, and either may be disput
   expect record(edit state, tx, both, 1)
     == :disputed([Dispute { resident: "mia", revision: 2, period: changed.period }])
 }
-
-test "a new register takes any date, but only once" {
-  var state = State {}
-  first = each(Moment.epoch(), Moment.from_seconds(4_000_000_000))
-  close_past_days(edit state, first)
-  close_past_days(edit state, first + 24h * 32)
-  expect state.today == time.date(first)
-}

@@ -4,11 +4,11 @@ import json { Json }
 import server/http { Created, Reply, Request, Response, SignedIn }
 import server/verbs { Verbs }
 import ./access { Clerk }
+import ./clock
 import ./names { Name }
 import ./naming
 import ./pages { Page, PageSize }
 import ./queries { check_fields, fields }
-import ./register { check_clock }
 import ./state { database, Resident }
 import ./views { ResidentView }
 
@@ -35,7 +35,7 @@ fn correct_name(clerk: Clerk, request: Request, id: Str, new: NewName) -> Respon
   database.write(request, clerk.caller, (state, tx) => {
     access.check_clerk(tx.role)  // The proof of `State.rules` sees only this change.
     naming.correct(edit state, tx, id, new.was, new.name)
-    if new.name != new.was { check_clock(state, tx.now) }  // Otherwise nothing is saved.
+    if new.name != new.was { clock.check_not_ahead(state, tx.now) }  // Otherwise nothing is saved.
     http.json_of(200, ResidentView { id, name: new.name })
   })
 }

@@ -134,3 +134,11 @@ test "a clock that's ahead stops just the edits and rulings that would have succ
     expect auditor().get("/healthz").status() == 200
   })
 }
+
+test "a new register takes any date, but only once" {
+  var state = State {}
+  first = each(Moment.epoch(), Moment.from_seconds(4_000_000_000))
+  close_past_days(edit state, first)
+  close_past_days(edit state, first + 24h * 32)
+  expect state.today == time.date(first)
+}
