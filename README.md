@@ -147,7 +147,7 @@ Where the proofs stop:
 - They're about one build. That a newer build gives the same past answers from an older one's data isn't proved.
 - Some suppose that the stored revisions are numbered in order (`State.is_valid`). That's proved of a new register and through every change, but isn't checked when saved data is opened.
 
-The ten named rules in `State.rules` are proved for every route, and also checked at run time before each change is saved. src/meaning.stet and src/undoing_terms.stet define the main terms that the claims use.
+The ten named rules in `State.rules` are proved for every route, and also checked at run time before each change is saved. The files in src/terms/ define the main terms that the claims use.
 
 These are only tested:
 - Reading requests, passing the right values to those functions, and writing replies, including a history's list of `moves`, an edit's `covers` and a case's `disputes` and `would_cover`. So it's only tested that a case shows a registrar all that accepting it would overwrite.

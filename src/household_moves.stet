@@ -1,4 +1,6 @@
 // The routes that show recorded household moves. Those that change one are in edits.stet.
+part proofs/household_moves
+
 import error
 import json { Json }
 import time { Date }
@@ -6,7 +8,7 @@ import server/http { Request, SignedIn }
 import server/verbs { Verbs }
 import ./history { AsOf, Viewpoint }
 import ./households { RollCall, Status }
-import ./meaning
+import ./terms/meaning
 import ./pages { Page, PageSize }
 import ./queries { check_fields, fields }
 import ./register
@@ -93,30 +95,6 @@ fn with_authors(state: State, revisions: [Int]) -> List<VersionView> {
     row = state.revisions.get(revision) else panic("every version is part of a revision")
     VersionView { revision, recorded_by: row.by }
   })
-}
-
-// What was called final about a household move is the same after any later changes.
-pub proof fn final_move_stays(before: State, after: State, id: Int, as_of: AsOf) {
-  require before.is_valid(), after.continues(before)
-  claim if as_of.viewpoint(before) returns seen {
-    if seen.is_final {
-      as_of.viewpoint(after) == seen
-        and meaning.version_at(after, id, seen.revision)
-          == meaning.version_at(before, id, seen.revision)
-    }
-  }
-
-  claim if move_as_of(before, id, as_of) returns was and move_as_of(after, id, as_of) returns now {
-    if was.is_final { now == was }
-  }
-
-  if as_of.viewpoint(before) returns Viewpoint { revision, is_final: true } {
-    history.final_viewpoint_stays(before, after, as_of)
-    register.past_versions_stay(before, after, id, revision)
-    if meaning.version_at(before, id, revision) is some(version) {
-      households.past_roll_call_stays(before, after, version, revision)
-    }
-  }
 }
 
 data Wanted is http.Query {

@@ -3,7 +3,7 @@
 import error
 import time { Date }
 import server/saved_state { Tx }
-import ./meaning { lives_at, moved_on }
+import ./terms/meaning { lives_at, moved_on }
 import ./names { Name }
 import ./register
 import ./state { ResidentId, State }

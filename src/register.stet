@@ -6,7 +6,7 @@ import error
 import time { Date }
 import server/saved_state { Tx }
 import ./clock
-import ./meaning {
+import ./terms/meaning {
   contradicts, is_believed, is_last_word, is_unread, lived_at, lives_at, was_known_on,
 }
 import ./state { Dispute, ResidentId, Revision, State, StatementKey, Version }

@@ -1,5 +1,4 @@
-// What an amendment or a withdrawal has to say, day by day. None of this runs. As with
-// meaning.stet, keep it apart from the code that it judges.
+// What an amendment or a withdrawal has to say, day by day.
 part of planning
 
 spec fn latest(state: State, id: Int) -> Version? { meaning.version_at(state, id, state.revision) }

@@ -1,9 +1,9 @@
-// What the stored rows mean, day by day. The claims are written in these terms, and none of this
-// runs. Keep it apart from the code that it judges, so that one slip can't change both.
+// What the stored rows mean, day by day. The claims are written in this folder's terms, none of
+// which run. Keep them apart from the code that they judge, so that one slip can't change both.
 import time { Date }
-import ./proposal { HouseholdMove }
-import ./state { ResidentId, State, StatementKey, Version }
-import ./timeline { AddressId, Statement }
+import ../proposal { HouseholdMove }
+import ../state { ResidentId, State, StatementKey, Version }
+import ../timeline { AddressId, Statement }
 
 // Whether there's a statement with this key, and it covers this day.
 pub spec fn is_about(state: State, key: StatementKey, day: Date) -> Bool {
