@@ -7,11 +7,14 @@ import server/saved_state { Tx }
 import server/verbs { Verbs }
 import ./access { Registrar }
 import ./clock
+import ./disputes { disputes_with }
 import ./pages { Page, PageSize }
+import ./plan { Plan }
 import ./planning
 import ./proposal { Proposal }
 import ./queries { check_fields, fields }
-import ./register { Plan }
+import ./recording
+import ./register
 import ./state { Case, database, ResidentId, Ruling, State, Status }
 import ./views { Covered }
 
@@ -53,8 +56,7 @@ fn view(state: State, id: Str, case: Case) -> CaseView {
     plan_of(state, case, state.revision)
   }
 
-  disputes =
-    plan.map(it => register.disputes_with(state, it, case.read_revision)) else case.disputes
+  disputes = plan.map(it => disputes_with(state, it, case.read_revision)) else case.disputes
 
   CaseView {
     id,
@@ -129,7 +131,7 @@ spec fn concerns(state: State, case: Case, resident: ResidentId, revision: Int) 
 
 // The edit may overwrite whatever the registrar has read.
 fn accept(edit state: State, tx: Tx, id: Str, case: Case, read_by_registrar: Int) -> Int {
-  claim before register.record(current, _, planned, checked_from, _) {
+  claim before recording.record(current, _, planned, checked_from, _) {
     checked_from == read_by_registrar
       and not planning.is_outdated(current, case.proposal, case.read_revision)
       and planning.is_plan_for(
@@ -138,21 +140,21 @@ fn accept(edit state: State, tx: Tx, id: Str, case: Case, read_by_registrar: Int
   }
 
   // It's never about someone whom the case didn't concern when the registrar read it.
-  claim before register.record(current, _, planned, _, _) {
+  claim before recording.record(current, _, planned, _, _) {
     every resident, _ in planned.statements { concerns(current, case, resident, read_by_registrar) }
   }
 
   // Nor does it give anyone a home, on any day, that the case didn't show then.
-  claim before register.record(current, _, planned, _, _) {
+  claim before recording.record(current, _, planned, _, _) {
     plan_of(current, case, read_by_registrar) returns shown and planned.is_part_of(shown)
   }
 
   claim if succeeds {
-    register.record returned :recorded(_)
+    recording.record returned :recorded(_)
   } else {
     planning.plan failed _
-      or register.record failed _
-      or register.record returned :disputed(_)
+      or recording.record failed _
+      or recording.record returned :disputed(_)
       or (plan_of(old state, case, (old state).revision) returns afresh
         and plan_of(old state, case, read_by_registrar) returns shown
         and not afresh.is_part_of(shown))
@@ -168,7 +170,7 @@ fn accept(edit state: State, tx: Tx, id: Str, case: Case, read_by_registrar: Int
     )
   }
 
-  :recorded(revision) = register.record(edit state, tx, plan, read_by_registrar, case: id)
+  :recorded(revision) = recording.record(edit state, tx, plan, read_by_registrar, case: id)
     else fail error.conflict(
       "These dates have been edited since the revision that you read.",
       code: "stale_revision",

@@ -321,7 +321,7 @@ fn try_to_record(edit state: State, step: Step, unread: Unread) {
   proposal = rehearsal.proposal_for(step, household_move: 3)
   plan = planning.plan(state, proposal, read_revision, state.revision) catch _ { return }
   tx = saved_state.fake_tx("ann", Moment.epoch())
-  _ = register.record(edit state, tx, plan, read_revision) catch _ { return }
+  _ = recording.record(edit state, tx, plan, read_revision) catch _ { return }
 }
 
 test "whatever is recorded while a case waits, accepting it holds no surprise" (

@@ -9,7 +9,7 @@ import ./access { Clerk }
 import ./clock
 import ./planning
 import ./proposal { Amendment, Correction, HouseholdMove, Move, Proposal, Withdrawal }
-import ./register
+import ./recording
 import ./state { Case, database, ResidentId, State }
 import ./timeline { AddressId }
 import ./views { Covered }
@@ -113,7 +113,7 @@ fn record_or_refer(
   proposal: Proposal,
   read_revision: Int,
 ) -> Response {
-  claim before register.record(current, _, planned, checked_from, _) {
+  claim before recording.record(current, _, planned, checked_from, _) {
     checked_from == read_revision
       and not planning.is_outdated(current, proposal, read_revision)
       and planning.is_plan_for(planned, current, proposal, read_revision, current.revision)
@@ -121,13 +121,13 @@ fn record_or_refer(
 
   // It neither refuses nor refers an edit for a reason of its own.
   claim if fails {
-    planning.plan failed _ or register.record failed _
+    planning.plan failed _ or recording.record failed _
   } else {
-    register.record returned _
+    recording.record returned _
   }
 
   // No edit is acknowledged and then dropped.
-  claim if succeeds and not register.record returned :recorded(_) {
+  claim if succeeds and not recording.record returned :recorded(_) {
     any key: Text {
       (old state).cases.row(key) is none
         and state.cases.row(key) is some(opened)
@@ -137,7 +137,7 @@ fn record_or_refer(
   }
 
   plan = planning.plan(state, proposal, read_revision, state.revision)
-  match register.record(edit state, tx, plan, read_revision) {
+  match recording.record(edit state, tx, plan, read_revision) {
     :recorded(revision) => Created(Recorded { revision, covers: views.covered_by(plan) }).respond()
     :disputed(disputes) => {
       id = tx.new_id()

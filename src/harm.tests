@@ -5,6 +5,7 @@ import time { Date }
 import server/saved_state
 import ./model { Step, Unread, date_of, day_count }
 import ./planning
+import ./recording
 import ./register
 import ./rehearsal { moved_together, proposal_for, with_people_and_places }
 import ./state { ResidentId, State }
@@ -95,7 +96,7 @@ fn Trial.try_step(edit self, step: Step, unread: Unread) {
   }
 
   tx = saved_state.fake_tx("ann", Moment.epoch())
-  :recorded(revision) = register.record(edit @state, tx, plan, read_revision) else return
+  :recorded(revision) = recording.record(edit @state, tx, plan, read_revision) else return
   if plan.version is some(version) { @latest_household = version.id }
   done = Edit { step, read_revision, revision, old_moving_day }
   for resident, statements in plan.statements { @expect_harmless(done, resident, statements) }

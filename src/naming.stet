@@ -3,6 +3,7 @@
 import error
 import time { Date }
 import server/saved_state { Tx }
+import ./recording
 import ./terms/meaning { lives_at, moved_on }
 import ./names { Name }
 import ./register
@@ -77,7 +78,7 @@ pub fn correct(edit state: State, tx: Tx, resident: Str, was: Str, name: Name) {
 
   if name == current { return }
 
-  register.add_revision(edit state, tx)
+  recording.add_revision(edit state, tx)
   state.former_names.insert((resident, state.revision), current)
   _ = state.residents.update(resident, row => { row.name = name })
   prove every id: ResidentId {

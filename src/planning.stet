@@ -3,10 +3,12 @@ part undoing, terms/planning, terms/undoing, proofs/planning, proofs/undoing
 
 import error
 import time { Date }
+import ./plan { Plan }
+import ./recording
 import ./terms/meaning { lived_at, lives_at, moved_on }
 import ./period { Period }
 import ./proposal { Amendment, Correction, HouseholdMove, Move, Proposal }
-import ./register { Plan }
+import ./register
 import ./state { ResidentId, State, StatementKey, Version }
 import ./timeline { AddressId, Statement, Timeline }
 

@@ -4,56 +4,11 @@ part proofs/register
 
 import error
 import time { Date }
-import server/saved_state { Tx }
-import ./clock
-import ./terms/meaning {
-  contradicts, is_believed, is_last_word, is_unread, lived_at, lives_at, was_known_on,
-}
-import ./state { Dispute, ResidentId, Revision, State, StatementKey, Version }
+import ./terms/meaning { is_last_word, lived_at, was_known_on }
+import ./state { ResidentId, State, StatementKey, Version }
 import ./timeline { AddressId, Statement, Timeline }
 
-// What one edit says about each resident that it concerns, in date order, and about a household
-// move.
-pub data Plan { statements: Map<ResidentId, List<Statement>>, version: Version? = none }
-
-pub fn Plan.of(resident: Str, take statement: Statement) -> Plan {
-  var statements = Map<ResidentId, List<Statement>>()
-  statements[resident] = [statement]
-  Plan { statements }
-}
-
-pub spec fn Plan.statement_about(self, resident: ResidentId, day: Date) -> Statement? {
-  statements = try @statements.get(resident)
-  statements[try statements.find_last_where(statement => statement.period.covers(day))]
-}
-
-// Whether the plan gives the resident this home on this day.
-pub spec fn Plan.says(self, resident: ResidentId, home: AddressId?, day: Date) -> Bool {
-  @statements.get(resident) is some(statements)
-    and statements.any(statement => statement.period.covers(day) and statement.home == home)
-}
-
-// Whether the other plan has all of this one's residents, and says all that it does.
-pub spec fn Plan.is_part_of(self, other: Plan) -> Bool {
-  every resident, statements in @statements {
-    other.statements.has(resident) and every statement in statements {
-      every day: Date {
-        if statement.period.covers(day) { other.says(resident, statement.home, day) }
-      }
-    }
-  }
-}
-
-pub fn Plan.is_implied_by(self, other: Plan) -> Bool {
-  claim result == @is_part_of(other)
-
-  @statements.all((resident, statements) => {
-    other.statements.get(resident) is some(others)
-      and statements.all(it => it.is_implied_by(others))
-  })
-}
-
-type Entry = (StatementKey, Statement)
+pub type Entry = (StatementKey, Statement)
 
 pub fn timeline_at(state: State, resident: Str, revision: Int) -> Timeline {
   claim every day: Date {
@@ -131,6 +86,37 @@ fn entries_through(state: State, resident: Str, revision: Int) -> List<Entry> {
   }
 
   entries
+}
+
+pub fn entries_after(state: State, resident: Str, revision: Int) -> List<Entry> {
+  claim every entry in result {
+    entry.0.0 == resident and entry.0.1 > revision and state.statements.row(entry.0) == entry.1
+  }
+
+  claim every key: StatementKey {
+    if key.0 == resident and key.1 > revision and state.statements.row(key) is some(statement) {
+      result.has((key, statement))
+    }
+  }
+
+  var entries = List<Entry>()
+  for row in state.statements.all().under(resident).reversed() {
+    invariant every entry in entries {
+      entry.0.0 == resident and entry.0.1 > revision and state.statements.row(entry.0) == entry.1
+    }
+
+    invariant every key: StatementKey {
+      if key.0 == resident and state.statements.row(key) is some(statement) {
+        entries.has((key, statement)) or _rest.rows_left().has(key)
+      }
+    }
+
+    found = row.key()
+    if found.1 <= revision { break }
+    entries.push((found, row.value()))
+  }
+
+  entries.reversed()
 }
 
 pub fn is_edited_after(state: State, resident: Str, revision: Int) -> Bool {
@@ -306,228 +292,4 @@ pub fn check_revision(state: State, field: Str, revision: Int) {
   if not (0 <= revision <= state.revision) {
     fail error.with_field(error.bad_request("must be 0 to {state.revision}"), field)
   }
-}
-
-// Whether `after` has one more revision, made of just the plan's statements and version.
-pub spec fn adds_plan(before: State, after: State, plan: Plan) -> Bool {
-  after.revision == before.revision + 1
-    and (every number: Int {
-      after.versions.row(number)
-        == if number == after.revision and plan.version is not none {
-          plan.version
-        } else {
-          before.versions.row(number)
-        }
-    })
-    and every key: StatementKey {
-      after.statements.row(key)
-        == if key.1 == after.revision
-            and plan.statements.get(key.0)?.get(key.2) is some(statement) {
-              some(statement)
-            } else {
-              before.statements.row(key)
-            }
-    }
-}
-
-pub type Outcome = recorded(revision: Int) | disputed(List<Dispute>)
-
-// Saves the whole plan as the next revision. It saves none of it if that would overwrite something
-// that was recorded after `read_revision`.
-pub fn record(
-  edit state: State,
-  tx: Tx,
-  plan: Plan,
-  read_revision: Int,
-  case: Text? = none,
-) -> Outcome {
-  claim if fails or result is :disputed(_) { identical(state, old state) }
-  claim fails == (plan.statements.is_empty() and plan.version?.is_withdrawal != true)
-
-  // It's disputed if it contradicts an unread edit, and for no other reason.
-  claim if succeeds {
-    (result is :disputed(_)) == any resident, statements in plan.statements {
-      any statement in statements { contradicts(old state, resident, statement, read_revision) }
-    }
-  }
-
-  // The next revision has the plan's statements and version, and no other is added or changed.
-  claim if succeeds and result is :recorded(revision) {
-    revision == state.revision and adds_plan(old state, state, plan)
-  }
-
-  // Edits to separate periods both succeed.
-  claim if succeeds
-      and (every resident, statements in plan.statements {
-        every statement in statements {
-          every day: Date {
-            if statement.period.covers(day) {
-              not is_unread(old state, resident, day, read_revision)
-            }
-          }
-        }
-      }) {
-    result is :recorded(_)
-  }
-
-  // Nobody overwrites an unread edit: all of its days have the address that they had.
-  claim if (old state).is_valid() {
-    every resident: ResidentId {
-      every day: Date {
-        if is_unread(old state, resident, day, read_revision) {
-          every address: AddressId {
-            lives_at(state, resident, address, day) == lives_at(old state, resident, address, day)
-          }
-        }
-      }
-    }
-  }
-
-  if plan.statements.is_empty() and plan.version?.is_withdrawal != true {
-    fail error.conflict("Nobody who lived there then is left to move.", code: "nobody_to_move")
-  }
-
-  disputes = disputes_with(state, plan, read_revision)
-  if not disputes.is_empty() { return :disputed(disputes) }
-
-  add_revision(edit state, tx, case)
-  if plan.version is some(version) { state.versions.insert(state.revision, version) }
-  for resident, statements in plan.statements {
-    invariant every key: StatementKey {
-      state.statements.row(key)
-        == if key.1 == state.revision
-            and not _rest.has(key.0)
-            and plan.statements.get(key.0)?.get(key.2) is some(statement) {
-              some(statement)
-            } else {
-              (old state).statements.row(key)
-            }
-    }
-
-    for position, statement in statements {
-      state.statements.insert((resident, state.revision, position), statement)
-    }
-  }
-
-  prove adds_plan(old state, state, plan)
-  proof only_planned_days_change(old state, state, plan)
-  :recorded(state.revision)
-}
-
-// Starts the next revision, with nothing in it yet.
-pub fn add_revision(edit state: State, tx: Tx, case: Text? = none) {
-  clock.close_past_days(edit state, tx.now)
-  state.revision += 1
-  state.revisions.insert(state.revision, Revision {
-    day: state.today,
-    at: tx.now,
-    by: tx.user_id,
-    case,
-  })
-}
-
-// Where the plan contradicts an edit that was recorded after `read_revision`.
-pub fn disputes_with(state: State, plan: Plan, read_revision: Int) -> List<Dispute> {
-  claim result.is_empty() == every resident, statements in plan.statements {
-    every statement in statements { not contradicts(state, resident, statement, read_revision) }
-  }
-
-  var disputes = List<Dispute>()
-  for resident, statements in plan.statements {
-    for statement in statements {
-      disputes.append(disputes_about(state, resident, statement, read_revision))
-    }
-  }
-
-  disputes
-}
-
-fn disputes_about(
-  state: State,
-  resident: Str,
-  statement: Statement,
-  read_revision: Int,
-) -> List<Dispute> {
-  claim result.is_empty() == not contradicts(state, resident, statement, read_revision)
-
-  unread = entries_after(state, resident, read_revision)
-  if unread.is_empty() { return [] }
-
-  believed = timeline_at(state, resident, state.revision)
-  prove every day: Date {
-    is_believed(state, resident, statement.home, day) == (believed.home_on(day) == statement.home)
-  } by {
-    if believed.home_on(day) is some(address) { prove lives_at(state, resident, address, day) }
-    if statement.home is some(address) {
-      prove lives_at(state, resident, address, day) == (believed.home_on(day) == address)
-    }
-  }
-
-  disputes_over(statement, believed, unread)
-}
-
-fn entries_after(state: State, resident: Str, revision: Int) -> List<Entry> {
-  claim every entry in result {
-    entry.0.0 == resident and entry.0.1 > revision and state.statements.row(entry.0) == entry.1
-  }
-
-  claim every key: StatementKey {
-    if key.0 == resident and key.1 > revision and state.statements.row(key) is some(statement) {
-      result.has((key, statement))
-    }
-  }
-
-  var entries = List<Entry>()
-  for row in state.statements.all().under(resident).reversed() {
-    invariant every entry in entries {
-      entry.0.0 == resident and entry.0.1 > revision and state.statements.row(entry.0) == entry.1
-    }
-
-    invariant every key: StatementKey {
-      if key.0 == resident and state.statements.row(key) is some(statement) {
-        entries.has((key, statement)) or _rest.rows_left().has(key)
-      }
-    }
-
-    found = row.key()
-    if found.1 <= revision { break }
-    entries.push((found, row.value()))
-  }
-
-  entries.reversed()
-}
-
-fn disputes_over(statement: Statement, believed: Timeline, unread: [Entry]) -> List<Dispute> {
-  // Edits to separate periods are never in dispute.
-  claim if unread.all(entry => statement.period.overlap(entry.1.period) is none) {
-    result.is_empty()
-  }
-
-  // With no dispute, the statement changes no day that an unread one covers.
-  claim if result.is_empty() {
-    every entry in unread {
-      every day: Date {
-        if entry.1.period.covers(day) and statement.period.covers(day) {
-          believed.home_on(day) == statement.home
-        }
-      }
-    }
-  }
-
-  // With one, it does change such a day.
-  claim if not result.is_empty() {
-    any entry in unread {
-      any day: Date {
-        entry.1.period.covers(day)
-          and statement.period.covers(day)
-          and believed.home_on(day) != statement.home
-      }
-    }
-  }
-
-  unread.filter_map((((resident, revision, _), other)) => {
-    period = try statement.period.overlap(other.period)
-    if believed.is_home_throughout(statement.home, period) { return none }
-    Dispute { resident, revision, period }
-  })
 }

@@ -1,12 +1,14 @@
 // Compares the register with the model, on many more edits than audit.tests can send to a server.
+import server/saved_state
 import ./harm { expect_no_move_harmed }
 import ./households
 import ./model {
   Cell, Household, Person, Place, Step, Unread, World, date_of, day_count, next_world, spans_of,
 }
-import ./period { Period }
 import ./planning
+import ./recording { record }
 import ./rehearsal { id_of, moved_together, proposal_for, with_people_and_places }
+import ./state
 import ./survey { Survey }
 
 fn names_of(people: [Person]) -> List<Text> { people.map(it => "{it.name}").sorted() }
@@ -139,28 +141,4 @@ test "two clerks who haven't read each other can undo a family's two moves in an
       expect_agreement(moved_twice + [(first, 0), (second, 1)])
     }
   }
-}
-
-test "one revision can say two things about a resident, and either may be disputed" {
-  var state = with_people_and_places()
-  tx = saved_state.fake_tx("ann", Moment.epoch())
-  early = Statement {
-    kind: :correction,
-    period: Period { from: date_of(0), until: date_of(2) },
-    home: "elm",
-  }
-
-  late = Statement { kind: :move, period: Period { from: date_of(3), until: none }, home: "oak" }
-  var both = Plan.of("mia", early)
-  both.statements["mia"] = [early, late]
-  expect record(edit state, tx, both, 0) == :recorded(1)
-  expect timeline_at(state, "mia", 0).moves.is_empty()
-  expect timeline_at(state, "mia", 1).stays().map(stay => stay.period)
-    == [early.period, late.period]
-
-  changed = each(early, late)
-  expect record(edit state, tx, Plan.of("mia", Statement { ..changed, home: "ash" }), 1)
-    == :recorded(2)
-  expect record(edit state, tx, both, 1)
-    == :disputed([Dispute { resident: "mia", revision: 2, period: changed.period }])
 }

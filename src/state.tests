@@ -4,8 +4,9 @@ import time { Date }
 import ./access { clerk_role, registrar_role }
 import ./naming
 import ./period { Period }
+import ./plan { Plan }
 import ./proposal { Correction, HouseholdMove }
-import ./register
+import ./recording
 
 const ever_since = Period { from: Date { year: 2020, month: 1, day: 1 }, until: none }
 const at_elm = Statement { kind: :move, period: ever_since, home: "elm" }
@@ -41,8 +42,8 @@ fn accepted_at(revision: Int) -> Case {
 
 fn record_move(edit state: State, case: Text? = none, by: Str = "ann") {
   tx = saved_state.fake_tx(by, now)
-  plan = register.Plan { ..register.Plan.of("mia", at_elm), version: to_elm }
-  _ = register.record(edit state, tx, plan, state.revision, case)
+  plan = Plan { ..Plan.of("mia", at_elm), version: to_elm }
+  _ = recording.record(edit state, tx, plan, state.revision, case)
 }
 
 // Returns the first rule that Ann breaks by this change to a register that has one revision and two

@@ -1,7 +1,7 @@
 // Parts of a reply that several routes send.
 import json { Json }
 import time { Date }
-import ./register { Plan }
+import ./plan { Plan }
 import ./state { ResidentId }
 import ./timeline { AddressId }
 

@@ -13,7 +13,7 @@ pub proof fn later_moves_stand(
 ) {
   require before.is_valid(),
     is_plan_for(plan, before, proposal, read_revision, before.revision),
-    register.adds_plan(before, after, plan)
+    recording.adds_plan(before, after, plan)
   require moved_on(before, resident, later, before.revision)
   require (proposal is :move(move) and move.on < later)
     or (proposal is :household_move(household) and household.on < later)
@@ -25,7 +25,7 @@ pub proof fn later_moves_stand(
     }
   }
 
-  register.only_planned_days_change(before, after, plan)
+  recording.only_planned_days_change(before, after, plan)
 }
 
 // Moving or undoing never stops at a move that an unread withdrawal or amendment removed, unless it

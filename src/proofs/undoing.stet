@@ -15,7 +15,7 @@ pub proof fn other_moves_stand(
 ) {
   require before.is_valid(),
     is_plan_for(plan, before, proposal, read_revision, before.revision),
-    register.adds_plan(before, after, plan)
+    recording.adds_plan(before, after, plan)
   require (proposal is :withdrawal(withdrawal) and latest(before, withdrawal.household_move) == was)
     or (proposal is :amendment(amendment)
       and latest(before, amendment.household_move) == was
@@ -44,8 +44,8 @@ pub proof fn other_moves_stand(
     }
   }
 
-  register.only_planned_days_change(before, after, plan)
-  register.statements_after(before, after, plan, resident)
+  recording.only_planned_days_change(before, after, plan)
+  recording.statements_after(before, after, plan, resident)
   earlier = meaning.rows_through(before, resident, before.revision).map(row => row.1)
   timeline.passed_move_stays(earlier, planned, day)
 }
