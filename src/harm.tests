@@ -4,6 +4,7 @@
 import time { Date }
 import server/saved_state
 import ./model { Step, Unread, date_of, day_count }
+import ./move_versions
 import ./planning
 import ./recording
 import ./register
@@ -90,7 +91,7 @@ fn Trial.try_step(edit self, step: Step, unread: Unread) {
 
   if plan.statements.is_empty() { return }
   old_moving_day = if step.undoes() {
-    register.version_at(@state, @latest_household, @state.revision)?.move.on
+    move_versions.version_at(@state, @latest_household, @state.revision)?.move.on
   } else {
     none
   }

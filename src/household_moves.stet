@@ -8,10 +8,10 @@ import server/http { Request, SignedIn }
 import server/verbs { Verbs }
 import ./history { AsOf, Viewpoint }
 import ./households { RollCall, Status }
+import ./move_versions
 import ./terms/meaning
 import ./pages { Page, PageSize }
 import ./queries { check_fields, fields }
-import ./register
 import ./state { database, ResidentId, State }
 import ./survey { Survey }
 import ./timeline { AddressId }
@@ -59,7 +59,7 @@ fn move_as_of(state: State, id: Int, as_of: AsOf) -> MoveView {
         status: result.status,
       }
       and result.versions
-        == with_authors(state, register.versions_through(state, id, result.revision))
+        == with_authors(state, move_versions.versions_through(state, id, result.revision))
   }
 
   claim if as_of.viewpoint(state) returns seen {
@@ -67,7 +67,7 @@ fn move_as_of(state: State, id: Int, as_of: AsOf) -> MoveView {
   }
 
   Viewpoint { revision, is_final } = as_of.viewpoint(state)
-  version = error.found(register.version_at(state, id, revision))
+  version = error.found(move_versions.version_at(state, id, revision))
   people = households.roll_call(state, version, revision)
   MoveView {
     revision,
@@ -81,7 +81,7 @@ fn move_as_of(state: State, id: Int, as_of: AsOf) -> MoveView {
     left_behind: people.left_behind,
     taken_wrongly: people.taken_wrongly,
     status: people.status,
-    versions: with_authors(state, register.versions_through(state, id, revision)),
+    versions: with_authors(state, move_versions.versions_through(state, id, revision)),
   }
 }
 
@@ -129,7 +129,7 @@ fn list(_: SignedIn<Text>, request: Request, wanted: Wanted) -> Page<Summary> {
 
 // Returns none if the move has another status, or if this revision only recorded a later version.
 fn summary(state: State, id: Int, wanted: Status?, edit survey: Survey) -> Summary? {
-  version = try register.version_at(state, id, state.revision)
+  version = try move_versions.version_at(state, id, state.revision)
   status = survey.status(state, version)
   if wanted is not none and wanted != status { return none }
   Summary { id, leaving: version.move.leaving, on: version.move.on, to: version.move.to, status }

@@ -3,6 +3,7 @@ part undoing, terms/planning, terms/undoing, proofs/planning, proofs/undoing
 
 import error
 import time { Date }
+import ./move_versions
 import ./plan { Plan }
 import ./recording
 import ./terms/meaning { lived_at, lives_at, moved_on }
@@ -11,6 +12,7 @@ import ./proposal { Amendment, Correction, HouseholdMove, Move, Proposal }
 import ./register
 import ./state { ResidentId, State, StatementKey, Version }
 import ./timeline { AddressId, Statement, Timeline }
+import ./unread
 
 // What the edit would say if it were recorded right after `revision`. Fails with a 4xx if it names
 // something that isn't in the register, or if it's outdated.
@@ -58,7 +60,7 @@ fn moves_spared_by(
     result.has(day) == spares_move_on(correction, state, day, read_revision, revision)
   }
 
-  unread = register.unread_moves(state, correction.resident, read_revision, revision)
+  unread_moves = unread.moves(state, correction.resident, read_revision, revision)
   believed = register.timeline_at(state, correction.resident, revision)
   days = believed.moves.map(move => move.on)
   prove every day: Date { days.has(day) == believed.has_move_on(day) }
@@ -77,7 +79,7 @@ fn moves_spared_by(
 
   days.filter(day => {
     is_unread = correction.from <= day <= (correction.until else day)
-      and unread.has(day)
+      and unread_moves.has(day)
       and believed.home_on(day) == correction.address
     follows_confirmed_day = correction.until == day
       and day.plus_days(-1) is some(last)
@@ -164,15 +166,15 @@ fn beliefs_about(state: State, resident: Str, read_revision: Int, revision: Int)
 
   // Most residents have no unread edit, and one replay is then enough.
   now = register.timeline_at(state, resident, revision)
-  if read_revision <= revision and not register.is_edited_after(state, resident, read_revision) {
-    proof register.unedited_beliefs_stay(state, resident, read_revision, revision)
+  if read_revision <= revision and not unread.is_edited_after(state, resident, read_revision) {
+    proof unread.unedited_beliefs_stay(state, resident, read_revision, revision)
     return Beliefs { as_read: now, now, undone_since: Set() }
   }
 
   // Few have lost a move, and only then does it matter what removed it.
   as_read = register.timeline_at(state, resident, read_revision)
   undone_since = if as_read.moves.any(move => now.move_on(move.on) is none) {
-    register.undone_moves(state, resident, read_revision, revision)
+    unread.undone_moves(state, resident, read_revision, revision)
   } else {
     Set<Date>()
   }

@@ -5,6 +5,7 @@ import ./households
 import ./model {
   Cell, Household, Person, Place, Step, Unread, World, date_of, day_count, next_world, spans_of,
 }
+import ./move_versions { version_at }
 import ./planning
 import ./recording { record }
 import ./rehearsal { id_of, moved_together, proposal_for, with_people_and_places }

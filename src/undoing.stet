@@ -8,7 +8,7 @@ fn has_changed(state: State, id: Int, read_revision: Int) -> Bool {
       read_revision < number <= state.revision and meaning.is_version_of(state, id, number)
     })
 
-  last = register.last_changed(state, id, state.revision) else return false
+  last = move_versions.last_changed(state, id, state.revision) else return false
   last > read_revision or state.versions.get(last)?.is_withdrawal == true
 }
 
@@ -31,7 +31,7 @@ fn check_unchanged(state: State, id: Int, read_revision: Int) {
 }
 
 fn plan_withdrawal(state: State, id: Int, read_revision: Int, revision: Int) -> Plan {
-  was = error.found(register.version_at(state, id, state.revision))
+  was = error.found(move_versions.version_at(state, id, state.revision))
   check_unchanged(state, id, read_revision)
   Plan {
     statements: undo_for_all(state, was, none, read_revision, revision),
@@ -40,7 +40,7 @@ fn plan_withdrawal(state: State, id: Int, read_revision: Int, revision: Int) -> 
 }
 
 fn plan_amendment(state: State, amendment: Amendment, read_revision: Int, revision: Int) -> Plan {
-  was = error.found(register.version_at(state, amendment.household_move, state.revision))
+  was = error.found(move_versions.version_at(state, amendment.household_move, state.revision))
   move = amendment.applied_to(was.move)
   if move.to == move.leaving {
     fail error.with_field(error.bad_request("must be another address"), "to")
@@ -242,8 +242,8 @@ fn is_reported_again(
 ) -> Bool {
   claim result == meaning.is_unread_move(state, resident, on, read_revision, revision)
 
-  register.is_edited_after(state, resident, read_revision)
-    and register.unread_moves(state, resident, read_revision, revision).has(on)
+  unread.is_edited_after(state, resident, read_revision)
+    and unread.moves(state, resident, read_revision, revision).has(on)
 }
 
 fn spare(edit statement: Statement?, move: HouseholdMove) {

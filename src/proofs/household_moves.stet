@@ -17,7 +17,7 @@ pub proof fn final_move_stays(before: State, after: State, id: Int, as_of: AsOf)
 
   if as_of.viewpoint(before) returns Viewpoint { revision, is_final: true } {
     history.final_viewpoint_stays(before, after, as_of)
-    register.past_versions_stay(before, after, id, revision)
+    move_versions.past_versions_stay(before, after, id, revision)
     if meaning.version_at(before, id, revision) is some(version) {
       households.past_roll_call_stays(before, after, version, revision)
     }
