@@ -142,8 +142,8 @@ These are proved, with the numbers of the rules in NOTES.md. An edit is "unread"
 Where the proofs stop:
 - They take the store library's word for what it does, and are about calls that return, so they don't rule out a panic, or a request that runs out of time or memory.
 - They take a sender's word for the revision or the name that they read.
-- They start at the functions that the routes call (`record_or_refer`, `accept`, `naming.correct`, `history_as_of`, `occupants_as_of` and `move_as_of`), and end before the reply is written as JSON. A route may still refuse what they allow, as it does while the clock is ahead.
-- Those about edits are of `recording.record` and its two callers, or of `naming.correct`. A new route that wrote statements or names by itself would have to pass `State.rules`, but those don't look for contradictions, or at what the clerk saw.
+- They start at the functions that the routes call (`record_or_refer`, `accept`, `name_corrections.correct`, `history_as_of`, `occupants_as_of` and `move_as_of`), and end before the reply is written as JSON. A route may still refuse what they allow, as it does while the clock is ahead.
+- Those about edits are of `recording.record` and its two callers, or of `name_corrections.correct`. A new route that wrote statements or names by itself would have to pass `State.rules`, but those don't look for contradictions, or at what the clerk saw.
 - They're about one build. That a newer build gives the same past answers from an older one's data isn't proved.
 - Some suppose that the stored revisions are numbered in order (`State.is_valid`). That's proved of a new register and through every change, but isn't checked when saved data is opened.
 

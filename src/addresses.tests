@@ -4,8 +4,8 @@ import server/scenarios
 import server/store { Table }
 import ./family { send_household_move, send_move }
 import ./main
-import ./state { Resident }
 import ./office { auditor, clerk, history_of, new_address, with_server }
+import ./state { Resident }
 
 with scenarios
 

@@ -6,7 +6,7 @@ import json { Json }
 import time { Date }
 import server/http { Request, SignedIn }
 import server/verbs { Verbs }
-import ./naming
+import ./name_corrections
 import ./pages { Page, PageSize }
 import ./queries { check_fields, fields }
 import ./register
@@ -127,8 +127,8 @@ fn with_names(state: State, ids: [ResidentId], revision: Int) -> List<ResidentVi
   }
 
   ids.map(id => {
-    name =
-      naming.name_at(state, id, revision) else panic("only a registered resident has statements")
+    name = name_corrections.name_at(state, id, revision)
+      else panic("only a registered resident has statements")
     ResidentView { id, name }
   })
 }

@@ -7,13 +7,13 @@ import time { Date }
 import server/http { Request, SignedIn }
 import server/verbs { Verbs }
 import ./history { AsOf, Viewpoint }
-import ./households { RollCall, Status }
 import ./move_versions
-import ./terms/meaning
 import ./pages { Page, PageSize }
 import ./queries { check_fields, fields }
+import ./roll_call { RollCall, Status }
 import ./state { database, ResidentId, State }
 import ./survey { Survey }
+import ./terms/meaning
 import ./timeline { AddressId }
 
 pub fn add_routes(edit router: http.Router<Text>) {
@@ -51,7 +51,7 @@ fn move_as_of(state: State, id: Int, as_of: AsOf) -> MoveView {
       and meaning.version_at(state, id, result.revision) is some(version)
       and (result.id, result.leaving, result.on, result.to)
         == (id, version.move.leaving, version.move.on, version.move.to)
-      and households.roll_call(state, version, result.revision) == RollCall {
+      and roll_call.at(state, version, result.revision) == RollCall {
         members: result.members,
         staying: result.staying,
         left_behind: result.left_behind,
@@ -68,7 +68,7 @@ fn move_as_of(state: State, id: Int, as_of: AsOf) -> MoveView {
 
   Viewpoint { revision, is_final } = as_of.viewpoint(state)
   version = error.found(move_versions.version_at(state, id, revision))
-  people = households.roll_call(state, version, revision)
+  people = roll_call.at(state, version, revision)
   MoveView {
     revision,
     is_final,

@@ -1,4 +1,4 @@
-// Names that clerks type, of people and of places.
+// What a name of a person or a place may be, and which spellings count as the same.
 import unicode
 
 pub type Name = Text

@@ -4,13 +4,13 @@ part undoing, terms/planning, terms/undoing, proofs/planning, proofs/undoing
 import error
 import time { Date }
 import ./move_versions
-import ./plan { Plan }
-import ./recording
-import ./terms/meaning { lived_at, lives_at, moved_on }
 import ./period { Period }
+import ./plan { Plan }
 import ./proposal { Amendment, Correction, HouseholdMove, Move, Proposal }
+import ./recording
 import ./register
 import ./state { ResidentId, State, StatementKey, Version }
+import ./terms/meaning { lived_at, lives_at, moved_on }
 import ./timeline { AddressId, Statement, Timeline }
 import ./unread
 

@@ -4,8 +4,8 @@ part proofs/register
 
 import error
 import time { Date }
-import ./terms/meaning { is_last_word, lived_at, was_known_on }
 import ./state { ResidentId, State, StatementKey }
+import ./terms/meaning { is_last_word, lived_at, was_known_on }
 import ./timeline { AddressId, Statement, Timeline }
 
 // A saved statement, with its key.

@@ -1,7 +1,6 @@
 // Compares the register with the model, on many more edits than audit.tests can send to a server.
 import server/saved_state
 import ./harm { expect_no_move_harmed }
-import ./households
 import ./model {
   Cell, Household, Person, Place, Step, Unread, World, date_of, day_count, next_world, spans_of,
 }
@@ -9,6 +8,7 @@ import ./move_versions { version_at }
 import ./planning
 import ./recording { record }
 import ./rehearsal { id_of, moved_together, proposal_for, with_people_and_places }
+import ./roll_call
 import ./state
 import ./survey { Survey }
 
@@ -18,7 +18,7 @@ fn expect_same_households(state: State, revision: Int, world: World, versions: [
   var survey = Survey()
   for expected in model.households_at(versions, revision) {
     version = version_at(state, expected.id, revision) else panic("a household move is lost")
-    found = households.roll_call(state, version, revision)
+    found = roll_call.at(state, version, revision)
     standing = expected.standing(world)
     expect found.members == names_of(expected.members(world))
     expect found.staying == names_of(standing.staying)

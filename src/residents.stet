@@ -5,8 +5,8 @@ import server/http { Created, Reply, Request, Response, SignedIn }
 import server/verbs { Verbs }
 import ./access { Clerk }
 import ./clock
+import ./name_corrections
 import ./names { Name }
-import ./naming
 import ./pages { Page, PageSize }
 import ./queries { check_fields, fields }
 import ./state { database, Resident }
@@ -34,7 +34,7 @@ data NewName is Json { name: Name, was: Text }
 fn correct_name(clerk: Clerk, request: Request, id: Str, new: NewName) -> Response {
   database.write(request, clerk.caller, (state, tx) => {
     access.check_clerk(tx.role)  // The proof of `State.rules` sees only this change.
-    naming.correct(edit state, tx, id, new.was, new.name)
+    name_corrections.correct(edit state, tx, id, new.was, new.name)
     if new.name != new.was { clock.check_not_ahead(state, tx.now) }  // Otherwise nothing is saved.
     http.json_of(200, ResidentView { id, name: new.name })
   })
@@ -47,6 +47,7 @@ fn list(_: SignedIn<Text>, request: Request, search: Search) -> Page<ResidentVie
   database.read(request, state => {
     var rows = state.residents.all_by(it => it.name)
     if search.name is some(name) { rows = rows.from(names.key(name)).through(names.key(name)) }
+
     pages.of(rows.page(search.cursor, search.limit, (id, row) => ResidentView {
       id,
       name: row.name,

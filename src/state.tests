@@ -2,7 +2,7 @@
 // would notice if a rule were weakened or removed.
 import time { Date }
 import ./access { clerk_role, registrar_role }
-import ./naming
+import ./name_corrections
 import ./period { Period }
 import ./plan { Plan }
 import ./proposal { Correction, HouseholdMove }
@@ -83,7 +83,13 @@ test "no address is registered twice" {
 }
 
 fn correct_name(edit state: State) {
-  naming.correct(edit state, saved_state.fake_tx("ann", now), "mia", was: "Mia", name: "Pia")
+  name_corrections.correct(
+    edit state,
+    saved_state.fake_tx("ann", now),
+    "mia",
+    was: "Mia",
+    name: "Pia",
+  )
 }
 
 test "a name changes only by a revision that keeps the old one" {

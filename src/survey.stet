@@ -1,8 +1,8 @@
 // Finds the status of many household moves at once. A roll call of each would replay the same
 // residents over and over, so this replays each of them once, and counts those at an address.
 import time { Date }
-import ./households { Status }
 import ./register
+import ./roll_call { Status }
 import ./state { ResidentId, State, Version }
 import ./timeline { AddressId, Timeline }
 
@@ -19,7 +19,7 @@ pub type Survey { timelines: Map<ResidentId, Timeline>, traffic: Map<AddressId, 
 
 pub fn Survey.new() -> Survey { Survey { timelines: Map(), traffic: Map() } }
 
-// The same as the status in `households.roll_call`, at the latest revision.
+// The same as the status in `roll_call.at`, at the latest revision.
 pub fn Survey.status(edit self, state: State, version: Version) -> Status {
   if version.is_withdrawal { return :withdrawn }
   move = version.move

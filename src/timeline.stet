@@ -7,7 +7,7 @@ import ./period { Period }
 pub type AddressId = Text
 
 // A home of none means that the resident has no address in the register, as when they're abroad.
-pub data Move { on: Date, home: AddressId? }
+pub data RecordedMove { on: Date, home: AddressId? }
 
 // What an edit says about one resident: this was their home on every day of this period.
 pub data Statement {
@@ -48,7 +48,7 @@ pub data Stay { period: Period, address: AddressId }
 
 // A move is kept even if the resident seems to live there already. Moves are reported in any order,
 // so one that took them away in between may still come, and it has to stop at this one.
-pub type Timeline { pub readonly moves: List<Move> = [] }
+pub type Timeline { pub readonly moves: List<RecordedMove> = [] }
   claim every j in 0..@moves.size {
     every i in 0..j { @moves[i].on < @moves[j].on }
   }
@@ -97,7 +97,7 @@ pub fn Timeline.home_on(self, day: Date) -> AddressId? { @home_after(@count_thro
 
 pub fn Timeline.home_before(self, day: Date) -> AddressId? { @home_after(@count_before(day)) }
 
-pub fn Timeline.move_on(self, day: Date) -> Move? {
+pub fn Timeline.move_on(self, day: Date) -> RecordedMove? {
   claim (result is not none) == @has_move_on(day)
 
   move = try @moves.get(@count_before(day))
@@ -107,7 +107,7 @@ pub fn Timeline.move_on(self, day: Date) -> Move? {
 pub fn Timeline.has_move_to(self, home: AddressId?, day: Date) -> Bool {
   claim result == (@has_move_on(day) and @home_on(day) == home)
 
-  @moves.get(@count_before(day)) == Move { on: day, home }
+  @moves.get(@count_before(day)) == RecordedMove { on: day, home }
 }
 
 // The days from this one up to the next recorded move.
@@ -195,7 +195,7 @@ fn Timeline.overwrite(edit self, period: Period, home: AddressId?) {
 
   first = @count_before(period.from)
   @moves.remove_range(first, @count_before_end(period))
-  @moves.insert(first, Move { on: period.from, home })
+  @moves.insert(first, RecordedMove { on: period.from, home })
 }
 
 // Makes sure that there's a move on this day, so that earlier days can change without it.
@@ -207,7 +207,9 @@ fn Timeline.split_at(edit self, day: Date) {
   }
 
   at = @count_before(day)
-  if @moves.get(at)?.on != day { @moves.insert(at, Move { on: day, home: @home_after(at) }) }
+  if @moves.get(at)?.on != day {
+    @moves.insert(at, RecordedMove { on: day, home: @home_after(at) })
+  }
 }
 
 fn Timeline.split_at_each(edit self, days: [Date]) {
@@ -231,7 +233,7 @@ fn Timeline.join_at(edit self, day: Date) {
   claim @has_move_on(day) == (@home_on(day) != @home_before(day))
 
   at = @count_before(day)
-  if @moves.get(at) == Move { on: day, home: @home_after(at) } { _ = @moves.remove(at) }
+  if @moves.get(at) == RecordedMove { on: day, home: @home_after(at) } { _ = @moves.remove(at) }
 }
 
 // The resident's stays in order, with neighbors at the same address joined.

@@ -19,7 +19,7 @@ pub proof fn final_move_stays(before: State, after: State, id: Int, as_of: AsOf)
     history.final_viewpoint_stays(before, after, as_of)
     move_versions.past_versions_stay(before, after, id, revision)
     if meaning.version_at(before, id, revision) is some(version) {
-      households.past_roll_call_stays(before, after, version, revision)
+      roll_call.past_roll_call_stays(before, after, version, revision)
     }
   }
 }

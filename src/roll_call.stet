@@ -1,10 +1,10 @@
 // How a recorded household move compares with what the register believes about its people.
-part proofs/households
+part proofs/roll_call
 
-import ./terms/meaning { is_member, lived_at, lived_before }
 import ./proposal { HouseholdMove }
 import ./register
 import ./state { ResidentId, State, Version }
+import ./terms/meaning { is_member, lived_at, lived_before }
 
 pub type Status = standing | mismatched | withdrawn
 
@@ -17,7 +17,7 @@ pub data RollCall {
 }
 
 // Sorts out the people whom this version concerns, as the register believed at this revision.
-pub fn roll_call(state: State, version: Version, revision: Int) -> RollCall {
+pub fn at(state: State, version: Version, revision: Int) -> RollCall {
   claim every resident: ResidentId {
     result.members.has(resident) == is_member(state, version, resident, revision)
   }

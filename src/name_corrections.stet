@@ -3,11 +3,11 @@
 import error
 import time { Date }
 import server/saved_state { Tx }
-import ./recording
-import ./terms/meaning { lives_at, moved_on }
 import ./names { Name }
+import ./recording
 import ./register
 import ./state { ResidentId, State }
+import ./terms/meaning { lives_at, moved_on }
 import ./timeline { AddressId }
 
 // The name that the resident went by at this revision, or none if there's no such resident.

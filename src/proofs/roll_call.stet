@@ -1,10 +1,9 @@
 // Later edits never change a roll call at an earlier revision.
-part of households
+part of roll_call
 
 pub proof fn past_roll_call_stays(before: State, after: State, version: Version, revision: Int) {
   require after.continues(before), revision <= before.revision
-  claim if roll_call(before, version, revision) returns was
-      and roll_call(after, version, revision) returns now {
+  claim if at(before, version, revision) returns was and at(after, version, revision) returns now {
     now == was
   }
 
