@@ -1,5 +1,5 @@
 // Works out whom an edit concerns, and which days it covers for each of them.
-part undoing, terms/planning, terms/undoing, proofs/planning, proofs/undoing
+part beliefs, undoing, terms/planning, terms/undoing, proofs/planning, proofs/undoing
 
 import error
 import time { Date }
@@ -107,8 +107,6 @@ fn plan_household_move(
   Plan { statements, version }
 }
 
-// A member lived there the day before, which leaves out the next tenants, and on the day itself,
-// which leaves out anyone who's known to go elsewhere.
 fn members_moves(
   state: State,
   move: HouseholdMove,
@@ -125,7 +123,6 @@ fn members_moves(
   }
 
   var moves = Map<ResidentId, List<Statement>>()
-  eve = move.on.plus_days(-1) else return moves
   staying = Set.of(move.staying)
   candidates = register.ever_at(state, move.leaving)
   for done, candidate in candidates {
@@ -142,72 +139,10 @@ fn members_moves(
 
     if staying.has(candidate) { continue }
     beliefs = beliefs_about(state, candidate, read_revision, revision)
-    if beliefs.either_at(move.leaving, eve) and beliefs.either_at(move.leaving, move.on) {
-      moves[candidate] = [beliefs.move(move.on, move.to)]
-    }
+    if beliefs.is_taken_by(move) { moves[candidate] = [beliefs.move(move.on, move.to)] }
   }
 
   moves
-}
-
-// One resident's timeline as the clerk read it, and at the revision that the edit is planned for.
-// `undone_since` says which of the moves that the clerk read have been undone in between.
-data Beliefs { as_read: Timeline, now: Timeline, undone_since: Set<Date> }
-
-fn beliefs_about(state: State, resident: Str, read_revision: Int, revision: Int) -> Beliefs {
-  claim was_believed(result.as_read, state, resident, read_revision)
-  claim was_believed(result.now, state, resident, revision)
-  claim every day: Date {
-    if moved_on(state, resident, day, read_revision) {
-      result.undone_since.has(day)
-        == meaning.is_undone_move(state, resident, day, read_revision, revision)
-    }
-  }
-
-  // Most residents have no unread edit, and one replay is then enough.
-  now = register.timeline_at(state, resident, revision)
-  if read_revision <= revision and not unread.is_edited_after(state, resident, read_revision) {
-    proof unread.unedited_beliefs_stay(state, resident, read_revision, revision)
-    return Beliefs { as_read: now, now, undone_since: Set() }
-  }
-
-  // Few have lost a move, and only then does it matter what removed it.
-  as_read = register.timeline_at(state, resident, read_revision)
-  undone_since = if as_read.moves.any(move => now.move_on(move.on) is none) {
-    unread.undone_moves(state, resident, read_revision, revision)
-  } else {
-    Set<Date>()
-  }
-
-  Beliefs { as_read, now, undone_since }
-}
-
-// Either view is enough to make someone a member. Where they differ, the household's move may
-// contradict an unread edit, and that's for a registrar to decide.
-fn Beliefs.either_at(self, address: Str, day: Date) -> Bool {
-  @as_read.home_on(day) == address or @now.home_on(day) == address
-}
-
-// A move stops at the next one. That includes one that the clerk read and that has since been
-// corrected away, because the clerk meant to say nothing about the days beyond it. But it runs past
-// one that has been undone, since stopping there would bring it back.
-fn Beliefs.move(self, on: Date, to: AddressId?) -> Statement {
-  claim result.period.from == on and result.home == to
-
-  // It never covers the day of a later move, or any day after that.
-  claim every later in @now.moves {
-    if on < later.on { not result.period.ends_after(later.on) }
-  }
-
-  // Nothing else cuts it short.
-  claim if result.period.until is some(end) {
-    @now.has_move_on(end) or (@as_read.has_move_on(end) and not @undone_since.has(end))
-  }
-
-  until_next = @now.until_next_move(on)
-  period = until_next.overlap(@as_read.until_next_stop(on, day => @undone_since.has(day)))
-    else panic("both periods begin on the same day")
-  Statement { kind: :move, period, home: to, is_cut_short: period != until_next }
 }
 
 fn check_household_move(state: State, move: HouseholdMove) {

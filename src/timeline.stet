@@ -110,26 +110,17 @@ pub fn Timeline.has_move_to(self, home: AddressId?, day: Date) -> Bool {
   @moves.get(@count_before(day)) == RecordedMove { on: day, home }
 }
 
-// The days from this one up to the next recorded move.
-pub fn Timeline.until_next_move(self, from: Date) -> Period {
-  claim result.from == from
-  claim every move in @moves { move.on == from or not result.covers(move.on) }
-  claim if result.until is some(end) { @has_move_on(end) }
-
-  Period { from, until: @moves.get(@count_through(from))?.on }
-}
-
-// The same, but it runs past the moves on some days.
-pub fn Timeline.until_next_stop(self, from: Date, is_passed: pure fn(Date) -> Bool) -> Period {
+// The days from this one up to the next recorded move, not counting the moves on some days.
+pub fn Timeline.until_next_move(self, from: Date, except: pure fn(Date) -> Bool) -> Period {
   claim result.from == from
   claim every move in @moves {
-    move.on == from or is_passed(move.on) or not result.covers(move.on)
+    move.on == from or except(move.on) or not result.covers(move.on)
   }
 
-  claim if result.until is some(end) { @has_move_on(end) and not is_passed(end) }
+  claim if result.until is some(end) { @has_move_on(end) and not except(end) }
 
   later = @moves[@count_through(from)..]
-  Period { from, until: later.first_where(move => not is_passed(move.on))?.on }
+  Period { from, until: later.first_where(move => not except(move.on))?.on }
 }
 
 pub fn Timeline.is_home_throughout(self, home: AddressId?, period: Period) -> Bool {

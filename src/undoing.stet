@@ -142,15 +142,13 @@ fn undo_for(
   spec who = Subject { state, resident, old_move, new_move, read_revision, revision }
   claim who.is_told_by(result) and result.is_empty() == not who.is_reached()
 
-  beliefs = beliefs_about(state, resident, read_revision, revision)
-  var undoing = beliefs.undoing(old_move)
-  proof undoing_is_right(who, beliefs, undoing)
-  as_read = View { believed: beliefs.as_read, undone: days_of(old_move, beliefs.as_read) }
-  now = View { believed: beliefs.now, undone: undoing?.period }
-  proof clerks_view_is_right(who, as_read)
-  proof view_is_right(who, now)
-  var moving = move_in(as_read, now, beliefs.undone_since, new_move)
-  proof moving_is_right(who, as_read, now, beliefs.undone_since, moving)
+  var beliefs = beliefs_about(state, resident, read_revision, revision)
+  spec with_old_move = beliefs
+  beliefs = beliefs.without(old_move)
+  proof reverting_is_right(who, with_old_move, beliefs)
+  var undoing = beliefs.undoing()
+  var moving = beliefs.part_in(new_move)
+  proof moving_is_right(who, beliefs, moving)
 
   // Someone may have reported the old move again since the clerk read. If this edit agrees about
   // that day, no registrar will see it, so it has to leave that move standing.
@@ -166,71 +164,34 @@ fn undo_for(
   statements
 }
 
-// Keeps the address of the day before, up to where a move on that day would stop. As a correction,
-// that drops the move on its first day. Returns none if the resident no longer has the move.
-fn Beliefs.undoing(self, old_move: HouseholdMove?) -> Statement? {
-  move = try old_move
-  if not @now.has_move_to(move.to, move.on) { return none }
-  stay = @move(move.on, @now.home_before(move.on))
-  spared_moves: List<Date> = if stay.period.until is some(end) and not stay.is_cut_short {
+// Reverts the old move in each view that has it, as far as a move on its day would run there.
+fn Beliefs.without(take self, old_move: HouseholdMove?) -> Beliefs {
+  move = old_move else return self
+  if @now.believed.has_move_to(move.to, move.on) { @now.reverted = @run_from(move.on) }
+  if @as_read.believed.has_move_to(move.to, move.on) {
+    @as_read.reverted = @as_read.believed.until_next_move(move.on, except: _ => false)
+  }
+
+  self
+}
+
+// Keeps the address of the day before. As a correction, that drops the move on its first day.
+// Returns none if the resident no longer has the move.
+fn Beliefs.undoing(self) -> Statement? {
+  period = try @now.reverted
+  spared_moves: List<Date> = if period.until is some(end) and @now.has_move_on(end) {
     [end]
   } else {
     []
   }
 
-  Statement { kind: :correction, period: stay.period, home: stay.home, spared_moves }
+  Statement { kind: :correction, period, home: @now.home_on(period.from), spared_moves }
 }
 
-// The days from the move up to the next one, if this timeline has it.
-fn days_of(old_move: HouseholdMove?, believed: Timeline) -> Period? {
-  move = try old_move
-  if believed.has_move_to(move.to, move.on) { believed.until_next_move(move.on) } else { none }
-}
-
-// One view of a resident, and the days on which a move is undone in it.
-data View { believed: read Timeline, undone: Period? }
-
-fn View.home_on(self, day: Date) -> AddressId? {
-  if @undone is some(days) and days.covers(day) {
-    @believed.home_before(days.from)
-  } else {
-    @believed.home_on(day)
-  }
-}
-
-spec fn View.has_move_on(self, day: Date) -> Bool {
-  @believed.has_move_on(day) and @undone?.from != day
-}
-
-fn View.until_next_stop(self, from: Date, passed: Set<Date>) -> Period {
-  claim result.from == from
-  claim every day: Date {
-    if from < day and result.covers(day) { not @has_move_on(day) or passed.has(day) }
-  }
-
-  claim if result.until is some(end) { @has_move_on(end) and not passed.has(end) }
-
-  @believed.until_next_stop(from, day => @undone?.from == day or passed.has(day))
-}
-
-// The resident's part in the new move, by the usual rules. Returns none if they aren't a member.
-fn move_in(
-  as_read: View,
-  now: View,
-  undone_since: Set<Date>,
-  new_move: HouseholdMove?,
-) -> Statement? {
+// The resident's part in the new move. Returns none if they aren't a member.
+fn Beliefs.part_in(self, new_move: HouseholdMove?) -> Statement? {
   move = try new_move
-  eve = try move.on.plus_days(-1)
-  if as_read.home_on(eve) != move.leaving and now.home_on(eve) != move.leaving { return none }
-  if as_read.home_on(move.on) != move.leaving and now.home_on(move.on) != move.leaving {
-    return none
-  }
-
-  until_next = now.until_next_stop(move.on, Set())
-  period = until_next.overlap(as_read.until_next_stop(move.on, undone_since))
-    else panic("both periods begin on the same day")
-  Statement { kind: :move, period, home: move.to, is_cut_short: period != until_next }
+  if @is_taken_by(move) { @move(move.on, move.to) } else { none }
 }
 
 fn is_reported_again(

@@ -157,16 +157,6 @@ proof fn membership_is_read(who: Subject, believed: Timeline) {
   }
 }
 
-proof fn undoing_is_right(who: Subject, beliefs: Beliefs, undoing: Statement?) {
-  require who.is_read_as(beliefs.now), who.as_read().is_read_as(beliefs.as_read)
-  require who.has_undone(beliefs.undone_since)
-  require undoing == beliefs.undoing(who.old_move)
-  claim who.is_undone_by(undoing)
-  claim if undoing is some(it) { who.is_bare(it) }
-
-  membership_is_read(who, beliefs.now)
-}
-
 // Whether the view is the resident's history, with the old move undone.
 spec fn Subject.is_shown_by(self, view: View) -> Bool {
   (every day: Date { view.has_move_on(day) == @has_other_move_on(day) }) and every day: Date {
@@ -177,32 +167,38 @@ spec fn Subject.is_shown_by(self, view: View) -> Bool {
 }
 
 proof fn view_is_right(who: Subject, view: View) {
-  require who.is_read_as(view.believed), (view.undone is not none) == who.is_member()
-  require if view.undone is some(days) { who.old_move?.on == days.from and who.is_whole_run(days) }
+  require who.is_read_as(view.believed), (view.reverted is not none) == who.is_member()
+  require if view.reverted is some(days) {
+    who.old_move?.on == days.from and who.is_whole_run(days)
+  }
+
   claim who.is_shown_by(view)
 
   membership_is_read(who, view.believed)
 }
 
-proof fn clerks_view_is_right(who: Subject, view: View) {
-  require who.as_read().is_read_as(view.believed),
-    view.undone == days_of(who.old_move, view.believed)
-  claim who.as_read().is_shown_by(view)
-
-  membership_is_read(who.as_read(), view.believed)
-  view_is_right(who.as_read(), view)
+// Whether these are the resident's two views, with the old move reverted in both.
+spec fn Subject.is_seen_in(self, beliefs: Beliefs) -> Bool {
+  @is_shown_by(beliefs.now)
+    and @as_read().is_shown_by(beliefs.as_read)
+    and @has_undone(beliefs.undone_since)
 }
 
-proof fn moving_is_right(
-  who: Subject,
-  as_read: View,
-  now: View,
-  undone_since: Set<Date>,
-  moving: Statement?,
-) {
-  require who.is_shown_by(now), who.as_read().is_shown_by(as_read)
-  require who.has_undone(undone_since)
-  require moving == move_in(as_read, now, undone_since, who.new_move)
+proof fn reverting_is_right(who: Subject, before: Beliefs, after: Beliefs) {
+  require who.is_read_as(before.now.believed), who.as_read().is_read_as(before.as_read.believed)
+  require before.now.reverted is none, before.as_read.reverted is none
+  require who.has_undone(before.undone_since), identical(after, before.without(who.old_move))
+  claim who.is_seen_in(after) and who.is_undone_by(after.undoing())
+  claim if after.undoing() is some(it) { who.is_bare(it) }
+
+  membership_is_read(who, before.now.believed)
+  membership_is_read(who.as_read(), before.as_read.believed)
+  view_is_right(who, after.now)
+  view_is_right(who.as_read(), after.as_read)
+}
+
+proof fn moving_is_right(who: Subject, beliefs: Beliefs, moving: Statement?) {
+  require who.is_seen_in(beliefs), moving == beliefs.part_in(who.new_move)
   claim who.is_moved_by(moving)
   claim if moving is some(it) { who.is_bare(it) }
 }

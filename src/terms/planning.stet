@@ -189,3 +189,7 @@ spec fn was_believed(believed: Timeline, state: State, resident: Str, revision: 
       believed.has_move_on(day) == moved_on(state, resident, day, revision)
     }
 }
+
+spec fn Beliefs.stops_at(self, day: Date) -> Bool {
+  @now.has_move_on(day) or (@as_read.has_move_on(day) and not @undone_since.has(day))
+}
