@@ -1,5 +1,5 @@
-// The rules for a move: whom it takes and where it stops. One person's move, a household's, an
-// amendment and a withdrawal all go by these.
+// The rules for a move: whom it takes, where it stops and which recorded moves it keeps. One
+// person's move, a household's, an amendment and a withdrawal all go by these.
 part of planning
 
 // One resident, as the clerk read them and at the revision that the edit is planned for.
@@ -93,8 +93,35 @@ fn Beliefs.run_from(self, on: Date) -> Period {
   until_next.overlap(until_next_read) else panic("both periods begin on the same day")
 }
 
-fn Beliefs.move(self, on: Date, to: AddressId?) -> Statement {
-  period = @run_from(on)
-  is_cut_short = period.until is some(end) and not @now.has_move_on(end)
-  Statement { kind: :move, period, home: to, is_cut_short }
+// What a move or an undoing says about some days, before it's known which moves it keeps.
+data Draft { kind: Kind, period: Period, home: AddressId? }
+
+fn Beliefs.draft_move(self, on: Date, to: AddressId?) -> Draft {
+  Draft { kind: :move, period: @run_from(on), home: to }
 }
+
+// A move or an undoing keeps the move that it stops at, if that still stands. It also keeps a move
+// that it would undo, if someone has `reported_again` that one since the clerk read, and it agrees
+// about that day. Such an edit is in no dispute, so no registrar would see the move go.
+fn Beliefs.finish(self, draft: Draft, reported_again: RecordedMove? = none) -> Statement {
+  claim result.kind == draft.kind and result.period == draft.period and result.home == draft.home
+  claim every day: Date {
+    result.vouches_for_move_on(day)
+      == ((draft.kind is :move and draft.period.from == day)
+        or (draft.period.until == day and @now.has_move_on(day))
+        or (reported_again is some(move)
+          and move.on == day
+          and draft.period.covers(day)
+          and move.home == draft.home))
+  }
+
+  var kept = List<Date>()
+  if draft.period.until is some(end) and @now.has_move_on(end) { kept.push(end) }
+  if reported_again is some(move) and draft.period.covers(move.on) and move.home == draft.home {
+    kept.push(move.on)
+  }
+
+  Statement(draft.kind, draft.period, draft.home, kept)
+}
+
+fn Beliefs.move(self, on: Date, to: AddressId?) -> Statement { @finish(@draft_move(on, to)) }

@@ -11,7 +11,7 @@ import ./recording
 import ./register
 import ./state { ResidentId, State, StatementKey, Version }
 import ./terms/meaning { lived_at, lives_at, moved_on }
-import ./timeline { AddressId, Statement, Timeline }
+import ./timeline { AddressId, Kind, RecordedMove, Statement, Timeline }
 import ./unread
 
 // What the edit would say if it were recorded right after `revision`. Fails with a 4xx if it names
@@ -45,19 +45,18 @@ fn plan_correction(
   if not state.residents.has(correction.resident) { fail error.not_found() }
   check_address(state, "address", correction.address)
   period = Period { from: correction.from, until: correction.until }
-  spared_moves = moves_spared_by(correction, state, read_revision, revision)
-  statement = Statement { kind: :correction, period, home: correction.address, spared_moves }
-  Plan.of(correction.resident, statement)
+  kept = moves_kept_by(correction, state, read_revision, revision)
+  Plan.of(correction.resident, Statement(:correction, period, correction.address, kept))
 }
 
-fn moves_spared_by(
+fn moves_kept_by(
   correction: Correction,
   state: State,
   read_revision: Int,
   revision: Int,
 ) -> List<Date> {
   claim every day: Date {
-    result.has(day) == spares_move_on(correction, state, day, read_revision, revision)
+    result.has(day) == keeps_move_on(correction, state, day, read_revision, revision)
   }
 
   unread_moves = unread.moves(state, correction.resident, read_revision, revision)

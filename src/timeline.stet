@@ -10,19 +10,44 @@ pub type AddressId = Text
 pub data RecordedMove { on: Date, home: AddressId? }
 
 // What an edit says about one resident: this was their home on every day of this period.
+//
+// It also says which recorded moves it keeps, even where the address doesn't change. That takes two
+// fields, because the first statements were saved with neither, and have to keep their meaning: a
+// correction kept no move, and a move kept the one that it stopped at. So one field adds to that,
+// and the other takes from it. To deal with neither, build a statement by `Statement.new`, and
+// write claims by `vouches_for_move_on`.
 pub data Statement {
   kind: Kind,
   period: Period,
   home: AddressId?,
-
-  // The days of the moves that a correction leaves standing, even if the address doesn't change.
-  spared_moves: List<Date> = [],
-
-  // Whether a move stops at one that its clerk read, and that has since been corrected away.
-  is_cut_short: Bool = false,
+  spared_moves: List<Date> = [],  // the days of the other moves that it keeps
+  is_cut_short: Bool = false,     // It's a move, and doesn't keep one on its `until` date.
 }
 
 pub type Kind = move | correction
+
+// A statement that keeps the moves on these days. A move is also recorded on its own first day.
+pub fn Statement.new(
+  kind: Kind,
+  period: Period,
+  take home: AddressId?,
+  kept_moves: [Date],
+) -> Statement {
+  claim result.kind == kind and result.period == period and result.home == old home
+  claim every day: Date {
+    result.vouches_for_move_on(day)
+      == (kept_moves.has(day) or (kind is :move and period.from == day))
+  }
+
+  kept_anyway = if kind is :move { period.until } else { none }
+  Statement {
+    kind,
+    period,
+    home,
+    spared_moves: kept_moves.filter(day => day != kept_anyway),
+    is_cut_short: kept_anyway is some(end) and not kept_moves.has(end),
+  }
+}
 
 // Whether some of the others give the same home on each of this statement's days.
 pub fn Statement.is_implied_by(self, others: [Statement]) -> Bool {

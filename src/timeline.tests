@@ -71,3 +71,14 @@ test "a statement is implied by others that join up, but not across a gap or ano
   expect not at("elm", 5, none).is_implied_by([at("elm", 1, 10), at("oak", 10, none)])
   expect not at(none, 5, 10).is_implied_by([])
 }
+
+test "a statement keeps just the moves that it's built to keep" {
+  (kind, keeps_middle, keeps_end) = (each(Kind.all), each(false, true), each(false, true))
+  var timeline = Timeline {}, kept = List<Date>()
+  for day in [1, 10, 20] { timeline.say(:move, day, none, "elm") }
+  if keeps_middle { kept.push(may(10)) }
+  if keeps_end { kept.push(may(20)) }
+
+  timeline.apply(Statement(kind, Period { from: may(1), until: may(20) }, "elm", kept))
+  expect timeline.moves.map(move => move.on) == [may(1)] + kept
+}

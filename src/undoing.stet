@@ -146,20 +146,18 @@ fn undo_for(
   spec with_old_move = beliefs
   beliefs = beliefs.without(old_move)
   proof reverting_is_right(who, with_old_move, beliefs)
-  var undoing = beliefs.undoing()
-  var moving = beliefs.part_in(new_move)
+  (undoing, moving) = (beliefs.undoing(), beliefs.part_in(new_move))
   proof moving_is_right(who, beliefs, moving)
-
-  // Someone may have reported the old move again since the clerk read. If this edit agrees about
-  // that day, no registrar will see it, so it has to leave that move standing.
-  if old_move is some(it)
+  reported_again = if old_move is some(move)
       and undoing is not none
-      and is_reported_again(state, resident, it.on, read_revision, revision) {
-    spare(edit undoing, it)
-    spare(edit moving, it)
+      and is_reported_again(state, resident, move.on, read_revision, revision) {
+    some(RecordedMove { on: move.on, home: move.to })
+  } else {
+    none
   }
 
-  statements = in_date_order(undoing, moving)
+  statements = in_date_order(undoing, moving).map(draft => beliefs.finish(draft, reported_again))
+  prove every statement in statements { who.leaves_right_moves(statement) }
   proof statements_are_right(who, undoing, moving, statements)
   statements
 }
@@ -177,21 +175,32 @@ fn Beliefs.without(take self, old_move: HouseholdMove?) -> Beliefs {
 
 // Keeps the address of the day before. As a correction, that drops the move on its first day.
 // Returns none if the resident no longer has the move.
-fn Beliefs.undoing(self) -> Statement? {
+fn Beliefs.undoing(self) -> Draft? {
   period = try @now.reverted
-  spared_moves: List<Date> = if period.until is some(end) and @now.has_move_on(end) {
-    [end]
-  } else {
-    []
-  }
-
-  Statement { kind: :correction, period, home: @now.home_on(period.from), spared_moves }
+  Draft { kind: :correction, period, home: @now.home_on(period.from) }
 }
 
 // The resident's part in the new move. Returns none if they aren't a member.
-fn Beliefs.part_in(self, new_move: HouseholdMove?) -> Statement? {
+fn Beliefs.part_in(self, new_move: HouseholdMove?) -> Draft? {
   move = try new_move
-  if @is_taken_by(move) { @move(move.on, move.to) } else { none }
+  if @is_taken_by(move) { @draft_move(move.on, move.to) } else { none }
+}
+
+// The new move and what it leaves of the undoing. If the two overlap, they end together.
+fn in_date_order(undoing: Draft?, moving: Draft?) -> List<Draft> {
+  match (undoing, moving) {
+    (none, none) => []
+    (some(only), none) | (none, some(only)) => [only]
+    (some(undo), some(move)) => if move.period.covers(undo.period.from) {
+      [move]
+    } else if undo.period.covers(move.period.from) {
+      [Draft { ..undo, period: Period { from: undo.period.from, until: move.period.from } }, move]
+    } else if move.period.from < undo.period.from {
+      [move, undo]
+    } else {
+      [undo, move]
+    }
+  }
 }
 
 fn is_reported_again(
@@ -205,35 +214,4 @@ fn is_reported_again(
 
   unread.is_edited_after(state, resident, read_revision)
     and unread.moves(state, resident, read_revision, revision).has(on)
-}
-
-fn spare(edit statement: Statement?, move: HouseholdMove) {
-  if edit statement is some(it) and it.period.covers(move.on) and it.home == move.to {
-    it.spared_moves.push(move.on)
-  }
-}
-
-// The new move and what it leaves of the undoing. If the two overlap, they end together.
-fn in_date_order(undoing: Statement?, moving: Statement?) -> List<Statement> {
-  match (undoing, moving) {
-    (none, none) => []
-    (some(only), none) | (none, some(only)) => [only]
-    (some(undo), some(move)) => if move.period.covers(undo.period.from) {
-      [move]
-    } else if undo.period.covers(move.period.from) {
-      [cut_at(undo, move.period.from), move]
-    } else if move.period.from < undo.period.from {
-      [move, undo]
-    } else {
-      [undo, move]
-    }
-  }
-}
-
-fn cut_at(statement: Statement, end: Date) -> Statement {
-  Statement {
-    ..statement,
-    period: Period { from: statement.period.from, until: end },
-    spared_moves: statement.spared_moves.filter(day => day < end),
-  }
 }

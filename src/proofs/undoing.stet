@@ -114,28 +114,17 @@ proof fn covers_its_run(who: Subject, period: Period) {
   claim every day: Date { period.covers(day) == who.runs_to(period.from, day) }
 }
 
-spec fn Subject.is_bare(self, statement: Statement) -> Bool {
-  every day: Date {
-    statement.vouches_for_move_on(day) == @begins_or_stops(statement, day)
-  }
-}
+// The draft as a statement, but for the moves that it keeps.
+spec fn Draft.bare(self) -> Statement { Statement { kind: @kind, period: @period, home: @home } }
 
-spec fn Subject.is_undone_by(self, undoing: Statement?) -> Bool {
+spec fn Subject.is_undone_by(self, undoing: Draft?) -> Bool {
   (undoing is not none) == @is_member()
-    and if undoing is some(it) { @is_undoing(it) and @is_whole_run(it.period) } else { true }
+    and if undoing is some(it) { @is_undoing(it.bare()) and @is_whole_run(it.period) } else { true }
 }
 
-spec fn Subject.is_moved_by(self, moving: Statement?) -> Bool {
+spec fn Subject.is_moved_by(self, moving: Draft?) -> Bool {
   (moving is not none) == @is_taken()
-    and if moving is some(it) { @is_new_move(it) and @is_whole_run(it.period) } else { true }
-}
-
-spec fn Subject.undoes_by(self, undoing: Statement?) -> Bool {
-  @is_undone_by(undoing) and if undoing is some(it) { @leaves_right_moves(it) } else { true }
-}
-
-spec fn Subject.moves_by(self, moving: Statement?) -> Bool {
-  @is_moved_by(moving) and if moving is some(it) { @leaves_right_moves(it) } else { true }
+    and if moving is some(it) { @is_new_move(it.bare()) and @is_whole_run(it.period) } else { true }
 }
 
 proof fn membership_is_read(who: Subject, believed: Timeline) {
@@ -189,7 +178,6 @@ proof fn reverting_is_right(who: Subject, before: Beliefs, after: Beliefs) {
   require before.now.reverted is none, before.as_read.reverted is none
   require who.has_undone(before.undone_since), identical(after, before.without(who.old_move))
   claim who.is_seen_in(after) and who.is_undone_by(after.undoing())
-  claim if after.undoing() is some(it) { who.is_bare(it) }
 
   membership_is_read(who, before.now.believed)
   membership_is_read(who.as_read(), before.as_read.believed)
@@ -197,19 +185,25 @@ proof fn reverting_is_right(who: Subject, before: Beliefs, after: Beliefs) {
   view_is_right(who.as_read(), after.as_read)
 }
 
-proof fn moving_is_right(who: Subject, beliefs: Beliefs, moving: Statement?) {
+proof fn moving_is_right(who: Subject, beliefs: Beliefs, moving: Draft?) {
   require who.is_seen_in(beliefs), moving == beliefs.part_in(who.new_move)
   claim who.is_moved_by(moving)
-  claim if moving is some(it) { who.is_bare(it) }
 }
 
 proof fn statements_are_right(
   who: Subject,
-  undoing: Statement?,
-  moving: Statement?,
+  undoing: Draft?,
+  moving: Draft?,
   statements: [Statement],
 ) {
-  require who.undoes_by(undoing), who.moves_by(moving), statements == in_date_order(undoing, moving)
+  spec drafts = in_date_order(undoing, moving)
+
+  require who.is_undone_by(undoing), who.is_moved_by(moving)
+  require statements.size == drafts.size and every i, statement in statements {
+    drafts[i] == Draft { kind: statement.kind, period: statement.period, home: statement.home }
+      and who.leaves_right_moves(statement)
+  }
+
   claim who.is_told_by(statements)
 
   if undoing is some(it) { covers_its_run(who, it.period) }

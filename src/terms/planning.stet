@@ -50,12 +50,14 @@ spec fn is_move(
   read_revision: Int,
   revision: Int,
 ) -> Bool {
+  opaque
   period = statement.period
   statement.kind is :move
     and statement.home == to
-    and statement.spared_moves.is_empty()
-    and statement.is_cut_short
-      == (period.until is some(end) and not moved_on(state, resident, end, revision))
+    and (every day: Date {
+      statement.vouches_for_move_on(day)
+        == (day == on or (period.until == day and moved_on(state, resident, day, revision)))
+    })
     and period.from == on
     and (every day: Date {
       if on < day and period.covers(day) {
@@ -77,7 +79,7 @@ spec fn agrees_on(correction: Correction, state: State, day: Date, revision: Int
 // Whether the correction has to leave standing a move on this day. It keeps one that its clerk
 // hadn't read and that agrees with it, since one that disagrees is for a registrar to overrule. It
 // also keeps one on its `until` date, if it leaves its last day's address as it was.
-spec fn spares_move_on(
+spec fn keeps_move_on(
   correction: Correction,
   state: State,
   day: Date,
@@ -148,8 +150,8 @@ pub spec fn is_plan_for(
       and statement.period.from == correction.from
       and statement.period.until == correction.until
       and every day: Date {
-        statement.spared_moves.has(day)
-          == spares_move_on(correction, state, day, read_revision, revision)
+        statement.vouches_for_move_on(day)
+          == keeps_move_on(correction, state, day, read_revision, revision)
       }
     :move(move) => plan.version is none
       and plan.statements.size == 1

@@ -103,7 +103,7 @@ spec fn Subject.is_undoing(self, statement: Statement) -> Bool {
 
 // Whether the statement has to keep the old move, since that was reported again after the clerk
 // read.
-spec fn Subject.spares_old_move(self, statement: Statement, day: Date) -> Bool {
+spec fn Subject.keeps_old_move(self, statement: Statement, day: Date) -> Bool {
   @old_move is some(move)
     and day == move.on
     and @is_member()
@@ -122,7 +122,7 @@ spec fn Subject.begins_or_stops(self, statement: Statement, day: Date) -> Bool {
 spec fn Subject.leaves_right_moves(self, statement: Statement) -> Bool {
   every day: Date {
     statement.vouches_for_move_on(day)
-      == (@begins_or_stops(statement, day) or @spares_old_move(statement, day))
+      == (@begins_or_stops(statement, day) or @keeps_old_move(statement, day))
   }
 }
 
