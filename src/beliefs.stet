@@ -101,8 +101,8 @@ fn Beliefs.draft_move(self, on: Date, to: AddressId?) -> Draft {
 }
 
 // A move or an undoing keeps the move that it stops at, if that still stands. It also keeps a move
-// that it would undo, if someone has `reported_again` that one since the clerk read, and it agrees
-// about that day. Such an edit is in no dispute, so no registrar would see the move go.
+// that it would revert, if someone has `reported_again` that one since the clerk read, and it
+// agrees about that day. Such an edit is in no dispute, so no registrar would see the move go.
 fn Beliefs.finish(self, draft: Draft, reported_again: RecordedMove? = none) -> Statement {
   claim result.kind == draft.kind and result.period == draft.period and result.home == draft.home
   claim every day: Date {

@@ -138,7 +138,7 @@ fn undoing_spans(target: Household, seen: World, now: World) -> List<Span> {
   })
 }
 
-fn undone(target: Household, seen: World, now: World) -> World {
+fn reverted(target: Household, seen: World, now: World) -> World {
   var world = copy now
   for span in undoing_spans(target, seen, now) {
     for edit cell in world[Int(span.person)][span.first..span.end] {
@@ -186,7 +186,7 @@ pub fn spans_of(step: Step, target: Household?, seen: World, now: World) -> List
     :amend(_, day, home, staying) => {
       was = target else return []
       anew = Step.move_household(was.leaving, day, home, staying)
-      moves = spans_of(anew, none, undone(was, seen, seen), undone(was, seen, now))
+      moves = spans_of(anew, none, reverted(was, seen, seen), reverted(was, seen, now))
       if moves.is_empty() { [] } else { flattened(undoing_spans(was, seen, now) + moves) }
     }
   }

@@ -1,4 +1,6 @@
-// Plans the edits that undo a recorded household move.
+// Plans withdrawals and amendments. Both revert a household move, which gives its days the home of
+// the day before, and an amendment then makes a new move. In the code, "reverted" is what the edit
+// that's being planned does, and "undone" is what an unread one did.
 part of planning
 
 // Whether the household move is withdrawn, or has a version that the clerk hadn't read.
@@ -34,7 +36,7 @@ fn plan_withdrawal(state: State, id: Int, read_revision: Int, revision: Int) -> 
   was = error.found(move_versions.version_at(state, id, state.revision))
   check_unchanged(state, id, read_revision)
   Plan {
-    statements: undo_for_all(state, was, none, read_revision, revision),
+    statements: revert_and_move_all(state, was, none, read_revision, revision),
     version: Version { ..was, taken: [], is_withdrawal: true },
   }
 }
@@ -61,7 +63,7 @@ fn amended(
 ) -> Plan {
   claim is_amendment(result, state, was, move, read_revision, revision)
 
-  statements = undo_for_all(state, was, move, read_revision, revision)
+  statements = revert_and_move_all(state, was, move, read_revision, revision)
   taken = those_moved(statements)
   prove every resident: ResidentId {
     taken.has(resident) == subject(state, resident, was, move, read_revision, revision).is_taken()
@@ -81,15 +83,15 @@ fn those_moved(planned: Map<ResidentId, List<Statement>>) -> List<ResidentId> {
   planned.keys().filter(resident => planned[resident].any(it => it.kind is :move))
 }
 
-// Undoes this version of a household move, and then makes the new move, if there is one.
-fn undo_for_all(
+// Reverts this version of a household move, and then makes the new move, if there is one.
+fn revert_and_move_all(
   state: State,
   was: Version,
   move: HouseholdMove?,
   read_revision: Int,
   revision: Int,
 ) -> Map<ResidentId, List<Statement>> {
-  claim undoes(result, state, was, move, read_revision, revision)
+  claim reverts_and_moves(result, state, was, move, read_revision, revision)
 
   var planned = Map<ResidentId, List<Statement>>()
   (taken, staying) = (Set.of(was.taken), Set.of(move?.staying else []))
@@ -107,7 +109,7 @@ fn undo_for_all(
 
     old_move = if taken.has(candidate) { some(was.move) } else { none }
     new_move = if staying.has(candidate) { none } else { move }
-    statements = undo_for(state, candidate, old_move, new_move, read_revision, revision)
+    statements = revert_and_move(state, candidate, old_move, new_move, read_revision, revision)
     if not statements.is_empty() { planned[candidate] = statements }
   }
 
@@ -131,7 +133,7 @@ fn candidates_for(state: State, was: Version, move: HouseholdMove?) -> List<Resi
 }
 
 // `old_move` is none if it didn't take the resident, and `new_move` is none if they're staying.
-fn undo_for(
+fn revert_and_move(
   state: State,
   resident: ResidentId,
   old_move: HouseholdMove?,
@@ -146,19 +148,19 @@ fn undo_for(
   spec with_old_move = beliefs
   beliefs = beliefs.without(old_move)
   proof reverting_is_right(who, with_old_move, beliefs)
-  (undoing, moving) = (beliefs.undoing(), beliefs.part_in(new_move))
+  (reversion, moving) = (beliefs.reversion(), beliefs.part_in(new_move))
   proof moving_is_right(who, beliefs, moving)
   reported_again = if old_move is some(move)
-      and undoing is not none
+      and reversion is not none
       and is_reported_again(state, resident, move.on, read_revision, revision) {
     some(RecordedMove { on: move.on, home: move.to })
   } else {
     none
   }
 
-  statements = in_date_order(undoing, moving).map(draft => beliefs.finish(draft, reported_again))
+  statements = in_date_order(reversion, moving).map(draft => beliefs.finish(draft, reported_again))
   prove every statement in statements { who.leaves_right_moves(statement) }
-  proof statements_are_right(who, undoing, moving, statements)
+  proof statements_are_right(who, reversion, moving, statements)
   statements
 }
 
@@ -175,7 +177,7 @@ fn Beliefs.without(take self, old_move: HouseholdMove?) -> Beliefs {
 
 // Keeps the address of the day before. As a correction, that drops the move on its first day.
 // Returns none if the resident no longer has the move.
-fn Beliefs.undoing(self) -> Draft? {
+fn Beliefs.reversion(self) -> Draft? {
   period = try @now.reverted
   Draft { kind: :correction, period, home: @now.home_on(period.from) }
 }
@@ -186,19 +188,19 @@ fn Beliefs.part_in(self, new_move: HouseholdMove?) -> Draft? {
   if @is_taken_by(move) { @draft_move(move.on, move.to) } else { none }
 }
 
-// The new move and what it leaves of the undoing. If the two overlap, they end together.
-fn in_date_order(undoing: Draft?, moving: Draft?) -> List<Draft> {
-  match (undoing, moving) {
+// The new move and what it leaves of the reversion. If the two overlap, they end together.
+fn in_date_order(reversion: Draft?, moving: Draft?) -> List<Draft> {
+  match (reversion, moving) {
     (none, none) => []
     (some(only), none) | (none, some(only)) => [only]
-    (some(undo), some(move)) => if move.period.covers(undo.period.from) {
+    (some(back), some(move)) => if move.period.covers(back.period.from) {
       [move]
-    } else if undo.period.covers(move.period.from) {
-      [Draft { ..undo, period: Period { from: undo.period.from, until: move.period.from } }, move]
-    } else if move.period.from < undo.period.from {
-      [move, undo]
+    } else if back.period.covers(move.period.from) {
+      [Draft { ..back, period: Period { from: back.period.from, until: move.period.from } }, move]
+    } else if move.period.from < back.period.from {
+      [move, back]
     } else {
-      [undo, move]
+      [back, move]
     }
   }
 }

@@ -51,10 +51,11 @@ pub fn undone_moves(state: State, resident: Str, read_revision: Int, revision: I
     number = entries[done].0.1
     proof moves_after_entries(state, resident, entries, revision, reached)
     spec earlier = undone
-    if is_undoing(state, number) { undone.append(believed.moves.map(move => move.on)) }
+    if is_undoing_revision(state, number) { undone.append(believed.moves.map(move => move.on)) }
     prove every day: Date {
       undone.has(day)
-        == (earlier.has(day) or (meaning.is_undoing(state, number) and believed.has_move_on(day)))
+        == (earlier.has(day)
+          or (meaning.is_undoing_revision(state, number) and believed.has_move_on(day)))
     }
 
     spec candidates = undone
@@ -80,8 +81,8 @@ fn count_through(entries: [Entry], revision: Int) -> Int {
   entries.partition_point(entry => entry.0.1 <= revision)
 }
 
-fn is_undoing(state: State, revision: Int) -> Bool {
-  claim result == meaning.is_undoing(state, revision)
+fn is_undoing_revision(state: State, revision: Int) -> Bool {
+  claim result == meaning.is_undoing_revision(state, revision)
 
   state.versions.read(revision, version => version.id) is some(id) and id != revision
 }

@@ -1,4 +1,5 @@
-// What undoing a household move must never do, and then the steps that show `undo_for` to be right.
+// What undoing a household move must never do, and then the steps that show `revert_and_move` to be
+// right.
 part of planning
 
 // An amendment or a withdrawal never disturbs anyone's other moves. Each keeps its date and its
@@ -54,8 +55,8 @@ proof fn other_move_is_passed(who: Subject, statements: [Statement], day: Date) 
   require who.is_told_by(statements), who.has_other_move_on(day), who.new_move?.on != day
   claim every statement in statements { statement.passes_by(day) }
 
-  // Undoing and the new move both stop at the other move, so neither covers its day.
-  prove not who.is_undone_on(day) and not who.is_moved_on(day)
+  // The reversion and the new move both stop at the other move, so neither covers its day.
+  prove not who.is_reverted_on(day) and not who.is_moved_on(day)
 }
 
 proof fn ends_at_a_stop(who: Subject, statements: [Statement], day: Date) {
@@ -67,10 +68,10 @@ proof fn ends_at_a_stop(who: Subject, statements: [Statement], day: Date) {
   if statements.first_where(it => it.period.until == day) is some(statement) {
     eve = day.plus_days(-1) else return
     prove statement.period.covers(eve)
-    prove who.is_undone_on(eve) or who.is_moved_on(eve)
+    prove who.is_reverted_on(eve) or who.is_moved_on(eve)
     prove who.runs_to(statement.period.from, eve)
     prove who.runs_to(statement.period.from, day)
-    prove who.is_undone_on(day) or who.is_moved_on(day)
+    prove who.is_reverted_on(day) or who.is_moved_on(day)
   }
 }
 
@@ -96,7 +97,7 @@ spec fn Subject.is_read_as(self, believed: Timeline) -> Bool {
 }
 
 // Whether these are the undone ones among the moves that the clerk read.
-spec fn Subject.has_undone(self, days: Set<Date>) -> Bool {
+spec fn Subject.are_undone_moves(self, days: Set<Date>) -> Bool {
   every day: Date {
     if moved_on(@state, @resident, day, @read_revision) { days.has(day) == @was_undone_since(day) }
   }
@@ -117,12 +118,16 @@ proof fn covers_its_run(who: Subject, period: Period) {
 // The draft as a statement, but for the moves that it keeps.
 spec fn Draft.bare(self) -> Statement { Statement { kind: @kind, period: @period, home: @home } }
 
-spec fn Subject.is_undone_by(self, undoing: Draft?) -> Bool {
-  (undoing is not none) == @is_member()
-    and if undoing is some(it) { @is_undoing(it.bare()) and @is_whole_run(it.period) } else { true }
+spec fn Subject.is_reversion_drafted_as(self, reversion: Draft?) -> Bool {
+  (reversion is not none) == @is_member()
+    and if reversion is some(it) {
+      @is_reversion(it.bare()) and @is_whole_run(it.period)
+    } else {
+      true
+    }
 }
 
-spec fn Subject.is_moved_by(self, moving: Draft?) -> Bool {
+spec fn Subject.is_new_move_drafted_as(self, moving: Draft?) -> Bool {
   (moving is not none) == @is_taken()
     and if moving is some(it) { @is_new_move(it.bare()) and @is_whole_run(it.period) } else { true }
 }
@@ -146,7 +151,7 @@ proof fn membership_is_read(who: Subject, believed: Timeline) {
   }
 }
 
-// Whether the view is the resident's history, with the old move undone.
+// Whether the view is the resident's history, with the old move reverted.
 spec fn Subject.is_shown_by(self, view: View) -> Bool {
   (every day: Date { view.has_move_on(day) == @has_other_move_on(day) }) and every day: Date {
     every address: AddressId {
@@ -170,14 +175,14 @@ proof fn view_is_right(who: Subject, view: View) {
 spec fn Subject.is_seen_in(self, beliefs: Beliefs) -> Bool {
   @is_shown_by(beliefs.now)
     and @as_read().is_shown_by(beliefs.as_read)
-    and @has_undone(beliefs.undone_since)
+    and @are_undone_moves(beliefs.undone_since)
 }
 
 proof fn reverting_is_right(who: Subject, before: Beliefs, after: Beliefs) {
   require who.is_read_as(before.now.believed), who.as_read().is_read_as(before.as_read.believed)
   require before.now.reverted is none, before.as_read.reverted is none
-  require who.has_undone(before.undone_since), identical(after, before.without(who.old_move))
-  claim who.is_seen_in(after) and who.is_undone_by(after.undoing())
+  require who.are_undone_moves(before.undone_since), identical(after, before.without(who.old_move))
+  claim who.is_seen_in(after) and who.is_reversion_drafted_as(after.reversion())
 
   membership_is_read(who, before.now.believed)
   membership_is_read(who.as_read(), before.as_read.believed)
@@ -187,18 +192,18 @@ proof fn reverting_is_right(who: Subject, before: Beliefs, after: Beliefs) {
 
 proof fn moving_is_right(who: Subject, beliefs: Beliefs, moving: Draft?) {
   require who.is_seen_in(beliefs), moving == beliefs.part_in(who.new_move)
-  claim who.is_moved_by(moving)
+  claim who.is_new_move_drafted_as(moving)
 }
 
 proof fn statements_are_right(
   who: Subject,
-  undoing: Draft?,
+  reversion: Draft?,
   moving: Draft?,
   statements: [Statement],
 ) {
-  spec drafts = in_date_order(undoing, moving)
+  spec drafts = in_date_order(reversion, moving)
 
-  require who.is_undone_by(undoing), who.is_moved_by(moving)
+  require who.is_reversion_drafted_as(reversion), who.is_new_move_drafted_as(moving)
   require statements.size == drafts.size and every i, statement in statements {
     drafts[i] == Draft { kind: statement.kind, period: statement.period, home: statement.home }
       and who.leaves_right_moves(statement)
@@ -206,6 +211,6 @@ proof fn statements_are_right(
 
   claim who.is_told_by(statements)
 
-  if undoing is some(it) { covers_its_run(who, it.period) }
+  if reversion is some(it) { covers_its_run(who, it.period) }
   if moving is some(it) { covers_its_run(who, it.period) }
 }

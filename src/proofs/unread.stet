@@ -88,7 +88,7 @@ proof fn undone_after_edit(
     meaning.is_undone_move(state, resident, day, read_revision, number)
       == (not meaning.moved_on(state, resident, day, number)
         and (meaning.is_undone_move(state, resident, day, read_revision, earlier)
-          or (meaning.is_undoing(state, number)
+          or (meaning.is_undoing_revision(state, number)
             and meaning.moved_on(state, resident, day, earlier))))
   } by {
     undone_stay(state, resident, read_revision, earlier, number - 1)

@@ -129,7 +129,7 @@ pub spec fn is_unread_move(
 }
 
 // Whether this revision amended or withdrew a household move.
-pub spec fn is_undoing(state: State, revision: Int) -> Bool {
+pub spec fn is_undoing_revision(state: State, revision: Int) -> Bool {
   state.versions.row(revision) is some(version) and version.id != revision
 }
 
@@ -145,7 +145,7 @@ pub spec fn is_undone_move(
   opaque
   any number: Int {
     read_revision < number <= revision
-      and is_undoing(state, number)
+      and is_undoing_revision(state, number)
       and moved_on(state, resident, day, number - 1)
       and every later: Int {
         if number <= later <= revision { not moved_on(state, resident, day, later) }

@@ -175,7 +175,7 @@ pub spec fn is_plan_for(
       and version.id == was.id
       and version.move == was.move
       and version.is_withdrawal
-      and undoes(plan.statements, state, was, none, read_revision, revision)
+      and reverts_and_moves(plan.statements, state, was, none, read_revision, revision)
     :amendment(amendment) => latest(state, amendment.household_move) is some(was)
       and is_amendment(plan, state, was, amendment.applied_to(was.move), read_revision, revision)
   }

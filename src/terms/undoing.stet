@@ -33,7 +33,7 @@ spec fn Subject.is_member(self) -> Bool {
   @old_move is some(move) and meaning.has_move(@state, @resident, move, @revision)
 }
 
-// Whether they have a recorded move on this day, other than the one that's undone.
+// Whether they have a recorded move on this day, other than the one that's reverted.
 spec fn Subject.has_other_move_on(self, day: Date) -> Bool {
   moved_on(@state, @resident, day, @revision) and not (@old_move?.on == day and @is_member())
 }
@@ -55,13 +55,13 @@ spec fn Subject.runs_to(self, from: Date, day: Date) -> Bool {
   }
 }
 
-spec fn Subject.is_undone_on(self, day: Date) -> Bool {
+spec fn Subject.is_reverted_on(self, day: Date) -> Bool {
   @old_move is some(move) and @is_member() and @runs_to(move.on, day)
 }
 
-// Whether they'd live there on this day, with the old move undone.
+// Whether they'd live there on this day, with the old move reverted.
 spec fn Subject.would_live_at(self, address: Str, day: Date) -> Bool {
-  if @old_move is some(move) and @is_undone_on(day) {
+  if @old_move is some(move) and @is_reverted_on(day) {
     meaning.lived_before(@state, @resident, address, move.on, @revision)
   } else {
     lived_at(@state, @resident, address, day, @revision)
@@ -91,7 +91,7 @@ spec fn Subject.is_new_move(self, statement: Statement) -> Bool {
 }
 
 // Whether the statement keeps the address that they had on the day before the old move.
-spec fn Subject.is_undoing(self, statement: Statement) -> Bool {
+spec fn Subject.is_reversion(self, statement: Statement) -> Bool {
   @old_move is some(move)
     and statement.kind is :correction
     and statement.period.from == move.on
@@ -132,20 +132,20 @@ spec fn Subject.is_told_by(self, statements: [Statement]) -> Bool {
   (statements.size <= 1
       or (statements is [first, second] and not first.period.ends_after(second.period.from)))
     and (every day: Date {
-      statements.any(it => it.period.covers(day)) == (@is_undone_on(day) or @is_moved_on(day))
+      statements.any(it => it.period.covers(day)) == (@is_reverted_on(day) or @is_moved_on(day))
     })
     and statements.any(it => it.kind is :move) == @is_taken()
     and every statement in statements {
       @leaves_right_moves(statement) and every day: Date {
         if statement.period.covers(day) {
-          if @is_moved_on(day) { @is_new_move(statement) } else { @is_undoing(statement) }
+          if @is_moved_on(day) { @is_new_move(statement) } else { @is_reversion(statement) }
         }
       }
     }
 }
 
 // Whether the plan has just the old and new members, and the right statements about each.
-spec fn undoes(
+spec fn reverts_and_moves(
   planned: Map<ResidentId, List<Statement>>,
   state: State,
   was: Version,
@@ -183,7 +183,7 @@ spec fn is_amendment(
   revision: Int,
 ) -> Bool {
   if takes_anyone(state, was, move, read_revision, revision) {
-    undoes(plan.statements, state, was, move, read_revision, revision)
+    reverts_and_moves(plan.statements, state, was, move, read_revision, revision)
       and plan.version is some(version)
       and version.id == was.id
       and version.move == move
