@@ -1,5 +1,5 @@
-// The stored data, and the rules that every change to it has to pass.
-part terms/state, proofs/state
+// The stored data. The rules that every change to it has to pass are in state_rules.stet.
+part state_rules, terms/state, proofs/state
 
 import time { Date }
 import server/saved_state { Tx }
@@ -130,122 +130,3 @@ pub State is store.Tables { statements as store.key_version(2, by: in_first_posi
 fn in_first_position(key: (ResidentId, Int)) -> StatementKey? { (key.0, key.1, 0) }
 
 pub const database = saved_state.Database<State>.new()
-
-pub State is saved_state.Stored {
-  fn rules(before: State, after: State, edit tx: Tx) {
-    // A new table won't compile until it's listed here.
-    State {
-      residents,
-      former_names,
-      addresses,
-      revision,
-      revisions,
-      statements,
-      versions,
-      cases,
-      today,
-      confirmed_date,
-    } = after
-
-    registered_stays = residents.all_changes(before.residents, (_, _, now) => now is not none)
-      and addresses.all_old_rows(before.addresses, _ => false)
-    kept_registered_stays =
-      tx.keeps_rule("no resident is removed, and no address changes", registered_stays)
-    proved require kept_registered_stays
-
-    is_place_new = addresses.all_changes(before.addresses, (_, _, now) => {
-      added = now else return true
-      addresses.count_by(it => it.place, added.place()) == 1
-    })
-
-    kept_is_place_new = tx.keeps_rule("no address is registered twice", is_place_new)
-    proved require kept_is_place_new
-
-    past_names_stay = residents.all_changes(before.residents, (id, was, _) => {
-      was is none or (before.revision < revision and former_names.get((id, revision)) == was?.name)
-    })
-      and former_names.all_changes(before.former_names, ((id, number), was, now) => {
-        was is none
-          and before.revision < number <= revision
-          and now == before.residents.get(id)?.name
-      })
-
-    kept_past_names_stay =
-      tx.keeps_rule("a name changes only by a revision that keeps the old one", past_names_stay)
-    proved require kept_past_names_stay
-
-    past_stays = before.revision <= revision
-      and revisions.all_changes(before.revisions, (number, was, _) => {
-        was is none and before.revision < number <= revision
-      })
-      and statements.all_changes(before.statements, ((_, number, _), was, _) => {
-        was is none and before.revision < number <= revision
-      })
-      and versions.all_changes(before.versions, (number, was, _) => {
-        was is none and before.revision < number <= revision
-      })
-
-    kept_past_stays = tx.keeps_rule("a past revision never changes", past_stays)
-    proved require kept_past_stays
-
-    days_stay_closed = before.today <= today
-      and revisions.all_new_values(before.revisions, row => row.day, day => day == today)
-    kept_days_stay_closed = tx.keeps_rule("a closed day gets no new revision", days_stay_closed)
-    proved require kept_days_stay_closed
-
-    machine_date = time.date(tx.now)
-    is_clock_believed = before.today == no_day_yet
-      or time.days_between(before.today, machine_date) <= 31
-      or confirmed_date == machine_date
-
-    no_long_jump = today == before.today or (today == machine_date and is_clock_believed)
-    kept_no_long_jump = tx.keeps_rule("no day is closed by an unconfirmed jump", no_long_jump)
-    proved require kept_no_long_jump
-
-    edits_wait = is_clock_believed
-      or (revision == before.revision and cases.all_changes(before.cases, (_, _, _) => false))
-    kept_edits_wait =
-      tx.keeps_rule("no edit or ruling is saved while the clock is ahead", edits_wait)
-    proved require kept_edits_wait
-
-    decided_once = cases.all_changes(before.cases, (_, was, now) => match (was, now) {
-      (none, some(opened)) => opened.ruling is none
-      (some(open), some(decided)) => tx.role == access.registrar_role
-        and open == Case { ..decided, ruling: none }
-      (_, none) => false
-    })
-
-    kept_decided_once = tx.keeps_rule("a case is decided once, by a registrar", decided_once)
-    proved require kept_decided_once
-
-    // The count stops a change from adding statements under a number that has no row.
-    has_author = revision - before.revision == revisions.size() - before.revisions.size()
-      and revisions.all_changes(before.revisions, (number, _, now) => {
-        added = now else return true
-        added.by == tx.user_id and match added.case {
-          none => tx.role == access.clerk_role
-          some(id) =>
-            before.cases.get(id)?.ruling is none and cases.get(id)?.ruling?.revision == number
-        }
-      })
-
-    kept_has_author =
-      tx.keeps_rule("only a clerk's edit or an accepted case adds a revision", has_author)
-    proved require kept_has_author
-
-    names_revision = cases.all_changes(before.cases, (id, _, now) => {
-      number = now?.ruling?.revision else return true
-      before.revision < number and revisions.get(number)?.case == id
-    })
-
-    kept_names_revision =
-      tx.keeps_rule("an accepted case has a revision of its own", names_revision)
-    proved require kept_names_revision
-
-    // These two never run. The claims about past answers and unread edits start from them.
-    if not tx.skips_proof {
-      proved require after.continues(before)
-      proved require if before.is_valid() { after.is_valid() }
-    }
-  }
-}
