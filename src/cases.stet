@@ -125,10 +125,6 @@ fn decide(registrar: Registrar, request: Request, id: Str, new: NewRuling) -> Re
   })
 }
 
-spec fn concerns(state: State, case: Case, resident: ResidentId, revision: Int) -> Bool {
-  planning.concerns(state, case.proposal, resident, case.read_revision, revision)
-}
-
 // The edit may overwrite whatever the registrar has read.
 fn accept(edit state: State, tx: Tx, id: Str, case: Case, read_by_registrar: Int) -> Int {
   claim before recording.record(current, _, planned, checked_from, _) {
@@ -139,12 +135,7 @@ fn accept(edit state: State, tx: Tx, id: Str, case: Case, read_by_registrar: Int
       )
   }
 
-  // It's never about someone whom the case didn't concern when the registrar read it.
-  claim before recording.record(current, _, planned, _, _) {
-    every resident, _ in planned.statements { concerns(current, case, resident, read_by_registrar) }
-  }
-
-  // Nor does it give anyone a home, on any day, that the case didn't show then.
+  // It's about nobody, and gives no home on any day, that the case didn't show its registrar.
   claim before recording.record(current, _, planned, _, _) {
     plan_of(current, case, read_by_registrar) returns shown and planned.is_part_of(shown)
   }

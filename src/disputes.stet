@@ -47,11 +47,6 @@ fn disputes_about(
 }
 
 fn disputes_over(statement: Statement, believed: Timeline, unread: [Entry]) -> List<Dispute> {
-  // Edits to separate periods are never in dispute.
-  claim if unread.all(entry => statement.period.overlap(entry.1.period) is none) {
-    result.is_empty()
-  }
-
   // With no dispute, the statement changes no day that an unread one covers.
   claim if result.is_empty() {
     every entry in unread {

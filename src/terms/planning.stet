@@ -111,27 +111,6 @@ spec fn is_taken(
       or lived_at(state, resident, move.leaving, move.on, revision))
 }
 
-// Whether the edit would be about this resident, if it were recorded right after `revision`.
-pub spec fn concerns(
-  state: State,
-  proposal: Proposal,
-  resident: ResidentId,
-  read_revision: Int,
-  revision: Int,
-) -> Bool {
-  match proposal {
-    :correction(correction) => resident == correction.resident
-    :move(move) => resident == move.resident
-    :household_move(move) => is_taken(state, resident, move, read_revision, revision)
-    :withdrawal(withdrawal) => latest(state, withdrawal.household_move) is some(was)
-      and meaning.is_member(state, was, resident, revision)
-    :amendment(amendment) => latest(state, amendment.household_move) is some(was)
-      and takes_anyone(state, was, amendment.applied_to(was.move), read_revision, revision)
-      and subject(state, resident, was, amendment.applied_to(was.move), read_revision, revision)
-        .is_reached()
-  }
-}
-
 // Whether the plan has just the residents that the edit concerns at `revision`, and the right days
 // for each.
 pub spec fn is_plan_for(
@@ -162,8 +141,7 @@ pub spec fn is_plan_for(
       and version.move == move
       and not version.is_withdrawal
       and (every resident: ResidentId {
-        plan.statements.has(resident)
-            == concerns(state, proposal, resident, read_revision, revision)
+        plan.statements.has(resident) == is_taken(state, resident, move, read_revision, revision)
           and version.taken.has(resident) == plan.statements.has(resident)
       })
       and every resident, statements in plan.statements {
