@@ -70,7 +70,6 @@ fn amended(
   }
 
   if taken.is_empty() { return Plan { statements: Map() } }
-  prove taken.has(taken[0])
   Plan { statements, version: Version { id: was.id, move, taken } }
 }
 

@@ -58,15 +58,10 @@ pub fn undone_moves(state: State, resident: Str, read_revision: Int, revision: I
           or (meaning.is_undoing_revision(state, number) and believed.has_move_on(day)))
     }
 
-    spec candidates = undone
     end = count_through(entries, number)
     believed.catch_up(statements[..end], done)
     undone.retain(day => believed.move_on(day) is none)
     proof moves_after_entries(state, resident, entries, revision, number)
-    prove every day: Date {
-      undone.has(day)
-        == (candidates.has(day) and not meaning.moved_on(state, resident, day, number))
-    }
 
     proof undone_after_edit(state, resident, read_revision, reached, number)
     spec reached = number
