@@ -20,7 +20,7 @@ None.
 
 ### Edits and moves
 - **Contradictions.** An unread edit counts even if it only confirmed what was believed. A move covers every day up to the next one, so a clerk who hasn't read a move in March goes to the registrar with one in June, but not with one in January. A clerk who has read an edit may correct it, even a registrar's, and may edit any resident and address in any municipality.
-- **Recorded moves.** A move replaces one on the same day, and one to where the resident already lives shows as one period. A correction removes the moves inside it, and one at either end that no longer changes the address, even if it only confirms what was believed. But it keeps a move on its `until` date if it leaves its last day's address as it was.
+- **Recorded moves.** An edit keeps the moves outside its dates. It removes those inside, and one at either end that no longer changes the address, even if it only confirms what was believed. But a move is always recorded on its own day, where it replaces any other, and a move or an undoing keeps the one that it stops at, if that still stands. A correction keeps a move on its `until` date if it leaves its last day's address as it was.
 - **Unread moves.** A recorded move is unread if an unread edit of any kind begins on its day. One that only ends an unread correction isn't, so rule 5 doesn't keep it. A correction or an undoing keeps an unread move if it agrees about that day's address, as when a household is amended to move to the same place sooner. If it would change that address, it goes to a registrar.
 - **Where an edit stops.** A move or an undoing also stops at a later move that its clerk read and that a correction has since removed. That day then has a recorded move again only if the address changes there, which rule 5 allows. If a withdrawal or an amendment removed it instead, the edit runs on to the next move, and so may go to a registrar. For a move that was removed more than once, the last removal decides.
 

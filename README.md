@@ -1,9 +1,11 @@
 # Residence History Corrections
 
-An HTTP service for a made-up population register. Clerks record moves and correct the past, a registrar decides between edits that contradict each other, and auditors ask who lived at an address on one date, as the register understood it on another. SPEC.md has the brief, and NOTES.md has the open questions and the finer rules.
+This is an HTTP service for a made-up population register, which keeps track of who has lived where. Clerks record moves and correct the past. When two of their edits contradict each other, a registrar decides. No correction erases what the register used to believe, so an auditor can ask who lived at an address on one date, as the register understood it on another.
 
-## Running it
-List the staff in a file, each with a name, a role and a long random token. Role 1 is a clerk, 2 is a registrar and 0 is an auditor. The name is saved with each edit, so put a clerk's municipality in it.
+SPEC.md has the brief, NOTES.md has the finer rules, and AGENTS.md is for whoever changes the code.
+
+## Trying it
+List the staff in a file, each with a name, a role and a long random token. Role 1 is a clerk, 2 is a registrar and 0 is an auditor. The name is saved with each edit, so put a clerk's municipality in it. Then build the service and start it.
 
 ```sh
 cat > staff.txt <<END
@@ -15,9 +17,7 @@ stet build
 tmp/main
 ```
 
-Its settings are `HOST` (127.0.0.1), `PORT` (8080), `STAFF_FILE` (staff.txt), `CONFIRM_DATE` (see below) and `DATA` (data), the folder that it saves in. Data from before household moves were remembered is upgraded at the first start, and an older build can't open it afterward, so back it up first. Nor can a build from before names could be corrected open data that has a corrected name. After an upgrade, have registrars look at an open case again before they accept it, since its `would_cover` is worked out by the running build's rules.
-
-Then, in another shell:
+In another shell, register a resident and two addresses, and give her a history. Each edit that's recorded gets the next revision number, and says in `read_revision` which one its sender had seen. The lines that begin with `#>` show the answers, with names such as MIA in place of the random ids.
 
 ```sh
 call() { who=$1 to=$2; shift 2; curl -s -w '\n' -H "Authorization: Bearer [REDACTED]" "127.0.0.1:8080$to" "$@"; }
@@ -26,54 +26,85 @@ mia=$(call clerk /residents --json '{"name":"Mia Holm"}' | id_of)
 elm=$(call clerk /addresses --json '{"municipality":"Northby","line":"1 Elm Road"}' | id_of)
 oak=$(call clerk /addresses --json '{"municipality":"Southby","line":"2 Oak Lane"}' | id_of)
 
-# Mia moved to Elm Road. This becomes revision 1.
+# Mia moved to Elm Road.
 call clerk /residents/$mia/moves --json '{"on":"2010-01-01","to":"'$elm'","read_revision":0}'
+#> {"revision":1,"covers":[{"resident":"MIA","from":"2010-01-01","until":null,"address":"ELM"}]}
 
-# Someone who hasn't read that puts her at Oak Lane for 2015, so a registrar has to decide.
+# A clerk who hasn't seen that puts her at Oak Lane for 2015. That opens a case, which a registrar accepts.
 case=$(call clerk /residents/$mia/corrections --json '{"from":"2015-01-01","until":"2016-01-01","address":"'$oak'","read_revision":0}' | id_of)
-call registrar /cases/$case/ruling --json '{"decision":"accept","reason":"Saw the lease.","read_revision":1}'
+call registrar /cases/$case/ruling --json '{"decision":"accept","reason":"Saw the lease.","read_revision":1}' | grep -o '"status":"[a-z]*"'
+#> "status":"accepted"
 
-call auditor /residents/$mia/history                               # Elm, Oak, Elm
-call auditor "/addresses/$elm/residents?on=2015-06-01"             # nobody
-call auditor "/addresses/$elm/residents?on=2015-06-01&revision=1"  # Mia, as was believed then
+call auditor /residents/$mia/history
+#> {"revision":2,"is_final":false,"periods":[{"from":"2010-01-01","until":"2015-01-01","address":"ELM"},{"from":"2015-01-01","until":"2016-01-01","address":"OAK"},{"from":"2016-01-01","until":null,"address":"ELM"}],"moves":["2010-01-01","2015-01-01","2016-01-01"]}
+
+# Nobody lived at Elm Road in June 2015, but at revision 1 the register believed that Mia did.
+call auditor "/addresses/$elm/residents?on=2015-06-01"
+#> {"revision":2,"is_final":false,"residents":[]}
+call auditor "/addresses/$elm/residents?on=2015-06-01&revision=1"
+#> {"revision":1,"is_final":true,"residents":[{"id":"MIA","name":"Mia Holm"}]}
 ```
 
+## How edits work
+- A **correction** says where one resident lived between two dates.
+- A **move** says where they went on one date, and covers the days up to their next **recorded move**. A resident has one of those wherever their address changes, even at the end of a correction. A move to where they already live shows as one period, but is recorded too. To change the date of one person's move, send a correction for the days in between.
+- A **household move** moves everyone who lived at an address at that time, except those whom the clerk names as `staying`. The people that it takes are its **members**.
+- **Undoing** a household move takes that recorded move from each member. They keep their address of the day before, up to where a move on that day would stop. A **withdrawal** undoes the move for good. An **amendment** undoes it and makes a new one from the same address.
+- An edit is **unread** if it was recorded after the revision that the sender read. Revisions are numbered across the whole register.
+- An edit that would change the address on a day that an unread edit covers isn't recorded. It becomes a **case**, which a registrar accepts or rejects.
+
 ## Finding and mending a mismatched household move
-A household move takes those who lived there as far as the register knew. No other edit amends it, so if someone's arrival or departure is reported late, the move becomes `mismatched`, and a clerk has to mend it. To go on from above:
+A household move takes those who lived there as far as the register knew, and no other edit amends it. So if someone's arrival or departure is reported late, the move becomes `mismatched`, and a clerk has to mend it. To go on from above:
 
 ```sh
-# Elm Road's household moves to Oak Lane. This is revision 3, so that's the move's id.
+# Elm Road's household moves to Oak Lane. The revision is also the move's id.
 call clerk /addresses/$elm/household-moves --json '{"on":"2020-01-01","to":"'$oak'","read_revision":2}'
+#> {"revision":3,"covers":[{"resident":"MIA","from":"2020-01-01","until":null,"address":"OAK"}]}
 
-# Pia turns out to have moved in a month earlier.
+# Pia turns out to have moved in a month earlier, so the move has left her behind.
 pia=$(call clerk /residents --json '{"name":"Pia Holm"}' | id_of)
 call clerk /residents/$pia/moves --json '{"on":"2019-12-01","to":"'$elm'","read_revision":3}'
-
-call clerk "/household-moves?status=mismatched"  # move 3
-call clerk /household-moves/3                    # Pia is left_behind, at revision 4
+#> {"revision":4,"covers":[{"resident":"PIA","from":"2019-12-01","until":null,"address":"ELM"}]}
+call clerk "/household-moves?status=mismatched"
+#> {"items":[{"id":3,"leaving":"ELM","on":"2020-01-01","to":"OAK","status":"mismatched"}],"next":null}
+call clerk /household-moves/3
+#> {"revision":4,"is_final":false,"id":3,"leaving":"ELM","on":"2020-01-01","to":"OAK","members":["MIA"],"staying":[],"left_behind":["PIA"],"taken_wrongly":[],"status":"mismatched","versions":[{"revision":3,"recorded_by":"ann@northby"}]}
 
 # Send back the move's on, to, staying and revision, and it takes Pia too.
 call clerk /household-moves/3/amendments --json '{"on":"2020-01-01","to":"'$oak'","staying":[],"read_revision":4}'
-call clerk "/household-moves?status=mismatched"  # none
+#> {"revision":5,"covers":[{"resident":"MIA","from":"2020-01-01","until":null,"address":"OAK"},{"resident":"PIA","from":"2020-01-01","until":null,"address":"OAK"}]}
+call clerk "/household-moves?status=mismatched"
+#> {"items":[],"next":null}
 ```
 
-- The same amendment lets go of anyone who was `taken_wrongly`. If someone who's `left_behind` really did stay, add them to `staying`.
-- If the date or the destination was wrong, send the right one. If the move never happened, send a withdrawal, which is final.
+- **First check the move's `leaving`,** which can't be amended. It's wrong if the household really left from somewhere else, as when their previous move has been amended to another destination. Then withdraw the move, and record a new one from the right address. Sending it back would get 409 `nobody_to_move`, or else take whoever does live at `leaving`, and erase the household's true move.
+- If `leaving` is right, sending the move back also lets go of anyone who was `taken_wrongly`. If someone who's `left_behind` really did stay, add them to `staying`.
+- If the date or the destination was wrong, send the right one. If the move never happened, withdraw it.
 - List the mismatches again afterward. Someone whom you take along may now be left behind by the household's next move.
 
-**Undoing stops at a member's next move,** even if a correction's end later returns them to the old destination. Say that a correction put Mia at a third address for June 2020. Withdrawing move 3 then keeps her at Elm Road until June, but she's still at Oak Lane from July, and that takes a correction of its own. So check the `until` dates in the reply's `covers`.
+## Limits
+**These can leave someone at a wrong address, with no case and no mismatch.** After any edit of a household move, read the reply's `covers` to see whom it reached, with what address, and until when.
 
-## After a long shutdown, or with a wrong clock
-The register's day is the latest date, in UTC, that it has reached. All earlier days are closed for good. A new register takes the machine's date, so check the clock before the first start.
+| What can happen | What a clerk should check |
+|-|-|
+| Giving a household move an earlier date leaves at the old home anyone who moved in between the two dates. | Compare the move's `members` before and after, and move anyone who dropped out. |
+| Giving it a later date takes along the next tenants, if they had moved in by then. | Ask who lives at `leaving` on the new date, and name them in `staying`. |
+| A withdrawal or an amendment stops at each person's next recorded move. If a correction has Mia elsewhere for June, she's back at the wrong address from July. | Wherever `covers` has an `until`, read that person's history, and correct the days after it. |
+| Undoing returns a member to the address of the day before, even if an unread edit has changed that. | Check each `address` in `covers`. |
+| Amending a move to the day of a member's other move replaces that one, and amending it back doesn't restore it. | Look at the members' `moves` first. If one is lost, record it again. |
+| A household move that's reported twice becomes two, and withdrawing either undoes the move. | List the moves with the same `leaving` before you record or withdraw one. |
+| If two clerks report a move and only one names someone as `staying`, that person is moved. | In that list, compare each move's `staying` with the other's `members`. |
 
-**A jump of 31 days or fewer is believed,** even if it's wrong. While the machine's date is more than 31 days after the register's, no day is closed. Moves, corrections of periods or names, household moves, amendments, withdrawals and rulings get 503 `clock_ahead`, with both dates, and store nothing. Everything else works as usual. Check the date with `date -u`:
-- If it's wrong, put the clock right. The service needs no restart.
-- If it's right, as after a long shutdown, start the service with that date, as in `CONFIRM_DATE=2027-04-02 tmp/main`. The register goes to that day, which can't be undone. So type the date from a calendar, and don't have a script fill it in from the clock. Any other date confirms nothing, and a value that isn't a date stops the start.
-
-A refused request can then be sent again with the same `Idempotency-Key`. But keys expire by the machine's clock, so those of earlier edits may be gone. Before you repeat an edit that was sent before the jump, look at the resident's edits.
+The other limits are these:
+- After a backup is restored, revision numbers are used again. A final answer can then change, and an edit that names a lost revision may overwrite a new one, so have all staff read afresh.
+- If a data file is cut short, the service still starts, without the edits that were lost.
+- No route shows who corrected a name, or when, and no search finds a former name.
+- Searches are exact about invisible characters, curly apostrophes and Greek accents. A name or an address that differs only in those counts as another.
+- Someone who's in the staff file twice can decide their own case, and two clerks under one name share idempotency keys. Give each person one line.
+- Very large households meet refusals. Retrying a move of 12,000 people gets 409 `already_done` in place of the first reply, and the list of household moves gets 507 `over_memory` once 5,000 people have moved about 220 times. NOTES.md has the other sizes.
 
 ## Routes
-A period runs from `from` up to but not including `until`. A null `until` has no end, and a null `address` or `to` means no address in the register. Those fields have to be sent even if they're null.
+A period runs from `from` up to but not including `until`. A null `until` has no end, and a null `address` or `to` means no address in the register. Those fields have to be sent even if they're null. Errors look like `{"error":"code","message":"…"}`.
 
 | POST | Who | Body |
 |-|-|-|
@@ -87,15 +118,13 @@ A period runs from `from` up to but not including `until`. A null `until` has no
 | `/household-moves/:id/withdrawal` | clerk | `read_revision` |
 | `/cases/:id/ruling` | registrar | `decision` (`accept` or `reject`), `reason`, `read_revision` |
 
-Revisions are numbered across the whole register. `read_revision` is the `revision` of the history, the address's residents, the household move or the case that the sender was looking at. An edit gets 201, with its own `revision` and the days that it `covers`, or else 202 with the id of a `case`. Errors look like `{"error":"code","message":"…"}`. To retry a write safely within a day by the machine's clock, send an `Idempotency-Key` header.
+`read_revision` is the `revision` of the history, the address's residents, the household move or the case that the sender was looking at. An edit gets 201, with its own `revision` and the days that it `covers`, or else 202 with the id of a `case`. To retry a write safely within a day, send an `Idempotency-Key` header.
 
-A withdrawal undoes a household move: each member loses that recorded move, and keeps their address of the day before, up to where a move on that day would stop. An amendment undoes it and makes a new one from the same address, so it may cover two periods of one resident. If the move is withdrawn, or has a version after `read_revision`, either gets 409 `move_changed`, and so does accepting a case about it.
+An amendment may cover two periods of one resident. If the move is withdrawn, or has a version after `read_revision`, an amendment or a withdrawal gets 409 `move_changed`, and so does accepting a case about it.
 
-A move or an undoing runs past a move that an unread withdrawal or amendment removed, and so may go to a registrar. Accepting a case may record less than its `would_cover` showed at the registrar's `read_revision`, but never anything else. If it would, it gets 409 `stale_revision`, and the registrar has to look at the case again.
+Accepting a case may record less than its `would_cover` showed at the registrar's `read_revision`, but never anything else. If it would, it gets 409 `stale_revision`, and the registrar has to look at the case again.
 
-Correcting a name gets 200, with the resident's `id` and new `name`, and never opens a case. Unless `was` is exactly the current name, case and spacing included, it gets 409 `name_changed`. Lists, searches and an address's residents then go by the new name. The correction is a revision, so asking what was believed before it, by `known_on` or `revision`, still gives the old spelling.
-
-Searches, and the check that an address isn't registered already, ignore case and spacing, and count i, I, ı and İ as one letter. Other accents count, so "AYŞE YILMAZ" finds "Ayşe Yılmaz", but "Ayse Yilmaz" doesn't. Names are shown as they were typed. Older data may have twin addresses that differ only in those four letters. Both stay usable and a search finds both, but a third gets 409 `address_exists`.
+Correcting a name gets 200, with the resident's `id` and new `name`, and never opens a case. Unless `was` is exactly the current name, case and spacing included, it gets 409 `name_changed`. Lists, searches and an address's residents then go by the new name. The correction is a revision, so asking what was believed before it still gives the old spelling, with the same id.
 
 | GET, for all staff | Query | Answer |
 |-|-|-|
@@ -110,54 +139,61 @@ Searches, and the check that an address isn't registered already, ignore case an
 | `/addresses` | `municipality`, `line` | A page of addresses |
 | `/residents/:id`, `/addresses/:id` | | One of them |
 
-A household move's id is the revision that first recorded it. Those that were saved before moves were remembered get 404. It has four lists of residents' ids, and a status:
-- `members`: those whom its latest version took, and who still have a recorded move to `to` on that day.
-- `staying`: those named as staying, and those whom that version took but who are no longer members.
-- `left_behind`: anyone else who lives at `leaving` on both the moving day and the day before.
-- `taken_wrongly`: members who didn't live at `leaving` the day before.
-- `status`: `withdrawn`, or `mismatched` if either of the last two lists has anyone, or else `standing`. A withdrawn move has no members, and nobody is left behind.
-
 `known_on=2027-03-01` asks what was believed at the end of that day. An answer's `is_final` is true if it can never change. A page has `items` and `next`, which you pass back as `cursor`, and `limit` may be up to 1,000. A query field that the table doesn't give for a route gets 400, including `known_on` on one that only answers about today. `/healthz` needs no token, and ignores its query.
 
+A household move has four lists of residents' ids, and a status:
+- `members` are those whom its latest version took, and who still have a recorded move to `to` on that day.
+- `staying` are those named as staying, and those whom that version took but who are no longer members.
+- `left_behind` is anyone else who lives at `leaving` on both the moving day and the day before.
+- `taken_wrongly` are the members who didn't live at `leaving` the day before.
+- `status` is `withdrawn`, or `mismatched` if either of the last two lists has anyone, or else `standing`. A withdrawn move has no members, and nobody is left behind.
+
+Searches, and the check that an address isn't registered already, ignore case and spacing, and count i, I, ı and İ as one letter. Other accents count, so "AYŞE YILMAZ" finds "Ayşe Yılmaz", but "Ayse Yilmaz" doesn't. Names are shown as they were typed.
+
+## Running it for real
+The settings are `HOST` (127.0.0.1), `PORT` (8080), `STAFF_FILE` (staff.txt), `CONFIRM_DATE` (see below) and `DATA` (data), the folder that it saves in. The data is kept in memory, and synced to disk before each reply. An edit of a household of 50,000 takes up to about a second, which is near the most that one change may take.
+
+### After a long shutdown, or with a wrong clock
+The register's day is the latest date, in UTC, that it has reached. All earlier days are closed for good, which means that no edit can count as known on them. A new register takes the machine's date, so check the clock before the first start.
+
+**A jump of 31 days or fewer is believed,** even if it's wrong. While the machine's date is more than 31 days after the register's, no day is closed. Moves, corrections of periods or names, household moves, amendments, withdrawals and rulings get 503 `clock_ahead`, with both dates, and store nothing. Everything else works as usual. Check the date with `date -u`:
+- If it's wrong, put the clock right. The service needs no restart.
+- If it's right, as after a long shutdown, start the service with that date, as in `CONFIRM_DATE=2027-04-02 tmp/main`. The register goes to that day, and can't go back. So type the date from a calendar, and don't have a script fill it in from the clock. Any other date confirms nothing, and a value that isn't a date stops the start.
+
+A refused request can then be sent again with the same `Idempotency-Key`. But keys expire by the machine's clock, so those of earlier edits may be gone. Before you repeat an edit that was sent before the jump, look at the resident's edits.
+
+### Upgrading
+Back up the data first. A new build may upgrade it at the first start, and an older one may not open it afterward. Then have registrars look at each open case again before they accept it, since its `would_cover` is worked out by the running build's rules.
+
+The earliest builds didn't remember household moves, so theirs get 404. Older data may also have twin addresses that differ only in i, I, ı or İ. Both stay usable and a search finds both, but a third gets 409 `address_exists`.
+
 ## What's proved and what's tested
-These are proved, with the numbers of the rules in NOTES.md. An edit is "unread" if it came after the revision that the sender read, and "undoing" is what an amendment or a withdrawal does to a household move.
-- **One home a day (1).** No two periods in a resident's history share a day. Each day has the address from the latest edit that covered it, no day with an address is left out, and neighbors at one address are joined.
-- **The auditor's question (2).** An address's residents are just those whose latest edit about that date, up to the revision, put them there, each listed once. `known_on` takes in all the revisions of that day and earlier ones, and no others.
-- **The past stays (2).** No route changes a past revision or adds one to a closed day. An answer about a revision or a closed day is final, and a final history, list of an address's residents or household move is the same after any later changes, names included.
-- **Edits (3, and part of 5).** An edit is disputed just when it would change the address on a day that an unread edit covers. So edits to separate periods both succeed, as do overlaps that agree. A clerk's disputed edit changes no history, and is kept as a case. A recorded edit sets the addresses on the days that it covers, and changes none on any other day or for anyone else.
-- **Moves (4).** A move runs up to the next recorded move, and changes no address from there on. It also stops at one that its clerk read, unless an unread withdrawal or amendment removed that and none has been recorded on that day since. Neither a move nor an undoing ever stops at such a day, unless it's an amendment's new moving day.
-- **Which moves stay recorded (part of 5).** An edit keeps the moves outside its dates, removes those inside, and leaves one at either end just where the address changes. The exceptions are:
-  - A move is always recorded on its own day.
-  - Moving or undoing keeps the move that it stops at, if that still stands.
-  - A correction keeps a move on its `until` date if it leaves its last day's address as it was.
-  - Correcting or undoing keeps an unread move that it agrees with, which is one on the first day of an unread edit of any kind.
-- **Households (6).** A household move takes just the members that NOTES.md describes, all or none, each as far as their own next move. It never leaves out a member whom its clerk saw, and nobody else's history affects whether someone is a member. It never takes someone who's `staying`. Without a registrar, it never changes the moving day's address for someone who was elsewhere on both that day and the day before.
-- **Looking at a household move.** Each one is saved with its revision, and with just the people that it took. Its four lists and its status are as described above, for its latest version at the revision asked about.
-- **Amendments and withdrawals (10).** Each is one revision, which reaches just the move's members and those whom the new move takes. It covers just the days undone and the days of the new move, in periods that are in order and don't overlap. Every other recorded move keeps its date and destination, unless it's on the new moving day. Neither is recorded if the move is withdrawn or has a version that the clerk hadn't read.
-- **Names (2, 11).** A resident gets the new name just when `was` is exactly their current one. That changes nobody else's name, nobody's id, periods or moves, and no case. With any other `was`, nothing changes. No route changes a name without a revision that keeps the old one. An address's residents have the names that they had at the revision asked about, which at the latest are their current ones.
-- **Cases (8, and part of 5).** A case is decided at most once, and only by a registrar. Accepting one works out its edit afresh, by the rules above. It never changes the address on a day that an edit covered after the registrar read, and never moves someone whom the case didn't concern then. Each day that it covers, and that day's address, is also in the edit as worked out for the revision that the registrar read. That `would_cover` showed just that at the time is only tested.
-- **Who adds a revision (8).** Only a clerk's edit or an accepted case does, and the revision names its sender. An accepted case and its revision name each other.
-- **The clock (9).** The register's day never goes back, and only moves to the machine's date. It moves by more than 31 days only in a new register, or if that date is saved as confirmed. Otherwise, while the clock is that far ahead, no revision, case or ruling is saved.
-
-Where the proofs stop:
-- They take the store library's word for what it does, and are about calls that return, so they don't rule out a panic, or a request that runs out of time or memory.
-- They take a sender's word for the revision or the name that they read.
-- They start at the functions that the routes call (`record_or_refer`, `accept`, `name_corrections.correct`, `history_as_of`, `occupants_as_of` and `move_as_of`), and end before the reply is written as JSON. A route may still refuse what they allow, as it does while the clock is ahead.
-- Those about edits are of `recording.record` and its two callers, or of `name_corrections.correct`. A new route that wrote statements or names by itself would have to pass `State.rules`, but those don't look for contradictions, or at what the clerk saw.
-- They're about one build. That a newer build gives the same past answers from an older one's data isn't proved.
-- Some suppose that the stored revisions are numbered in order (`State.is_valid`). That's proved of a new register and through every change, but isn't checked when saved data is opened.
-
-The ten named rules in `State.rules` are proved for every route, and also checked at run time before each change is saved. The files in src/terms/ define the main terms that the claims use.
+Stet's compiler proves these for every input. The numbers are those of the rules in NOTES.md.
+- **Nobody has two homes on one day (1).** A history gives each day the address from the latest edit that covered it, and joins neighboring periods at one address.
+- **An auditor gets the right people (2).** An address's residents are just those whom the register had there on that date, at the revision or the day that was asked about, under the names that they had then.
+- **The past stays as it was (2).** A history, an address's residents or a household move that was called final is the same after any later edits.
+- **An edit changes just what it covers (3, 5).** It becomes a case exactly when it would change a day that an unread edit covers, and then it changes no history. So edits to separate periods both succeed, and so do overlaps that agree.
+- **A move stops in the right place (4, 5).** It runs up to the next recorded move, and changes no address from there on. It never stops at one that an unread withdrawal or amendment removed, unless that has been recorded again. An edit keeps the recorded moves that NOTES.md says it does.
+- **A household moves together (6).** The move takes all of its members or none, and never someone who's `staying`. It never leaves out a member whom its clerk saw, and nobody else's history affects who's a member. Without a registrar, it never uproots someone who was elsewhere both on the moving day and the day before. When you look at one move, its four lists and its status are as described above.
+- **Undoing reaches only the household (10).** It's one revision about just the old and new members, and leaves their other moves alone, except one on the new moving day. It's refused if the move is withdrawn, or has a version that the clerk hadn't read.
+- **A name changes just when the clerk saw the current one (11).** That changes nobody else's name, and nobody's periods or moves.
+- **A case is decided once, by a registrar (5, 8).** Accepting it overwrites nothing that the registrar hadn't read, and records nothing beyond what the edit would have at the revision that they read. That the case showed them just that is only tested.
+- **Every revision has an author (8).** Only a clerk's edit or an accepted case adds one.
+- **A closed day stays closed (9).** The register's day never goes back. It jumps by more than 31 days only in a new register or to a confirmed date, and otherwise no edit or ruling is saved while the clock is that far ahead.
 
 These are only tested:
-- Reading requests, passing the right values to those functions, and writing replies, including a history's list of `moves`, an edit's `covers` and a case's `disputes` and `would_cover`. So it's only tested that a case shows a registrar all that accepting it would overwrite.
-- The list of household moves, which works out each status in a faster way of its own.
-- That an undone move drops out of a member's `moves`, and which code a refused amendment, withdrawal or name gets.
-- That a revision gets the day on which it arrived, and that a day closes at midnight.
-- That only a start with the right `CONFIRM_DATE` confirms a date, that a shorter jump is believed, and which requests get `clock_ahead`.
-- Signing in, who may register residents and addresses, searches and pages. That includes finding and ordering residents by a corrected name, which spellings count as the same, opening data that has twin addresses, and refusing a query's unknown fields.
-- Clerks who act at once, crashes and retries (7).
+- The proofs leave out reading requests and writing replies. That includes a history's `moves`, an edit's `covers`, a case's `disputes` and `would_cover`, and which code a refusal gets.
+- The list of household moves works out each status in a faster way of its own.
+- A move that's undone drops out of a member's `moves`.
+- A revision gets the day on which it arrived, a day closes at midnight, a short jump of the clock is believed, and only the right `CONFIRM_DATE` confirms a long one.
+- Only staff can sign in, and only clerks can register residents and addresses. Searches, pages, spellings, twin addresses and a query's unknown fields work as described.
+- Nothing is lost or recorded twice when clerks act at once, the server crashes or a request is retried (7).
 
-Generated edits are also checked for a lost or made-up move, and compared with a day-by-day model. Some go through the server, along with rulings, corrected names, nights, power cuts and a clock that's set back or jumps ahead, and then what it believed on each day is audited.
+The tests also compare generated edits with a day-by-day model, through rulings, power cuts and wrong clocks, and run the built server with a household of 5,000 and with 20,000 household moves. To run it all, use `stet prove --thorough`, and then `stet test --thorough --scripts`.
 
-The data is kept in memory and synced to disk before each reply. The tests run the built server with a household of 5,000, a resident with 2,000 moves, a move that runs past 1,000 withdrawn ones, a name that's corrected 2,000 times, and 20,000 household moves. By hand, moving a household of 50,000 took 0.7 s, and so did accepting a case about it. With a dispute about every member, accepting took up to 1.1 s, which is near the most that one change may take. Withdrawing that move took 0.6 s, and amending it to a later date 1.0 to 1.2 s. A status isn't saved, so filtering by one may look at every household move, which took about 0.2 s for 20,000. A resident's edits are replayed for each request, so one more move took 70 ms for someone with 6,700, in the slowest order.
+The proofs have limits of their own:
+- They trust the store library, and a sender's word for what they read.
+- They don't rule out a panic, a request that runs out of time or memory, or a route that refuses more than it should.
+- Those about edits cover today's routes. A new route that saved edits in its own way would have to pass the store's ten rules, which are proved for every route and checked on every change, but those don't look for contradictions.
+- They're about one build, so it isn't proved that a newer one gives the same answers from an older one's data.
+- Some suppose that the saved revisions are numbered in order. Every change is proved to keep them so, but that isn't checked when data is opened.
