@@ -36,8 +36,8 @@ fn beliefs_about(state: State, resident: Str, read_revision: Int, revision: Int)
   }
 
   // Most residents have no unread edit, and one replay is then enough.
-  now = register.timeline_at(state, resident, revision)
-  if read_revision <= revision and not unread.is_edited_after(state, resident, read_revision) {
+  (now, last_edit) = register.timeline_and_last_edit(state, resident, revision)
+  if last_edit <= read_revision <= revision {
     proof unread.unedited_beliefs_stay(state, resident, read_revision, revision)
     return Beliefs {
       as_read: View { believed: now },

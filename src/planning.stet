@@ -10,7 +10,7 @@ import ./proposal { Amendment, Correction, HouseholdMove, Move, Proposal }
 import ./recording
 import ./register
 import ./state { ResidentId, State, StatementKey, Version }
-import ./terms/meaning { lived_at, lives_at, moved_on }
+import ./terms/meaning { lived_at, lives_at, moved_on, was_believed }
 import ./timeline { AddressId, Kind, RecordedMove, Statement, Timeline }
 import ./unread
 

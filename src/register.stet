@@ -5,22 +5,22 @@ part proofs/register
 import error
 import time { Date }
 import ./state { ResidentId, State, StatementKey }
-import ./terms/meaning { is_last_word, lived_at, was_known_on }
+import ./terms/meaning { is_last_word, lived_at, was_believed, was_known_on }
 import ./timeline { AddressId, Statement, Timeline }
 
 // A saved statement, with its key.
 pub type Entry = (StatementKey, Statement)
 
 pub fn timeline_at(state: State, resident: Str, revision: Int) -> Timeline {
-  claim every day: Date {
-    every address: AddressId {
-      (result.home_on(day) == address) == lived_at(state, resident, address, day, revision)
-    }
-  }
+  claim was_believed(result, state, resident, revision)
 
-  claim every day: Date {
-    result.has_move_on(day) == meaning.moved_on(state, resident, day, revision)
-  }
+  timeline_and_last_edit(state, resident, revision).0
+}
+
+// Also returns the revision of the last edit that went into the timeline, or 0 if none did.
+pub fn timeline_and_last_edit(state: State, resident: Str, revision: Int) -> (Timeline, Int) {
+  claim was_believed(result.0, state, resident, revision)
+  claim meaning.is_quiet(state, resident, result.1, revision)
 
   entries = entries_through(state, resident, revision)
   proof same_members_sorted(
@@ -47,7 +47,7 @@ pub fn timeline_at(state: State, resident: Str, revision: Int) -> Timeline {
     }
   }
 
-  believed
+  (believed, entries.last()?.0.1 else 0)
 }
 
 // This and `entries_after` end their own walks, since a proof doesn't know what `through` or

@@ -4,7 +4,7 @@ part proofs/unread
 import time { Date }
 import ./register { Entry }
 import ./state { State, StatementKey }
-import ./terms/meaning { lived_at }
+import ./terms/meaning { is_quiet, lived_at }
 import ./timeline { AddressId }
 
 pub fn is_edited_after(state: State, resident: Str, revision: Int) -> Bool {

@@ -2,11 +2,7 @@
 part of unread
 
 pub proof fn unedited_beliefs_stay(state: State, resident: Str, earlier: Int, later: Int) {
-  require earlier <= later,
-    every key: StatementKey {
-      if key.0 == resident and key.1 > earlier { state.statements.row(key) is none }
-    }
-
+  require earlier <= later, is_quiet(state, resident, earlier, later)
   claim every day: Date {
     every address: AddressId {
       lived_at(state, resident, address, day, earlier)
@@ -39,13 +35,6 @@ proof fn moves_after_entries(
 
   first = entries[..count_through(entries, sooner)]
   same_members_sorted(first, meaning.rows_through(state, resident, sooner), (a, b) => a.0 < b.0)
-}
-
-// Whether no revision after `earlier`, and up to `later`, says anything about the resident.
-spec fn is_quiet(state: State, resident: Str, earlier: Int, later: Int) -> Bool {
-  every key: StatementKey {
-    if key.0 == resident and earlier < key.1 <= later { state.statements.row(key) is none }
-  }
 }
 
 proof fn quiet_moves_stay(state: State, resident: Str, earlier: Int, later: Int) {

@@ -3,7 +3,7 @@
 import time { Date }
 import ../proposal { HouseholdMove }
 import ../state { ResidentId, State, StatementKey, Version }
-import ../timeline { AddressId, Statement }
+import ../timeline { AddressId, Statement, Timeline }
 
 // Whether there's a statement with this key, and it covers this day.
 pub spec fn is_about(state: State, key: StatementKey, day: Date) -> Bool {
@@ -73,6 +73,18 @@ pub spec fn rows_through(
 pub spec fn moved_on(state: State, resident: Str, day: Date, revision: Int) -> Bool {
   opaque
   timeline.leave_move_on(rows_through(state, resident, revision).map(row => row.1), day)
+}
+
+// Whether the timeline has just the resident's homes and recorded moves at this revision.
+pub spec fn was_believed(believed: Timeline, state: State, resident: Str, revision: Int) -> Bool {
+  (every day: Date {
+    every address: AddressId {
+      (believed.home_on(day) == address) == lived_at(state, resident, address, day, revision)
+    }
+  })
+    and every day: Date {
+      believed.has_move_on(day) == moved_on(state, resident, day, revision)
+    }
 }
 
 // Whether the resident had, at this revision, a recorded move on the same day and to the same
@@ -155,6 +167,13 @@ pub spec fn is_undone_move(
 
 pub spec fn was_known_on(state: State, revision: Int, day: Date) -> Bool {
   state.revisions.row(revision) is some(row) and row.day <= day
+}
+
+// Whether no revision after `earlier`, and up to `later`, says anything about the resident.
+pub spec fn is_quiet(state: State, resident: Str, earlier: Int, later: Int) -> Bool {
+  every key: StatementKey {
+    if key.0 == resident and earlier < key.1 <= later { state.statements.row(key) is none }
+  }
 }
 
 // Whether an edit after `read_revision` covered this day.

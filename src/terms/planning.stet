@@ -159,17 +159,6 @@ pub spec fn is_plan_for(
   }
 }
 
-spec fn was_believed(believed: Timeline, state: State, resident: Str, revision: Int) -> Bool {
-  (every day: Date {
-    every address: AddressId {
-      (believed.home_on(day) == address) == lived_at(state, resident, address, day, revision)
-    }
-  })
-    and every day: Date {
-      believed.has_move_on(day) == moved_on(state, resident, day, revision)
-    }
-}
-
 spec fn Beliefs.stops_at(self, day: Date) -> Bool {
   @now.has_move_on(day) or (@as_read.has_move_on(day) and not @undone_since.has(day))
 }
